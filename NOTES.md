@@ -1,0 +1,47 @@
+# Notes
+
+## Open questions
+The brief leaves these open. Each says what the app does for now.
+
+- **When is a lesson overdue?** Once it has been owed for more days than the owner allows. Changing that number applies at once, to every lesson.
+- **How much may "everyone" see?** Everyone at the salon sees who owes whom an overdue lesson, and since when. Hours, notes and lessons that aren't overdue are for the pair and the owner.
+- **What if a lesson is taught when none is owed?** It counts as taught ahead, and settles the next one that's earned with that stylist.
+- **What does a new rate apply to?** To help given from that day on, apart from what's logged already. Leftover minutes carry over unchanged, and meet the new rate at the pair's next confirmed help. So after a cut, confirming older help late can lower the count: minutes that had carried over to the cheaper rate now complete a lesson at the old one.
+- **Who teaches what a stylist owed when they left?** Nobody, since a lesson is owed by one stylist. It stays on the lists, marked and set apart.
+
+## Rules that always hold
+What each person may see and do:
+
+- An **apprentice** logs their help to a stylist, and confirms or questions the lessons that are logged for them.
+- A **stylist** logs the lessons that they teach, and confirms or questions the help that's logged to them.
+- An **owner** is a stylist who also sets the terms, invites people and gives roles, reads every pair's log, and gets the list of waits, longest first.
+- Only the two people in a pair, and the owner, can read that pair's entries.
+- Someone who isn't signed in sees nothing, and nobody joins without an invitation.
+
+Entries:
+
+- Nobody logs an entry in someone else's name, or with themselves.
+- Only an apprentice logs help, and only a stylist logs a lesson.
+- Nothing is logged for a day that hasn't come yet at the salon.
+- Only the other person confirms or questions an entry. The owner can't do it for them.
+- Nobody confirms something other than what their screen showed.
+- Only its author edits or deletes an entry.
+- Editing an entry removes its confirmation.
+- Whoever confirmed an entry can't take that back.
+
+Counting:
+
+- Nothing counts until the other person confirms it.
+- No confirmed minute is lost or counted twice. What's left over carries toward the next lesson with the same stylist.
+- A lesson always settles the oldest one owed, and only that one.
+- Only the owner sets the terms, and a new rate never changes what's been earned.
+
+## Other rules that you'd notice
+- Nothing can be logged until the owner has set the terms. The first terms also cover earlier days.
+- A lesson is owed from the day of the help that completed it, however late that was confirmed.
+- An entry is from 1 minute to 16 hours long. A lesson counts as one, however long it took.
+- Saving an entry without changing it isn't an edit, so it stays confirmed.
+- An entry can't be moved to another person. Delete it and log it again.
+- A question needs a reason. The entry can still be confirmed as it is, and editing it clears the question.
+- Someone who has left can't sign in, and nothing new is logged with them. What they logged can still be confirmed.
+- A change of role keeps a pair's log. A stylist can still log lessons for a former apprentice of theirs.
