@@ -1,0 +1,43 @@
+// Reading and setting the salon's terms.
+import calls { Edit }
+import time { Date }
+import server/backend { Staff, Tx, User }
+import ./roles
+import ./state { State }
+import ./terms { DatedTerms, Terms }
+
+pub data Period { since: Date, terms: Terms }
+
+// The terms that are in force come first. It's empty until the owner has set any.
+export query history(_user: User, db: State) -> List<Period> {
+  db.terms.all().reversed().values().map(it => Period { since: it.since, terms: it.terms })
+}
+
+export mutation set_first_terms(owner: Staff, edit db: State, edit tx: Tx, first: Terms) {
+  roles.check_at_least(owner.role, :admin)
+  if db.current_terms() is not none {
+    fail calls.invalid("The terms have been set already. You can change them under Terms.")
+  }
+
+  adopt(edit db, edit tx, first)
+}
+
+export mutation change_terms(
+  owner: Staff,
+  edit db: State,
+  edit tx: Tx,
+  change: Edit<Terms>,
+) -> Terms {
+  roles.check_at_least(owner.role, :admin)
+  current = db.current_terms() else fail calls.invalid("There are no terms to change yet.")
+  changed = change.over(current)
+  if changed != current { adopt(edit db, edit tx, changed) }
+  changed
+}
+
+fn adopt(edit db: State, edit tx: Tx, adopted: Terms) {
+  since = adopted.date_at(tx.now)
+    else fail calls.invalid("Choose a time zone such as America/Chicago.", field: "time_zone")
+
+  db.terms.insert(tx.new_id(), DatedTerms { since, terms: adopted })
+}

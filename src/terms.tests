@@ -1,0 +1,26 @@
+pub fn march(day: Int) -> Date { Date.of(2027, 3, day) else panic("no such day") }
+pub fn february(day: Int) -> Date { Date.of(2027, 2, day) else panic("no such day") }
+
+pub fn terms_of(hours_per_lesson: HoursPerLesson) -> Terms {
+  Terms { hours_per_lesson, days_to_teach: 14, time_zone: "UTC" }
+}
+
+expect terms_of(7.5).rate() == 450
+expect in_force([], march(1)) is none
+
+test "a day goes by the last terms that were set on it or before it" {
+  history = [
+    DatedTerms { since: march(5), terms: terms_of(1.0) },
+    DatedTerms { since: march(5), terms: terms_of(10.0) },
+    DatedTerms { since: march(20), terms: terms_of(8.0) },
+  ]
+
+  expect in_force(history, march(each(1, 5, 19))) == terms_of(10.0)
+  expect in_force(history, march(each(20, 31))) == terms_of(8.0)
+}
+
+test "the date is the salon's own" {
+  midnight = march(2).start_of_day()
+  expect terms_of(1.0).date_at(midnight) == march(2)
+  expect Terms { ..terms_of(1.0), time_zone: "America/Chicago" }.date_at(midnight) == march(1)
+}
