@@ -2,7 +2,6 @@
 import calls { Edit }
 import time { Date }
 import server/backend { Staff, Tx, User }
-import ./roles
 import ./state { State }
 import ./terms { DatedTerms, Terms }
 
@@ -13,8 +12,7 @@ export query history(_user: User, db: State) -> List<Period> {
   db.terms.all().reversed().values().map(it => Period { since: it.since, terms: it.terms })
 }
 
-export mutation set_first_terms(owner: Staff, edit db: State, edit tx: Tx, first: Terms) {
-  roles.check_at_least(owner.role, :admin)
+export mutation set_first_terms(_owner: Staff, edit db: State, edit tx: Tx, first: Terms) {
   if db.current_terms() is not none {
     fail calls.invalid("The terms have been set already. You can change them under Terms.")
   }
@@ -23,12 +21,11 @@ export mutation set_first_terms(owner: Staff, edit db: State, edit tx: Tx, first
 }
 
 export mutation change_terms(
-  owner: Staff,
+  _owner: Staff,
   edit db: State,
   edit tx: Tx,
   change: Edit<Terms>,
 ) -> Terms {
-  roles.check_at_least(owner.role, :admin)
   current = db.current_terms() else fail calls.invalid("There are no terms to change yet.")
   changed = change.over(current)
   if changed != current { adopt(edit db, edit tx, changed) }

@@ -8,7 +8,7 @@ with scenarios
 
 test "only the owner sets the terms, and everyone can read them" {
   play(() => {
-    (owner, (bo, _)) = (signed_in("admin"), invited("bo", :staff))
+    (owner, (bo, _)) = (signed_in("owner"), invited("bo", :stylist))
     setting = Server.salon.set_first_terms(terms_of(10.0))
     expect bo.send(setting) fails e and e.kind is :forbidden
     owner.send(setting)

@@ -18,6 +18,10 @@ pub type State {
 
 pub State is store.Tables
 
+pub fn State.name_of(self, id: Str) -> UserName {
+  @names.get(id) else panic("a name is saved with each account, and never removed")
+}
+
 pub fn State.current_terms(self) -> Terms? { @terms.all().values().last()?.terms }
 
 pub const database = saved_state.Database<State>.new()
@@ -27,16 +31,15 @@ pub const store_options: saved_state.Options = saved_state.Options {
   members: members.Options {
     token_transport: :cookie,
     names: :confirmed_emails,
-    // So that an admin who leaves can be removed by another. Any admin can then demote or disable
-    // the rest, so say that in your README.
-    top_role: Role.admin.rank(),
+    // So that an owner who leaves can be removed by another.
+    top_role: Role.owner.rank,
   },
 }
 
 pub State is saved_state.Stored {
   keeps_members = true
   keeps_jobs = true
-  staff_role = Role.staff.rank()  // The lowest rank for an export that takes `Staff`.
+  staff_role = Role.owner.rank  // The lowest rank for an export that takes `Staff`.
 
   // This runs after every change, whichever mutation, job or sign-up made it. If a rule is broken,
   // nothing is saved. To add a rule, copy one of these, and test it in state.tests.
@@ -46,12 +49,12 @@ pub State is saved_state.Stored {
 
     only_own_name = names.all_changes(before.names, (member_id, _, _) => member_id == tx.user_id)
     tx.guard_rule(
-      "only staff can set someone else's name",
-      only_own_name or tx.role >= Role.staff.rank(),
+      "only the owner can set someone else's name",
+      only_own_name or tx.role >= Role.owner.rank,
     )
 
     only_owner_sets_terms = history.all_changes(before.terms, (_, old_terms, _) => {
-      old_terms is none and tx.role >= Role.staff.rank()
+      old_terms is none and tx.role >= Role.owner.rank
     })
 
     kept_terms =

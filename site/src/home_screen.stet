@@ -1,10 +1,9 @@
 // The first screen.
 import ../../src/account
-import ./layout { Layout }
+import ./layout { Shell }
 
-view HomeScreen() at "/" in Layout {
-  live name = await Server.account.my_name()
+view HomeScreen() at "/" in Shell {
+  live me = await Server.account.me()
 
-  <h1>"Hello, {@name}"</h1>
-  <button on.click={Server.sign_out("/")}>"Sign out"</button>
+  <h1>"Hello, {@me.name}"</h1>
 }
