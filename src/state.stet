@@ -1,8 +1,12 @@
 // What the server saves, and the rules that it follows. Rows are held in memory, and each change is
 // synced to a log on disk before the reply is sent.
+import time { Date }
 import server/members
+import server/private_rows { Private, Reader }
 import server/saved_state
 import server/store
+import ./entry { Entry, Pair }
+import ./entry_rules { Change }
 import ./roles { Role }
 import ./terms { DatedTerms, Terms }
 
@@ -10,10 +14,24 @@ import ./terms { DatedTerms, Terms }
 pub type UserName = Text
   where not it.is_blank() and it.char_count() <= 100, "Enter a name of up to 100 characters."
 
+// Entries are shared, so they're all private to this one made-up owner. access.stet decides who
+// may look inside each.
+pub const log_keeper = "the log"
+
+pub data EntryIndexes { pair: store.Index<(Text, Text)> }
+
+pub EntryIndexes is store.Indexes<Text, Private<Entry>> {
+  fn add_keys(edit self, _id: Text, stored: Private<Entry>) {
+    Pair { apprentice_id, stylist_id } = stored.read_for_index(@pair).pair
+    @pair.add((apprentice_id, stylist_id))
+  }
+}
+
 pub type State {
   // By user id. Show these to others, and not email addresses.
   pub names: store.Table<Text, UserName> = store.Table(),
   pub terms: store.Table<Text, DatedTerms> = store.Table(),  // oldest first
+  pub entries: store.Table<Text, Private<Entry>, store.InMemory, EntryIndexes> = store.Table(),
 }
 
 pub State is store.Tables
@@ -23,6 +41,13 @@ pub fn State.name_of(self, id: Str) -> UserName {
 }
 
 pub fn State.current_terms(self) -> Terms? { @terms.all().values().last()?.terms }
+
+// The date at the salon, which isn't known until there are terms.
+pub fn State.date_at(self, now: Moment) -> Date? { (try @current_terms()).date_at(now) }
+
+pub fn State.put_entry(edit self, id: Str, take saved: Entry) {
+  @entries.put(id, Private(log_keeper, saved))
+}
 
 pub const database = saved_state.Database<State>.new()
 
@@ -42,10 +67,10 @@ pub State is saved_state.Stored {
   staff_role = Role.owner.rank  // The lowest rank for an export that takes `Staff`.
 
   // This runs after every change, whichever mutation, job or sign-up made it. If a rule is broken,
-  // nothing is saved. To add a rule, copy one of these, and test it in state.tests.
+  // nothing is saved. Each `proved require` shows that no mutation can break one.
   fn rules(before: State, after: State, edit tx: saved_state.Tx) {
     // A new table won't compile until it's listed here. Give it a rule, or write `name: _`.
-    State { names, terms: history } = after
+    State { names, terms: history, entries: _ } = after
 
     only_own_name = names.all_changes(before.names, (member_id, _, _) => member_id == tx.user_id)
     tx.guard_rule(
@@ -60,5 +85,44 @@ pub State is saved_state.Stored {
     kept_terms =
       tx.keeps_rule("only the owner sets terms, and past ones stay", only_owner_sets_terms)
     proved require kept_terms
+
+    reader = private_rows.read_as(log_keeper)
+    role = roles.with_rank(tx.role)
+
+    by_author = all_changes(before, after, reader, it => it.is_written_by_author(tx.user_id))
+    kept_author = tx.keeps_rule("only its author logs, edits or deletes an entry", by_author)
+    proved require kept_author
+
+    fits_role = all_changes(before, after, reader, it => it.fits_role(role))
+    kept_role = tx.keeps_rule("apprentices log help to others, and stylists lessons", fits_role)
+    proved require kept_role
+
+    has_come = all_changes(before, after, reader, it => it.is_not_ahead_of(before.date_at(tx.now)))
+    kept_day = tx.keeps_rule("nothing is logged for a day that hasn't come", has_come)
+    proved require kept_day
+
+    by_other = all_changes(before, after, reader, it => it.is_reviewed_by_other(tx.user_id))
+    kept_review = tx.keeps_rule("only the other person confirms or questions an entry", by_other)
+    proved require kept_review
+
+    is_waiting = all_changes(before, after, reader, it => it.waits_if_written())
+    kept_waiting = tx.keeps_rule("a new or edited entry is unconfirmed", is_waiting)
+    proved require kept_waiting
+
+    stands = all_changes(before, after, reader, it => it.keeps_confirmation(tx.user_id))
+    kept_confirmation = tx.keeps_rule("a confirmation can't be taken back", stands)
+    proved require kept_confirmation
   }
+}
+
+// Whether every entry that was logged, changed or deleted passes a test.
+fn all_changes(before: State, after: State, reader: Reader, is_fine: fn(Change) -> Bool) -> Bool {
+  after.entries.all_changes(before.entries, (_, old_row, new_row) => {
+    is_fine(Change { before: opened(old_row, reader), after: opened(new_row, reader) })
+  })
+}
+
+pub fn opened(row: Private<Entry>?, reader: Reader) -> Entry? {
+  stored = try row
+  copy (try stored.read(reader))
 }

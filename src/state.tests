@@ -1,17 +1,91 @@
 // These tests break each rule in `State.rules` on purpose. The mutations never do, so nothing else
-// would notice if a rule were weakened or removed. The same works for a rule that you add.
+// would notice if a rule were weakened or removed.
+import ./entry { help, lesson }
+import ./terms { march, terms_of }
 
-// Returns whether the rules let `user_id` make this edit.
-fn is_allowed(user_id: Str, role: Int = 0, make_edit: fn(edit State)) -> Bool {
-  before = State {}
-  var after = copy before, tx = saved_state.fake_tx(user_id, Moment.epoch(), role)
-  make_edit(edit after)
+// Ann is an apprentice, Sam and Tess are stylists, and it's March 10.
+fn is_allowed(user_id: Str, before: State, after: State) -> Bool {
+  role: Role = match user_id {
+    "ann" => :apprentice
+    "owner" => :owner
+    else => :stylist
+  }
+
+  var tx = saved_state.fake_tx(user_id, march(10).start_of_day(), role.rank)
   saved_state.run_rules(before, after, edit tx)
-  tx.broken_rule is none  // It's an Error, whose text() is the rule's message, or else its name.
+  tx.broken_rule is none
 }
 
+fn salon_with(only_entry: Entry?) -> State {
+  var salon = State {}
+  salon.terms.insert("1", DatedTerms { since: march(1), terms: terms_of(10.0) })
+  if only_entry is some(saved) { salon.put_entry("1", saved) }
+  salon
+}
+
+fn who_may(before: State, make_edit: fn(edit State)) -> List<Text> {
+  var after = copy before
+  make_edit(edit after)
+  everyone: List<Text> = ["ann", "sam", "tess", "owner"]
+  everyone.filter(id => is_allowed(id, before, after))
+}
+
+fn who_may_change(from: Entry?, to: Entry?) -> List<Text> {
+  who_may(salon_with(from), salon => {
+    if to is some(changed) { salon.put_entry("1", changed) } else { salon.entries.remove("1") }
+  })
+}
+
+const waiting = help(march(2), 60, status: :waiting)
+const confirmed = help(march(2), 60)
+const questioned = help(march(2), 60, status: :questioned("Was it?"))
+
 test "only the owner can set someone else's name" {
-  expect is_allowed("ann", current => current.names.put("ann", "Ann"))
-  expect not is_allowed("bo", current => current.names.put("ann", "Ann"))
-  expect is_allowed("bo", Role.owner.rank, current => current.names.put("ann", "Ann"))
+  expect who_may(State {}, salon => salon.names.put("ann", "Ann")) == ["ann", "owner"]
+}
+
+test "only the owner sets terms, and past ones stay" {
+  dearer = DatedTerms { since: march(10), terms: terms_of(20.0) }
+  expect who_may(salon_with(none), salon => salon.terms.put("2", dearer)) == ["owner"]
+  expect who_may(salon_with(none), salon => salon.terms.put("1", dearer)).is_empty()
+}
+
+test "only its author logs, edits or deletes an entry" {
+  expect who_may_change(none, waiting) == ["ann"]
+  expect who_may_change(none, lesson(march(2), status: :waiting)) == ["sam"]
+  expect who_may_change(waiting, help(march(2), 5, status: :waiting)) == ["ann"]
+  expect who_may_change(waiting, help(march(2), 60, rate: 900, status: :waiting)) == ["ann"]
+  expect who_may_change(waiting, none) == ["ann"]
+}
+
+test "an entry fits its author's role, and stays between the same two people" {
+  from_tess = Pair { apprentice_id: "tess", stylist_id: "sam" }
+  alone = Pair { apprentice_id: "ann", stylist_id: "ann" }
+  to_tess = Pair { apprentice_id: "ann", stylist_id: "tess" }
+  expect who_may_change(none, Entry { ..waiting, pair: from_tess }).is_empty()
+  expect who_may_change(none, Entry { ..waiting, pair: alone }).is_empty()
+  expect who_may_change(waiting, Entry { ..waiting, pair: to_tess }).is_empty()
+}
+
+test "nothing is logged for a day that hasn't come" {
+  expect who_may_change(none, help(march(10), 60, status: :waiting)) == ["ann"]
+  expect who_may_change(none, help(march(11), 60, status: :waiting)).is_empty()
+  expect who_may_change(waiting, help(march(11), 60, status: :waiting)).is_empty()
+}
+
+test "only the other person confirms or questions an entry" {
+  expect who_may_change(waiting, confirmed) == ["sam"]
+  expect who_may_change(waiting, questioned) == ["sam"]
+  expect who_may_change(lesson(march(2), status: :waiting), lesson(march(2))) == ["ann"]
+}
+
+test "a new or edited entry is unconfirmed" {
+  expect who_may_change(none, confirmed).is_empty()
+  expect who_may_change(confirmed, help(march(2), 600)).is_empty()
+  expect who_may_change(lesson(march(2)), lesson(march(2), note: "Curls")).is_empty()
+}
+
+test "a confirmation can't be taken back" {
+  expect who_may_change(confirmed, waiting).is_empty()
+  expect who_may_change(confirmed, questioned).is_empty()
 }

@@ -1,0 +1,48 @@
+// How an entry may change. `State.rules` holds every mutation to each of these.
+import time { Date }
+import ./entry { Entry }
+import ./roles { Role }
+
+// `before` is none for an entry that's being logged, and `after` for one that's being deleted.
+pub data Change { before: Entry?, after: Entry? }
+
+// Whether this leaves what the entry says alone, as confirming or questioning it does.
+fn Change.is_review(self) -> Bool {
+  @before is some(was) and @after is some(now) and was.says_the_same(now)
+}
+
+pub fn Change.is_written_by_author(self, user_id: Str) -> Bool {
+  if @is_review() { return true }
+  if @before is some(was) and was.author_id() != user_id { return false }
+  now = @after else return true
+  now.author_id() == user_id
+}
+
+pub fn Change.fits_role(self, role: Role) -> Bool {
+  now = @after else return true
+  if @before is some(was) { return now.pair == was.pair and now.kind == was.kind }
+  now.pair.apprentice_id != now.pair.stylist_id and (now.kind is :help) == (role is :apprentice)
+}
+
+pub fn Change.is_not_ahead_of(self, today: Date?) -> Bool {
+  now = @after else return true
+  if @before is some(was) and was.facts.day == now.facts.day { return true }
+  today is some(latest) and now.facts.day <= latest
+}
+
+pub fn Change.is_reviewed_by_other(self, user_id: Str) -> Bool {
+  (some(was), some(now)) = (@before, @after) else return true
+  if not @is_review() or now.status == was.status { return true }
+  user_id == now.reviewer_id() and user_id != now.author_id()
+}
+
+pub fn Change.waits_if_written(self) -> Bool {
+  now = @after else return true
+  @is_review() or now.status is :waiting
+}
+
+// Without this, a stylist could wipe out what they owe by taking a confirmation back.
+pub fn Change.keeps_confirmation(self, user_id: Str) -> Bool {
+  was = @before else return true
+  was.status is not :confirmed or was.author_id() == user_id or @after == @before
+}
