@@ -1,0 +1,105 @@
+// Works out what a pair's entries add up to. No total is ever saved, so none can go stale when an
+// entry is edited, or confirmed out of order.
+import time { Date }
+import ./entry { Entry, Facts, Kind }
+import ./terms { Rate }
+
+// A lesson is earned on the day of the help that completed it, and `cost` is the minutes it took.
+pub data Earned { day: Date, cost: Rate }
+
+pub data Earnings { lessons: List<Earned> = [], leftover: Size = 0 }
+
+// Both lists have the oldest first, and each lesson that was taught settles the earned one at the
+// same position.
+pub data Ledger { earned: Earnings, taught: List<Facts> }
+
+pub fn Ledger.new(entries: [Entry]) -> Ledger {
+  // No confirmed minute is lost or counted twice, and no other minute counts.
+  claim result.earned.minutes()
+    == entries.sum(it => if it.kind is :help and it.status is :confirmed {
+      it.facts.minutes
+    } else {
+      0
+    })
+
+  claim result.taught.size == entries.count(it => it.kind is :lesson and it.status is :confirmed)
+  claim is_oldest_first(result.earned.lessons)
+
+  Ledger { earned: earn(confirmed(entries, :help)), taught: confirmed(entries, :lesson) }
+}
+
+fn confirmed(entries: [Entry], kind: Kind) -> List<Facts> {
+  entries
+    .filter(it => it.kind == kind and it.status is :confirmed)
+    .map(it => it.facts)
+    .sorted_by(it => it.day.day_number())
+}
+
+fn earn(help: [Facts]) -> Earnings {
+  claim result.minutes() == help.sum(it => Int(it.minutes))
+  claim if is_by_day(help) { is_oldest_first(result.lessons) }
+
+  var earned = Earnings {}
+  for at, given in help {
+    invariant earned.minutes() == help[..at].sum(it => Int(it.minutes))
+    invariant if is_by_day(help) { is_oldest_first(earned.lessons) }
+    invariant if is_by_day(help) and at < help.size {
+      every lesson in earned.lessons { lesson.day.day_number() <= help[at].day.day_number() }
+    }
+
+    earned.add(given)
+  }
+
+  earned
+}
+
+fn Earnings.add(edit self, help: Facts) {
+  // Minutes are never held back once they're enough for a lesson, and nobody is left owing any.
+  claim 0 <= @leftover < help.rate
+  claim @minutes() == old @minutes() + help.minutes
+
+  minutes = @leftover + help.minutes
+  @lessons.grow_by(minutes / help.rate, Earned { day: help.day, cost: help.rate })
+  @leftover = minutes % help.rate
+}
+
+pub fn Earnings.minutes(self) -> Int { @lessons.sum(it => Int(it.cost)) + @leftover }
+
+// The day that each lesson still to be taught was earned, oldest first.
+pub fn Ledger.owed_since(self) -> List<Date> {
+  spec all = @earned.lessons
+  claim result.size == max(0, all.size - @taught.size)
+
+  // The ones that are left are the newest.
+  claim every i in 0..result.size { result[i] == all[all.size - result.size + i].day }
+
+  settled = min(@taught.size, @earned.lessons.size)
+  @earned.lessons[settled..].map(it => it.day)
+}
+
+pub fn Ledger.taught_ahead(self) -> Int { max(0, @taught.size - @earned.lessons.size) }
+
+pub fn days_between(from: Date, to: Date) -> Int { Int(to.day_number()) - from.day_number() }
+
+spec fn is_by_day(help: [Facts]) -> Bool {
+  every i in 1..help.size { help[i - 1].day.day_number() <= help[i].day.day_number() }
+}
+
+spec fn is_oldest_first(lessons: [Earned]) -> Bool {
+  every i in 1..lessons.size {
+    lessons[i - 1].day.day_number() <= lessons[i].day.day_number()
+  }
+}
+
+// An entry that isn't confirmed makes no difference at all, wherever it is in the log.
+pub proof fn unconfirmed_counts_for_nothing(
+  earlier: [Entry],
+  extra: Entry,
+  later: [Entry],
+  with_it: [Entry],
+  without_it: [Entry],
+) {
+  require extra.status is not :confirmed
+  require with_it == earlier + [extra] + later and without_it == earlier + later
+  claim Ledger(with_it) == Ledger(without_it)
+}
