@@ -45,6 +45,10 @@ pub fn State.current_terms(self) -> Terms? { @terms.all().values().last()?.terms
 // The date at the salon, which isn't known until there are terms.
 pub fn State.date_at(self, now: Moment) -> Date? { (try @current_terms()).date_at(now) }
 
+pub fn State.add_entry(edit self, id: Str, take saved: Entry) {
+  @entries.insert(id, Private(log_keeper, saved))
+}
+
 pub fn State.put_entry(edit self, id: Str, take saved: Entry) {
   @entries.put(id, Private(log_keeper, saved))
 }

@@ -1,0 +1,73 @@
+// Who may see and do what. Queries and mutations get their entries from these functions.
+import calls
+import server/backend { User }
+import server/private_rows
+import ./entry { Entry, Pair }
+import ./roles
+import ./state { State }
+
+// A pair's entries by id, in the order that they were logged.
+pub type PairLog = Map<Text, Entry>
+
+pub type Action = change | review
+type Part = author | reviewer | onlooker
+
+pub fn may_read(user: User, pair: Pair) -> Bool {
+  pair.has(user.id) or roles.with_rank(user.role) is :owner
+}
+
+// Returns none both for an entry that's someone else's and for one that doesn't exist.
+pub fn readable(db: State, user: User, id: Str) -> Entry? {
+  claim if result is some(shown) {
+    user.id == shown.pair.apprentice_id
+      or user.id == shown.pair.stylist_id
+      or user.role >= roles.Role.owner.rank
+  }
+
+  found = try state.opened(db.entries.get(id), private_rows.read_as(state.log_keeper))
+  if may_read(user, found.pair) { found } else { none }
+}
+
+pub fn log_of(db: State, user: User, pair: Pair) -> PairLog {
+  ids = db.entries.all_with_key(it => it.pair, (pair.apprentice_id, pair.stylist_id)).keys()
+  var logs = by_pair(ids, id => readable(db, user, id))
+  logs.swap_remove(pair) else Map()
+}
+
+fn by_pair(ids: [Text], open: fn(Text) -> Entry?) -> Map<Pair, PairLog> {
+  var logs = Map<Pair, PairLog>()
+  for id in ids {
+    found = open(id) else continue
+    edit log = logs.get_or_insert(found.pair, Map())
+    log[id] = found
+  }
+
+  logs
+}
+
+// Returns the entry if the user may do `action` to it, and otherwise says why they may not.
+pub fn entry_for(db: State, user: User, id: Str, action: Action) -> Entry {
+  found = readable(db, user, id)
+    else fail calls.not_found("That entry isn't in the log. It may have been deleted.")
+
+  if refusal(user, found, action) is some(reason) { fail calls.forbidden(reason) }
+  found
+}
+
+// The page asks this too, so that it offers only what the server would allow.
+pub fn refusal(user: User, found: Entry, action: Action) -> Str? {
+  refusals(action, part_in(found, user.id), found.status is :confirmed)
+}
+
+fn part_in(found: Entry, id: Str) -> Part {
+  if found.author_id() == id { return :author }
+  if found.reviewer_id() == id { :reviewer } else { :onlooker }
+}
+
+table refusals(action: Action, part: Part, is_confirmed: Bool) -> Str? {
+  :change | :author   | _     => none
+  :change | _         | _     => "Only the person who logged an entry can change it."
+  :review | :reviewer | false => none
+  :review | :reviewer | true  => "You've confirmed that already. If it's wrong, ask them to edit it."
+  :review | _         | _     => "Only the other person in an entry can confirm or question it."
+}

@@ -1,0 +1,62 @@
+// Logging an entry, and what can be done to it afterward.
+import calls { Edit, Seen }
+import time { Date }
+import server/backend { Tx, User }
+import ./access
+import ./entry { Entry, Facts, Kind, Pair, Reason }
+import ./partners
+import ./roles
+import ./shown { Details, Listed, Record }
+import ./state { State }
+import ./terms { Rate }
+
+export query of_pair(user: User, db: State, apprentice_id: Text, stylist_id: Text) -> List<Listed> {
+  shown.list(db, user, access.log_of(db, user, Pair { apprentice_id, stylist_id }))
+}
+
+// The page says which kind it's logging, so that help isn't saved as a lesson if its author was
+// made a stylist while the form was open.
+export mutation log(
+  edit db: State,
+  edit tx: Tx,
+  kind: Kind,
+  partner_id: Text,
+  details: Details,
+) -> Record {
+  role = roles.with_rank(tx.role)
+  if (kind is :help) != (role is :apprentice) {
+    fail calls.forbidden("Only an apprentice can log help, and only a stylist can log a lesson.")
+  }
+
+  if partner_id == tx.user_id { fail calls.invalid("You can't log an entry with yourself.") }
+  if not (tx.members.get(partner_id) is some(partner)
+      and partners.is_partner(db, tx.user_id, role, partner)) {
+    fail calls.invalid("You can't log this with them. They may have left, or changed role.")
+  }
+
+  pair = match kind {
+    :help => Pair { apprentice_id: tx.user_id, stylist_id: partner_id }
+    :lesson => Pair { apprentice_id: partner_id, stylist_id: tx.user_id }
+  }
+
+  logged = Entry { pair, kind, facts: facts_of(details, rate_on(db, details.day, tx.now)) }
+  id = tx.new_id()
+  db.add_entry(id, logged)
+  Record(id, logged)
+}
+
+fn facts_of(details: Details, rate: Rate) -> Facts {
+  Facts { day: details.day, minutes: details.length(), note: details.note, rate }
+}
+
+// Refuses a day that has no rate yet, because there are no terms or because it hasn't come.
+fn rate_on(db: State, day: Date, now: Moment) -> Rate {
+  (some(today), some(in_force)) = (db.date_at(now), terms.in_force(db.terms.all().values(), day))
+    else fail calls.invalid("Nothing can be logged until the owner has set the terms.")
+
+  if day > today {
+    fail calls.invalid("That day hasn't come yet.", field: "day")
+  }
+
+  in_force.rate()
+}
