@@ -1,5 +1,5 @@
 // The people in the scenes, and shorthand for what they do.
-import calls { ExportCall }
+import calls { Edit, ExportCall, Seen }
 import time { Date }
 import server/scenarios { TestClient }
 import ./account { signed_in }
@@ -41,4 +41,18 @@ pub fn logged(author: Actor, partner: Actor, details: Details) -> Record {
 
 pub fn records(reader: Actor, apprentice: Actor, stylist: Actor) -> List<Record> {
   reader.client.send(Server.entries.of_pair(apprentice.id, stylist.id)).map(it => it.record)
+}
+
+pub fn confirming(record: Record) -> ExportCall<()> {
+  seen: List<Record> = [record]
+  Server.entries.confirm(Seen.of(seen))
+}
+
+// Logs an entry, and has the other person confirm it.
+pub fn agreed(author: Actor, partner: Actor, details: Details) {
+  partner.client.send(confirming(logged(author, partner, details)))
+}
+
+pub fn changing(record: Record, details: Details) -> ExportCall<Details> {
+  Server.entries.change(record.id, Edit.of(record.details, details))
 }

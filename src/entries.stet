@@ -45,6 +45,46 @@ export mutation log(
   Record(id, logged)
 }
 
+export mutation change(
+  user: User,
+  edit db: State,
+  edit tx: Tx,
+  id: Text,
+  edited: Edit<Details>,
+) -> Details {
+  saved = access.entry_for(db, user, id, :change)
+  details = edited.over(Record(id, saved).details)
+  rate = if details.day == saved.facts.day {
+    saved.facts.rate
+  } else {
+    rate_on(db, details.day, tx.now)
+  }
+
+  changed = Entry { ..saved, facts: facts_of(details, rate), status: :waiting }
+  if changed.facts != saved.facts { db.put_entry(id, changed) }
+  Record(id, changed).details
+}
+
+export mutation delete(user: User, edit db: State, seen: Seen<Record>) {
+  id = seen.value.id
+  seen.check_unchanged(Record(id, access.entry_for(db, user, id, :change)))
+  db.entries.remove(id)
+}
+
+// Confirms all of these, or none if any has changed since it was seen.
+export mutation confirm(user: User, edit db: State, seen: Seen<List<Record>>) {
+  batch = seen.value.map(record => (record.id, access.entry_for(db, user, record.id, :review)))
+  seen.check_unchanged(batch.map(((id, saved)) => Record(id, saved)))
+  for (id, saved) in batch { db.put_entry(id, Entry { ..saved, status: :confirmed }) }
+}
+
+export mutation question(user: User, edit db: State, seen: Seen<Record>, reason: Reason) {
+  id = seen.value.id
+  saved = access.entry_for(db, user, id, :review)
+  seen.check_unchanged(Record(id, saved))
+  db.put_entry(id, Entry { ..saved, status: :questioned(reason) })
+}
+
 fn facts_of(details: Details, rate: Rate) -> Facts {
   Facts { day: details.day, minutes: details.length(), note: details.note, rate }
 }

@@ -1,6 +1,7 @@
 // These scenes call the server directly, as anyone could.
+import tasks
 import server/scenarios { anonymous, kill, start }
-import ./cast { hired, lasting, logged, logging, open_salon, records }
+import ./cast { agreed, changing, confirming, hired, lasting, logged, logging, open_salon, records }
 import ./main { play }
 import ./terms { february, march, terms_of }
 import ./people
@@ -88,5 +89,88 @@ test "an entry is saved once, through crashes, lost replies and a restart" {
     start([])
     _ = same_call.send(logging(ann, sam, an_hour))
     expect records(sam, ann, sam).size == 1
+  })
+}
+
+test "only the other person confirms or questions, and only the author edits or deletes" {
+  play(() => {
+    (owner, ann, sam) = open_salon()
+    tess = hired("Tess", :stylist)
+    (author, reviewer) = if each(true, false) { (copy ann, copy sam) } else { (copy sam, copy ann) }
+    record = logged(author, reviewer, an_hour)
+    (deleting, editing) =
+      (Server.entries.delete(Seen.of(record)), changing(record, lasting(5, march(1))))
+    questioning = Server.entries.question(Seen.of(record), "Was it?")
+
+    for call in [confirming(record), copy questioning] {
+      expect author.client.send(call) fails e and e.message.contains("Only the other person")
+      expect owner.client.send(call) fails e and e.kind is :forbidden
+      expect tess.client.send(call) fails e and e.kind is :not_found
+    }
+
+    for other in [copy reviewer, owner] {
+      expect other.client.send(deleting) fails e and e.message.contains("Only the person who")
+      expect other.client.send(editing) fails e and e.kind is :forbidden
+    }
+
+    expect tess.client.send(deleting) fails e and e.kind is :not_found
+    expect tess.client.send(editing) fails e and e.kind is :not_found
+    expect records(ann, ann, sam) == [copy record]
+
+    author.client.send(deleting)
+    expect reviewer.client.send(confirming(record)) fails e and e.message.contains("deleted")
+  })
+}
+
+test "any edit removes a confirmation, but saving an entry as it was doesn't" {
+  play(() => {
+    (_, ann, sam) = open_salon()
+    agreed(ann, sam, an_hour)
+    record = copy records(ann, ann, sam)[0]
+    _ = ann.client.send(changing(record, an_hour))
+    expect records(ann, ann, sam)[0].status is :confirmed
+
+    edited = each(lasting(61, march(1)), lasting(60, february(28)), lasting(60, march(1), "Towels"))
+    _ = ann.client.send(changing(record, edited))
+    expect records(ann, ann, sam)[0].status is :waiting
+  })
+}
+
+test "a question can end in a confirmation, which can't be taken back" {
+  play(() => {
+    (_, ann, sam) = open_salon()
+    sam.client.send(Server.entries.question(Seen.of(logged(ann, sam, an_hour)), "Was it?"))
+    expect records(ann, ann, sam)[0].status == :questioned("Was it?")
+    sam.client.send(confirming(records(sam, ann, sam)[0]))
+    taking_back = Server.entries.question(Seen.of(records(sam, ann, sam)[0]), "No, it wasn't.")
+    expect sam.client.send(taking_back) fails e and e.message.contains("confirmed that already")
+  })
+}
+
+test "none of a batch is confirmed if one has changed since it was seen" {
+  play(() => {
+    (_, ann, sam) = open_salon()
+    seen: List<Record> = [logged(ann, sam, an_hour), logged(ann, sam, an_hour)]
+    _ = ann.client.send(changing(seen[1], lasting(600, march(1))))
+    expect sam.client.send(Server.entries.confirm(Seen.of(seen))) fails e
+      and e.code == "changed_elsewhere"
+    expect ann.client.send(Server.entries.delete(Seen.of(seen[1]))) fails e
+      and e.code == "changed_elsewhere"
+    expect records(sam, ann, sam).count(it => it.status is :waiting) == 2
+  })
+}
+
+test "if an edit and a confirmation race, the edited entry ends up unconfirmed" {
+  set_time_limit(2m)
+  play(() => {
+    (_, ann, sam) = open_salon()
+    record = logged(ann, sam, an_hour)
+    _ = simulate(only: [], () => tasks.map_index(2, i => {
+      if i == 0 { return sam.client.post_call(confirming(record)) }
+      ann.client.post_call(changing(record, lasting(600, march(1))))
+    }))
+
+    after = copy records(sam, ann, sam)[0]
+    expect after.details.hours == 10 and after.status is :waiting
   })
 }
