@@ -28,3 +28,15 @@ h2 { font-size: 1.25rem; font-weight: 500 }
 .sign-in-again[open] { display: grid; gap: 1rem }
 .sign-in-again > .row { order: -1 }
 .sign-in-again::backdrop { background: var(--background) }
+
+/* Terms */
+.promise { padding: 2rem; border-radius: var(--radius); background: var(--tint); border: 1px solid var(--border) }
+.promise h2 { font-size: clamp(1.4rem, 3.5vw, 1.9rem); color: var(--primary-text); margin-bottom: 0.5rem }
+.first-terms { max-width: 30rem }
+.steps { display: grid; gap: 1.25rem; list-style: none; counter-reset: step }
+.steps li { position: relative; padding-inline-start: 3rem; color: var(--muted-foreground); counter-increment: step }
+.steps strong { display: block; color: var(--foreground) }
+.steps li::before {
+  content: counter(step); position: absolute; inset-inline-start: 0; display: grid; place-items: center;
+  width: 2.1rem; height: 2.1rem; border-radius: 50%; background: var(--tint); color: var(--primary-text); font-weight: 600;
+}

@@ -3,13 +3,16 @@ import calls { Edit }
 import time { Date }
 import server/backend { Staff, Tx, User }
 import ./state { State }
-import ./terms { DatedTerms, Terms }
+import ./terms { DatedTerms, Rate, Terms }
 
-pub data Period { since: Date, terms: Terms }
+pub data Period { since: Date, terms: Terms, rate: Rate }
 
 // The terms that are in force come first. It's empty until the owner has set any.
 export query history(_user: User, db: State) -> List<Period> {
-  db.terms.all().reversed().values().map(it => Period { since: it.since, terms: it.terms })
+  db.terms.all()
+    .reversed()
+    .values()
+    .map(it => Period { since: it.since, terms: it.terms, rate: it.terms.rate() })
 }
 
 export mutation set_first_terms(_owner: Staff, edit db: State, edit tx: Tx, first: Terms) {

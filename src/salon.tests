@@ -1,3 +1,4 @@
+import test_tabs { css }
 import server/scenarios
 import ./account { signed_in }
 import ./main { play }
@@ -21,5 +22,34 @@ test "only the owner sets the terms, and everyone can read them" {
 
     from_old_screen = Server.salon.change_terms(Edit.of(terms_of(10.0), terms_of(12.0)))
     expect owner.send(from_old_screen) fails e and e.code == "changed_elsewhere"
+  })
+}
+
+test "the owner sets and changes the terms, and an apprentice only reads them" with test_tabs {
+  play(() => {
+    ann = invited("ann").0.open_tab("/terms")
+    expect ann.has_text(css(".empty"), "hasn't set the terms yet")
+
+    tab = signed_in("owner").open_tab("/terms")
+    tab.type("The salon's time zone", "Atlantis")
+    tab.click("Set the terms")
+    expect tab.is_visible("Choose a time zone such as America/Chicago.")
+    tab.type("The salon's time zone", "Europe/London")
+    tab.click("Set the terms")
+
+    tab.type("Hours that earn one lesson", "0")
+    tab.click("Save terms")
+    expect tab.is_visible("Choose from 0.5 to 500 hours.")
+    tab.type("Hours that earn one lesson", "7.5")
+    tab.type("Days before a lesson is overdue", "7")
+    tab.click("Save terms")
+
+    ann.reload()
+    expect ann.is_visible("7 h 30 min of assisting earns one lesson.")
+    expect ann.texts(css(".history li")) == [
+      "7 h 30 min a lesson, due in 7 days From Mar 1, 2027",
+      "10 h a lesson, due in 14 days From Mar 1, 2027",
+    ]
+    expect not ann.is_visible("Save terms")
   })
 }
