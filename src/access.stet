@@ -16,6 +16,13 @@ pub fn may_read(user: User, pair: Pair) -> Bool {
   pair.has(user.id) or roles.with_rank(user.role) is :owner
 }
 
+pub fn check_pair(db: State, user: User, pair: Pair) {
+  exists = db.names.has(pair.apprentice_id) and db.names.has(pair.stylist_id)
+  if not (exists and may_read(user, pair)) {
+    fail calls.not_found("That log doesn't exist, or is between two other people.")
+  }
+}
+
 // Returns none both for an entry that's someone else's and for one that doesn't exist.
 pub fn readable(db: State, user: User, id: Str) -> Entry? {
   claim if result is some(shown) {

@@ -4,14 +4,21 @@ import time { Date }
 import server/backend { User }
 import server/members { Members }
 import ./access { PairLog }
-import ./entry { Entry, Kind, Minutes, Note, Status }
+import ./entry { Entry, Kind, Minutes, Note, Pair, Status }
 import ./state { State }
 
 pub data Person { key id: Text, name: Text }
 
 pub fn Person.new(db: State, id: Str) -> Person { Person { id, name: db.name_of(id) } }
 
-pub fn has_left(accounts: Members, id: Str) -> Bool { accounts.get(id)?.disabled else true }
+// The name of someone in the pair who can no longer sign in.
+pub fn who_left(db: State, accounts: Members, pair: Pair) -> Text? {
+  for id in [pair.apprentice_id, pair.stylist_id] {
+    if accounts.get(id)?.disabled else true { return db.name_of(id) }
+  }
+
+  none
+}
 
 pub type Count = Int where 0 <= it <= 999, "Enter a whole number from 0 to 999."
 

@@ -8,6 +8,7 @@ import server/store
 import ./entry { Entry, Pair }
 import ./entry_rules { Change }
 import ./roles { Role }
+import ./standing { Today }
 import ./terms { DatedTerms, Terms }
 
 // A form shows the message that follows each `where`.
@@ -44,6 +45,15 @@ pub fn State.current_terms(self) -> Terms? { @terms.all().values().last()?.terms
 
 // The date at the salon, which isn't known until there are terms.
 pub fn State.date_at(self, now: Moment) -> Date? { (try @current_terms()).date_at(now) }
+
+pub fn State.today(self, now: Moment) -> Today? {
+  current = try @current_terms()
+  Today {
+    date: try current.date_at(now),
+    rate: current.rate(),
+    days_to_teach: current.days_to_teach,
+  }
+}
 
 pub fn State.add_entry(edit self, id: Str, take saved: Entry) {
   @entries.insert(id, Private(log_keeper, saved))

@@ -1,0 +1,58 @@
+// How things stand between an apprentice and a stylist.
+import calls
+import server/backend { Now, User }
+import server/members { Members }
+import ./access { PairLog }
+import ./entry { Pair }
+import ./ledger { Ledger }
+import ./shown { Person }
+import ./standing { Lesson, Today, Wait }
+import ./state { database, State }
+
+pub data Summary {
+  apprentice: Person,
+  stylist: Person,
+  who_left: Text?,
+  owed: List<Wait>,
+  taught: Int,
+  taught_ahead: Int,
+  minutes_helped: Int,
+  leftover: Int,
+  rate: Int,
+  unconfirmed: Int,
+}
+
+pub fn Summary.new(
+  db: State,
+  accounts: Members,
+  today: Today,
+  pair: Pair,
+  log: PairLog,
+) -> Summary {
+  book = Ledger(log.values())
+  Summary {
+    apprentice: Person(db, pair.apprentice_id),
+    stylist: Person(db, pair.stylist_id),
+    who_left: shown.who_left(db, accounts, pair),
+    owed: standing.owed(book, today),
+    taught: book.taught.size,
+    taught_ahead: book.taught_ahead(),
+    minutes_helped: book.earned.minutes(),
+    leftover: book.earned.leftover,
+    rate: today.rate,
+    unconfirmed: log.count((_, logged) => logged.status is not :confirmed),
+  }
+}
+
+pub data Story { summary: Summary, lessons: List<Lesson> }
+
+export query one(user: User, now: Now, apprentice_id: Text, stylist_id: Text) -> Story {
+  (db, pair) = (database.state(), Pair { apprentice_id, stylist_id })
+  access.check_pair(db, user, pair)
+  today = db.today(now) else fail calls.not_found()
+  log = access.log_of(db, user, pair)
+  Story {
+    summary: Summary(db, database.members(), today, pair, log),
+    lessons: standing.lessons(Ledger(log.values()), today),
+  }
+}

@@ -1,0 +1,65 @@
+// A ledger as it stands on a given day: what's owed, since when, and what's overdue.
+import time { Date }
+import ./ledger { Ledger, days_between }
+import ./terms { DaysToTeach, Rate }
+
+// The date at the salon, and the terms that are in force.
+pub data Today { date: Date, rate: Rate, days_to_teach: DaysToTeach }
+
+// How long a lesson has been owed.
+pub data Wait { since: Date, days: Int, is_overdue: Bool }
+
+fn Today.wait_since(self, since: Date) -> Wait {
+  days = max(0, days_between(since, @date))
+  Wait { since, days, is_overdue: days > @days_to_teach }
+}
+
+// The lessons that are owed, oldest first.
+pub fn owed(book: Ledger, today: Today) -> List<Wait> {
+  // A lesson is overdue from the day after its last allowed day, and no sooner.
+  claim every wait in result {
+    wait.is_overdue == (today.date.day_number() > wait.since.day_number() + today.days_to_teach)
+  }
+
+  book.owed_since().map(since => today.wait_since(since))
+}
+
+pub type Outcome = taught | taught_ahead | owed | overdue
+
+// A pair's lessons are numbered from 1.
+pub data Lesson {
+  number: Int,
+  outcome: Outcome,
+  earned_on: Date? = none,
+  taught_on: Date? = none,
+  days_waited: Int = 0,
+  topic: Text = "",
+}
+
+// Every lesson that's been earned or taught, oldest first.
+pub fn lessons(book: Ledger, today: Today) -> List<Lesson> {
+  var all = List<Lesson>()
+  for i, taught in book.taught {
+    earned_on = book.earned.lessons.get(i)?.day
+    all.push(Lesson {
+      number: i + 1,
+      outcome: if earned_on is none { :taught_ahead } else { :taught },
+      earned_on,
+      taught_on: taught.day,
+      days_waited: max(0, days_between(earned_on else taught.day, taught.day)),
+      topic: taught.note,
+    })
+  }
+
+  for wait in owed(book, today) {
+    outcome: Outcome = if wait.is_overdue { :overdue } else { :owed }
+    all.push(Lesson {
+      number: all.size + 1,
+      outcome,
+      earned_on: wait.since,
+      days_waited: wait.days,
+    })
+  }
+
+  all
+}

@@ -1,0 +1,30 @@
+import ./entry { help, lesson }
+import ./terms { march }
+
+const march_20 = Today { date: march(20), rate: 600, days_to_teach: 14 }
+
+test "a lesson is overdue on its fifteenth day, and one that's taught stops waiting" {
+  book = Ledger([
+    help(march(1), 600), help(march(5), 600), help(march(6), 600), lesson(march(9), "Curls"),
+  ])
+  expect lessons(book, march_20) == [
+    Lesson {
+      number: 1,
+      outcome: :taught,
+      earned_on: march(1),
+      taught_on: march(9),
+      days_waited: 8,
+      topic: "Curls",
+    },
+    Lesson { number: 2, outcome: :overdue, earned_on: march(5), days_waited: 15 },
+    Lesson { number: 3, outcome: :owed, earned_on: march(6), days_waited: 14 },
+  ]
+}
+
+test "nobody waited for a lesson that was taught before it was earned" {
+  book = Ledger([lesson(march(2)), lesson(march(1)), help(march(5), 600)])
+  expect lessons(book, march_20) == [
+    Lesson { number: 1, outcome: :taught, earned_on: march(5), taught_on: march(1) },
+    Lesson { number: 2, outcome: :taught_ahead, taught_on: march(2) },
+  ]
+}
