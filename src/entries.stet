@@ -2,6 +2,7 @@
 import calls { Edit, Seen }
 import time { Date }
 import server/backend { Tx, User }
+import server/private_rows
 import ./access
 import ./entry { Entry, Facts, Kind, Pair, Reason }
 import ./partners
@@ -73,9 +74,27 @@ export mutation delete(user: User, edit db: State, seen: Seen<Record>) {
 
 // Confirms all of these, or none if any has changed since it was seen.
 export mutation confirm(user: User, edit db: State, seen: Seen<List<Record>>) {
-  batch = seen.value.map(record => (record.id, access.entry_for(db, user, record.id, :review)))
-  seen.check_unchanged(batch.map(((id, saved)) => Record(id, saved)))
-  for (id, saved) in batch { db.put_entry(id, Entry { ..saved, status: :confirmed }) }
+  current = seen.value.map(it => Record(it.id, access.entry_for(db, user, it.id, :review)))
+  seen.check_unchanged(current)
+
+  spec start = db
+  for record in current {
+    invariant every id: Text { is_kept_or_confirmed(start, db, id, user.id) }
+
+    saved = access.entry_for(db, user, record.id, :review)
+    db.put_entry(record.id, Entry { ..saved, status: :confirmed })
+  }
+}
+
+// What the proof of `State.rules` needs to know about each entry, partway through a batch.
+spec fn is_kept_or_confirmed(before: State, after: State, id: Text, user_id: Text) -> Bool {
+  reader = private_rows.read_as(state.log_keeper)
+  now = state.opened(after.entries.row(id), reader)
+  was = state.opened(before.entries.row(id), reader) else return now is none
+  now == was
+    or (was.reviewer_id() == user_id
+      and was.author_id() != user_id
+      and now == Entry { ..was, status: :confirmed })
 }
 
 export mutation question(user: User, edit db: State, seen: Seen<Record>, reason: Reason) {
