@@ -6,6 +6,8 @@
   --radius: 0.75rem;
   --font-heading: "Iowan Old Style", "Palatino Linotype", Palatino, Georgia, serif;
   --tint: color-mix(in oklab, var(--primary) 8%, var(--card));
+  --late: light-dark(#a32117, #ffb4a8);
+  --late-tint: light-dark(#fde3de, #52211c);
 }
 
 h1 { font-size: clamp(1.7rem, 4vw, 2.3rem); font-weight: 500; overflow-wrap: anywhere }
@@ -40,3 +42,10 @@ h2 { font-size: 1.25rem; font-weight: 500 }
   content: counter(step); position: absolute; inset-inline-start: 0; display: grid; place-items: center;
   width: 2.1rem; height: 2.1rem; border-radius: 50%; background: var(--tint); color: var(--primary-text); font-weight: 600;
 }
+
+/* A pair */
+.balance { align-self: stretch; justify-content: center; padding-block: 1.5rem }
+.totals { display: grid; grid-template-columns: 1fr; gap: 0.4rem; margin: 0 }
+.totals > div { display: flex; justify-content: space-between }
+.totals dt { color: var(--muted-foreground) }
+.totals dd { margin: 0; font-weight: 600 }

@@ -1,6 +1,7 @@
 import calls { Edit }
+import test_tabs { css }
 import server/scenarios { wait }
-import ./cast { Actor, agreed, changing, confirming, hired, lasting, open_salon, records }
+import ./cast { Actor, agreed, changing, confirming, hired, lasting, logged, open_salon, records }
 import ./main { play }
 import ./terms { february, march, terms_of }
 import ./salon
@@ -41,5 +42,29 @@ test "a new rate applies from its day on, and leaves what's been logged alone" {
     after = summary(ann, ann, sam)
     expect after.owed.map(it => it.since) == [march(1), march(2)]
     expect (after.leftover, after.rate) == (600, 900)
+  })
+}
+
+test "a pair's screen shows what's owed, since when, and which lesson settled which"
+    with test_tabs {
+  play(() => {
+    (_, ann, sam) = open_salon()
+    agreed(ann, sam, lasting(650, february(20)))
+    agreed(ann, sam, lasting(700, february(1)))
+    agreed(ann, sam, lasting(600, february(10)))
+    agreed(sam, ann, lasting(45, february(25), "Round brush"))
+    _ = (logged(ann, sam, lasting(500, february(26))), logged(sam, ann, lasting(45, february(27))))
+
+    tab = ann.client.open_tab("/pairs/{ann.id}/{sam.id}")
+    expect tab.is_visible("Sam owes 2 lessons") and tab.is_visible("Since Feb 10, 2027 · 19 days")
+    expect tab.texts(css(".ticket")) == ["Feb 10 Overdue", "Feb 20 Owed"]
+    expect tab.texts(css(".toward span")) == ["2 h 30 min toward the next", "7 h 30 min to go"]
+    expect (tab.attribute(css(".comb div"), "style") else "").contains("25%")
+    expect tab.texts(css(".totals dd")) == ["32 h 30 min", "1", "2"]
+    expect tab.texts(css("tbody tr")) == [
+      "No. 3 Owed Feb 20, 2027 9 days",
+      "No. 2 Overdue Feb 10, 2027 19 days",
+      "No. 1 Taught Feb 1, 2027 Feb 25, 2027 Round brush 24 days",
+    ]
   })
 }

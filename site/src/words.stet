@@ -1,6 +1,7 @@
 // How lengths, days and counts are put into words.
 import locale
 import time { Date }
+import ../../src/standing { Wait }
 
 pub fn length(minutes: Int) -> Text {
   match (minutes / 60, minutes % 60) {
@@ -15,3 +16,11 @@ expect [0, 45, 60, 135].map(length) == ["0 min", "45 min", "1 h", "2 h 15 min"]
 pub fn date(day: Date) -> Text { locale.date(day) }
 pub fn days(count: Int) -> Text { count.with_noun("day", "days") }
 pub fn lessons(count: Int) -> Text { count.with_noun("lesson", "lessons") }
+
+pub fn since(wait: Wait) -> Text {
+  if wait.days == 0 { "Since today" } else { "Since {date(wait.since)} · {days(wait.days)}" }
+}
+
+pub fn all_square(taught_ahead: Int) -> Text {
+  if taught_ahead == 0 { "All square" } else { "{lessons(taught_ahead)} taught ahead" }
+}

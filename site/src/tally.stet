@@ -1,0 +1,38 @@
+// The drawings of how a pair stands: a ticket for each lesson owed, and a comb that fills up.
+import locale
+import ../../src/pairs { Summary }
+import ../../src/standing { Wait }
+import ./words
+
+const most_tickets = 6
+
+pub view Tickets(owed: List<Wait>) {
+  <ul class="tickets" aria-label="Lessons owed, oldest first">
+    for i, wait in owed[..min(owed.size, most_tickets)] key i {
+      <li class="ticket" class.late={wait.is_overdue}>
+        <strong>{locale.date(wait.since, :month_and_day)}</strong>
+        <small>
+          if wait.is_overdue { "Overdue" } else { "Owed" }
+        </small>
+      </li>
+    }
+    if owed.size > most_tickets { <li class="muted">"and {owed.size - most_tickets} more"</li> }
+  </ul>
+}
+
+pub view Comb(summary: Summary) {
+  live to_go = summary.rate - summary.leftover
+
+  <div class="toward">
+    <div class="comb" aria-hidden="true">
+      <div style.width="{min(100, summary.leftover * 100 / summary.rate)}%"></div>
+    </div>
+    <p>
+      <span>"{words.length(summary.leftover)} toward the next"</span>
+      // There can be minutes to spare if the owner has just lowered the rate.
+      <span>
+        if @to_go > 0 { "{words.length(@to_go)} to go" } else { "Any more help earns it" }
+      </span>
+    </p>
+  </div>
+}
