@@ -49,3 +49,21 @@ h2 { font-size: 1.25rem; font-weight: 500 }
 .totals > div { display: flex; justify-content: space-between }
 .totals dt { color: var(--muted-foreground) }
 .totals dd { margin: 0; font-weight: 600 }
+
+/* Entries */
+.entries > li { flex-wrap: wrap }
+.entry { flex: 1 1 13rem; min-width: 0; overflow-wrap: anywhere }
+.entry-actions { display: flex; align-items: center; gap: 0.25rem; margin-inline-start: auto }
+.entry-actions > .status { margin-inline-end: 0.5rem; font-size: 0.85rem }
+.kind { display: grid; flex: none; place-items: center; width: 2.4rem; height: 2.4rem; border-radius: 50%; background: var(--muted); color: var(--muted-foreground) }
+.kind.lesson { background: var(--primary); color: var(--primary-foreground) }
+.question { margin-top: 0.4rem; padding-inline-start: 0.6rem; border-inline-start: 2px solid var(--late); font-size: 0.9rem }
+
+.entry-dialog { width: 32rem }
+.when { display: grid; grid-template-columns: minmax(9.5rem, 2fr) 1fr 1fr; gap: 0.75rem; align-items: start }
+.when input { width: 100%; min-width: 0 }
+.chips { display: flex; flex-wrap: wrap; gap: 0.4rem }
+.partner { position: relative; display: flex; align-items: center; gap: 0.5rem; padding: 0.25rem 0.9rem 0.25rem 0.25rem; border: 1px solid var(--border); border-radius: 2rem; cursor: pointer }
+.partner input { position: absolute; inset: 0; width: 100%; height: 100%; margin: 0; opacity: 0 }
+.partner:has(:checked) { border-color: var(--primary); background: var(--primary); color: var(--primary-foreground) }
+.partner:has(:focus-visible) { outline: 2px solid var(--ring); outline-offset: 2px }

@@ -13,7 +13,7 @@ test "each route keeps users apart" with scenarios {
   access_test.run(play, set_up_users, [
     :shared("/_calls/reset/*"),
     :shared("/_calls/salon/history"),
-    :shared("/_calls/partners/list"),  // Colleagues know each other's names.
+    :shared("/_calls/partners/choices"),  // Colleagues know each other's names.
   ])
 }
 

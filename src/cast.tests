@@ -32,7 +32,7 @@ pub fn lasting(minutes: Count, day: Date, note: Note = "") -> Details {
 }
 
 pub fn logging(author: Actor, partner: Actor, details: Details) -> ExportCall<Record> {
-  Server.entries.log(author.logs, partner.id, details)
+  Server.entries.log(author.logs, details, partner.id)
 }
 
 pub fn logged(author: Actor, partner: Actor, details: Details) -> Record {

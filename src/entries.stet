@@ -21,8 +21,8 @@ export mutation log(
   edit db: State,
   edit tx: Tx,
   kind: Kind,
-  partner_id: Text,
   details: Details,
+  partner_id: Text,
 ) -> Record {
   role = roles.with_rank(tx.role)
   if (kind is :help) != (role is :apprentice) {

@@ -26,19 +26,23 @@ test "an entry is read by its pair and the owner, and by nobody else" {
   })
 }
 
+fn offered_to(author: cast.Actor) -> List<Text> {
+  (author.client.send(Server.partners.choices())?.partners else []).map(it => it.name)
+}
+
 test "an entry is between an apprentice and a stylist who are both at the salon" {
   play(() => {
     (owner, ann, sam) = open_salon()
     bea = hired("Bea", :apprentice)
-    expect ann.client.send(Server.partners.list()).map(it => it.name) == ["Owner", "Sam"]
-    expect sam.client.send(Server.partners.list()).map(it => it.name) == ["Ann", "Bea"]
+    expect offered_to(ann) == ["Owner", "Sam"]
+    expect offered_to(sam) == ["Ann", "Bea"]
 
     expect logged(ann, ann, an_hour) fails e and e.message.contains("yourself")
     expect logged(ann, bea, an_hour) fails e and e.message.contains("can't log this with them")
     expect logged(sam, owner, an_hour) fails e and e.message.contains("can't log this with them")
-    expect ann.client.send(Server.entries.log(:lesson, sam.id, an_hour)) fails e
+    expect ann.client.send(Server.entries.log(:lesson, an_hour, sam.id)) fails e
       and e.kind is :forbidden
-    expect sam.client.send(Server.entries.log(:help, ann.id, an_hour)) fails e
+    expect sam.client.send(Server.entries.log(:help, an_hour, ann.id)) fails e
       and e.kind is :forbidden
 
     owner.client.send(Server.people.set_disabled(sam.id, true))

@@ -61,6 +61,7 @@ test "a pair's screen shows what's owed, since when, and which lesson settled wh
     expect tab.texts(css(".toward span")) == ["2 h 30 min toward the next", "7 h 30 min to go"]
     expect (tab.attribute(css(".comb div"), "style") else "").contains("25%")
     expect tab.texts(css(".totals dd")) == ["32 h 30 min", "1", "2"]
+    tab.click("Lessons")
     expect tab.texts(css("tbody tr")) == [
       "No. 3 Owed Feb 20, 2027 9 days",
       "No. 2 Overdue Feb 10, 2027 19 days",

@@ -1,17 +1,26 @@
 // Whom a person can log an entry with.
-import server/backend { User }
+import time { Date }
+import server/backend { Now, User }
 import server/members { Member }
+import ./entry { Kind }
 import ./roles { Role }
 import ./shown { Person }
 import ./state { database, State }
 
-export query list(user: User) -> List<Person> {
+// What the form for a new entry offers this person.
+pub data Choices { own_id: Text, kind: Kind, today: Date, partners: List<Person> }
+
+// Nothing can be logged until there are terms, so this is none until then.
+export query choices(user: User, now: Now) -> Choices? {
   (db, role) = (database.state(), roles.with_rank(user.role))
-  database.members()
-    .list().items
-    .filter(other => is_partner(db, user.id, role, other))
-    .map(other => Person(db, other.id))
-    .sorted_by(person => person.name[..])
+  everyone = database.members().list().items
+  partners = everyone.filter(other => is_partner(db, user.id, role, other))
+  Choices {
+    own_id: user.id,
+    kind: if role is :apprentice { :help } else { :lesson },
+    today: try db.date_at(now),
+    partners: partners.map(other => Person(db, other.id)).sorted_by(person => person.name[..]),
+  }
 }
 
 pub fn is_partner(db: State, own_id: Str, role: Role, other: Member) -> Bool {

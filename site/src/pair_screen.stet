@@ -1,17 +1,34 @@
 // Everything between one apprentice and one stylist.
+import extra/data_table/pagination
+import widgets/tabs
+import ../../src/entries
 import ../../src/pairs { Summary }
+import ../../src/partners { Choices }
+import ../../src/shown { Listed }
+import ./entry_forms { LogButton }
+import ./entry_list { EntryList }
 import ./layout { Shell }
 import ./lesson_table { LessonTable }
 import ./tally { Comb, Tickets }
 import ./words
+
+table Part | title: Str {
+  log      | "Log"
+  lessons  | "Lessons"
+}
+
+const page_size = 20
 
 view PairScreen(
   apprentice_id: Text,
   stylist_id: Text,
 ) at "/pairs/{apprentice_id}/{stylist_id}" in Shell {
   live story = await Server.pairs.one(apprentice_id, stylist_id)
+  live log = await Server.entries.of_pair(apprentice_id, stylist_id)
+  live choices = await Server.partners.choices()
   live summary = @story.summary
   live names = "{@summary.apprentice.name} & {@summary.stylist.name}"
+  var part = Part.log
 
   <title>{@names}</title>
   <header>
@@ -19,13 +36,51 @@ view PairScreen(
       <h1>{@names}</h1>
       <p>"Only what both have agreed on is counted."</p>
     </hgroup>
+    if @choices is some(choices) { <LogButton choices={within_pair(choices, @summary)}/> }
   </header>
   if @summary.who_left is some(name) { <p class="alert warning">"{name} has left the salon."</p> }
   <div class="with-aside">
     <Balance summary={@summary}/>
     <Totals summary={@summary}/>
   </div>
-  <LessonTable lessons={@story.lessons}/>
+  <tabs.Tabs
+    id="parts"
+    aria-label="History"
+    items={Part.all}
+    selected={@part}
+    on.select={@part = value}
+  >
+    view label(tab) { {tab.title} }
+  </tabs.Tabs>
+  <tabs.Panel id="parts" class="stack">
+    match @part {
+      :log => <PagedLog log={@log}/>
+      :lessons => <LessonTable lessons={@story.lessons}/>
+    }
+  </tabs.Panel>
+}
+
+// Keeps only the partner with whom a new entry would land in this pair's log.
+fn within_pair(choices: Choices, summary: Summary) -> Choices {
+  ids = (summary.apprentice.id, summary.stylist.id)
+  (author_id, partner_id) = if choices.kind is :help { ids } else { (ids.1, ids.0) }
+  offered = choices.partners.filter(it => choices.own_id == author_id and it.id == partner_id)
+  Choices { ..choices, partners: offered }
+}
+
+view PagedLog(log: List<Listed>) {
+  var chosen = 1
+  live page_count = max(1, log.size.ceil_div(page_size))
+  live page = @chosen.clamp(1, @page_count)
+
+  if log.is_empty() {
+    <p class="empty">"Nothing has been logged yet."</p>
+  } else {
+    <EntryList rows={log[(@page - 1) * page_size..min(log.size, @page * page_size)]}/>
+  }
+  if @page_count > 1 {
+    <pagination.Pagination page={@page} page_count={@page_count} on.change={@chosen = value}/>
+  }
 }
 
 view Balance(summary: Summary) {

@@ -1,0 +1,131 @@
+// The dialogs for logging an entry and for editing one.
+import avatar { Avatar }
+import editing { Draft }
+import icons { Icon }
+import widgets/dialog
+import widgets/toasts
+import ../../src/entries
+import ../../src/entry { Kind }
+import ../../src/partners { Choices }
+import ../../src/shown { Details, Listed }
+import ./layout { Field }
+
+const usual_help: List<Text> = ["Shampooing", "Sweeping up", "Towels", "Holding sections"]
+const usual_topics: List<Text> = ["Sectioning", "Round brush", "Volume", "Curls and waves"]
+
+fn log_title(kind: Kind) -> Str {
+  if kind is :help { "Log help" } else { "Log a lesson" }
+}
+
+pub view LogButton(choices: Choices) {
+  var is_open = false
+
+  if not choices.partners.is_empty() {
+    <button class="primary" on.click={@is_open = true}>
+      <Icon name={icons.plus}/>{log_title(choices.kind)}
+    </button>
+  }
+  if @is_open {
+    <LogDialog choices={choices} on.close={@is_open = false}/>
+  }
+}
+
+view LogDialog(choices: Choices, on.close) {
+  var draft = Draft<Details>.blank().preset((edit suggested) => suggested.day.set(choices.today))
+
+  <dialog.Dialog class="entry-dialog" aria-label="New entry" on.close={on.close()}>
+    <form
+      edits={edit @draft}
+      key={1}
+      on.submit={
+        _ = await Server.entries.log(choices.kind, form)
+        toasts.show("Logged. It will count once they confirm it.", kind: :success)
+        on.close()
+      }
+    >
+      <h2>{log_title(choices.kind)}</h2>
+      <PartnerPicker choices={choices}/>
+      <EntryFields kind={choices.kind} draft={edit @draft}/>
+      <footer>
+        <button type="button" on.click={on.close()}>"Cancel"</button>
+        <button class="primary">"Log it"</button>
+      </footer>
+    </form>
+  </dialog.Dialog>
+}
+
+view PartnerPicker(choices: Choices) {
+  <fieldset name="partner_id">
+    <legend>
+      if choices.kind is :help { "Who did you help?" } else { "Who did you teach?" }
+    </legend>
+    <div class="chips">
+      for partner in choices.partners {
+        <label class="partner">
+          <input
+            type="radio"
+            name="partner_id"
+            aria-label={partner.name}
+            value={partner.id}
+            checked={choices.partners.size == 1}
+            required
+          />
+          <Avatar name={partner.name}/>
+          {partner.name}
+        </label>
+      }
+    </div>
+  </fieldset>
+}
+
+pub view EditDialog(listed: Listed, on.close) {
+  live record = listed.record
+  var draft = Draft.of(listed.record.details)
+
+  <dialog.Dialog class="entry-dialog" aria-label="Edit entry" on.close={on.close()}>
+    <form
+      edits={edit @draft}
+      key={@record.id}
+      on.submit={
+        await Server.entries.change(@record.id, form)
+        on.close()
+      }
+    >
+      <h2>"Edit your entry with {listed.reviewer.name}"</h2>
+      match @record.status {
+        :confirmed => <p class="alert warning">
+          "If you change this, it stops counting until {listed.reviewer.name} confirms it again."
+        </p>
+        :questioned(reason) => <p class="alert warning">"{listed.reviewer.name}: “{reason}”"</p>
+        :waiting => {}
+      }
+      <EntryFields kind={@record.kind} draft={edit @draft}/>
+      <footer>
+        <button type="button" on.click={on.close()}>"Cancel"</button>
+        <button class="primary">"Save"</button>
+      </footer>
+    </form>
+  </dialog.Dialog>
+}
+
+view EntryFields(kind: Kind, edit draft: Draft<Details>) {
+  live suggestions = if kind is :help { usual_help } else { usual_topics }
+
+  <div class="when">
+    <Field label="Day" type="date" value={edit @draft.day} required/>
+    <Field label="Hours" inputmode="numeric" placeholder="0" value={edit @draft.hours}/>
+    <Field label="Minutes" inputmode="numeric" placeholder="0" value={edit @draft.minutes}/>
+  </div>
+  <Field
+    label={if kind is :help { "What you did" } else { "What you taught" }}
+    placeholder="Optional"
+    value={edit @draft.note}
+  />
+  <div class="chips">
+    for suggestion in @suggestions {
+      <button type="button" class="small" on.click={@draft.note.set(suggestion)}>
+        {suggestion}
+      </button>
+    }
+  </div>
+}
