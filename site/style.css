@@ -67,3 +67,13 @@ h2 { font-size: 1.25rem; font-weight: 500 }
 .partner input { position: absolute; inset: 0; width: 100%; height: 100%; margin: 0; opacity: 0 }
 .partner:has(:checked) { border-color: var(--primary); background: var(--primary); color: var(--primary-foreground) }
 .partner:has(:focus-visible) { outline: 2px solid var(--ring); outline-offset: 2px }
+
+/* Today */
+main.flow > section { border-top: 0; padding-top: 0 }
+.cards { display: grid; grid-template-columns: repeat(auto-fill, minmax(min(100%, 19rem), 1fr)); gap: 1rem; padding: 0; list-style: none }
+.cards > li { position: relative; display: flex; flex-direction: column; gap: 1rem; margin: 0; overflow-wrap: anywhere }
+.pair-card:hover { border-color: var(--primary) }
+.pair-card a { color: inherit; font-weight: 600; text-decoration: none }
+.pair-card a::after { content: ""; position: absolute; inset: 0; z-index: 1 }
+.pair-card h3 { font-size: 1.45rem; font-weight: 500 }
+.pair-card .toward { margin-top: auto }

@@ -41,6 +41,10 @@ pub fn log_of(db: State, user: User, pair: Pair) -> PairLog {
   logs.swap_remove(pair) else Map()
 }
 
+pub fn own_logs(db: State, user: User) -> Map<Pair, PairLog> {
+  by_pair(db.entries.all_with_key(it => it.person, user.id).keys(), id => readable(db, user, id))
+}
+
 fn by_pair(ids: [Text], open: fn(Text) -> Entry?) -> Map<Pair, PairLog> {
   var logs = Map<Pair, PairLog>()
   for id in ids {

@@ -44,6 +44,16 @@ pub fn Summary.new(
   }
 }
 
+// Between equal waits, whoever is owed more comes first. So pairs that owe nothing come last.
+pub fn longest_wait_first(summaries: [Summary]) -> List<Summary> {
+  claim is_permutation(result, summaries)
+  claim every i in 1..result.size {
+    (result[i - 1].owed.first()?.days else 0) >= (result[i].owed.first()?.days else 0)
+  }
+
+  summaries.sorted_by(it => (-(it.owed.first()?.days else 0), -it.owed.size))
+}
+
 pub data Story { summary: Summary, lessons: List<Lesson> }
 
 export query one(user: User, now: Now, apprentice_id: Text, stylist_id: Text) -> Story {

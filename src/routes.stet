@@ -4,6 +4,7 @@ import server/http
 import ./account
 import ./account_mail
 import ./entries
+import ./home
 import ./pairs
 import ./partners
 import ./people
@@ -22,6 +23,7 @@ pub fn config() -> http.Config {
 pub fn add(edit router: backend.Router) {
   account.add_routes(edit router)
   entries.add_routes(edit router)
+  home.add_routes(edit router)
   pairs.add_routes(edit router)
   partners.add_routes(edit router)
   people.add_routes(edit router)

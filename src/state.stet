@@ -19,12 +19,14 @@ pub type UserName = Text
 // may look inside each.
 pub const log_keeper = "the log"
 
-pub data EntryIndexes { pair: store.Index<(Text, Text)> }
+pub data EntryIndexes { pair: store.Index<(Text, Text)>, person: store.Index<Text> }
 
 pub EntryIndexes is store.Indexes<Text, Private<Entry>> {
   fn add_keys(edit self, _id: Text, stored: Private<Entry>) {
     Pair { apprentice_id, stylist_id } = stored.read_for_index(@pair).pair
     @pair.add((apprentice_id, stylist_id))
+    @person.add(apprentice_id)
+    @person.add(stylist_id)
   }
 }
 

@@ -1,0 +1,74 @@
+import calls { Seen }
+import test_tabs { css }
+import server/scenarios
+import ./cast { agreed, hired, lasting, logged, open_salon }
+import ./entries
+import ./main { play }
+import ./terms { february }
+
+with scenarios
+
+test "each person sees their own pairs, with the longest wait first" with test_tabs {
+  play(() => {
+    (owner, ann, sam) = open_salon()
+    (bea, tess) = (hired("Bea", :apprentice), hired("Tess", :stylist))
+    agreed(owner, ann, lasting(30, february(1)))
+    agreed(ann, sam, lasting(900, february(20)))
+    agreed(ann, sam, lasting(330, february(22)))
+    agreed(ann, tess, lasting(600, february(3)))
+    agreed(bea, sam, lasting(45, february(3)))
+
+    expect ann.client.open_tab("/").texts(css(".pair-card a, .pair-card hgroup")) == [
+      "Tess",
+      "Owes you 1 lesson Since Feb 3, 2027 · 26 days",
+      "Sam",
+      "Owes you 2 lessons Since Feb 20, 2027 · 9 days",
+      "Owner",
+      "No lessons owed 1 lesson taught ahead",
+    ]
+    his = sam.client.open_tab("/")
+    expect his.texts(css(".pair-card a, .pair-card h3"))
+      == ["Ann", "You owe 2 lessons", "Bea", "No lessons owed"]
+    his.click("Bea")
+    expect his.is_visible("Bea & Sam")
+  })
+}
+
+test "an apprentice has to say whom they helped" with test_tabs {
+  play(() => {
+    (_, ann, _) = open_salon()
+    tab = ann.client.open_tab("/")
+    expect tab.has_text(css(".empty"), "Log the time")
+    tab.click("Log help")
+    tab.type("Minutes", "40")
+    tab.click("Log it")
+    expect tab.count(css(".field-error")) == 1
+    tab.click("Sam")
+    tab.click("Log it")
+    expect tab.texts(css("#with-others .entry")) == ["Ann helped Sam for 40 min Mar 1, 2027"]
+  })
+}
+
+test "unconfirmed entries go by whose turn it is, and Confirm all skips a questioned one"
+    with test_tabs {
+  play(() => {
+    (_, ann, sam) = open_salon()
+    _ = (logged(ann, sam, lasting(420, february(3))), logged(ann, sam, lasting(240, february(2))))
+    doubtful = logged(ann, sam, lasting(900, february(4)))
+    sam.client.send(Server.entries.question(Seen.of(doubtful), "Was it?"))
+
+    (hers, his) = (ann.client.open_tab("/"), sam.client.open_tab("/"))
+    waiting: List<Text> = [
+      "Ann helped Sam for 4 h Feb 2, 2027",
+      "Ann helped Sam for 7 h Feb 3, 2027",
+    ]
+    expect his.texts(css("#to-confirm .entry")) == waiting
+    expect hers.texts(css("#with-others .entry")) == waiting
+    expect hers.texts(css("#to-correct .entry"))
+      == ["Ann helped Sam for 15 h Feb 4, 2027 Sam: “Was it?”"]
+
+    his.click("Confirm all 2")
+    expect his.is_visible("You owe 1 lesson") and his.is_visible("1 h toward the next")
+    expect his.texts(css(".entry")) == ["Ann helped Sam for 15 h Feb 4, 2027 Sam: “Was it?”"]
+  })
+}
