@@ -77,3 +77,12 @@ main.flow > section { border-top: 0; padding-top: 0 }
 .pair-card a::after { content: ""; position: absolute; inset: 0; z-index: 1 }
 .pair-card h3 { font-size: 1.45rem; font-weight: 500 }
 .pair-card .toward { margin-top: auto }
+
+/* Waits */
+.late { color: var(--late) }
+.named { flex-wrap: nowrap; font-weight: 600 }
+.wait { display: inline-flex; align-items: center; gap: 0.5rem }
+.wait strong { min-width: 4rem }
+.wait .track { width: clamp(3rem, 14vw, 12rem); border-radius: 1rem; background: var(--muted) }
+.wait .bar { display: block; min-width: 0.5rem; height: 0.5rem; border-radius: inherit; background: var(--primary-text) }
+.wait.late .bar { background: var(--late) }

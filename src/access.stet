@@ -45,6 +45,11 @@ pub fn own_logs(db: State, user: User) -> Map<Pair, PairLog> {
   by_pair(db.entries.all_with_key(it => it.person, user.id).keys(), id => readable(db, user, id))
 }
 
+// For an owner, this is the whole salon's.
+pub fn all_logs(db: State, user: User) -> Map<Pair, PairLog> {
+  by_pair(db.entries.all().keys(), id => readable(db, user, id))
+}
+
 fn by_pair(ids: [Text], open: fn(Text) -> Entry?) -> Map<Pair, PairLog> {
   var logs = Map<Pair, PairLog>()
   for id in ids {

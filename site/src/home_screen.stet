@@ -12,6 +12,7 @@ import ./entry_list { EntryList }
 import ./layout { Shell }
 import ./pair_card { PairCard }
 import ./terms_screen { NoTermsYet }
+import ./waits_screen { SalonGlance }
 
 view HomeScreen() at "/" in Shell {
   live me = await Server.account.me()
@@ -24,6 +25,7 @@ view HomeScreen() at "/" in Shell {
       <hgroup><h1>"Hello, {@me.name}"</h1><p>{locale.date(choices.today, :full)}</p></hgroup>
       <LogButton choices={choices}/>
     </header>
+    if @me.role is :owner { <SalonGlance/> }
     if not @overview.to_confirm.is_empty() { <ToConfirm rows={@overview.to_confirm}/> }
     <Entries id="to-correct" heading="Sent back to you" rows={@overview.to_correct}/>
     <OwnPairs overview={@overview} choices={choices}/>

@@ -36,6 +36,9 @@ pub view Shell(children: view()) in Layout {
       <a class="brand" href="/"><Icon name={icons.scissors}/>"Lessons Owed"</a>
       <nav>
         <a href="/" aria-current={current("")}><Icon name={icons.house}/>"Today"</a>
+        if @me.role is :owner {
+          <a href="/waits" aria-current={current("waits")}><Icon name={icons.hourglass}/>"Waits"</a>
+        }
         <a href="/terms" aria-current={current("terms")}><Icon name={icons.handshake}/>"Terms"</a>
         if @me.role is :owner {
           <a href="/people" aria-current={current("people")}><Icon name={icons.users}/>"People"</a>

@@ -1,0 +1,54 @@
+import test_tabs { css }
+import server/scenarios
+import ./cast { Actor, agreed, hired, lasting, logged, open_salon }
+import ./main { play }
+import ./people
+import ./terms { february }
+
+with scenarios
+
+// Sam owes Ann the most lessons, and owed her the earliest, but Bea has now waited longest.
+// Returns the owner, Ann and Tess.
+fn busy_salon() -> (Actor, Actor, Actor) {
+  (owner, ann, sam) = open_salon()
+  (bea, tess) = (hired("Bea", :apprentice), hired("Tess", :stylist))
+  _ = logged(ann, tess, lasting(600, february(1)))
+  for day in [1, 14, 20, 25] { agreed(ann, sam, lasting(600, february(day))) }
+  agreed(sam, ann, lasting(45, february(26)))
+  agreed(bea, sam, lasting(600, february(15)))
+  for day in [9, 11] { agreed(bea, tess, lasting(600, february(day))) }
+  (owner, ann, tess)
+}
+
+test "the owner's list has the longest waits first, and nobody else gets it" with test_tabs {
+  play(() => {
+    (owner, ann, tess) = busy_salon()
+    tab = owner.client.open_tab("/")
+    expect tab.texts(css(".wait")) == ["20 days", "15 days", "14 days"]
+    expect tab.texts(css(".stats dd")) == ["6", "3", "1", "1"]
+    tab.click("See every pair")
+    expect tab.texts(css("tbody tr")) == [
+      "B Bea Tess Feb 9, 2027 20 days 2 2 0",
+      "A Ann Sam Feb 14, 2027 15 days 3 1 0",
+      "B Bea Sam Feb 15, 2027 14 days 1 0 0",
+      "A Ann Tess Nothing owed 0 0 1",
+    ]
+    expect (tab.attribute(css("tbody tr:nth-child(2) .bar"), "style") else "").contains("75%")
+
+    for other in [ann, tess] {
+      expect not other.client.open_tab("/").is_visible("Waits")
+      expect other.client.send(Server.waiting.longest_first()) fails e and e.kind is :forbidden
+    }
+  })
+}
+
+test "what a stylist owed when they left is kept, and set apart" with test_tabs {
+  play(() => {
+    (owner, _, tess) = busy_salon()
+    owner.client.send(Server.people.set_disabled(tess.id, true))
+    tab = owner.client.open_tab("/waits")
+    expect tab.texts(css("#present .wait")) == ["15 days", "14 days"]
+    expect tab.texts(css("#parted .wait")) == ["20 days"]
+    expect tab.texts(css(".stats dd")) == ["4", "1", "1", "0"]
+  })
+}
