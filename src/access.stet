@@ -3,7 +3,9 @@ import calls
 import server/backend { User }
 import server/private_rows
 import ./entry { Entry, Pair }
+import ./ledger { Ledger }
 import ./roles
+import ./standing { Today, Wait }
 import ./state { State }
 
 // A pair's entries by id, in the order that they were logged.
@@ -48,6 +50,23 @@ pub fn own_logs(db: State, user: User) -> Map<Pair, PairLog> {
 // For an owner, this is the whole salon's.
 pub fn all_logs(db: State, user: User) -> Map<Pair, PairLog> {
   by_pair(db.entries.all().keys(), id => readable(db, user, id))
+}
+
+// This is all that the whole salon may learn from a pair's entries.
+pub fn overdue(db: State, today: Today) -> Map<Pair, List<Wait>> {
+  claim every _, late in result { not late.is_empty() and late.all(wait => wait.is_overdue) }
+
+  reader = private_rows.read_as(state.log_keeper)
+  var board = Map<Pair, List<Wait>>()
+  for pair, log in by_pair(
+    db.entries.all().keys(),
+    id => state.opened(db.entries.get(id), reader),
+  ) {
+    late = standing.owed(Ledger(log.values()), today).filter(wait => wait.is_overdue)
+    if not late.is_empty() { board[pair] = late }
+  }
+
+  board
 }
 
 fn by_pair(ids: [Text], open: fn(Text) -> Entry?) -> Map<Pair, PairLog> {

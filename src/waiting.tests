@@ -1,5 +1,5 @@
 import test_tabs { css }
-import server/scenarios
+import server/scenarios { wait }
 import ./cast { Actor, agreed, hired, lasting, logged, open_salon }
 import ./main { play }
 import ./people
@@ -50,5 +50,28 @@ test "what a stylist owed when they left is kept, and set apart" with test_tabs 
     expect tab.texts(css("#present .wait")) == ["15 days", "14 days"]
     expect tab.texts(css("#parted .wait")) == ["20 days"]
     expect tab.texts(css(".stats dd")) == ["4", "1", "1", "0"]
+  })
+}
+
+test "everyone sees what's overdue, but can open only their own log" with test_tabs {
+  play(() => {
+    tab = busy_salon().1.client.open_tab("/overdue")
+    expect tab.texts(css(".overdue hgroup"))
+      == ["Tess owes Bea Since Feb 9, 2027 · 20 days", "Sam owes Ann Since Feb 14, 2027 · 15 days"]
+    expect tab.texts(css(".ticket strong")) == ["Feb 9", "Feb 11", "Feb 14"]
+    tab.click("Open the log")
+    expect tab.is_visible("Ann & Sam")
+  })
+}
+
+test "a lesson falls overdue at midnight, on a screen that's been left open" with test_tabs {
+  play(() => {
+    (_, ann, sam) = open_salon()
+    agreed(ann, sam, lasting(600, february(15)))
+    wait(14h + 59m)
+    tab = sam.client.open_tab("/overdue")
+    expect tab.is_visible("No lesson is overdue.")
+    wait(70s)
+    expect tab.is_visible("Sam owes Ann")
   })
 }

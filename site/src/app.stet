@@ -5,6 +5,7 @@ import site
 import ./layout { Doorstep }
 import ./account_screen
 import ./home_screen
+import ./overdue_screen
 import ./pair_screen
 import ./people_screen
 import ./reset_screens

@@ -36,6 +36,9 @@ pub view Shell(children: view()) in Layout {
       <a class="brand" href="/"><Icon name={icons.scissors}/>"Lessons Owed"</a>
       <nav>
         <a href="/" aria-current={current("")}><Icon name={icons.house}/>"Today"</a>
+        <a href="/overdue" aria-current={current("overdue")}>
+          <Icon name={icons.alarm_clock}/>"Overdue"
+        </a>
         if @me.role is :owner {
           <a href="/waits" aria-current={current("waits")}><Icon name={icons.hourglass}/>"Waits"</a>
         }

@@ -1,0 +1,47 @@
+// The board of overdue lessons, which the whole salon sees.
+import avatar { Avatar }
+import icons { Icon }
+import ../../src/waiting { Overdue }
+import ./layout { Shell }
+import ./tally { Tickets }
+import ./words
+
+view OverdueScreen() at "/overdue" in Shell {
+  live board = await Server.waiting.overdue()
+
+  <title>"Overdue lessons"</title>
+  <hgroup>
+    <h1>"Overdue lessons"</h1>
+    <p>"Earned, and not taught in the time that was promised. Everyone at the salon sees this."</p>
+  </hgroup>
+  if @board.is_empty() {
+    <div class="empty"><Icon name={icons.sparkles}/><p>"No lesson is overdue."</p></div>
+  }
+  <ul class="cards">
+    for overdue in @board key "{overdue.apprentice.id}/{overdue.stylist.id}" {
+      <OverdueCard overdue={overdue}/>
+    }
+  </ul>
+}
+
+view OverdueCard(overdue: Overdue) {
+  live apprentice = overdue.apprentice
+  live stylist = overdue.stylist
+
+  <li class="card overdue">
+    <div class="row">
+      <Avatar name={@stylist.name}/>
+      <Icon name={icons.arrow_right} class="muted"/>
+      <Avatar name={@apprentice.name}/>
+      if overdue.who_left is some(name) { <span class="badge">"{name} has left"</span> }
+      if overdue.may_open {
+        <a class="end" href="/pairs/{@apprentice.id}/{@stylist.id}">"Open the log"</a>
+      }
+    </div>
+    <hgroup>
+      <h2>"{@stylist.name} owes {@apprentice.name}"</h2>
+      if overdue.waits.first() is some(oldest) { <p>{words.since(oldest)}</p> }
+    </hgroup>
+    <Tickets owed={overdue.waits}/>
+  </li>
+}
