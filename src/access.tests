@@ -1,48 +1,114 @@
+import calls { Edit, Seen }
 import server/access_test { Customer }
 import server/scenarios { anonymous }
 import server/two_worlds
 import ./account { signed_in }
+import ./cast {
+  Actor, agreed, changing, confirming, hired, lasting, logged, logging, open_salon, records,
+}
 import ./main { play }
 import ./people { invited }
+import ./terms { february, terms_of }
+import ./shown
+import ./entries
+import ./salon
 
-// This fails if a user can see or change what's another's, or use what's only for staff. It finds
-// each export by itself, so keep it when you replace the example. If the app is meant to share
-// something, list that here.
+// This fails if someone can see or change what's another's, or use what's only for owners. It finds
+// each export by itself.
 test "each route keeps users apart" with scenarios {
   set_time_limit(5m)
-  access_test.run(play, set_up_users, [
+  access_test.run(play_with_terms, set_up_users, [
     :shared("/_calls/reset/*"),
     :shared("/_calls/salon/history"),
     :shared("/_calls/partners/choices"),  // Colleagues know each other's names.
+    :shared("/_calls/waiting/overdue"),
+    // Any apprentice can pair up with any stylist, whose name is then on their screens. The last
+    // test in this file checks that these give away nothing about a pair that they aren't in.
+    :shared_input("/_calls/entries/log", "partner_id"),
+    :shared_reply("/_calls/home/overview /_calls/pairs/one"),
   ])
 }
 
 // The test above lets a `:shared` route send anything. This one plays a scene twice, changing only
-// a secret, and fails if any route then sends an outsider something different. Copy it for each
-// thing that your app hides, such as a private title or a bid.
+// a secret, and fails if any route then sends an outsider something different.
 test "only the owner can tell what a member's email address is" with scenarios {
   set_time_limit(5m)
   two_worlds.run(play, worlds => {
-    (owner, (bo, _)) = (signed_in("owner"), invited("bo"))
+    (owner, ann, sam) = open_salon()
     _ = worlds.secretly_either(
-      owner: owner,
-      outsiders: [bo, anonymous()],
-      () => owner.post_call(Server.people.invite("Ann", "ann@example.com", :apprentice)),
-      () => owner.post_call(Server.people.invite("Ann", "amy@example.com", :apprentice)),
+      owner: owner.client,
+      outsiders: [ann.client, sam.client, anonymous()],
+      () => owner.client.post_call(Server.people.invite("Amy", "ames@example.com", :apprentice)),
+      () => owner.client.post_call(Server.people.invite("Amy", "amy@example.com", :apprentice)),
     )
   })
 }
 
-// This is called for each of two users, on one server.
+test "another pair can't tell what an entry says, or that it earned a lesson that isn't overdue"
+    with scenarios {
+  set_time_limit(5m)
+  two_worlds.run(play, worlds => {
+    (_, ann, sam) = open_salon()
+    (bea, tess) = (hired("Bea", :apprentice), hired("Tess", :stylist))
+    _ = worlds.secretly_either(
+      owner: ann.client,
+      outsiders: [bea.client, tess.client, anonymous()],
+      () => ann.client.post_call(logging(ann, sam, lasting(700, february(25), "Towels"))),
+      () => ann.client.post_call(logging(ann, sam, lasting(20, february(26), "Sweeping"))),
+    )
+
+    secret = copy records(sam, ann, sam)[0]
+    guess = shown.Record { ..secret, details: lasting(20, february(26), "Sweeping") }
+    for outsider in [copy bea, copy tess] {
+      _ = outsider.client.post_call(confirming(guess))
+      _ = outsider.client.post_call(changing(guess, guess.details))
+      _ = outsider.client.post_call(Server.entries.question(Seen.of(guess), "Was it?"))
+      _ = outsider.client.post_call(Server.entries.delete(Seen.of(guess)))
+    }
+
+    sam.client.send(confirming(secret))
+    agreed(bea, tess, lasting(30, february(26)))
+    _ = logged(tess, ann, lasting(30, february(26)))
+  })
+}
+
+fn play_with_terms(scene: fn()) {
+  play(() => {
+    signed_in("owner").send(Server.salon.set_first_terms(terms_of(10.0)))
+    scene()
+  })
+}
+
+// This is called for each of two pairs, on one server.
 fn set_up_users(name: Str) -> Customer {
-  ((user, _), (signed_out, _), owner) = (invited(name), invited("old-{name}"), signed_in("owner"))
+  owner = signed_in("owner")
+  (apprentice, stylist) = (hired(name, :apprentice), hired("with-{name}", :stylist))
+  use_every_mutation(apprentice, stylist, name)
+  (leaver, (signed_out, _)) = (hired("left-{name}", :stylist), invited("old-{name}"))
+  _ = logged(apprentice, leaver, lasting(60, february(1), name))
+  _ = (records(stylist, apprentice, stylist), records(leaver, apprentice, leaver))
   expect signed_out.post("/_calls/sign_out", "").status() == 204
-  (leaver, leaver_id) = invited("left-{name}", :stylist)
   Customer {
-    people: [user],
+    people: [apprentice.client, stylist.client],
     staff: [copy owner],
-    staff_only: ["/_calls/people/*", "/_calls/salon/* except /_calls/salon/history"],
+    staff_only: [
+      "/_calls/people/*",
+      "/_calls/salon/* except /_calls/salon/history",
+      "/_calls/waiting/longest_first",
+    ],
     refused: [(signed_out, "/_calls/account/me")],
-    leavers: [(leaver, owner.new_call(Server.people.set_disabled(leaver_id, true)))],
+    leavers: [(leaver.client, owner.new_call(Server.people.set_disabled(leaver.id, true)))],
   }
+}
+
+// The test learns from these calls how to make its own.
+fn use_every_mutation(apprentice: Actor, stylist: Actor, name: Str) {
+  details = shown.Details { ..lasting(30, february(1), "towels-{name}"), hours: 1 }
+  agreed(stylist, apprentice, details)
+  agreed(apprentice, stylist, details)
+  _ = apprentice.client.send(changing(logged(apprentice, stylist, details), details))
+  stylist.client.send(
+    Server.entries.question(Seen.of(logged(apprentice, stylist, details)), "doubt-{name}")
+  )
+  apprentice.client.send(Server.entries.delete(Seen.of(logged(apprentice, stylist, details))))
 }
