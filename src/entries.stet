@@ -15,6 +15,10 @@ export query of_pair(user: User, db: State, apprentice_id: Text, stylist_id: Tex
   shown.list(db, user, access.log_of(db, user, Pair { apprentice_id, stylist_id }))
 }
 
+export query one(user: User, db: State, id: Text) -> Listed? {
+  Listed(db, user, id, try access.readable(db, user, id))
+}
+
 // The page says which kind it's logging, so that help isn't saved as a lesson if its author was
 // made a stylist while the form was open.
 export mutation log(

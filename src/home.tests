@@ -1,7 +1,7 @@
 import calls { Seen }
 import test_tabs { css }
-import server/scenarios
-import ./cast { agreed, hired, lasting, logged, open_salon }
+import server/scenarios { wait }
+import ./cast { agreed, confirming, hired, lasting, logged, open_salon }
 import ./entries
 import ./main { play }
 import ./terms { february }
@@ -70,5 +70,20 @@ test "unconfirmed entries go by whose turn it is, and Confirm all skips a questi
     his.click("Confirm all 2")
     expect his.is_visible("You owe 1 lesson") and his.is_visible("1 h toward the next")
     expect his.texts(css(".entry")) == ["Ann helped Sam for 15 h Feb 4, 2027 Sam: “Was it?”"]
+  })
+}
+
+test "an edit goes on if the entry is confirmed meanwhile, and removes that confirmation"
+    with test_tabs {
+  play(() => {
+    (_, ann, sam) = open_salon()
+    record = logged(ann, sam, lasting(60, february(3)))
+    tab = ann.client.open_tab("/")
+    tab.click("Edit: Ann helped Sam for 1 h")
+    tab.type("Hours", "3")
+    sam.client.send(confirming(record))
+    wait(5s)
+    tab.click("Save")
+    expect tab.texts(css("#with-others .entry")) == ["Ann helped Sam for 3 h Feb 3, 2027"]
   })
 }

@@ -57,15 +57,18 @@ pub data Listed {
   may_review: Bool,
 }
 
-// The latest day comes first, and within a day, the entry that was logged last.
-pub fn list(db: State, user: User, log: PairLog) -> List<Listed> {
-  listed = log.map((id, saved) => Listed {
+pub fn Listed.new(db: State, user: User, id: Str, saved: Entry) -> Listed {
+  Listed {
     record: Record(id, saved),
     author: Person(db, saved.author_id()),
     reviewer: Person(db, saved.reviewer_id()),
     may_change: access.refusal(user, saved, :change) is none,
     may_review: access.refusal(user, saved, :review) is none,
-  })
+  }
+}
 
+// The latest day comes first, and within a day, the entry that was logged last.
+pub fn list(db: State, user: User, log: PairLog) -> List<Listed> {
+  listed = log.map((id, saved) => Listed(db, user, id, saved))
   listed.sorted_by(it => (it.record.details.day, it.record.id[..])).reversed()
 }

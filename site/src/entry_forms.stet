@@ -78,7 +78,25 @@ view PartnerPicker(choices: Choices) {
   </fieldset>
 }
 
-pub view EditDialog(listed: Listed, on.close) {
+var edited_id: Text? = none
+
+pub action begin_editing(id: Text) { @edited_id = id }
+
+// The layout draws this, and not the entry's row, which may leave its list while someone is typing
+// if the other person confirms it.
+pub view Editor() {
+  if @edited_id is some(id) { <EditorFor id={id} key={id}/> }
+}
+
+view EditorFor(id: Text) {
+  live found = Server.entries.one(id)
+
+  if @found is some(some(listed)) {
+    <EditDialog listed={listed} on.close={@edited_id = none}/>
+  }
+}
+
+view EditDialog(listed: Listed, on.close) {
   live record = listed.record
   var draft = Draft.of(listed.record.details)
 

@@ -4,7 +4,7 @@ import icons { Icon }
 import widgets/dialog
 import ../../src/entries
 import ../../src/shown { Listed }
-import ./entry_forms { EditDialog }
+import ./entry_forms
 import ./layout { Field }
 import ./words
 
@@ -52,13 +52,12 @@ view EntryRow(listed: Listed) {
 
 view AuthorButtons(listed: Listed) {
   live decision = calls.deciding_on(listed.record)
-  var is_editing = false
 
   <button
     class="ghost icon"
     title="Edit"
     aria-label="Edit: {headline(listed)}"
-    on.click={@is_editing = true}
+    on.click={entry_forms.begin_editing(listed.record.id)}
   >
     <Icon name={icons.pencil}/>
   </button>
@@ -80,9 +79,6 @@ view AuthorButtons(listed: Listed) {
   >
     <Icon name={icons.trash}/>
   </button>
-  if @is_editing {
-    <EditDialog listed={listed} on.close={@is_editing = false}/>
-  }
 }
 
 view ReviewButtons(listed: Listed) {

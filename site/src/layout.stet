@@ -6,6 +6,7 @@ import widgets/dialog
 import widgets/menus
 import widgets/toasts
 import ../../src/account
+import ./entry_forms { Editor }
 import ./sign_in { SignInAgain }
 
 // Goes around every screen.
@@ -58,6 +59,7 @@ pub view Shell(children: view()) in Layout {
     </header>
     <main class="flow">children()</main>
   </div>
+  <Editor/>
   <dialog.ConfirmDialog/>
   <toasts.ToastList/>
 }
