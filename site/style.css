@@ -86,3 +86,8 @@ main.flow > section { border-top: 0; padding-top: 0 }
 .wait .track { width: clamp(3rem, 14vw, 12rem); border-radius: 1rem; background: var(--muted) }
 .wait .bar { display: block; min-width: 0.5rem; height: 0.5rem; border-radius: inherit; background: var(--primary-text) }
 .wait.late .bar { background: var(--late) }
+
+/* Wishes */
+.wish { display: flex; gap: 0.5rem; overflow-wrap: anywhere }
+.wish svg { flex: none; margin-top: 0.2em; color: var(--primary-text) }
+.wish-form { display: grid; grid-template-columns: minmax(0, 26rem) auto; justify-content: start; align-items: end; gap: 0.5rem }

@@ -2,7 +2,7 @@
 import calls
 import server/backend { User }
 import server/private_rows
-import ./entry { Entry, Pair }
+import ./entry { Entry, Note, Pair }
 import ./ledger { Ledger }
 import ./roles
 import ./standing { Today, Wait }
@@ -41,6 +41,11 @@ pub fn log_of(db: State, user: User, pair: Pair) -> PairLog {
   ids = db.entries.all_with_key(it => it.pair, (pair.apprentice_id, pair.stylist_id)).keys()
   var logs = by_pair(ids, id => readable(db, user, id))
   logs.swap_remove(pair) else Map()
+}
+
+pub fn wish_of(db: State, user: User, pair: Pair) -> Note {
+  if not may_read(user, pair) { return "" }
+  db.wishes.get((pair.apprentice_id, pair.stylist_id)) else ""
 }
 
 pub fn own_logs(db: State, user: User) -> Map<Pair, PairLog> {

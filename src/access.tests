@@ -25,6 +25,7 @@ test "each route keeps users apart" with scenarios {
     // Any apprentice can pair up with any stylist, whose name is then on their screens. The last
     // test in this file checks that these give away nothing about a pair that they aren't in.
     :shared_input("/_calls/entries/log", "partner_id"),
+    :shared_input("/_calls/pairs/set_wish", "stylist_id"),
     :shared_reply("/_calls/home/overview /_calls/pairs/one"),
   ])
 }

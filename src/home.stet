@@ -17,7 +17,7 @@ export query overview(user: User, now: Now) -> Overview {
   db = database.state()
   today = db.today(now) else return Overview {}
   logs = access.own_logs(db, user)
-  summaries = logs.map((pair, log) => Summary(db, database.members(), today, pair, log))
+  summaries = logs.map((pair, log) => Summary(db, user, today, pair, log))
 
   var unconfirmed = access.PairLog()
   for _, log in logs {

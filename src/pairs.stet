@@ -1,9 +1,8 @@
 // How things stand between an apprentice and a stylist.
-import calls
-import server/backend { Now, User }
-import server/members { Members }
+import calls { Edit }
+import server/backend { Now, Tx, User }
 import ./access { PairLog }
-import ./entry { Pair }
+import ./entry { Note, Pair }
 import ./ledger { Ledger }
 import ./shown { Person }
 import ./standing { Lesson, Today, Wait }
@@ -20,20 +19,15 @@ pub data Summary {
   leftover: Int,
   rate: Int,
   unconfirmed: Int,
+  wish: Note,
 }
 
-pub fn Summary.new(
-  db: State,
-  accounts: Members,
-  today: Today,
-  pair: Pair,
-  log: PairLog,
-) -> Summary {
+pub fn Summary.new(db: State, user: User, today: Today, pair: Pair, log: PairLog) -> Summary {
   book = Ledger(log.values())
   Summary {
     apprentice: Person(db, pair.apprentice_id),
     stylist: Person(db, pair.stylist_id),
-    who_left: shown.who_left(db, accounts, pair),
+    who_left: shown.who_left(db, database.members(), pair),
     owed: standing.owed(book, today),
     taught: book.taught.size,
     taught_ahead: book.taught_ahead(),
@@ -41,6 +35,7 @@ pub fn Summary.new(
     leftover: book.earned.leftover,
     rate: today.rate,
     unconfirmed: log.count((_, logged) => logged.status is not :confirmed),
+    wish: access.wish_of(db, user, pair),
   }
 }
 
@@ -62,7 +57,21 @@ export query one(user: User, now: Now, apprentice_id: Text, stylist_id: Text) ->
   today = db.today(now) else fail calls.not_found()
   log = access.log_of(db, user, pair)
   Story {
-    summary: Summary(db, database.members(), today, pair, log),
+    summary: Summary(db, user, today, pair, log),
     lessons: standing.lessons(Ledger(log.values()), today),
   }
+}
+
+export mutation set_wish(
+  user: User,
+  edit db: State,
+  edit tx: Tx,
+  stylist_id: Text,
+  change: Edit<Note>,
+) -> Note {
+  pair = Pair { apprentice_id: tx.user_id, stylist_id }
+  access.check_pair(db, user, pair)
+  wish = change.over(access.wish_of(db, user, pair))
+  db.wishes.put((pair.apprentice_id, stylist_id), wish)
+  wish
 }

@@ -5,7 +5,7 @@ import server/members
 import server/private_rows { Private, Reader }
 import server/saved_state
 import server/store
-import ./entry { Entry, Pair }
+import ./entry { Entry, Note, Pair }
 import ./entry_rules { Change }
 import ./roles { Role }
 import ./standing { Today }
@@ -35,6 +35,8 @@ pub type State {
   pub names: store.Table<Text, UserName> = store.Table(),
   pub terms: store.Table<Text, DatedTerms> = store.Table(),  // oldest first
   pub entries: store.Table<Text, Private<Entry>, store.InMemory, EntryIndexes> = store.Table(),
+  // What an apprentice would like to learn next, by their id and then the stylist's.
+  pub wishes: store.Table<(Text, Text), Note> = store.Table(),
 }
 
 pub State is store.Tables
@@ -86,7 +88,7 @@ pub State is saved_state.Stored {
   // nothing is saved. Each `proved require` shows that no mutation can break one.
   fn rules(before: State, after: State, edit tx: saved_state.Tx) {
     // A new table won't compile until it's listed here. Give it a rule, or write `name: _`.
-    State { names, terms: history, entries: _ } = after
+    State { names, terms: history, entries: _, wishes } = after
 
     only_own_name = names.all_changes(before.names, (member_id, _, _) => member_id == tx.user_id)
     tx.guard_rule(
@@ -101,6 +103,11 @@ pub State is saved_state.Stored {
     kept_terms =
       tx.keeps_rule("only the owner sets terms, and past ones stay", only_owner_sets_terms)
     proved require kept_terms
+
+    only_own_wishes = wishes.all_changes(before.wishes, (ids, _, _) => ids.0 == tx.user_id)
+    kept_wishes =
+      tx.keeps_rule("only the apprentice says what they'd like to learn", only_own_wishes)
+    proved require kept_wishes
 
     reader = private_rows.read_as(log_keeper)
     role = roles.with_rank(tx.role)

@@ -50,6 +50,10 @@ test "only the owner sets terms, and past ones stay" {
   expect who_may(salon_with(none), salon => salon.terms.put("1", dearer)).is_empty()
 }
 
+test "only the apprentice says what they'd like to learn" {
+  expect who_may(State {}, salon => salon.wishes.put(("ann", "sam"), "Curls")) == ["ann"]
+}
+
 test "only its author logs, edits or deletes an entry" {
   expect who_may_change(none, waiting) == ["ann"]
   expect who_may_change(none, lesson(march(2), status: :waiting)) == ["sam"]

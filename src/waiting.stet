@@ -9,10 +9,9 @@ import ./state { database }
 export query longest_first(owner: Staff, now: Now) -> List<Summary> {
   db = database.state()
   today = db.today(now) else return []
-  logs = access.all_logs(db, User.of_staff(owner))
-  pairs.longest_wait_first(
-    logs.map((pair, log) => Summary(db, database.members(), today, pair, log))
-  )
+  user = User.of_staff(owner)
+  logs = access.all_logs(db, user)
+  pairs.longest_wait_first(logs.map((pair, log) => Summary(db, user, today, pair, log)))
 }
 
 // `waits` has only the pair's overdue lessons.

@@ -3,6 +3,7 @@ import avatar { Avatar }
 import icons { Icon }
 import ../../src/pairs { Summary }
 import ./tally { Comb, Tickets }
+import ./wish { Wish }
 import ./words
 
 pub view PairCard(summary: Summary, own_id: Str) {
@@ -25,6 +26,7 @@ pub view PairCard(summary: Summary, own_id: Str) {
     } else {
       <hgroup><h3>"No lessons owed"</h3><p>{words.all_square(summary.taught_ahead)}</p></hgroup>
     }
+    <Wish summary={summary}/>
     <Comb summary={summary}/>
   </li>
 }

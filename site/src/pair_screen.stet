@@ -10,6 +10,7 @@ import ./entry_list { EntryList }
 import ./layout { Shell }
 import ./lesson_table { LessonTable }
 import ./tally { Comb, Tickets }
+import ./wish { Wish, WishForm }
 import ./words
 
 table Part | title: Str {
@@ -40,7 +41,7 @@ view PairScreen(
   </header>
   if @summary.who_left is some(name) { <p class="alert warning">"{name} has left the salon."</p> }
   <div class="with-aside">
-    <Balance summary={@summary}/>
+    <Balance summary={@summary} is_apprentice={@choices?.own_id == apprentice_id}/>
     <Totals summary={@summary}/>
   </div>
   <tabs.Tabs
@@ -83,7 +84,7 @@ view PagedLog(log: List<Listed>) {
   }
 }
 
-view Balance(summary: Summary) {
+view Balance(summary: Summary, is_apprentice: Bool) {
   <div class="promise stack balance">
     if summary.owed.first() is some(oldest) {
       <div>
@@ -97,6 +98,7 @@ view Balance(summary: Summary) {
         <p>{words.all_square(summary.taught_ahead)}</p>
       </div>
     }
+    if is_apprentice { <WishForm summary={summary}/> } else { <Wish summary={summary}/> }
   </div>
 }
 
