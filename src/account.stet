@@ -1,5 +1,6 @@
 // Signing in, and a person's own account.
 import calls { Edit }
+import unicode
 import server/backend { Password, Session, Tx, User }
 import ./roles { Role }
 import ./state { database, State, UserName }
@@ -12,8 +13,19 @@ export query me(user: User, db: State) -> Me {
 
 export mutation rename(edit db: State, edit tx: Tx, name: Edit<UserName>) -> UserName {
   new_name = name.over(db.name_of(tx.user_id))
+  check_name_is_free(db, tx, tx.user_id, new_name)
   db.names.put(tx.user_id, new_name)
   new_name
+}
+
+// People pick each other by name, so with two alike, help would be logged to the wrong stylist.
+pub fn check_name_is_free(db: State, tx: Tx, id: Str, name: Str) {
+  for other in tx.members.list().items {
+    if other.id == id or other.disabled { continue }
+    if unicode.name_key(db.name_of(other.id)) == unicode.name_key(name) {
+      fail calls.invalid("Someone at the salon has that name. Add an initial or a surname.")
+    }
+  }
 }
 
 export mutation sign_in(edit session: Session, email: Text, password: Password) by anyone {

@@ -52,3 +52,14 @@ test "someone changes their name, but not to a blank" with scenarios, test_tabs 
     expect tab.has_text("Your account", "Odette")
   })
 }
+
+test "two people at the salon can't be given the same name" with scenarios {
+  play(() => {
+    ((ann, _), _) = (invited("Ann"), invited("Sam"))
+    expect ann.send(Server.account.rename(Edit.of("Ann", "ANN"))) == "ANN"
+    expect ann.send(Server.account.rename(Edit.of("ANN", " sam"))) fails e
+      and e.message.contains("has that name")
+    inviting = Server.people.invite("Sam", "samantha@example.com", :stylist)
+    expect signed_in("owner").send(inviting) fails e and e.message.contains("has that name")
+  })
+}

@@ -6,6 +6,7 @@
 import server/backend { After, Staff, Tx }
 import server/members
 import server/password_reset
+import ./account
 import ./account_mail
 import ./roles { Role }
 import ./state { database, State, UserName }
@@ -58,6 +59,7 @@ Invitation is backend.Change {
   fn save(self, owner: Staff, edit db: State, edit tx: Tx) {
     member = password_reset.invite(edit tx, @email, members.as_staff(owner), database)
     members.set_role(edit tx, member.id, @role.rank, members.as_staff(owner), database)
+    account.check_name_is_free(db, tx, member.id, @name)
     db.names.put(member.id, @name)
   }
 }

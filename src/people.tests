@@ -1,10 +1,13 @@
-import test_tabs { open_tab }
+import test_tabs { css }
 import server/scenarios { TestClient, anonymous, checkpoint }
 import ./account { mailed_code, signed_in }
 import ./main { play }
 import ./people
 import ./reset
 import ./roles { Role }
+import ./cast
+import ./entries
+import ./terms
 
 // Returns someone whom the owner has invited, and their account's id.
 pub fn invited(name: Str, role: Role = :apprentice) -> (TestClient, Text) {
@@ -59,5 +62,18 @@ test "an owner can disable another, even the first, but not themselves" with sce
     ann.send(Server.people.set_disabled(id_of(ann, "owner"), true))
     expect first.send(Server.people.list()) fails e and e.kind is :signed_out
     expect ann.send(Server.people.set_disabled(ann_id, true)) fails e and e.kind is :forbidden
+  })
+}
+
+test "withdrawing an invitation ends its link, and keeps the help that was logged"
+    with scenarios, test_tabs {
+  play(() => {
+    ((owner, ann, _), since) = (cast.open_salon(), checkpoint())
+    owner.client.send(Server.people.invite("Tess", "tess@example.com", :stylist))
+    (id, code) = (id_of(owner.client, "Tess"), mailed_code("Tess", since))
+    _ = ann.client.send(Server.entries.log(:help, cast.lasting(60, terms.march(1)), id))
+    owner.client.send(Server.people.withdraw(id))
+    expect anonymous().send(Server.reset.set_password(code, "a-password")) fails _
+    expect ann.client.open_tab("/").texts(css(".pair-card a, .badge")) == ["Tess", "Has left"]
   })
 }
