@@ -68,6 +68,7 @@ test "unconfirmed entries go by whose turn it is, and Confirm all skips a questi
       == ["Ann helped Sam for 15 h Feb 4, 2027 Sam: “Was it?”"]
 
     his.click("Confirm all 2")
+    his.click("Yes, confirm")
     expect his.is_visible("You owe 1 lesson") and his.is_visible("1 h toward the next")
     expect his.texts(css(".entry")) == ["Ann helped Sam for 15 h Feb 4, 2027 Sam: “Was it?”"]
   })

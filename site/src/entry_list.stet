@@ -91,6 +91,7 @@ view ReviewButtons(listed: Listed) {
     "Question"
   </button>
   <button
+    class="tinted"
     aria-label="Confirm: {headline(listed)}"
     on.click={await Server.entries.confirm(@confirmation.seen)}
   >

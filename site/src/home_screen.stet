@@ -2,6 +2,7 @@
 import calls
 import icons { Icon }
 import locale
+import widgets/dialog
 import ../../src/account
 import ../../src/entries
 import ../../src/home { Overview }
@@ -44,7 +45,17 @@ view ToConfirm(rows: List<Listed>) {
     <header>
       <h2>"For you to confirm"</h2>
       if rows.size > 1 {
-        <button on.click={await Server.entries.confirm(@decision.seen)}>
+        <button
+          on.click={
+            if await dialog.confirm(
+              "Confirm them all?",
+              "You can't take a confirmation back.",
+              accept: "Yes, confirm",
+            ) {
+              await Server.entries.confirm(@decision.seen)
+            }
+          }
+        >
           <Icon name={icons.check_check}/>"Confirm all {rows.size}"
         </button>
       }

@@ -51,7 +51,7 @@ pub view Shell(children: view()) in Layout {
       <menus.Menu class="ghost" aria-label="Your account">
         view label() {
           <Avatar name={@me.name}/>
-          <span class="wide-only own-name">{@me.name}</span>
+          <span class="own-name">{@me.name}</span>
         }
         <menus.MenuLink href="/account">"Name and password"</menus.MenuLink>
         <menus.MenuItem on.click={Server.sign_out("/")}>"Sign out"</menus.MenuItem>

@@ -103,7 +103,7 @@ view Balance(summary: Summary, is_apprentice: Bool) {
 }
 
 view Totals(summary: Summary) {
-  <div class="card stack">
+  <div class="card stack balance">
     <Comb summary={summary}/>
     <dl class="totals">
       <div><dt>"Confirmed help"</dt><dd>{words.length(summary.minutes_helped)}</dd></div>

@@ -36,7 +36,7 @@ pub view SalonGlance() {
   if @present.is_empty() {
     <p class="alert">
       <span>
-        "Next, "
+        "Next, " <a href="/account">"check your name"</a> " and "
         <a href="/people">"invite your stylists and apprentices"</a>
         ". Their waits will show here."
       </span>
@@ -94,7 +94,7 @@ view WaitsTable(summaries: [Summary], label: Str) {
     data_table.column("apprentice", "Apprentice"),
     data_table.column("stylist", "Stylist"),
     data_table.column("since", "Owed since"),
-    data_table.column("days", "Waiting"),
+    data_table.column("days", "Waiting", cell_class: "card-top"),
     data_table.column("owed", "Owed"),
     data_table.column("overdue", "Overdue"),
     data_table.column("unconfirmed", "Unconfirmed"),

@@ -27,6 +27,6 @@ pub view WishForm(summary: Summary) {
     }
   >
     <Field label="What would you like to learn next?" value={edit @draft}/>
-    <button>"Save wish"</button>
+    <button class="tinted">"Save wish"</button>
   </form>
 }
