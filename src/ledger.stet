@@ -58,6 +58,11 @@ fn Earnings.add(edit self, help: Facts) {
   claim 0 <= @leftover < help.rate
   claim @minutes() == old @minutes() + help.minutes
 
+  // What was earned stays, and each new lesson costs this help's rate and dates from its day.
+  spec count = (old @lessons).size
+  claim @lessons.size >= count and @lessons[..count] == old @lessons
+  claim every i in count..@lessons.size { @lessons[i] == Earned { day: help.day, cost: help.rate } }
+
   minutes = @leftover + help.minutes
   @lessons.grow_by(minutes / help.rate, Earned { day: help.day, cost: help.rate })
   @leftover = minutes % help.rate

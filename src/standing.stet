@@ -16,6 +16,8 @@ fn Today.wait_since(self, since: Date) -> Wait {
 
 // The lessons that are owed, oldest first.
 pub fn owed(book: Ledger, today: Today) -> List<Wait> {
+  claim result.map(wait => wait.since) == book.owed_since()
+
   // A lesson is overdue from the day after its last allowed day, and no sooner.
   claim every wait in result {
     wait.is_overdue == (today.date.day_number() > wait.since.day_number() + today.days_to_teach)
