@@ -39,7 +39,7 @@ h2, h3 {
 @media (width < 64rem) {
   .own-name { display: none }
 }
-@media (40rem < width < 54rem) {
+@media (48rem < width < 54rem) {
   .shell > header nav svg { display: none }
 }
 

@@ -26,9 +26,9 @@ view HomeScreen() at "/" in Shell {
       <hgroup><h1>"Hello, {@me.name}"</h1><p>{locale.date(choices.today, :full)}</p></hgroup>
       <LogButton choices={choices}/>
     </header>
-    if @me.role is :owner { <SalonGlance/> }
     if not @overview.to_confirm.is_empty() { <ToConfirm rows={@overview.to_confirm}/> }
     <Entries id="to-correct" heading="Sent back to you" rows={@overview.to_correct}/>
+    if @me.role is :owner { <SalonGlance/> }
     <OwnPairs overview={@overview} choices={choices}/>
     <Entries id="with-others" heading="Waiting on the other person" rows={@overview.with_others}/>
   } else {
