@@ -85,3 +85,31 @@ test "a stylist sees what the apprentice would like to learn, and can't change i
     expect his.is_visible("Ann would like to learn: Curls") and not his.is_visible("Save wish")
   })
 }
+
+test "help that's moved to another day takes that day's rate" {
+  play(() => {
+    (owner, ann, sam) = open_salon()
+    wait(24h)
+    _ = owner.client.send(Server.salon.change_terms(Edit.of(terms_of(10.0), terms_of(5.0))))
+    record = logged(ann, sam, lasting(600, march(2)))
+    _ = ann.client.send(changing(record, lasting(600, march(1))))
+    sam.client.send(confirming(records(sam, ann, sam)[0]))
+    expect summary(ann, ann, sam).owed.size == 1
+  })
+}
+
+test "after a cut in the rate, leftover minutes become lessons at the next help" with test_tabs {
+  play(() => {
+    (owner, ann, sam) = open_salon()
+    agreed(ann, sam, lasting(500, february(20)))
+    _ = owner.client.send(Server.salon.change_terms(Edit.of(terms_of(10.0), terms_of(1.0))))
+    tab = ann.client.open_tab("/")
+    expect tab.texts(css(".toward span"))
+      == ["8 h 20 min toward the next", "Any more help earns it"]
+
+    agreed(ann, sam, lasting(10, march(1)))
+    tab.reload()
+    expect tab.is_visible("Owes you 8 lessons") and tab.is_visible("30 min to go")
+    expect tab.count(css(".ticket")) == 6 and tab.is_visible("and 2 more")
+  })
+}

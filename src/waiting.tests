@@ -50,6 +50,8 @@ test "what a stylist owed when they left is kept, and set apart" with test_tabs 
     expect tab.texts(css("#present .wait")) == ["15 days", "14 days"]
     expect tab.texts(css("#parted .wait")) == ["20 days"]
     expect tab.texts(css(".stats dd")) == ["4", "1", "1", "0"]
+    tab.visit("/overdue")
+    expect tab.texts(css("h2, .badge")) == ["Sam owes Ann", "Tess has left", "Tess owes Bea"]
   })
 }
 
