@@ -6,7 +6,7 @@ A log for a blow-dry salon, where the hours that apprentices spend assisting ear
 
     OWNER_EMAIL=you@example.com OWNER_PASSWORD=choose-a-password stet run
 
-Open http://127.0.0.1:8080, sign in, set the terms, and invite the others under People. With no mail settings, each invitation's link is printed in the terminal. The server also starts without those two settings, but nobody can sign in until there's an owner. Owners can demote or disable each other.
+Open http://127.0.0.1:8080, sign in, set the terms, and invite the others under People. With no mail settings, `stet run` prints each invitation's link, and a built server does so if you set SMTP=log. The server also starts without those two settings, but nobody can sign in until there's an owner. Owners can demote or disable each other.
 
 `.ci/run` proves the claims and runs the tests, which need Node 22.15 or later. Run `stet accept` after changing a saved type.
 
