@@ -4,6 +4,8 @@ import time { Date }
 import ./entry { Entry, Facts, Kind }
 import ./terms { Rate }
 
+part ledger_proofs
+
 // A lesson is earned on the day of the help that completed it, and `cost` is the minutes it took.
 pub data Earned { day: Date, cost: Rate }
 
@@ -22,13 +24,25 @@ pub fn Ledger.new(entries: [Entry]) -> Ledger {
       0
     })
 
-  claim result.taught.size == entries.count(it => it.kind is :lesson and it.status is :confirmed)
+  // Each lesson is earned as soon as there are minutes enough, so what's left isn't enough for one.
+  spec help = confirmed(entries, :help)
+  claim result.earned.lessons == earned_by(help)
+  claim if help.last() is some(latest) { result.earned.leftover < latest.rate }
   claim is_oldest_first(result.earned.lessons)
+
+  claim result.taught.size == entries.count(it => it.kind is :lesson and it.status is :confirmed)
+  claim result.taught == confirmed(entries, :lesson)
 
   Ledger { earned: earn(confirmed(entries, :help)), taught: confirmed(entries, :lesson) }
 }
 
+// They're by day, and within a day in the order that they were logged.
 fn confirmed(entries: [Entry], kind: Kind) -> List<Facts> {
+  spec agreed =
+    entries.filter(it => it.kind == kind and it.status is :confirmed).map(it => it.facts)
+  claim is_permutation(result, agreed) and is_by_day(result)
+  claim keeps_ties(result, agreed, is_earlier)
+
   entries
     .filter(it => it.kind == kind and it.status is :confirmed)
     .map(it => it.facts)
@@ -37,11 +51,14 @@ fn confirmed(entries: [Entry], kind: Kind) -> List<Facts> {
 
 fn earn(help: [Facts]) -> Earnings {
   claim result.minutes() == help.sum(it => Int(it.minutes))
+  claim result.lessons == earned_by(help) and result.leftover == carried_after(help)
   claim if is_by_day(help) { is_oldest_first(result.lessons) }
 
   var earned = Earnings {}
   for at, given in help {
     invariant earned.minutes() == help[..at].sum(it => Int(it.minutes))
+    invariant earned.lessons == earned_by(help[..at])
+      and earned.leftover == carried_after(help[..at])
     invariant if is_by_day(help) { is_oldest_first(earned.lessons) }
     invariant if is_by_day(help) and at < help.size {
       every lesson in earned.lessons { lesson.day.day_number() <= help[at].day.day_number() }
@@ -86,6 +103,23 @@ pub fn Ledger.taught_ahead(self) -> Int { max(0, @taught.size - @earned.lessons.
 
 pub fn days_between(from: Date, to: Date) -> Int { Int(to.day_number()) - from.day_number() }
 
+// Each help adds its minutes to those carried over, and earns as many lessons as they pay for.
+spec fn earned_by(help: [Facts]) -> [Earned] {
+  latest = help.last() else return []
+  earlier = help[..help.size - 1]
+  count = (carried_after(earlier) + latest.minutes) / latest.rate
+  earned_by(earlier) + List.filled(count, Earned { day: latest.day, cost: latest.rate })
+}
+
+spec fn carried_after(help: [Facts]) -> Int {
+  claim 0 <= result < (help.last()?.rate else 1)
+
+  latest = help.last() else return 0
+  (carried_after(help[..help.size - 1]) + latest.minutes) % latest.rate
+}
+
+spec fn is_earlier(a: Facts, b: Facts) -> Bool { a.day.day_number() < b.day.day_number() }
+
 spec fn is_by_day(help: [Facts]) -> Bool {
   every i in 1..help.size { help[i - 1].day.day_number() <= help[i].day.day_number() }
 }
@@ -94,17 +128,4 @@ spec fn is_oldest_first(lessons: [Earned]) -> Bool {
   every i in 1..lessons.size {
     lessons[i - 1].day.day_number() <= lessons[i].day.day_number()
   }
-}
-
-// An entry that isn't confirmed makes no difference at all, wherever it is in the log.
-pub proof fn unconfirmed_counts_for_nothing(
-  earlier: [Entry],
-  extra: Entry,
-  later: [Entry],
-  with_it: [Entry],
-  without_it: [Entry],
-) {
-  require extra.status is not :confirmed
-  require with_it == earlier + [extra] + later and without_it == earlier + later
-  claim Ledger(with_it) == Ledger(without_it)
 }

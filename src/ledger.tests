@@ -42,6 +42,19 @@ test "leftover minutes meet a new rate at the next help" {
   expect cheaper.owed_since() == [march(2)] and cheaper.earned.leftover == 70
 }
 
+test "help on one day counts in the order that it was logged" {
+  (dearer, cheaper) = (help(march(2), 500), help(march(2), 50, rate: 300))
+  expect Ledger([dearer, cheaper]).earned.leftover == 250
+  expect Ledger([cheaper, dearer]).earned.leftover == 550
+}
+
+// This is an open question in NOTES.md, and the case that `later_entry_keeps_what_is_earned` omits.
+test "after a cut in the rate, older help that's confirmed late can lower the count" {
+  (first, last) = (help(march(1), 590), help(march(3), 10, rate: 300))
+  expect Ledger([first, last]).owed_since() == [march(3), march(3)]
+  expect Ledger([first, last, help(march(2), 10)]).owed_since() == [march(2)]
+}
+
 type DayOfMarch = Int where 1 <= it <= 31
 type UsualRate = Int where 30 <= it <= 900
 data Step { day: DayOfMarch, kind: Kind, minutes: Minutes, rate: UsualRate, is_confirmed: Bool }

@@ -1,0 +1,80 @@
+// Rules that compare two ledgers, or that hold only of some. None of this code runs.
+part of ledger
+
+// An entry that isn't confirmed makes no difference at all, wherever it is in the log.
+pub proof fn unconfirmed_counts_for_nothing(
+  earlier: [Entry],
+  extra: Entry,
+  later: [Entry],
+  with_it: [Entry],
+  without_it: [Entry],
+) {
+  require extra.status is not :confirmed
+  require with_it == earlier + [extra] + later and without_it == earlier + later
+  claim Ledger(with_it) == Ledger(without_it)
+
+  prove confirmed(with_it, :help) == confirmed(without_it, :help)
+  prove confirmed(with_it, :lesson) == confirmed(without_it, :lesson)
+}
+
+// While the rate stays the same, a pair can check the count by dividing their minutes by it.
+pub proof fn one_rate_is_division(entries: [Entry], rate: Rate) {
+  require every it in confirmed(entries, :help) { it.rate == rate }
+
+  spec earned = Ledger(entries).earned
+  claim earned.lessons.size == earned.minutes() / rate
+    and earned.leftover == earned.minutes() % rate
+
+  costs_are_rates(confirmed(entries, :help), rate)
+  prove earned.minutes() == earned.lessons.size * rate + earned.leftover
+  prove earned.leftover < rate
+}
+
+proof fn costs_are_rates(help: [Facts], rate: Rate) {
+  require every it in help { it.rate == rate }
+  claim earned_by(help).sum(it => Int(it.cost)) == earned_by(help).size * rate
+
+  if help.size > 0 { costs_are_rates(help[..help.size - 1], rate) }
+}
+
+// Whatever its rate, an entry that's no older than the help so far leaves each lesson that was
+// earned, with its day and its cost.
+pub proof fn later_entry_keeps_what_is_earned(entries: [Entry], extra: Entry, with_it: [Entry]) {
+  require with_it == entries + [extra]
+  require every it in confirmed(entries, :help) { it.day <= extra.facts.day }
+
+  spec was = Ledger(entries).earned.lessons
+  spec now = Ledger(with_it).earned.lessons
+  claim now.size >= was.size and now[..was.size] == was
+
+  if extra.kind is :help and extra.status is :confirmed {
+    prove every it in confirmed(entries, :help) {
+      it.day.day_number() <= extra.facts.day.day_number()
+    }
+
+    spec logged =
+      entries.filter(it => it.kind == :help and it.status is :confirmed).map(it => it.facts)
+    spec sorted = confirmed(entries, :help)
+    prove keeps_ties(sorted, logged, is_earlier)
+    prove keeps_ties(confirmed(with_it, :help), logged + [extra.facts], is_earlier)
+    latest_sorts_last(logged, sorted, extra.facts, confirmed(with_it, :help))
+  } else {
+    prove confirmed(with_it, :help) == confirmed(entries, :help)
+  }
+}
+
+proof fn latest_sorts_last(
+  logged: [Facts],
+  sorted: [Facts],
+  extra: Facts,
+  sorted_with_it: [Facts],
+) {
+  require is_by_day(sorted) and keeps_ties(sorted, logged, is_earlier)
+  require is_by_day(sorted_with_it) and keeps_ties(sorted_with_it, logged + [extra], is_earlier)
+  require every it in sorted { not is_earlier(extra, it) }
+  claim sorted_with_it == sorted + [extra]
+
+  prove keeps_ties(sorted + [extra], logged + [extra], is_earlier)
+
+  stable_sorts_agree(sorted_with_it, sorted + [extra], logged + [extra], is_earlier)
+}
