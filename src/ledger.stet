@@ -99,7 +99,11 @@ pub fn Ledger.owed_since(self) -> List<Date> {
   @earned.lessons[settled..].map(it => it.day)
 }
 
-pub fn Ledger.taught_ahead(self) -> Int { max(0, @taught.size - @earned.lessons.size) }
+pub fn Ledger.taught_ahead(self) -> Int {
+  claim @taught.size + @owed_since().size == @earned.lessons.size + result
+
+  max(0, @taught.size - @earned.lessons.size)
+}
 
 pub fn days_between(from: Date, to: Date) -> Int { Int(to.day_number()) - from.day_number() }
 

@@ -23,7 +23,14 @@ pub fn owed(book: Ledger, today: Today) -> List<Wait> {
     wait.is_overdue == (today.date.day_number() > wait.since.day_number() + today.days_to_teach)
   }
 
+  // A move to another time zone can put the salon's date back, but no wait is shorter than 0 days.
+  claim every wait in result { wait.days == days_waited(wait.since, today.date) }
+
   book.owed_since().map(since => today.wait_since(since))
+}
+
+pub spec fn days_waited(since: Date, until: Date) -> Int {
+  if until.day_number() > since.day_number() { until.day_number() - since.day_number() } else { 0 }
 }
 
 pub type Outcome = taught | taught_ahead | owed | overdue
@@ -40,6 +47,19 @@ pub data Lesson {
 
 // Every lesson that's been earned or taught, oldest first.
 pub fn lessons(book: Ledger, today: Today) -> List<Lesson> {
+  spec earned = book.earned.lessons
+  claim result.size == max(earned.size, book.taught.size)
+
+  // The first lesson taught is beside the first one earned, and so on. So each is shown just once.
+  claim every i, shown in result {
+    shown.number == i + 1
+      and shown.earned_on == earned.get(i)?.day
+      and shown.taught_on == book.taught.get(i)?.day
+      and shown.topic == (book.taught.get(i)?.note else "")
+  }
+
+  claim every shown in result { shown.agrees_with_its_dates(today) }
+
   var all = List<Lesson>()
   for i, taught in book.taught {
     earned_on = book.earned.lessons.get(i)?.day
@@ -64,4 +84,16 @@ pub fn lessons(book: Ledger, today: Today) -> List<Lesson> {
   }
 
   all
+}
+
+// A lesson waits until it's taught, and only one that's still waiting can be overdue.
+spec fn Lesson.agrees_with_its_dates(self, today: Today) -> Bool {
+  match (@earned_on, @taught_on) {
+    (some(earned), some(taught)) =>
+      @outcome is :taught and @days_waited == days_waited(earned, taught)
+    (none, some(_)) => @outcome is :taught_ahead and @days_waited == 0
+    (some(earned), none) => @days_waited == days_waited(earned, today.date)
+      and if @days_waited > today.days_to_teach { @outcome is :overdue } else { @outcome is :owed }
+    (none, none) => false
+  }
 }

@@ -28,3 +28,8 @@ test "nobody waited for a lesson that was taught before it was earned" {
     Lesson { number: 2, outcome: :taught_ahead, taught_on: march(2) },
   ]
 }
+
+test "a lesson has waited no days if the salon's date goes back to before it was earned" {
+  expect owed(Ledger([help(march(21), 600)]), Today { ..march_20, days_to_teach: 0 })
+    == [Wait { since: march(21), days: 0, is_overdue: false }]
+}
