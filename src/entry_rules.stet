@@ -2,6 +2,7 @@
 import time { Date }
 import ./entry { Entry }
 import ./roles { Role }
+import ./terms { DatedTerms }
 
 // `before` is none for an entry that's being logged, and `after` for one that's being deleted.
 pub data Change { before: Entry?, after: Entry? }
@@ -28,6 +29,18 @@ pub fn Change.is_not_ahead_of(self, today: Date?) -> Bool {
   now = @after else return true
   if @before is some(was) and was.facts.day == now.facts.day { return true }
   today is some(latest) and now.facts.day <= latest
+}
+
+pub fn Change.takes_rate_of_new_day(self, history: [DatedTerms]) -> Bool {
+  now = @after else return true
+  if @before is some(was) and was.facts.day == now.facts.day { return true }
+  terms.in_force(history, now.facts.day) is some(that_day) and now.facts.rate == that_day.rate()
+}
+
+// Without this, a change of terms or a corrected note could change what old help has earned.
+pub fn Change.keeps_rate_of_same_day(self) -> Bool {
+  (some(was), some(now)) = (@before, @after) else return true
+  now.facts.day != was.facts.day or now.facts.rate == was.facts.rate
 }
 
 pub fn Change.is_reviewed_by_other(self, user_id: Str) -> Bool {

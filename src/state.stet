@@ -104,6 +104,14 @@ pub State is saved_state.Stored {
       tx.keeps_rule("only the owner sets terms, and past ones stay", only_owner_sets_terms)
     proved require kept_terms
 
+    begin_today = history.all_changes(before.terms, (_, _, new_terms) => {
+      dated = new_terms else return true
+      dated.terms.date_at(tx.now) == dated.since
+    })
+
+    kept_beginning = tx.keeps_rule("terms begin on the day that they're set", begin_today)
+    proved require kept_beginning
+
     only_own_wishes = wishes.all_changes(before.wishes, (ids, _, _) => ids.0 == tx.user_id)
     kept_wishes =
       tx.keeps_rule("only the apprentice says what they'd like to learn", only_own_wishes)
@@ -123,6 +131,15 @@ pub State is saved_state.Stored {
     has_come = all_changes(before, after, reader, it => it.is_not_ahead_of(before.date_at(tx.now)))
     kept_day = tx.keeps_rule("nothing is logged for a day that hasn't come", has_come)
     proved require kept_day
+
+    past_terms = before.terms.all().values()
+    takes_rate = all_changes(before, after, reader, it => it.takes_rate_of_new_day(past_terms))
+    kept_new_rate = tx.keeps_rule("a new or moved entry takes the rate of its day", takes_rate)
+    proved require kept_new_rate
+
+    keeps_rate = all_changes(before, after, reader, it => it.keeps_rate_of_same_day())
+    kept_old_rate = tx.keeps_rule("an entry that keeps its day keeps its rate", keeps_rate)
+    proved require kept_old_rate
 
     by_other = all_changes(before, after, reader, it => it.is_reviewed_by_other(tx.user_id))
     kept_review = tx.keeps_rule("only the other person confirms or questions an entry", by_other)

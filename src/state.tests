@@ -16,9 +16,12 @@ fn is_allowed(user_id: Str, before: State, after: State) -> Bool {
   tx.broken_rule is none
 }
 
+// Ten hours earn a lesson, apart from on March 5 and 6, when five did.
 fn salon_with(only_entry: Entry?) -> State {
   var salon = State {}
   salon.terms.insert("1", DatedTerms { since: march(1), terms: terms_of(10.0) })
+  salon.terms.insert("2", DatedTerms { since: march(5), terms: terms_of(5.0) })
+  salon.terms.insert("3", DatedTerms { since: march(7), terms: terms_of(10.0) })
   if only_entry is some(saved) { salon.put_entry("1", saved) }
   salon
 }
@@ -46,8 +49,14 @@ test "only the owner can set someone else's name" {
 
 test "only the owner sets terms, and past ones stay" {
   dearer = DatedTerms { since: march(10), terms: terms_of(20.0) }
-  expect who_may(salon_with(none), salon => salon.terms.put("2", dearer)) == ["owner"]
+  expect who_may(salon_with(none), salon => salon.terms.put("4", dearer)) == ["owner"]
   expect who_may(salon_with(none), salon => salon.terms.put("1", dearer)).is_empty()
+  expect who_may(salon_with(none), salon => salon.terms.remove("2")).is_empty()
+}
+
+test "terms begin on the day that they're set" {
+  dearer = DatedTerms { since: march(each(9, 11)), terms: terms_of(20.0) }
+  expect who_may(salon_with(none), salon => salon.terms.put("4", dearer)).is_empty()
 }
 
 test "only the apprentice says what they'd like to learn" {
@@ -58,7 +67,7 @@ test "only its author logs, edits or deletes an entry" {
   expect who_may_change(none, waiting) == ["ann"]
   expect who_may_change(none, lesson(march(2), status: :waiting)) == ["sam"]
   expect who_may_change(waiting, help(march(2), 5, status: :waiting)) == ["ann"]
-  expect who_may_change(waiting, help(march(2), 60, rate: 900, status: :waiting)) == ["ann"]
+  expect who_may_change(waiting, help(march(5), 60, rate: 300, status: :waiting)) == ["ann"]
   expect who_may_change(waiting, none) == ["ann"]
 }
 
@@ -75,6 +84,23 @@ test "nothing is logged for a day that hasn't come" {
   expect who_may_change(none, help(march(10), 60, status: :waiting)) == ["ann"]
   expect who_may_change(none, help(march(11), 60, status: :waiting)).is_empty()
   expect who_may_change(waiting, help(march(11), 60, status: :waiting)).is_empty()
+}
+
+test "a new or moved entry takes the rate of its day" {
+  from: Entry? = each(none, some(waiting))
+  expect who_may_change(from, help(march(4), 60, rate: 600, status: :waiting)) == ["ann"]
+  expect who_may_change(from, help(march(4), 60, rate: 300, status: :waiting)).is_empty()
+  expect who_may_change(from, help(march(5), 60, rate: 300, status: :waiting)) == ["ann"]
+  expect who_may_change(from, help(march(5), 60, rate: 600, status: :waiting)).is_empty()
+}
+
+test "an entry that keeps its day keeps its rate" {
+  expect who_may_change(waiting, help(march(2), 60, rate: 900, status: :waiting)).is_empty()
+
+  // This was logged on the day of the cut, before the owner made it.
+  early = help(march(5), 60, rate: 600)
+  expect who_may_change(early, help(march(5), 90, rate: 600, status: :waiting)) == ["ann"]
+  expect who_may_change(early, help(march(5), 90, rate: 300, status: :waiting)).is_empty()
 }
 
 test "only the other person confirms or questions an entry" {

@@ -15,7 +15,11 @@ pub data Terms { hours_per_lesson: HoursPerLesson, days_to_teach: DaysToTeach, t
 
 pub data DatedTerms { since: Date, terms: Terms }
 
-pub fn Terms.rate(self) -> Rate { @hours_per_lesson.units * 6 }
+pub fn Terms.rate(self) -> Rate {
+  claim result * 10 == @hours_per_lesson.units * 60  // A unit is a tenth of an hour.
+
+  @hours_per_lesson.units * 6
+}
 
 // The date at the salon, or none if there's no such time zone.
 pub fn Terms.date_at(self, now: Moment) -> Date? { tzdata.load(@time_zone)?.to_local(now).date }
@@ -23,6 +27,33 @@ pub fn Terms.date_at(self, now: Moment) -> Date? { tzdata.load(@time_zone)?.to_l
 // The terms that cover a day, out of a history that has the oldest first. Days before the salon
 // began its log go by the terms of that first day.
 pub fn in_force(history: [DatedTerms], day: Date) -> Terms? {
+  claim (result is none) == history.is_empty()
+
+  // They're the last that were set, of those that had begun by then.
+  claim every i, dated in history {
+    if has_begun(history, i, day)
+        and (every j in i + 1..history.size { not has_begun(history, j, day) }) {
+      result == dated.terms
+    }
+  }
+
   first = try history.first()
   history.last_where(it => it.since <= day or it.since <= first.since)?.terms
+}
+
+spec fn has_begun(history: [DatedTerms], at: Int, day: Date) -> Bool {
+  history[at].since <= if day < history[0].since { history[0].since } else { day }
+}
+
+// Once the salon's first day is over, new terms never reach back to a day before their own.
+pub proof fn new_terms_leave_earlier_days(
+  history: [DatedTerms],
+  added: DatedTerms,
+  with_it: [DatedTerms],
+  day: Date,
+) {
+  require with_it == history + [added]
+  require history.first() is some(first) and first.since < added.since
+  claim in_force(with_it, day)
+    == if day < added.since { in_force(history, day) } else { some(added.terms) }
 }

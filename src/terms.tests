@@ -24,3 +24,14 @@ test "the date is the salon's own" {
   expect terms_of(1.0).date_at(midnight) == march(2)
   expect Terms { ..terms_of(1.0), time_zone: "America/Chicago" }.date_at(midnight) == march(1)
 }
+
+test "the newest terms apply even if a move to another time zone has dated them a day earlier" {
+  history = [
+    DatedTerms { since: march(1), terms: terms_of(10.0) },
+    DatedTerms { since: march(6), terms: terms_of(9.0) },
+    DatedTerms { since: march(5), terms: terms_of(8.0) },
+  ]
+
+  expect in_force(history, march(4)) == terms_of(10.0)
+  expect in_force(history, march(each(5, 6, 7))) == terms_of(8.0)
+}
