@@ -8,6 +8,8 @@ import ./roles
 import ./standing { Today, Wait }
 import ./state { State }
 
+part access_proofs
+
 // A pair's entries by id, in the order that they were logged.
 pub type PairLog = Map<Text, Entry>
 
@@ -15,6 +17,11 @@ pub type Action = change | review
 type Part = author | reviewer | onlooker
 
 pub fn may_read(user: User, pair: Pair) -> Bool {
+  claim result
+    == (user.id == pair.apprentice_id
+      or user.id == pair.stylist_id
+      or user.role >= roles.Role.owner.rank)
+
   pair.has(user.id) or roles.with_rank(user.role) is :owner
 }
 
@@ -33,14 +40,41 @@ pub fn readable(db: State, user: User, id: Str) -> Entry? {
       or user.role >= roles.Role.owner.rank
   }
 
+  claim result
+    == if saved(db, id) is some(it) and may_read(user, it.pair) { saved(db, id) } else { none }
+
   found = try state.opened(db.entries.get(id), private_rows.read_as(state.log_keeper))
   if may_read(user, found.pair) { found } else { none }
 }
 
+// All of a pair's entries and nobody else's, in the order that they were logged.
+pub spec fn saved_for(db: State, pair: Pair) -> [Entry] {
+  ids = db.entries.entries().map(row => row.0).filter(id => saved(db, id)?.pair == pair)
+  ids.filter_map(id => saved(db, id))
+}
+
+spec fn saved(db: State, id: Text) -> Entry? {
+  state.opened(db.entries.row(id), private_rows.read_as(state.log_keeper))
+}
+
 pub fn log_of(db: State, user: User, pair: Pair) -> PairLog {
+  claim if may_read(user, pair) {
+    result.values() == saved_for(db, pair)
+  } else {
+    result.is_empty()
+  }
+
   ids = db.entries.all_with_key(it => it.pair, (pair.apprentice_id, pair.stylist_id)).keys()
+  spec indexed = db.entries.rows_with(it => it.pair, (pair.apprentice_id, pair.stylist_id))
+  prove every id: Text { ids.has(id) == (indexed.get(id) is not none) }
+  prove every id: Text {
+    if saved(db, id)?.pair == pair { ids.has(id) }
+  }
+
   var logs = by_pair(ids, id => readable(db, user, id))
-  logs.swap_remove(pair) else Map()
+  log = logs.swap_remove(pair) else Map()
+  prove if may_read(user, pair) { is_whole_log(db, pair, log) }
+  log
 }
 
 pub fn wish_of(db: State, user: User, pair: Pair) -> Note {
@@ -49,12 +83,33 @@ pub fn wish_of(db: State, user: User, pair: Pair) -> Note {
 }
 
 pub fn own_logs(db: State, user: User) -> Map<Pair, PairLog> {
-  by_pair(db.entries.all_with_key(it => it.person, user.id).keys(), id => readable(db, user, id))
+  claim every pair, log in result { log.values() == saved_for(db, pair) }
+  claim every pair: Pair {
+    result.has(pair) == (pair.has(user.id) and not saved_for(db, pair).is_empty())
+  }
+
+  ids = db.entries.all_with_key(it => it.person, user.id).keys()
+  spec indexed = db.entries.rows_with(it => it.person, user.id)
+  prove every id: Text { ids.has(id) == (indexed.get(id) is not none) }
+  prove every id: Text {
+    if saved(db, id) is some(it) { it.pair.has(user.id) == ids.has(id) }
+  }
+
+  logs = by_pair(ids, id => readable(db, user, id))
+  prove every pair, log in logs { is_whole_log(db, pair, log) }
+  logs
 }
 
 // For an owner, this is the whole salon's.
 pub fn all_logs(db: State, user: User) -> Map<Pair, PairLog> {
-  by_pair(db.entries.all().keys(), id => readable(db, user, id))
+  claim every pair, log in result { log.values() == saved_for(db, pair) }
+  claim every pair: Pair {
+    result.has(pair) == (may_read(user, pair) and not saved_for(db, pair).is_empty())
+  }
+
+  logs = by_pair(db.entries.all().keys(), id => readable(db, user, id))
+  prove every pair, log in logs { is_whole_log(db, pair, log) }
+  logs
 }
 
 // This is all that the whole salon may learn from a pair's entries.
@@ -75,8 +130,34 @@ pub fn overdue(db: State, today: Today) -> Map<Pair, List<Wait>> {
 }
 
 fn by_pair(ids: [Text], open: fn(Text) -> Entry?) -> Map<Pair, PairLog> {
+  claim every pair, log in result {
+    not log.is_empty()
+      and every id, found in log { ids.has(id) and open(id) == found and found.pair == pair }
+  }
+
+  claim every id in ids {
+    if open(id) is some(found) { result.get(found.pair) is some(log) and log.has(id) }
+  }
+
+  claim if is_ascending(ids) {
+    every _, log in result { is_ascending(log.keys()) }
+  }
+
   var logs = Map<Pair, PairLog>()
-  for id in ids {
+  for at, id in ids {
+    invariant every pair, log in logs {
+      not log.is_empty()
+        and every key, it in log { ids[..at].has(key) and open(key) == it and it.pair == pair }
+    }
+
+    invariant every key in ids[..at] {
+      if open(key) is some(it) { logs.get(it.pair) is some(log) and log.has(key) }
+    }
+
+    invariant if is_ascending(ids) {
+      every _, log in logs { is_ascending(log.keys()) }
+    }
+
     found = open(id) else continue
     edit log = logs.get_or_insert(found.pair, Map())
     log[id] = found

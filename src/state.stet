@@ -88,7 +88,7 @@ pub State is saved_state.Stored {
   // nothing is saved. Each `proved require` shows that no mutation can break one.
   fn rules(before: State, after: State, edit tx: saved_state.Tx) {
     // A new table won't compile until it's listed here. Give it a rule, or write `name: _`.
-    State { names, terms: history, entries: _, wishes } = after
+    State { names, terms: history, entries, wishes } = after
 
     only_own_name = names.all_changes(before.names, (member_id, _, _) => member_id == tx.user_id)
     tx.guard_rule(
@@ -116,6 +116,11 @@ pub State is saved_state.Stored {
     kept_wishes =
       tx.keeps_rule("only the apprentice says what they'd like to learn", only_own_wishes)
     proved require kept_wishes
+
+    // An entry under any other owner would escape the rules below, and be left out of every count.
+    can_open = entries.all_new_values(before.entries, row => row.owner, id => id == log_keeper)
+    kept_keeper = tx.keeps_rule("every entry belongs to the log", can_open)
+    proved require kept_keeper
 
     reader = private_rows.read_as(log_keeper)
     role = roles.with_rank(tx.role)
@@ -165,4 +170,9 @@ fn all_changes(before: State, after: State, reader: Reader, is_fine: fn(Change) 
 pub fn opened(row: Private<Entry>?, reader: Reader) -> Entry? {
   stored = try row
   copy (try stored.read(reader))
+}
+
+// The rules, and the claims in access.stet, see an entry only through `opened`.
+pub proof fn opens_what_was_saved(saved: Entry) {
+  claim opened(Private(log_keeper, saved), private_rows.read_as(log_keeper)) == saved
 }

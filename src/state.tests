@@ -63,6 +63,11 @@ test "only the apprentice says what they'd like to learn" {
   expect who_may(State {}, salon => salon.wishes.put(("ann", "sam"), "Curls")) == ["ann"]
 }
 
+test "every entry belongs to the log" {
+  hidden = Private("ann", waiting)
+  expect who_may(salon_with(none), salon => salon.entries.put("1", hidden)).is_empty()
+}
+
 test "only its author logs, edits or deletes an entry" {
   expect who_may_change(none, waiting) == ["ann"]
   expect who_may_change(none, lesson(march(2), status: :waiting)) == ["sam"]
