@@ -116,12 +116,26 @@ pub fn all_logs(db: State, user: User) -> Map<Pair, PairLog> {
 pub fn overdue(db: State, today: Today) -> Map<Pair, List<Wait>> {
   claim every _, late in result { not late.is_empty() and late.all(wait => wait.is_overdue) }
 
+  // Each pair's overdue lessons are all there, and nothing else is.
+  claim every pair: Pair {
+    if Ledger(saved_for(db, pair)) returns book {
+      (result.get(pair) else []) == standing.owed(book, today).filter(wait => wait.is_overdue)
+    }
+  }
+
   reader = private_rows.read_as(state.log_keeper)
+  logs = by_pair(db.entries.all().keys(), id => state.opened(db.entries.get(id), reader))
+  prove every pair, log in logs { is_whole_log(db, pair, log) }
+  prove every pair, log in logs { log.values() == saved_for(db, pair) }
+  prove every pair: Pair { logs.has(pair) or saved_for(db, pair).is_empty() }
+
   var board = Map<Pair, List<Wait>>()
-  for pair, log in by_pair(
-    db.entries.all().keys(),
-    id => state.opened(db.entries.get(id), reader),
-  ) {
+  for pair, log in logs {
+    invariant every other, _ in board { logs.has(other) and not _rest.has(other) }
+    invariant every other, its_log in logs {
+      _rest.has(other) or (board.get(other) else []) == standing.owed(Ledger(its_log.values()), today).filter(wait => wait.is_overdue)
+    }
+
     late = standing.owed(Ledger(log.values()), today).filter(wait => wait.is_overdue)
     if not late.is_empty() { board[pair] = late }
   }

@@ -1,10 +1,13 @@
 // Who is waiting for a lesson, across the whole salon.
 import server/backend { Now, Staff, User }
+import server/members { Members }
 import ./access
+import ./entry { Pair }
+import ./ledger { Ledger }
 import ./pairs { Summary }
 import ./shown { Person }
-import ./standing { Wait }
-import ./state { database }
+import ./standing { Today, Wait }
+import ./state { database, State }
 
 export query longest_first(owner: Staff, now: Now) -> List<Summary> {
   db = database.state()
@@ -26,10 +29,22 @@ pub data Overdue {
 export query overdue(user: User, now: Now) -> List<Overdue> {
   db = database.state()
   today = db.today(now) else return []
+  board_for(db, database.members(), user, today)
+}
+
+fn board_for(db: State, accounts: Members, user: User, today: Today) -> List<Overdue> {
+  // Whoever looks, there's one card for each pair that has overdue lessons, and it has them all.
+  spec late = access.overdue(db, today)
+  claim result.size == late.size
+  claim every card in result { late.get(card.pair()) == card.waits }
+  claim every pair, _ in late {
+    any card in result { card.pair() == pair }
+  }
+
   board = access.overdue(db, today).map((pair, waits) => Overdue {
     apprentice: Person(db, pair.apprentice_id),
     stylist: Person(db, pair.stylist_id),
-    who_left: shown.who_left(db, database.members(), pair),
+    who_left: shown.who_left(db, accounts, pair),
     waits,
     may_open: access.may_read(user, pair),
   })
@@ -38,4 +53,8 @@ export query overdue(user: User, now: Now) -> List<Overdue> {
   board.sorted_by(
     it => (it.who_left is not none, it.waits[0].since, it.apprentice.name[..], it.stylist.name[..])
   )
+}
+
+spec fn Overdue.pair(self) -> Pair {
+  Pair { apprentice_id: @apprentice.id, stylist_id: @stylist.id }
 }
