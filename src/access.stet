@@ -133,7 +133,9 @@ pub fn overdue(db: State, today: Today) -> Map<Pair, List<Wait>> {
   for pair, log in logs {
     invariant every other, _ in board { logs.has(other) and not _rest.has(other) }
     invariant every other, its_log in logs {
-      _rest.has(other) or (board.get(other) else []) == standing.owed(Ledger(its_log.values()), today).filter(wait => wait.is_overdue)
+      _rest.has(other)
+        or (board.get(other) else [])
+          == standing.owed(Ledger(its_log.values()), today).filter(wait => wait.is_overdue)
     }
 
     late = standing.owed(Ledger(log.values()), today).filter(wait => wait.is_overdue)

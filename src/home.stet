@@ -17,7 +17,6 @@ export query overview(user: User, now: Now) -> Overview {
   db = database.state()
   today = db.today(now) else return Overview {}
   logs = access.own_logs(db, user)
-  summaries = logs.map((pair, log) => Summary(db, user, today, pair, log))
 
   var unconfirmed = access.PairLog()
   for _, log in logs {
@@ -26,7 +25,7 @@ export query overview(user: User, now: Now) -> Overview {
     }
   }
 
-  var found = Overview { pairs: pairs.longest_wait_first(summaries) }
+  var found = Overview { pairs: pairs.summaries_of(db, user, today, logs) }
   for listed in reverse shown.list(db, user, unconfirmed) {
     match listed.record.status {
       :waiting if listed.may_review => found.to_confirm.push(listed)

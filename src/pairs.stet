@@ -23,7 +23,16 @@ pub data Summary {
 }
 
 pub fn Summary.new(db: State, user: User, today: Today, pair: Pair, log: PairLog) -> Summary {
+  // No query can count some of a pair's entries and not others, or count another pair's.
+  proved require log.values() == access.saved_for(db, pair)
+
+  claim result.pair() == pair
+  claim result.reports(Ledger(log.values()), today)
+  claim result.has_longest_wait_first(today)
+  claim result.unconfirmed == log.values().count(it => it.status is not :confirmed)
+
   book = Ledger(log.values())
+  proof standing.first_wait_is_longest(log.values(), today)
   Summary {
     apprentice: Person(db, pair.apprentice_id),
     stylist: Person(db, pair.stylist_id),
@@ -39,14 +48,75 @@ pub fn Summary.new(db: State, user: User, today: Today, pair: Pair, log: PairLog
   }
 }
 
+spec fn Summary.pair(self) -> Pair {
+  Pair { apprentice_id: @apprentice.id, stylist_id: @stylist.id }
+}
+
+spec fn Summary.reports(self, book: Ledger, today: Today) -> Bool {
+  @owed == standing.owed(book, today)
+    and @taught == book.taught.size
+    and @taught + @owed.size == book.earned.lessons.size + @taught_ahead
+    and @minutes_helped == book.earned.minutes()
+    and @leftover == book.earned.leftover
+    and @rate == today.rate
+}
+
+spec fn Summary.has_longest_wait_first(self, today: Today) -> Bool {
+  every wait in @owed {
+    wait.days == standing.days_waited(wait.since, today.date) and wait.days <= @owed[0].days
+  }
+}
+
 // Between equal waits, whoever is owed more comes first. So pairs that owe nothing come last.
-pub fn longest_wait_first(summaries: [Summary]) -> List<Summary> {
+fn longest_wait_first(summaries: [Summary]) -> List<Summary> {
   claim is_permutation(result, summaries)
   claim every i in 1..result.size {
     (result[i - 1].owed.first()?.days else 0) >= (result[i].owed.first()?.days else 0)
   }
 
+  claim every j in 0..result.size {
+    every i in 0..j {
+      if result[j].owed.first() is some(lower) and lower.days >= 0 {
+        result[i].owed.first() is some(higher) and higher.days >= lower.days
+      }
+    }
+  }
+
   summaries.sorted_by(it => (-(it.owed.first()?.days else 0), -it.owed.size))
+}
+
+// A summary of each of these logs, in the order of the owner's list.
+pub fn summaries_of(
+  db: State,
+  user: User,
+  today: Today,
+  logs: Map<Pair, PairLog>,
+) -> List<Summary> {
+  proved require every pair, log in logs { log.values() == access.saved_for(db, pair) }
+
+  claim result.size == logs.size
+  claim every pair, _ in logs {
+    any summary in result { summary.pair() == pair }
+  }
+
+  claim every summary in result {
+    logs.get(summary.pair()) is some(log) and summary.reports(Ledger(log.values()), today)
+  }
+
+  // Nobody who is owed a lesson comes after a pair that's owed none, or only newer ones.
+  claim every j in 0..result.size {
+    every i in 0..j {
+      every wait in result[j].owed {
+        result[i].owed.first() is some(oldest)
+          and standing.days_waited(oldest.since, today.date)
+            >= standing.days_waited(wait.since, today.date)
+      }
+    }
+  }
+
+  sorted = longest_wait_first(logs.map((pair, log) => Summary(db, user, today, pair, log)))
+  prove every summary in sorted { summary.has_longest_wait_first(today) }
+  sorted
 }
 
 pub data Story { summary: Summary, lessons: List<Lesson> }

@@ -1,5 +1,6 @@
 // A ledger as it stands on a given day: what's owed, since when, and what's overdue.
 import time { Date }
+import ./entry { Entry }
 import ./ledger { Ledger, days_between }
 import ./terms { DaysToTeach, Rate }
 
@@ -27,6 +28,12 @@ pub fn owed(book: Ledger, today: Today) -> List<Wait> {
   claim every wait in result { wait.days == days_waited(wait.since, today.date) }
 
   book.owed_since().map(since => today.wait_since(since))
+}
+
+// So a list that's sorted by each pair's first wait is sorted by their longest.
+pub proof fn first_wait_is_longest(entries: [Entry], today: Today) {
+  spec waits = owed(Ledger(entries), today)
+  claim every wait in waits { wait.days <= waits[0].days }
 }
 
 pub spec fn days_waited(since: Date, until: Date) -> Int {

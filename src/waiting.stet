@@ -13,8 +13,7 @@ export query longest_first(owner: Staff, now: Now) -> List<Summary> {
   db = database.state()
   today = db.today(now) else return []
   user = User.of_staff(owner)
-  logs = access.all_logs(db, user)
-  pairs.longest_wait_first(logs.map((pair, log) => Summary(db, user, today, pair, log)))
+  pairs.summaries_of(db, user, today, access.all_logs(db, user))
 }
 
 // `waits` has only the pair's overdue lessons.
