@@ -1,0 +1,283 @@
+// Four pairs use the real server, and after each step its replies are compared with a paper log.
+import calls { Edit, Seen }
+import server/scenarios { kill, start, wait }
+import ./cast { Actor, changing, confirming, hired, lasting, logged, open_salon, records }
+import ./entry { Kind }
+import ./main { play }
+import ./pairs { Summary }
+import ./paper_log { Count, Line, PaperLog, Who, date_of }
+import ./shown { Record }
+import ./terms { Hours, Terms }
+import ./entries
+import ./home
+import ./salon
+import ./standing
+import ./waiting
+
+with scenarios
+
+// There are few of each, so that steps often meet on one pair, one day or an exact lesson's worth.
+table Couple | apprentice: Who | stylist: Who {
+  ann_sam    | :ann            | :sam
+  ann_owner  | :ann            | :owner
+  bea_sam    | :bea            | :sam
+  bea_owner  | :bea            | :owner
+}
+
+table When      | days_ago: Int {
+  today         | 0
+  yesterday     | 1
+  last_week     | 7
+  two_weeks_ago | 14
+}
+
+table Length | minutes: Int {
+  brief      | 1
+  short      | 150
+  half       | 300
+  nearly     | 599
+  longest    | 960
+}
+
+table Price | minutes: Int {
+  cheap     | 150
+  half      | 300
+  usual     | 600
+  dear      | 900
+}
+
+table Patience | days: Int {
+  no_days      | 0
+  one_day      | 1
+  one_week     | 7
+  two_weeks    | 14
+}
+
+// Which entry, counting back from the newest and wrapping around.
+type Pick = Int where 0 <= it <= 7
+
+type Step =
+  | log(Couple, Kind, When, Length)
+  | agree(Couple, Kind, When, Length)
+  | confirm(Pick)
+  | confirm_all(Who)
+  | question(Pick)
+  | change(Pick, When?, Length?, is_confirmed: Bool)
+  | delete(Pick)
+  | set_terms(Price, Patience)
+  | next_day
+  | restart
+
+// A sign-in lasts for 30 days, and a step can take one.
+type Steps = List<Step> where it.size <= 24
+
+type Run { actors: List<Actor>, paper: PaperLog }
+
+fn Run.new() -> Run {
+  (owner, ann, sam) = open_salon()
+  Run {
+    actors: [ann, hired("Bea", :apprentice), sam, owner],
+    paper: PaperLog { rates: [600], days_to_teach: 14 },
+  }
+}
+
+fn Run.actor(self, who: Who) -> Actor { @actors[Int(who)] }
+
+fn Run.ids(self, couple: Couple) -> (Text, Text) {
+  (@actor(couple.apprentice).id, @actor(couple.stylist).id)
+}
+
+fn Run.picked(self, pick: Pick) -> Int? {
+  if @paper.lines.is_empty() { none } else { @paper.lines.size - 1 - pick % @paper.lines.size }
+}
+
+fn Run.seen(self, line: Line) -> Record {
+  @actor(line.author()).client.send(Server.entries.one(line.id))?.record else panic("it's gone")
+}
+
+fn Run.perform(edit self, step: Step) {
+  match step {
+    :log(couple, kind, when, length) => @log(couple, kind, when, length)
+    :agree(couple, kind, when, length) => {
+      @log(couple, kind, when, length)
+      @confirm(@paper.lines.size - 1)
+    }
+    :confirm(pick) => if @picked(pick) is some(at) { @confirm(at) }
+    :confirm_all(who) => @confirm_all(who)
+    :question(pick) => if @picked(pick) is some(at) { @question(at) }
+    :change(pick, when, length, is_confirmed) => if @picked(pick) is some(at) {
+      @change(at, when, length)
+      if is_confirmed { @confirm(at) }
+    }
+    :delete(pick) => if @picked(pick) is some(at) {
+      line = @paper.lines.remove(at)
+      @actor(line.author()).client.send(Server.entries.delete(Seen.of(@seen(line))))
+    }
+    :set_terms(price, patience) => @set_terms(price, patience)
+    :next_day => {
+      wait(24h)
+      @paper.rates.push(@paper.rate_on(@paper.today()))
+    }
+    :restart => {
+      kill()
+      start([])
+    }
+  }
+}
+
+fn Run.log(edit self, couple: Couple, kind: Kind, when: When, length: Length) {
+  day = @paper.today() - when.days_ago
+  var line = Line {
+    id: "",
+    apprentice: couple.apprentice,
+    stylist: couple.stylist,
+    kind,
+    day,
+    minutes: length.minutes,
+    note: "No. {@paper.lines.size}",
+    rate: @paper.rate_on(day),
+  }
+
+  details = lasting(line.minutes, date_of(day), line.note)
+  line.id = logged(@actor(line.author()), @actor(line.reviewer()), details).id
+  @paper.lines.push(line)
+}
+
+fn Run.confirm(edit self, at: Int) {
+  line = copy @paper.lines[at]
+  (reviewer, call) = (@actor(line.reviewer()), confirming(@seen(line)))
+  if line.status is :confirmed {
+    expect reviewer.client.send(call) fails e and e.kind is :forbidden
+  } else {
+    reviewer.client.send(call)
+    @paper.lines[at].status = :confirmed
+  }
+}
+
+fn Run.confirm_all(edit self, who: Who) {
+  client = @actor(who).client
+  seen = client.send(Server.home.overview()).to_confirm.map(it => it.record)
+  client.send(Server.entries.confirm(Seen.of(seen)))
+  for edit line in @paper.lines {
+    if line.reviewer() == who and line.status is :waiting { line.status = :confirmed }
+  }
+}
+
+fn Run.question(edit self, at: Int) {
+  line = copy @paper.lines[at]
+  (reviewer, call) =
+    (@actor(line.reviewer()), Server.entries.question(Seen.of(@seen(line)), "Was it?"))
+  if line.status is :confirmed {
+    expect reviewer.client.send(call) fails e and e.kind is :forbidden
+  } else {
+    reviewer.client.send(call)
+    @paper.lines[at].status = :questioned("Was it?")
+  }
+}
+
+fn Run.change(edit self, at: Int, when: When?, length: Length?) {
+  was = copy @paper.lines[at]
+  var line = copy was
+  if when is some(moved) { line.day = @paper.today() - moved.days_ago }
+  if length is some(corrected) { line.minutes = corrected.minutes }
+  if line.day != was.day { line.rate = @paper.rate_on(line.day) }
+  if line != was { line.status = :waiting }
+
+  details = lasting(line.minutes, date_of(line.day), line.note)
+  _ = @actor(line.author()).client.send(changing(@seen(was), details))
+  @paper.lines[at] = line
+}
+
+fn Run.set_terms(edit self, price: Price, patience: Patience) {
+  client = @actor(:owner).client
+  current = copy client.send(Server.salon.history())[0].terms
+  chosen = Terms {
+    ..current,
+    hours_per_lesson: Hours.units(price.minutes / 6),
+    days_to_teach: patience.days,
+  }
+
+  _ = client.send(Server.salon.change_terms(Edit.of(current, chosen)))
+  @paper.rates[@paper.today()] = price.minutes
+  @paper.days_to_teach = patience.days
+}
+
+fn Run.compare(self) {
+  var counts = Map<(Text, Text), Count>()
+  for couple in Couple.all {
+    (apprentice, stylist) = (@actor(couple.apprentice), @actor(couple.stylist))
+    lines = @paper.lines_of(couple.apprentice, couple.stylist)
+    expect records(stylist, apprentice, stylist).map(it => (it.id, it.status))
+      == lines.sorted_by(it => it.day).reversed().map(it => (it.id, it.status))
+
+    (count, lessons) = @paper.count(couple.apprentice, couple.stylist)
+    story = apprentice.client.send(Server.pairs.one(apprentice.id, stylist.id))
+    expect count_in(story.summary) == count and story.lessons == lessons
+    expect story.summary.rate == @paper.rate_on(@paper.today())
+    if not lines.is_empty() { counts[@ids(couple)] = count }
+  }
+
+  expect_list(@actor(:owner).client.send(Server.waiting.longest_first()), counts)
+  for actor in @actors {
+    own = counts.filter((ids, _) => ids.0 == actor.id or ids.1 == actor.id)
+    expect_list(actor.client.send(Server.home.overview()).pairs, own)
+    expect_board(actor.client.send(Server.waiting.overdue()), counts)
+  }
+}
+
+fn count_in(summary: Summary) -> Count {
+  Summary { owed, taught, taught_ahead, minutes_helped, leftover, unconfirmed, .. } = summary
+  Count { owed, taught, taught_ahead, minutes_helped, leftover, unconfirmed }
+}
+
+fn expect_list(list: [Summary], counts: Map<(Text, Text), Count>) {
+  expect list.size == counts.size
+  expect Map.of(list, it => ((it.apprentice.id, it.stylist.id), count_in(it))) == counts
+  order = list.map(it => (it.owed.first()?.since else date_of(999), -it.owed.size))
+  expect order == order.sorted()
+}
+
+fn expect_board(board: [waiting.Overdue], counts: Map<(Text, Text), Count>) {
+  var late = Map<(Text, Text), List<standing.Wait>>()
+  for ids, count in counts {
+    for owed in count.owed.filter(it => it.is_overdue) { late.get_or_insert(ids, []).push(owed) }
+  }
+
+  expect board.size == late.size
+  expect Map.of(board, it => ((it.apprentice.id, it.stylist.id), it.waits)) == late
+  order = board.map(it => (it.waits[0].since, it.apprentice.name, it.stylist.name))
+  expect order == order.sorted()
+}
+
+// This leaves two rates, leftover minutes, and lessons that are taught, owed and overdue, so that
+// even a short run has something to disturb.
+const busy_start: List<Step> = [
+  :agree(:ann_sam, :help, :two_weeks_ago, :longest),
+  :agree(:bea_sam, :help, :last_week, :longest),
+  :agree(:ann_owner, :help, :yesterday, :nearly),
+  :next_day,
+  :agree(:ann_sam, :help, :today, :half),
+  :set_terms(:half, :one_week),
+  :agree(:bea_owner, :lesson, :yesterday, :short),
+  :log(:ann_sam, :lesson, :today, :short),
+  :agree(:bea_sam, :help, :today, :nearly),
+]
+
+test "every count agrees with a paper log, whatever four pairs and the owner do" (
+  starts_busy: Bool,
+  steps: Steps,
+) {
+  set_time_limit(5m)
+  play(() => {
+    var run = Run()
+    if starts_busy {
+      for step in busy_start { run.perform(step) }
+    }
+
+    run.compare()
+    for step in steps {
+      run.perform(step)
+      run.compare()
+    }
+  })
+}
