@@ -48,7 +48,7 @@ pub fn Summary.new(db: State, user: User, today: Today, pair: Pair, log: PairLog
   }
 }
 
-spec fn Summary.pair(self) -> Pair {
+pub spec fn Summary.pair(self) -> Pair {
   Pair { apprentice_id: @apprentice.id, stylist_id: @stylist.id }
 }
 

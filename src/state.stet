@@ -51,6 +51,13 @@ pub fn State.current_terms(self) -> Terms? { @terms.all().values().last()?.terms
 pub fn State.date_at(self, now: Moment) -> Date? { (try @current_terms()).date_at(now) }
 
 pub fn State.today(self, now: Moment) -> Today? {
+  // Every count goes by the newest terms, and by the date in their time zone.
+  spec newest = @terms.entries().last().map(row => row.1.terms)
+  claim result?.date == newest?.date_at(now)
+  claim if result is some(found) {
+    newest?.rate() == found.rate and newest?.days_to_teach == found.days_to_teach
+  }
+
   current = try @current_terms()
   Today {
     date: try current.date_at(now),

@@ -3,8 +3,8 @@ import server/backend { Now, Staff, User }
 import server/members { Members }
 import ./access
 import ./entry { Pair }
-import ./ledger { Ledger }
 import ./pairs { Summary }
+import ./roles { Role }
 import ./shown { Person }
 import ./standing { Today, Wait }
 import ./state { database, State }
@@ -12,7 +12,17 @@ import ./state { database, State }
 export query longest_first(owner: Staff, now: Now) -> List<Summary> {
   db = database.state()
   today = db.today(now) else return []
-  user = User.of_staff(owner)
+  list_for(db, User.of_staff(owner), today)
+}
+
+fn list_for(db: State, user: User, today: Today) -> List<Summary> {
+  // An owner gets every pair that has logged anything.
+  claim every pair: Pair {
+    if user.role >= Role.owner.rank and not access.saved_for(db, pair).is_empty() {
+      any summary in result { summary.pair() == pair }
+    }
+  }
+
   pairs.summaries_of(db, user, today, access.all_logs(db, user))
 }
 

@@ -1,9 +1,11 @@
+import calls { Edit }
 import test_tabs { css }
 import server/scenarios { wait }
 import ./cast { Actor, agreed, hired, lasting, logged, open_salon }
 import ./main { play }
 import ./people
-import ./terms { february }
+import ./salon
+import ./terms { Terms, february, terms_of }
 
 with scenarios
 
@@ -75,5 +77,19 @@ test "a lesson falls overdue at midnight, on a screen that's been left open" wit
     expect tab.is_visible("No lesson is overdue.")
     wait(70s)
     expect tab.is_visible("Sam owes Ann")
+  })
+}
+
+test "a lesson falls overdue at the salon's midnight, and not at the server's" {
+  play(() => {
+    (owner, ann, sam) = open_salon()
+    moved = Terms { ..terms_of(10.0), time_zone: "America/Chicago" }
+    _ = owner.client.send(Server.salon.change_terms(Edit.of(terms_of(10.0), moved)))
+    agreed(ann, sam, lasting(600, february(15)))
+    wait(20h + 59m)
+    expect sam.client.send(Server.waiting.overdue()).is_empty()
+    wait(70s)
+    expect sam.client.send(Server.waiting.overdue()).flat_map(it => it.waits)
+      == [Wait { since: february(15), days: 15, is_overdue: true }]
   })
 }
