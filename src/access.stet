@@ -53,7 +53,7 @@ pub spec fn saved_for(db: State, pair: Pair) -> [Entry] {
   ids.filter_map(id => saved(db, id))
 }
 
-spec fn saved(db: State, id: Text) -> Entry? {
+pub spec fn saved(db: State, id: Text) -> Entry? {
   state.opened(db.entries.row(id), private_rows.read_as(state.log_keeper))
 }
 

@@ -71,6 +71,10 @@ export mutation change(
 }
 
 export mutation delete(user: User, edit db: State, seen: Seen<Record>) {
+  claim if succeeds {
+    is_as_seen(old db, seen.value) and access.saved(db, seen.value.id) is none
+  }
+
   id = seen.value.id
   seen.check_unchanged(Record(id, access.entry_for(db, user, id, :change)))
   db.entries.remove(id)
@@ -78,11 +82,26 @@ export mutation delete(user: User, edit db: State, seen: Seen<Record>) {
 
 // Confirms all of these, or none if any has changed since it was seen.
 export mutation confirm(user: User, edit db: State, seen: Seen<List<Record>>) {
+  claim if succeeds {
+    every record in seen.value {
+      is_as_seen(old db, record) and access.saved(db, record.id)?.status == :confirmed
+    }
+  }
+
+  claim every id: Text {
+    seen.value.any(it => it.id == id) or access.saved(db, id) == access.saved(old db, id)
+  }
+
   current = seen.value.map(it => Record(it.id, access.entry_for(db, user, it.id, :review)))
   seen.check_unchanged(current)
 
   spec start = db
-  for record in current {
+  for at, record in current {
+    invariant every done in current[..at] { access.saved(db, done.id)?.status == :confirmed }
+    invariant every id: Text {
+      current.any(it => it.id == id) or access.saved(db, id) == access.saved(start, id)
+    }
+
     invariant every id: Text { is_kept_or_confirmed(start, db, id, user.id) }
 
     saved = access.entry_for(db, user, record.id, :review)
@@ -102,10 +121,26 @@ spec fn is_kept_or_confirmed(before: State, after: State, id: Text, user_id: Tex
 }
 
 export mutation question(user: User, edit db: State, seen: Seen<Record>, reason: Reason) {
+  claim if succeeds {
+    is_as_seen(old db, seen.value)
+      and access.saved(db, seen.value.id)?.status == :questioned(reason)
+  }
+
   id = seen.value.id
   saved = access.entry_for(db, user, id, :review)
   seen.check_unchanged(Record(id, saved))
   db.put_entry(id, Entry { ..saved, status: :questioned(reason) })
+}
+
+// Whether the saved entry says just what this person's screen showed.
+spec fn is_as_seen(db: State, record: Record) -> Bool {
+  saved = access.saved(db, record.id) else return false
+  Details { day, hours, minutes, note } = record.details
+  saved.kind == record.kind
+    and saved.status == record.status
+    and saved.facts.day == day
+    and saved.facts.minutes == (hours else 0) * 60 + (minutes else 0)
+    and saved.facts.note == note
 }
 
 fn facts_of(details: Details, rate: Rate) -> Facts {
