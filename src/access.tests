@@ -12,6 +12,7 @@ import ./terms { february, terms_of }
 import ./shown
 import ./entries
 import ./salon
+import ./pairs
 
 // This fails if someone can see or change what's another's, or use what's only for owners. It finds
 // each export by itself.
@@ -23,7 +24,7 @@ test "each route keeps users apart" with scenarios {
     :shared("/_calls/partners/choices"),  // Colleagues know each other's names.
     :shared("/_calls/waiting/overdue"),
     // Any apprentice can pair up with any stylist, whose name is then on their screens. The last
-    // test in this file checks that these give away nothing about a pair that they aren't in.
+    // tests in this file check that these give away nothing about a pair that they aren't in.
     :shared_input("/_calls/entries/log", "partner_id"),
     :shared_input("/_calls/pairs/set_wish", "stylist_id"),
     :shared_reply("/_calls/home/overview /_calls/pairs/one"),
@@ -70,6 +71,30 @@ test "another pair can't tell what an entry says, or that it earned a lesson tha
     sam.client.send(confirming(secret))
     agreed(bea, tess, lasting(30, february(26)))
     _ = logged(tess, ann, lasting(30, february(26)))
+  })
+}
+
+test "nobody outside a pair can tell what its apprentice would like to learn" with scenarios {
+  set_time_limit(5m)
+  two_worlds.run(play, worlds => {
+    (_, ann, sam) = open_salon()
+    (bea, tess) = (hired("Bea", :apprentice), hired("Tess", :stylist))
+
+    // The pair is on the shared board, and each outsider has a log with one of them.
+    agreed(ann, sam, lasting(600, february(1)))
+    agreed(ann, tess, lasting(30, february(1)))
+    agreed(bea, sam, lasting(30, february(1)))
+    _ = worlds.secretly(
+      owner: ann.client,
+      outsiders: [bea.client, tess.client, anonymous()],
+      () => ann.client.post_call(Server.pairs.set_wish(sam.id, Edit.of("", "Curls"))),
+    )
+
+    for outsider in [copy bea, copy tess] {
+      for insider in [copy ann, copy sam] {
+        _ = outsider.client.post_call(Server.pairs.set_wish(insider.id, Edit.of("Curls", "Waves")))
+      }
+    }
   })
 }
 

@@ -72,7 +72,7 @@ test "a pair's screen shows what's owed, since when, and which lesson settled wh
 
 test "a stylist sees what the apprentice would like to learn, and can't change it" with test_tabs {
   play(() => {
-    (_, ann, sam) = open_salon()
+    (owner, ann, sam) = open_salon()
     agreed(ann, sam, lasting(600, february(20)))
     tab = ann.client.open_tab("/pairs/{ann.id}/{sam.id}")
     tab.type("What would you like to learn next?", "Curls")
@@ -83,6 +83,7 @@ test "a stylist sees what the apprentice would like to learn, and can't change i
     expect his.is_visible("Ann would like to learn: Curls")
     his.click("Ann")
     expect his.is_visible("Ann would like to learn: Curls") and not his.is_visible("Save wish")
+    expect summary(owner, ann, sam).wish == "Curls"
   })
 }
 
