@@ -60,6 +60,19 @@ test "an apprentice who qualifies can still be taught, by the stylists they help
   })
 }
 
+test "what someone logged before they left can still be confirmed" {
+  play(() => {
+    (owner, ann, sam) = open_salon()
+    (leaver, other) = if each(true, false) { (copy ann, copy sam) } else { (copy sam, copy ann) }
+    record = logged(leaver, other, an_hour)
+    owner.client.send(Server.people.set_disabled(leaver.id, true))
+    expect leaver.client.send(Server.entries.delete(Seen.of(record))) fails e
+      and e.kind is :signed_out
+    other.client.send(confirming(record))
+    expect records(other, ann, sam).map(it => it.status) == [:confirmed]
+  })
+}
+
 test "nothing is logged before there are terms" {
   play(() => {
     (ann, sam) = (hired("Ann", :apprentice), hired("Sam", :stylist))

@@ -1,7 +1,10 @@
 import calls { Edit }
+import tasks
 import test_tabs { css }
 import server/scenarios { wait }
-import ./cast { Actor, agreed, changing, confirming, hired, lasting, logged, open_salon, records }
+import ./cast {
+  Actor, agreed, changing, confirming, hired, lasting, logged, logging, open_salon, records,
+}
 import ./main { play }
 import ./terms { february, march, terms_of }
 import ./salon
@@ -112,5 +115,24 @@ test "after a cut in the rate, leftover minutes become lessons at the next help"
     tab.reload()
     expect tab.is_visible("Owes you 8 lessons") and tab.is_visible("30 min to go")
     expect tab.count(css(".ticket")) == 6 and tab.is_visible("and 2 more")
+  })
+}
+
+test "if a new rate races with an edit and more help, each help counts once and at its own rate" {
+  set_time_limit(2m)
+  play(() => {
+    (owner, ann, sam) = open_salon()
+    wait(24h)
+    record = logged(ann, sam, lasting(500, march(2)))
+    _ = simulate(only: [], () => tasks.map_index(3, i => match i {
+      0 => owner.client.post_call(Server.salon.change_terms(Edit.of(terms_of(10.0), terms_of(1.0))))
+      1 => ann.client.post_call(changing(record, lasting(650, march(2))))
+      else => ann.client.post_call(logging(ann, sam, lasting(700, march(1))))
+    }))
+
+    for waiting in records(sam, ann, sam) { sam.client.send(confirming(waiting)) }
+    after = summary(ann, ann, sam)
+    expect after.owed.map(it => it.since) == [march(1), march(2)]
+    expect (after.leftover, after.rate) == (150, 60)
   })
 }
