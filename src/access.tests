@@ -90,9 +90,15 @@ test "nobody outside a pair can tell what its apprentice would like to learn" wi
       () => ann.client.post_call(Server.pairs.set_wish(sam.id, Edit.of("", "Curls"))),
     )
 
-    for outsider in [copy bea, copy tess] {
+    for (outsider, partner) in [(copy bea, copy sam), (copy tess, copy ann)] {
       for insider in [copy ann, copy sam] {
         _ = outsider.client.post_call(Server.pairs.set_wish(insider.id, Edit.of("Curls", "Waves")))
+      }
+
+      own = logged(outsider, partner, lasting(30, february(2)))
+      for record in [own, copy records(ann, ann, sam)[0]] {
+        _ = outsider.client.post_call(changing(record, record.details))
+        _ = outsider.client.post_call(Server.entries.delete(Seen.of(record)))
       }
     }
   })

@@ -63,3 +63,18 @@ test "two people at the salon can't be given the same name" with scenarios {
     expect signed_in("owner").send(inviting) fails e and e.message.contains("has that name")
   })
 }
+
+test "a leaver can't be let back in while someone else has their name" with scenarios {
+  play(() => {
+    (owner, (ann, _), (_, sam_id)) = (signed_in("owner"), invited("Ann"), invited("Sam"))
+    owner.send(Server.people.set_disabled(sam_id, true))
+    expect ann.send(Server.account.rename(Edit.of("Ann", "Sam"))) == "Sam"
+
+    letting_in = Server.people.set_disabled(sam_id, false)
+    expect owner.send(letting_in) fails e and e.message.contains("now has their name")
+    expect owner.send(Server.people.list()).count(it => it.is_disabled) == 1
+    _ = ann.send(Server.account.rename(Edit.of("Sam", "Sam A.")))
+    owner.send(letting_in)
+    expect signed_in("Sam").send(Server.account.me()).name == "Sam"
+  })
+}

@@ -3,6 +3,7 @@
 //
 // Nothing here sets a password or an address, since whoever can do that can sign in as anyone, and
 // read what's private to them. People choose their own passwords, by a link that's mailed to them.
+import calls
 import server/backend { After, Staff, Tx }
 import server/members
 import server/password_reset
@@ -77,7 +78,7 @@ export mutation set_role(owner: Staff, edit _db: State, edit tx: Tx, id: Text, r
 // For someone who has left. They're signed out and can't sign in, and their rows stay.
 export mutation set_disabled(
   owner: Staff,
-  edit _db: State,
+  edit db: State,
   edit tx: Tx,
   id: Text,
   is_disabled: Bool,
@@ -86,5 +87,8 @@ export mutation set_disabled(
     members.disable(edit tx, id, members.as_staff(owner), database)
   } else {
     members.enable(edit tx, id, members.as_staff(owner), database)
+    if account.is_name_taken(db, tx, id, db.name_of(id)) {
+      fail calls.invalid("Someone at the salon now has their name, and needs to change it first.")
+    }
   }
 }
