@@ -175,6 +175,8 @@ test "none of a batch is confirmed if one has changed since it was seen" {
       and e.code == "changed_elsewhere"
     expect sam.client.send(Server.entries.question(Seen.of(seen[1]), "Was it?")) fails e
       and e.code == "changed_elsewhere"
+    expect ann.client.send(changing(seen[1], lasting(5, march(1)))) fails e
+      and e.code == "changed_elsewhere"
     expect records(sam, ann, sam).count(it => it.status is :waiting) == 2
   })
 }
