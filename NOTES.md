@@ -35,10 +35,12 @@ Counting:
 - No confirmed minute is lost or counted twice. What's left over carries toward the next lesson with the same stylist.
 - A lesson always settles the oldest one owed, and only that one.
 - Only the owner sets the terms, and a new rate never changes what's been earned.
+- Terms are dated the day that they're set. An entry takes the rate of its day when it's logged or moved to another day, and otherwise keeps its rate.
+- Every overdue lesson is on the shared board.
 
 ## Other rules that you'd notice
-- Nothing can be logged until the owner has set the terms. The first terms also cover earlier days.
-- A lesson is owed from the day of the help that completed it, however late that was confirmed.
+- Nothing can be logged until the owner has set the terms. Earlier days go by the terms of that first day, including any change made on it.
+- A lesson is owed from the day of the help that completed it, however late that was confirmed. Entries for one day count in the order that they were logged.
 - An entry is from 1 minute to 16 hours long. A lesson counts as one, however long it took.
 - Saving an entry without changing it isn't an edit, so it stays confirmed.
 - An entry can't be moved to another person. Delete it and log it again.

@@ -17,28 +17,50 @@ For every mutation (src/state.stet and src/entry_rules.stet):
 - Only the other person confirms or questions an entry, and they can't take a confirmation back.
 - A new or edited entry is unconfirmed.
 - Nothing is logged for a day after the salon's date. Working out that date is only tested.
-- Only an owner sets terms, and past terms are never changed.
+- Only an owner sets terms. They're dated the day that they're set, and past terms are never changed.
+- An entry that's logged, or moved to another day, takes the rate in force on that day. One that keeps its day keeps its rate.
 - Only the apprentice changes what they'd like to learn.
 
-For any list of entries (src/ledger.stet and src/standing.stet):
+For confirming, questioning and deleting (src/entries.stet):
+- Each succeeds only if the entry says just what the person's screen sent back, and then it takes effect. Confirming a batch confirms all of it, and changes no other entry.
+
+For any history of terms (src/terms.stet):
+- A day goes by the last terms that had begun by then, and a day before the salon's first goes by that first day's. So terms from a later day never reach back.
+
+For any list of entries (src/ledger.stet, src/ledger_proofs.stet and src/standing.stet):
 - An unconfirmed entry makes no difference to the count.
 - Every confirmed minute of help is in an earned lesson or left over, exactly once, and what's left over isn't enough for a lesson at the last help's rate.
-- Each confirmed lesson settles one earned lesson, and those still owed are the newest.
-- A lesson is overdue exactly when it has been owed for more days than are allowed.
+- Help counts by day, and within a day in the order that it was logged. Each earns, on its own day and at its own rate, as many lessons as its minutes and those carried over pay for. At one rate, that's the total divided by the rate.
+- A new entry leaves the lessons already earned as they were, whatever its rate, unless it's for a day before some confirmed help. That case can lower the count, as NOTES.md explains.
+- Each confirmed lesson settles one earned lesson, or is taught ahead, and those still owed are the newest. A pair's list of lessons has each one once, with the first taught beside the first earned, and the right status and wait.
+- A wait is the number of days since the lesson was earned, and never below 0. It's overdue exactly when that's more days than are allowed.
 
-Also, the one function that hands out an entry gives it only to its pair or an owner, the one behind the shared board gives only overdue lessons, and the sort behind the owner's list puts the longest wait first and drops no pair. The compiler checks that no query can open a saved entry in any other way.
+For any saved data (src/access.stet, src/pairs.stet and src/waiting.stet):
+- The one function that hands out an entry gives it to its pair or an owner, and to nobody else. The compiler checks that no query can open one in any other way, apart from the function behind the shared board.
+- In every query, a pair's summary counts all of its own entries and nobody else's.
+- The shared board has every overdue lesson and no other, on one card for each pair, whoever looks.
+- The owner's list has each pair that has an entry, once. It goes by the days since each pair's oldest owed lesson was earned, longest first, and pairs that are owed nothing come last.
+- The date and the days allowed come from the newest terms (`State.today`).
+
+Where the proofs stop:
+- The rules for every mutation are about changes, and are checked at each one too. Entries that an earlier version saved aren't checked again.
+- The claims about the board and the lists end at the functions that build them. The few lines of each query that fetch the data, the user and the date, and pass on the answer, are only tested.
+- They take Stet's word for its store, calendar and time zones, and that a later id sorts after an earlier one, which is what "newest" and "the order that it was logged" rest on. They say nothing of a call that panics.
 
 ## What's only tested
 
-- That what's allowed works, and that each refusal says why.
-- That the right entries, rate and date go into each pair's count, so that minutes stay with one stylist and a new rate leaves what's earned alone. The days on which lessons are earned are compared with a plain model.
-- That a decision from an out-of-date screen is refused, and that races, lost replies, crashes and restarts lose or repeat nothing.
-- That no reply gives away another pair's entries or anyone's email address.
+- That what's allowed works, that what's typed is what's saved, and that each refusal says why.
+- That the parts fit together. src/salon_runs.tests has four pairs log, confirm, question, edit and delete on the real server, while the terms change, days pass and it restarts. After each step, every pair's count and lessons, the owner's list, and each person's pairs and board are compared with the plain model in src/paper_log.tests.
+- That an edit from an out-of-date screen is refused, and that races, lost replies, crashes and restarts lose or repeat nothing.
+- That no reply gives away another pair's entries, what its apprentice would like to learn, or anyone's email address.
+- The order of the shared board, whom a person may log with, and what happens when someone leaves.
 - Accounts, and everything on the page, including its figures and lists.
+
+Only checked at run time, at each change: nobody but an owner sets someone else's name.
 
 ## Reading the code
 
-src/ is the server. Begin with entry.stet, entry_rules.stet and ledger.stet, and then access.stet, which says who may see and do what. site/src/ is the page, with a file for each screen.
+src/ is the server. Begin with entry.stet, entry_rules.stet and ledger.stet, and then access.stet, which says who may see and do what. The two files that end in _proofs.stet never run. site/src/ is the page, with a file for each screen.
 
 The page uses Stet's look, data table, pagination, dialogs, menus, tabs, toasts, avatars and icons. It leaves out the combobox, since a salon's few names are quicker to tap than to type. Entries and people are lists and not data tables, since each row is a line of text with its buttons.
 
