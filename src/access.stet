@@ -108,6 +108,8 @@ pub fn all_logs(db: State, user: User) -> Map<Pair, PairLog> {
   }
 
   logs = by_pair(db.entries.all().keys(), id => readable(db, user, id))
+  prove every pair, log in logs { readable(db, user, log.keys()[0])?.pair == pair }
+  prove every pair, _ in logs { may_read(user, pair) }
   prove every pair, log in logs { is_whole_log(db, pair, log) }
   logs
 }

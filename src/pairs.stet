@@ -114,7 +114,12 @@ pub fn summaries_of(
     }
   }
 
-  sorted = longest_wait_first(logs.map((pair, log) => Summary(db, user, today, pair, log)))
+  summaries = logs.map((pair, log) => Summary(db, user, today, pair, log))
+  prove every summary in summaries {
+    logs.get(summary.pair()) is some(log) and summary.reports(Ledger(log.values()), today)
+  }
+
+  sorted = longest_wait_first(summaries)
   prove every summary in sorted { summary.has_longest_wait_first(today) }
   sorted
 }
