@@ -18,15 +18,17 @@ fn log_title(kind: Kind) -> Str {
 }
 
 pub view LogButton(choices: Choices) {
-  var is_open = false
+  // An open form keeps the choices that it began with. If it followed the server's, a change of
+  // staff could alter the entry's kind, or pick another partner, while someone was typing.
+  var offered: Choices? = none
 
   if not choices.partners.is_empty() {
-    <button class="primary" on.click={@is_open = true}>
+    <button class="primary" on.click={@offered = choices}>
       <Icon name={icons.plus}/>{log_title(choices.kind)}
     </button>
   }
-  if @is_open {
-    <LogDialog choices={choices} on.close={@is_open = false}/>
+  if @offered is some(offered) {
+    <LogDialog choices={offered} on.close={@offered = none}/>
   }
 }
 
