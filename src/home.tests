@@ -88,3 +88,15 @@ test "an edit goes on if the entry is confirmed meanwhile, and removes that conf
     expect tab.texts(css("#with-others .entry")) == ["Ann helped Sam for 3 h Feb 3, 2027"]
   })
 }
+
+test "Confirm all works after one entry has been confirmed by itself" with test_tabs {
+  play(() => {
+    (_, ann, sam) = open_salon()
+    for minutes in [10, 20, 30] { _ = logged(ann, sam, lasting(minutes, february(3))) }
+    tab = sam.client.open_tab("/")
+    tab.click("Confirm: Ann helped Sam for 10 min")
+    tab.click("Confirm all 2")
+    tab.click("Yes, confirm")
+    expect tab.is_visible("1 h toward the next")
+  })
+}
