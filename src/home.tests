@@ -1,7 +1,7 @@
 import calls { Seen }
-import test_tabs { css }
+import test_tabs { BrowserTab, css }
 import server/scenarios { wait }
-import ./cast { agreed, confirming, hired, lasting, logged, open_salon }
+import ./cast { agreed, changing, confirming, hired, lasting, logged, open_salon, records }
 import ./entries
 import ./main { play }
 import ./terms { february }
@@ -98,5 +98,49 @@ test "Confirm all works after one entry has been confirmed by itself" with test_
     tab.click("Confirm all 2")
     tab.click("Yes, confirm")
     expect tab.is_visible("1 h toward the next")
+  })
+}
+
+type Answer = confirm | question | confirm_all
+
+// Gives Sam's answer to the help that lasted this long, or to all that's waiting for him.
+fn answer(tab: BrowserTab, given: Answer, minutes: Int) {
+  match given {
+    :confirm => tab.click("Confirm: Ann helped Sam for {minutes} min")
+    :question => {
+      tab.click("Question: Ann helped Sam for {minutes} min")
+      tab.type("What's wrong", "Was it?")
+      tab.click("Send back")
+    }
+    :confirm_all => {
+      tab.click(css("#to-confirm header button"))
+      tab.click("Yes, confirm")
+    }
+  }
+
+  wait(5s)
+}
+
+test "an answer is stopped by the other person's edit, and never by one's own earlier answer"
+    with test_tabs {
+  set_time_limit(3m)
+  play(() => {
+    (_, ann, sam) = open_salon()
+    help = [10, 20, 30].map(minutes => logged(ann, sam, lasting(minutes, february(3))))
+    tab = sam.client.open_tab("/")
+    answer(tab, each(:confirm, :question), 10)
+
+    is_edited = each(false, true)
+    if is_edited {
+      _ = ann.client.send(changing(help[1], lasting(20, february(2))))
+      wait(5s)
+    }
+
+    second: Answer = each(:confirm, :question, :confirm_all)
+    answer(tab, second, 20)
+    left_after_answer = if second is :confirm_all { 0 } else { 1 }
+    expect records(sam, ann, sam).count(it => it.status is :waiting)
+      == if is_edited { 2 } else { left_after_answer }
+    expect tab.has_text(css("body"), "has changed since") == is_edited
   })
 }
