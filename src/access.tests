@@ -4,7 +4,8 @@ import server/scenarios { anonymous }
 import server/two_worlds
 import ./account { signed_in }
 import ./cast {
-  Actor, agreed, changing, confirming, hired, lasting, logged, logging, open_salon, records,
+  Actor, agreed, changing, confirming, confirming_all, hired, lasting, logged, logging, open_salon,
+  records,
 }
 import ./main { play }
 import ./people { invited }
@@ -63,6 +64,7 @@ test "another pair can't tell what an entry says, or that it earned a lesson tha
     guess = shown.Record { ..secret, details: lasting(20, february(26), "Sweeping") }
     for outsider in [copy bea, copy tess] {
       _ = outsider.client.post_call(confirming(guess))
+      _ = outsider.client.post_call(confirming_all([copy guess]))
       _ = outsider.client.post_call(changing(guess, guess.details))
       _ = outsider.client.post_call(Server.entries.question(Seen.of(guess), "Was it?"))
       _ = outsider.client.post_call(Server.entries.delete(Seen.of(guess)))
@@ -138,6 +140,7 @@ fn use_every_mutation(apprentice: Actor, stylist: Actor, name: Str) {
   details = shown.Details { ..lasting(30, february(1), "towels-{name}"), hours: 1 }
   agreed(stylist, apprentice, details)
   agreed(apprentice, stylist, details)
+  stylist.client.send(confirming_all([logged(apprentice, stylist, details)]))
   _ = apprentice.client.send(changing(logged(apprentice, stylist, details), details))
   stylist.client.send(
     Server.entries.question(Seen.of(logged(apprentice, stylist, details)), "doubt-{name}")

@@ -43,9 +43,10 @@ pub fn records(reader: Actor, apprentice: Actor, stylist: Actor) -> List<Record>
   reader.client.send(Server.entries.of_pair(apprentice.id, stylist.id)).map(it => it.record)
 }
 
-pub fn confirming(record: Record) -> ExportCall<()> {
-  seen: List<Record> = [record]
-  Server.entries.confirm(Seen.of(seen))
+pub fn confirming(record: Record) -> ExportCall<()> { Server.entries.confirm(Seen.of(record)) }
+
+pub fn confirming_all(batch: List<Record>) -> ExportCall<()> {
+  Server.entries.confirm_all(Seen.of(batch))
 }
 
 // Logs an entry, and has the other person confirm it.

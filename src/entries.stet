@@ -80,8 +80,25 @@ export mutation delete(user: User, edit db: State, seen: Seen<Record>) {
   db.entries.remove(id)
 }
 
+// This isn't a batch of one, since the page would then take Confirm all for another row of the same
+// list, and the person's own confirmation for someone else's change to it.
+export mutation confirm(user: User, edit db: State, seen: Seen<Record>) {
+  claim if succeeds {
+    is_as_seen(old db, seen.value) and access.saved(db, seen.value.id)?.status == :confirmed
+  }
+
+  claim every id: Text {
+    id == seen.value.id or access.saved(db, id) == access.saved(old db, id)
+  }
+
+  id = seen.value.id
+  saved = access.entry_for(db, user, id, :review)
+  seen.check_unchanged(Record(id, saved))
+  db.put_entry(id, Entry { ..saved, status: :confirmed })
+}
+
 // Confirms all of these, or none if any has changed since it was seen.
-export mutation confirm(user: User, edit db: State, seen: Seen<List<Record>>) {
+export mutation confirm_all(user: User, edit db: State, seen: Seen<List<Record>>) {
   claim if succeeds {
     every record in seen.value {
       is_as_seen(old db, record) and access.saved(db, record.id)?.status == :confirmed

@@ -1,7 +1,10 @@
 // These scenes call the server directly, as anyone could.
 import tasks
 import server/scenarios { anonymous, kill, start }
-import ./cast { agreed, changing, confirming, hired, lasting, logged, logging, open_salon, records }
+import ./cast {
+  agreed, changing, confirming, confirming_all, hired, lasting, logged, logging, open_salon,
+  records,
+}
 import ./main { play }
 import ./terms { february, march, terms_of }
 import ./people
@@ -119,7 +122,7 @@ test "only the other person confirms or questions, and only the author edits or 
       (Server.entries.delete(Seen.of(record)), changing(record, lasting(5, march(1))))
     questioning = Server.entries.question(Seen.of(record), "Was it?")
 
-    for call in [confirming(record), copy questioning] {
+    for call in [confirming(record), confirming_all([copy record]), copy questioning] {
       expect author.client.send(call) fails e and e.message.contains("Only the other person")
       expect owner.client.send(call) fails e and e.kind is :forbidden
       expect tess.client.send(call) fails e and e.kind is :not_found
@@ -169,8 +172,8 @@ test "none of a batch is confirmed if one has changed since it was seen" {
     (_, ann, sam) = open_salon()
     seen: List<Record> = [logged(ann, sam, an_hour), logged(ann, sam, an_hour)]
     _ = ann.client.send(changing(seen[1], lasting(600, march(1))))
-    expect sam.client.send(Server.entries.confirm(Seen.of(seen))) fails e
-      and e.code == "changed_elsewhere"
+    expect sam.client.send(confirming_all(seen)) fails e and e.code == "changed_elsewhere"
+    expect sam.client.send(confirming(seen[1])) fails e and e.code == "changed_elsewhere"
     expect ann.client.send(Server.entries.delete(Seen.of(seen[1]))) fails e
       and e.code == "changed_elsewhere"
     expect sam.client.send(Server.entries.question(Seen.of(seen[1]), "Was it?")) fails e

@@ -157,7 +157,7 @@ fn Run.confirm(edit self, at: Int) {
 fn Run.confirm_all(edit self, who: Who) {
   client = @actor(who).client
   seen = client.send(Server.home.overview()).to_confirm.map(it => it.record)
-  client.send(Server.entries.confirm(Seen.of(seen)))
+  client.send(Server.entries.confirm_all(Seen.of(seen)))
   for edit line in @paper.lines {
     if line.reviewer() == who and line.status is :waiting { line.status = :confirmed }
   }

@@ -82,9 +82,7 @@ view AuthorButtons(listed: Listed) {
 }
 
 view ReviewButtons(listed: Listed) {
-  live batch: List<shown.Record> = [listed.record]
-  live confirmation = calls.deciding_on(@batch)
-  live doubt = calls.deciding_on(listed.record)
+  live decision = calls.deciding_on(listed.record)
   var is_asking = false
 
   <button class="ghost" aria-label="Question: {headline(listed)}" on.click={@is_asking = true}>
@@ -93,7 +91,7 @@ view ReviewButtons(listed: Listed) {
   <button
     class="tinted"
     aria-label="Confirm: {headline(listed)}"
-    on.click={await Server.entries.confirm(@confirmation.seen)}
+    on.click={await Server.entries.confirm(@decision.seen)}
   >
     <Icon name={icons.check}/>"Confirm"
   </button>
@@ -101,7 +99,7 @@ view ReviewButtons(listed: Listed) {
     <dialog.Dialog class="entry-dialog" aria-label="Question entry" on.close={@is_asking = false}>
       <form
         on.submit={
-          await Server.entries.question(@doubt.seen, form)
+          await Server.entries.question(@decision.seen, form)
           @is_asking = false
         }
       >

@@ -52,7 +52,7 @@ view ToConfirm(rows: List<Listed>) {
               "You can't take a confirmation back.",
               accept: "Yes, confirm",
             ) {
-              await Server.entries.confirm(@decision.seen)
+              await Server.entries.confirm_all(@decision.seen)
             }
           }
         >
