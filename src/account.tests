@@ -1,7 +1,8 @@
 // Scenes get their users from `signed_in`, and from `invited` in people.tests.
 import test_tabs { BrowserTab, open_tab }
 import server/scenarios {
-  Checkpoint, Reply, TestClient, anonymous, as_user, becomes_true, checkpoint, last_as_reply,
+  Checkpoint, Reply, TestClient, anonymous, as_user, becomes_true, checkpoint, kill, last_as_reply,
+  start,
 }
 import ./main { play }
 import ./people { invited }
@@ -76,5 +77,22 @@ test "a leaver can't be let back in while someone else has their name" with scen
     _ = ann.send(Server.account.rename(Edit.of("Sam", "Sam A.")))
     owner.send(letting_in)
     expect signed_in("Sam").send(Server.account.me()).name == "Sam"
+  })
+}
+
+test "a name isn't new for having a second space in it" with scenarios {
+  play(() => {
+    (_, owner) = (invited("Sam"), signed_in("owner"))
+    owner.send(Server.people.invite("Mary Ann", "mary@example.com", :stylist))
+    expect owner.send(Server.people.invite("Mary  Ann", "ann@example.com", :stylist)) fails e
+      and e.message.contains("has that name")
+  })
+}
+
+test "an owner who's added by a new OWNER_EMAIL doesn't get the first one's name" with scenarios {
+  play(() => {
+    kill()
+    start(["OWNER_EMAIL=second@example.com"])
+    expect signed_in("second").send(Server.people.list()).map(it => it.name) == ["Owner", "Owner 2"]
   })
 }
