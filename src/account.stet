@@ -1,6 +1,5 @@
 // Signing in, and a person's own account.
 import calls { Edit }
-import unicode
 import server/backend { Password, Session, Tx, User }
 import ./roles { Role }
 import ./state { database, State, UserName }
@@ -20,18 +19,9 @@ export mutation rename(edit db: State, edit tx: Tx, name: Edit<UserName>) -> Use
 
 // People pick each other by name, so with two alike, help would be logged to the wrong stylist.
 pub fn check_name_is_free(db: State, tx: Tx, id: Str, name: Str) {
-  if is_name_taken(db, tx, id, name) {
+  if db.is_name_taken(tx.members, id, name) {
     fail calls.invalid("Someone at the salon has that name. Add an initial or a surname.")
   }
-}
-
-// Whether anyone but `id` has this name, not counting those who have left.
-pub fn is_name_taken(db: State, tx: Tx, id: Str, name: Str) -> Bool {
-  tx.members.list().items.any(other => {
-    other.id != id
-      and not other.disabled
-      and unicode.name_key(db.name_of(other.id)) == unicode.name_key(name)
-  })
 }
 
 export mutation sign_in(edit session: Session, email: Text, password: Password) by anyone {

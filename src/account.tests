@@ -96,3 +96,30 @@ test "an owner who's added by a new OWNER_EMAIL doesn't get the first one's name
     expect signed_in("second").send(Server.people.list()).map(it => it.name) == ["Owner", "Owner 2"]
   })
 }
+
+// On the page, each of these looks just like "Zoé Li", apart from its case.
+const lookalikes: List<UserName> = [
+  "ZOÉ li", " Zoé Li ", "Zoe\u{301} Li", "Zoé   Li", "Zoé\u{a0}Li", "Zoé\tLi", "Zoé\nLi",
+  "Zoé Li\u{200b}", "Zo\u{ad}é Li", "Zoé \u{2060} Li", "Zoe\u{200d}\u{301} Li",
+]
+
+test "however someone gets a name, it can't look the same as a colleague's" with scenarios {
+  play(() => {
+    (owner, (ann, _), (leaver, leaver_id)) = (signed_in("owner"), invited("Ann"), invited("Sam"))
+    name = copy lookalikes[each(0..lookalikes.size)]
+    _ = leaver.send(Server.account.rename(Edit.of("Sam", name)))
+    owner.send(Server.people.set_disabled(leaver_id, true))
+    owner.send(Server.people.invite("Zoé Li", "zoe@example.com", :stylist))
+
+    expect ann.send(Server.account.rename(Edit.of("Ann", name))) fails e
+      and e.message.contains("has that name")
+    expect owner.send(Server.people.invite(name, "li@example.com", :stylist)) fails e
+      and e.message.contains("has that name")
+    expect owner.send(Server.people.set_disabled(leaver_id, false)) fails e
+      and e.message.contains("now has their name")
+
+    // One that can be told apart is free.
+    expect ann.send(Server.account.rename(Edit.of("Ann", "Zoe Li"))) == "Zoe Li"
+    expect ann.send(Server.account.rename(Edit.of("Zoe Li", "ZoéLi"))) == "ZoéLi"
+  })
+}

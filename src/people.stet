@@ -87,7 +87,7 @@ export mutation set_disabled(
     members.disable(edit tx, id, members.as_staff(owner), database)
   } else {
     members.enable(edit tx, id, members.as_staff(owner), database)
-    if account.is_name_taken(db, tx, id, db.name_of(id)) {
+    if db.is_name_taken(tx.members, id, db.name_of(id)) {
       fail calls.invalid("Someone at the salon now has their name, and needs to change it first.")
     }
   }

@@ -1,7 +1,8 @@
 // What the server saves, and the rules that it follows. Rows are held in memory, and each change is
 // synced to a log on disk before the reply is sent.
 import time { Date }
-import server/members
+import unicode
+import server/members { Members }
 import server/private_rows { Private, Reader }
 import server/saved_state
 import server/store
@@ -43,6 +44,15 @@ pub State is store.Tables
 
 pub fn State.name_of(self, id: Str) -> UserName {
   @names.get(id) else panic("a name is saved with each account, and never removed")
+}
+
+// Whether anyone but `id` has this name, not counting those who have left.
+pub fn State.is_name_taken(self, accounts: Members, id: Str, name: Str) -> Bool {
+  accounts.list().items.any(other => {
+    other.id != id
+      and not other.disabled
+      and unicode.name_key(@name_of(other.id)) == unicode.name_key(name)
+  })
 }
 
 pub fn State.current_terms(self) -> Terms? { @terms.all().values().last()?.terms }
@@ -102,6 +112,13 @@ pub State is saved_state.Stored {
       "only the owner can set someone else's name",
       only_own_name or tx.role >= Role.owner.rank,
     )
+
+    names_are_free = names.all_changes(before.names, (member_id, _, new_name) => {
+      name = new_name else return true
+      not after.is_name_taken(tx.members, member_id, name)
+    })
+
+    tx.guard_rule("nobody is given a name that someone at the salon has", names_are_free)
 
     only_owner_sets_terms = history.all_changes(before.terms, (_, old_terms, _) => {
       old_terms is none and tx.role >= Role.owner.rank

@@ -47,6 +47,19 @@ test "only the owner can set someone else's name" {
   expect who_may(State {}, salon => salon.names.put("ann", "Ann")) == ["ann", "owner"]
 }
 
+test "nobody is given a name that someone at the salon has" {
+  var tx = saved_state.fake_tx("ann", march(10).start_of_day())
+  var before = State {}
+  sam = members.add_account(edit tx, "sam@example.com", members.no_password(), database)
+  before.names.put(sam.id, "Sam")
+
+  name: UserName = each("Sam", "Ann")
+  var after = copy before
+  after.names.put("ann", name)
+  saved_state.run_rules(before, after, edit tx)
+  expect (tx.broken_rule is none) == (name == "Ann")
+}
+
 test "only the owner sets terms, and past ones stay" {
   dearer = DatedTerms { since: march(10), terms: terms_of(20.0) }
   expect who_may(salon_with(none), salon => salon.terms.put("4", dearer)) == ["owner"]
