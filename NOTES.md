@@ -48,4 +48,5 @@ Counting:
 - Someone who has left can't sign in, and nothing new is logged with them. What they logged can still be confirmed.
 - A change of role keeps a pair's log. A stylist can still log lessons for a former apprentice of theirs.
 - An apprentice can tell each stylist what they'd like to learn next. Only the pair and the owner see that, and it stays until the apprentice changes it.
-- Nobody can take a name, or be invited or let back in under one, that someone at the salon already has.
+- Nobody can take a name, or be invited or let back in under one, that someone at the salon already has. Case, extra spaces and invisible characters don't make a name different.
+- An owner who's added by OWNER_EMAIL is called Owner until they change it, or Owner 2 and so on if that's taken.

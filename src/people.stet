@@ -20,7 +20,15 @@ pub fn add_first_owner() {
     "OWNER_PASSWORD",
     database,
     Role.owner.rank,
-    (draft, owner) => { draft.state.names.insert(owner.id, "Owner") },
+    (draft, owner) => {
+      var name: UserName = "Owner", number = 1
+      while draft.state.is_name_taken(draft.tx.members, owner.id, name) {
+        number += 1
+        name = "Owner {number}"
+      }
+
+      draft.state.names.insert(owner.id, name)
+    },
   )
 }
 

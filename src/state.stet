@@ -48,11 +48,16 @@ pub fn State.name_of(self, id: Str) -> UserName {
 
 // Whether anyone but `id` has this name, not counting those who have left.
 pub fn State.is_name_taken(self, accounts: Members, id: Str, name: Str) -> Bool {
+  wanted = name_key(name)
   accounts.list().items.any(other => {
-    other.id != id
-      and not other.disabled
-      and unicode.name_key(@name_of(other.id)) == unicode.name_key(name)
+    other.id != id and not other.disabled and name_key(@name_of(other.id)) == wanted
   })
+}
+
+// Names are compared as a page shows them, without invisible characters or runs of spaces.
+fn name_key(name: Str) -> Text {
+  visible = Text.from_chars(name.char_list().filter(it => not unicode.is_default_ignorable(it)))
+  unicode.name_key(unicode.words(visible).join(" "))
 }
 
 pub fn State.current_terms(self) -> Terms? { @terms.all().values().last()?.terms }
