@@ -3,6 +3,7 @@ import test_tabs { BrowserTab, css }
 import server/scenarios { wait }
 import ./cast { Actor, agreed, changing, lasting, logged, open_salon, records }
 import ./main { play }
+import ./people
 import ./terms { february, march }
 
 with scenarios
@@ -113,5 +114,18 @@ test "the owner reads a long log in pages, latest first, and has no buttons" wit
     expect not tab.is_visible("Log a lesson")
     tab.click("Next page")
     expect tab.texts(css(".entry")) == ["Ann helped Sam for 1 min Feb 1, 2027"]
+  })
+}
+
+test "an edit doesn't promise that a stylist who has left will confirm it again" with test_tabs {
+  play(() => {
+    (owner, ann, sam) = open_salon()
+    agreed(ann, sam, lasting(600, february(1)))
+    owner.client.send(Server.people.set_disabled(sam.id, true))
+    tab = open_pair(ann, ann, sam)
+    tab.click("Edit: Ann helped Sam for 10 h")
+    expect tab.texts(css("dialog .alert")) == [
+      "Sam has left and can't confirm this again. If you change it, it stops counting for good.",
+    ]
   })
 }
