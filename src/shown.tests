@@ -1,7 +1,7 @@
 // Logging, confirming, questioning, editing and deleting, through a pair's screen.
 import test_tabs { BrowserTab, css }
 import server/scenarios { wait }
-import ./cast { Actor, agreed, changing, lasting, logged, open_salon, records }
+import ./cast { Actor, agreed, changing, confirming, lasting, logged, open_salon, records }
 import ./main { play }
 import ./people
 import ./terms { february, march }
@@ -127,5 +127,33 @@ test "an edit doesn't promise that a stylist who has left will confirm it again"
     expect tab.texts(css("dialog .alert")) == [
       "Sam has left and can't confirm this again. If you change it, it stops counting for good.",
     ]
+  })
+}
+
+test "an edit says that it stops counting for good just when nobody could confirm it again"
+    with test_tabs {
+  play(() => {
+    (owner, ann, sam) = open_salon()
+    (author, reviewer) = if each(true, false) { (copy ann, copy sam) } else { (copy sam, copy ann) }
+    agreed(author, reviewer, lasting(60, february(1)))
+    tab = open_pair(author, ann, sam)
+    tab.click(css("button[title=Edit]"))
+    tab.type("Minutes", "5")
+
+    owner.client.send(match each(0..3) {
+      0 => Server.people.set_disabled(reviewer.id, true)
+      1 => Server.people.set_role(
+        reviewer.id,
+        if reviewer.logs is :help { :stylist } else { :apprentice },
+      )
+      else => Server.people.set_role(reviewer.id, :owner)
+    })
+
+    wait(5s)
+    is_warned = tab.has_text(css("dialog .alert"), "for good")
+    tab.click("Save")
+    edited = copy records(author, ann, sam)[0]
+    expect edited.status is :waiting
+    expect is_warned == (reviewer.client.post_call(confirming(edited)).status() != 200)
   })
 }
