@@ -45,7 +45,7 @@ Counting:
 - Saving an entry without changing it isn't an edit, so it stays confirmed.
 - An entry can't be moved to another person. Delete it and log it again.
 - A question needs a reason. The entry can still be confirmed as it is, and editing it clears the question.
-- Someone who has left can't sign in, and nothing new is logged with them. What they logged can still be confirmed.
+- Someone who has left can't sign in, and nothing new is logged with them. What they logged can still be confirmed. What they confirmed can still be edited, after a warning that they can't confirm it again.
 - A change of role keeps a pair's log. A stylist can still log lessons for a former apprentice of theirs.
 - An apprentice can tell each stylist what they'd like to learn next. Only the pair and the owner see that, and it stays until the apprentice changes it.
 - Nobody can take a name, or be invited or let back in under one, that someone at the salon already has. Case, extra spaces and invisible characters don't make a name different.

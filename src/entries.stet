@@ -8,15 +8,23 @@ import ./entry { Entry, Facts, Kind, Pair, Reason }
 import ./partners
 import ./roles
 import ./shown { Details, Listed, Record }
-import ./state { State }
+import ./state { database, State }
 import ./terms { Rate }
 
 export query of_pair(user: User, db: State, apprentice_id: Text, stylist_id: Text) -> List<Listed> {
   shown.list(db, user, access.log_of(db, user, Pair { apprentice_id, stylist_id }))
 }
 
-export query one(user: User, db: State, id: Text) -> Listed? {
-  Listed(db, user, id, try access.readable(db, user, id))
+// Someone who has left can't confirm an entry again, which its author should know before editing.
+pub data Editable { listed: Listed, has_reviewer_left: Bool }
+
+export query one(user: User, id: Text) -> Editable? {
+  db = database.state()
+  saved = try access.readable(db, user, id)
+  Editable {
+    listed: Listed(db, user, id, saved),
+    has_reviewer_left: shown.has_left(database.members(), saved.reviewer_id()),
+  }
 }
 
 // The page says which kind it's logging, so that help isn't saved as a lesson if its author was

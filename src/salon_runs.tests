@@ -92,7 +92,8 @@ fn Run.picked(self, pick: Pick) -> Int? {
 }
 
 fn Run.seen(self, line: Line) -> Record {
-  @actor(line.author()).client.send(Server.entries.one(line.id))?.record else panic("it's gone")
+  @actor(line.author()).client.send(Server.entries.one(line.id))?.listed.record
+    else panic("it's gone")
 }
 
 fn Run.perform(edit self, step: Step) {

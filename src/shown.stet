@@ -11,10 +11,13 @@ pub data Person { key id: Text, name: Text }
 
 pub fn Person.new(db: State, id: Str) -> Person { Person { id, name: db.name_of(id) } }
 
+// Someone whose invitation was withdrawn has no account, and counts as having left.
+pub fn has_left(accounts: Members, id: Str) -> Bool { accounts.get(id)?.disabled else true }
+
 // The name of someone in the pair who can no longer sign in.
 pub fn who_left(db: State, accounts: Members, pair: Pair) -> Text? {
   for id in [pair.apprentice_id, pair.stylist_id] {
-    if accounts.get(id)?.disabled else true { return db.name_of(id) }
+    if has_left(accounts, id) { return db.name_of(id) }
   }
 
   none

@@ -93,12 +93,12 @@ pub view Editor() {
 view EditorFor(id: Text) {
   live found = Server.entries.one(id)
 
-  if @found is some(some(listed)) {
-    <EditDialog listed={listed} on.close={@edited_id = none}/>
+  if @found is some(some(editable)) {
+    <EditDialog listed={editable.listed} has_reviewer_left={editable.has_reviewer_left} on.close={@edited_id = none}/>
   }
 }
 
-view EditDialog(listed: Listed, on.close) {
+view EditDialog(listed: Listed, has_reviewer_left: Bool, on.close) {
   live record = listed.record
   var draft = Draft.of(listed.record.details)
 
@@ -113,6 +113,9 @@ view EditDialog(listed: Listed, on.close) {
     >
       <h2>"Edit your entry with {listed.reviewer.name}"</h2>
       match @record.status {
+        :confirmed if has_reviewer_left => <p class="alert warning">
+          "{listed.reviewer.name} has left and can't confirm this again. If you change it, it stops counting for good."
+        </p>
         :confirmed => <p class="alert warning">
           "If you change this, it stops counting until {listed.reviewer.name} confirms it again."
         </p>
