@@ -93,3 +93,16 @@ test "a lesson falls overdue at the salon's midnight, and not at the server's" {
       == [Wait { since: february(15), days: 15, is_overdue: true }]
   })
 }
+
+test "the owner isn't told that nothing's logged when someone has left every pair" with test_tabs {
+  play(() => {
+    (owner, ann, sam) = open_salon()
+    agreed(ann, sam, lasting(600, february(1)))
+    owner.client.send(Server.people.set_disabled(sam.id, true))
+    tab = owner.client.open_tab("/")
+    expect not tab.is_visible("invite your stylists and apprentices")
+    tab.click("See every pair")
+    expect not tab.is_visible("Nothing has been logged yet.")
+    expect tab.texts(css("#parted .wait")) == ["28 days"]
+  })
+}
