@@ -106,3 +106,20 @@ test "the owner isn't told that nothing's logged when someone has left every pai
     expect tab.texts(css("#parted .wait")) == ["28 days"]
   })
 }
+
+test "the owner's screens look like a new salon's only if nothing is logged" with test_tabs {
+  play(() => {
+    (owner, ann, sam) = open_salon()
+    is_new = each(true, false)
+    if not is_new { _ = logged(ann, sam, lasting(60, february(1))) }
+    for id in [copy ann.id, copy sam.id] {
+      if each(true, false) { owner.client.send(Server.people.set_disabled(id, true)) }
+    }
+
+    tab = owner.client.open_tab("/")
+    expect tab.is_visible("invite your stylists and apprentices") == is_new
+    expect not tab.is_visible("Nothing has been logged yet.")
+    tab.visit("/waits")
+    expect tab.is_visible("Nothing has been logged yet.") == is_new
+  })
+}
