@@ -18,7 +18,13 @@ view WaitsScreen() at "/waits" in Shell {
     <h1>"Longest waits"</h1><p>"Every pair, by how long its oldest lesson has been owed."</p>
   </hgroup>
   <SalonTotals summaries={@present}/>
-  <section id="present"><WaitsTable summaries={@present} label="Longest waits"/></section>
+  <section id="present">
+    if @all.is_empty() {
+      <p class="empty">"Nothing has been logged yet."</p>
+    } else {
+      <WaitsTable summaries={@present} label="Longest waits"/>
+    }
+  </section>
   if not @parted.is_empty() {
     <section id="parted">
       <h2>"Where someone has left"</h2>
@@ -32,8 +38,8 @@ pub view SalonGlance() {
   live all = Server.waiting.longest_first()
   live present = (@all else []).filter(it => it.who_left is none)
 
-  if @all is none { return }
-  if @present.is_empty() {
+  pairs = @all else return
+  if pairs.is_empty() {
     <p class="alert">
       <span>
         "Next, " <a href="/account">"check your name"</a> " and "
@@ -103,7 +109,7 @@ view WaitsTable(summaries: [Summary], label: Str) {
   live longest = @rows.filter_map(row => row.days).max() else 0
   live table = data_table.table(@rows, row => "{row.apprentice_id}/{row.stylist_id}", @columns)
 
-  <data_table.Table table={@table} label={label} empty="Nothing has been logged yet.">
+  <data_table.Table table={@table} label={label} empty="Someone has left every pair that has a log.">
     view cell(row, field) {
       match field {
         "apprentice" => <span class="row named">
