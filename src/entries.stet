@@ -83,7 +83,9 @@ export mutation delete(user: User, edit db: State, seen: Seen<Record>) {
     is_as_seen(old db, seen.value) and access.saved(db, seen.value.id) is none
   }
 
-  claim every id: Text { id == seen.value.id or access.saved(db, id) == access.saved(old db, id) }
+  claim every id: Text {
+    id == seen.value.id or access.saved(db, id) == access.saved(old db, id)
+  }
 
   id = seen.value.id
   seen.check_unchanged(Record(id, access.entry_for(db, user, id, :change)))
@@ -153,7 +155,9 @@ export mutation question(user: User, edit db: State, seen: Seen<Record>, reason:
       and access.saved(db, seen.value.id)?.status == :questioned(reason)
   }
 
-  claim every id: Text { id == seen.value.id or access.saved(db, id) == access.saved(old db, id) }
+  claim every id: Text {
+    id == seen.value.id or access.saved(db, id) == access.saved(old db, id)
+  }
 
   id = seen.value.id
   saved = access.entry_for(db, user, id, :review)

@@ -94,7 +94,11 @@ view EditorFor(id: Text) {
   live found = Server.entries.one(id)
 
   if @found is some(some(editable)) {
-    <EditDialog listed={editable.listed} has_reviewer_left={editable.has_reviewer_left} on.close={@edited_id = none}/>
+    <EditDialog
+      listed={editable.listed}
+      has_reviewer_left={editable.has_reviewer_left}
+      on.close={@edited_id = none}
+    />
   }
 }
 

@@ -39,6 +39,7 @@ pub view SalonGlance() {
   live present = (@all else []).filter(it => it.who_left is none)
 
   pairs = @all else return
+
   if pairs.is_empty() {
     <p class="alert">
       <span>
@@ -109,7 +110,11 @@ view WaitsTable(summaries: [Summary], label: Str) {
   live longest = @rows.filter_map(row => row.days).max() else 0
   live table = data_table.table(@rows, row => "{row.apprentice_id}/{row.stylist_id}", @columns)
 
-  <data_table.Table table={@table} label={label} empty="Someone has left every pair that has a log.">
+  <data_table.Table
+    table={@table}
+    label={label}
+    empty="Someone has left every pair that has a log."
+  >
     view cell(row, field) {
       match field {
         "apprentice" => <span class="row named">
