@@ -48,7 +48,7 @@ test "help on one day counts in the order that it was logged" {
   expect Ledger([cheaper, dearer]).earned.leftover == 550
 }
 
-// This is an open question in NOTES.md, and the case that `later_entry_keeps_what_is_earned` omits.
+// This is an open question in NOTES.md, and the case that `more_help_never_earns_less` omits.
 test "after a cut in the rate, older help that's confirmed late can lower the count" {
   (first, last) = (help(march(1), 590), help(march(3), 10, rate: 300))
   expect Ledger([first, last]).owed_since() == [march(3), march(3)]
@@ -88,4 +88,30 @@ test "it agrees with someone who keeps a queue, a day at a time" (steps: List<St
   }))
 
   expect (book.owed_since(), book.earned.leftover, book.taught_ahead()) == (queue, minutes, lessons)
+}
+
+test "unless the rate has been cut, confirming help never takes a lesson away or makes it newer" (
+  steps: List<Step>,
+) {
+  // The drawn rates are dealt out again, so that they never fall from one help to the next.
+  var entries = steps.map(
+    step => help(
+      march(step.day),
+      step.minutes,
+      status: if step.is_confirmed { :confirmed } else { :waiting },
+    )
+  )
+
+  rates = steps.map(it => it.rate).sorted()
+  for place, at in List.filled_by(steps.size, i => i).sorted_by(i => steps[i].day) {
+    entries[at].facts.rate = rates[place]
+  }
+
+  for at in 0..entries.size {
+    was = Ledger(entries).owed_since()
+    entries[at].status = :confirmed
+    now = Ledger(entries).owed_since()
+    expect now.size >= was.size
+    for i, day in was { expect now[i] <= day }
+  }
 }

@@ -78,3 +78,77 @@ proof fn latest_sorts_last(
 
   stable_sorts_agree(sorted_with_it, sorted + [extra], logged + [extra], is_earlier)
 }
+
+// Unless the rate falls along the way, more help never earns fewer lessons, wherever it's counted.
+pub proof fn more_help_never_earns_less(earlier: [Facts], extra: Facts, later: [Facts]) {
+  spec more = earlier + [extra] + later
+  spec less = earlier + later
+
+  require never_cheaper(less)
+
+  claim is_at_least(
+    earned_by(more).size,
+    carried_after(more),
+    earned_by(less).size,
+    carried_after(less),
+  )
+
+  if later.size > 0 {
+    spec rest = later[..later.size - 1]
+    spec latest = later[later.size - 1]
+    spec (more_before, less_before) = (earlier + [extra] + rest, earlier + rest)
+    prove more == more_before + [latest] and less == less_before + [latest]
+    prove never_cheaper(less_before)
+    more_help_never_earns_less(earlier, extra, rest)
+    prove carried_after(less_before) < latest.rate
+    adds_one_help(more_before, latest, more)
+    adds_one_help(less_before, latest, less)
+    stays_ahead(
+      earned_by(more_before).size,
+      carried_after(more_before),
+      earned_by(less_before).size,
+      carried_after(less_before),
+      latest,
+    )
+  } else {
+    prove more == earlier + [extra] and less == earlier
+    adds_one_help(earlier, extra, more)
+  }
+}
+
+spec fn never_cheaper(help: [Facts]) -> Bool {
+  every j in 0..help.size {
+    every i in 0..j { help[i].rate <= help[j].rate }
+  }
+}
+
+// Either more lessons, or as many with at least as many minutes left over.
+spec fn is_at_least(lessons: Int, minutes: Int, other_lessons: Int, other_minutes: Int) -> Bool {
+  lessons > other_lessons or (lessons == other_lessons and minutes >= other_minutes)
+}
+
+proof fn adds_one_help(help: [Facts], latest: Facts, with_it: [Facts]) {
+  require with_it == help + [latest]
+
+  spec minutes = carried_after(help) + latest.minutes
+  claim earned_by(with_it).size == earned_by(help).size + minutes / latest.rate
+  claim carried_after(with_it) == minutes % latest.rate
+}
+
+proof fn stays_ahead(
+  lessons: Int,
+  minutes: Int,
+  other_lessons: Int,
+  other_minutes: Int,
+  help: Facts,
+) {
+  require is_at_least(lessons, minutes, other_lessons, other_minutes)
+  require minutes >= 0 and 0 <= other_minutes < help.rate
+
+  claim is_at_least(
+    lessons + (minutes + help.minutes) / help.rate,
+    (minutes + help.minutes) % help.rate,
+    other_lessons + (other_minutes + help.minutes) / help.rate,
+    (other_minutes + help.minutes) % help.rate,
+  )
+}
