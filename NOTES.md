@@ -3,11 +3,13 @@
 ## Open questions
 The brief leaves these open. Each says what the app does for now.
 
+- **After a cut in the rate, what are leftover minutes worth?** Decide this before cutting the rate. They now count in full at the cheaper rate, so more help can mean fewer lessons. Say that 10 hours is cut to 8, and Ann has 9½ confirmed hours from before the cut and 6½ from after it. She's owed 2 lessons. If Sam then confirms another half hour from before the cut, that completes a lesson at the old rate, and she's owed 1. If she deletes that half hour, she's owed 2 again. The alternative is that minutes from before a cut complete one lesson at most, and the next starts from nothing. More help then never earns less, but Ann is owed 1 either way, and some pairs' counts would fall on the day that it's brought in.
 - **When is a lesson overdue?** Once it has been owed for more days than the owner allows. Changing that number applies at once, to every lesson.
 - **How much may "everyone" see?** Everyone at the salon sees who owes whom an overdue lesson, and since when. Hours, notes and lessons that aren't overdue are for the pair and the owner.
 - **What if a lesson is taught when none is owed?** It counts as taught ahead, and settles the next one that's earned with that stylist.
-- **What does a new rate apply to?** To help given from that day on, apart from what's logged already. Leftover minutes carry over unchanged, and meet the new rate at the pair's next confirmed help. So after a cut, confirming older help late can lower the count: minutes that had carried over to the cheaper rate now complete a lesson at the old one.
-- **Who teaches what a stylist owed when they left?** Nobody, since a lesson is owed by one stylist. It stays on the lists, marked and set apart.
+- **What does a new rate apply to?** To help given from that day on, apart from what's logged already. Leftover minutes carry over unchanged, and meet the new rate at the pair's next confirmed help.
+- **Who teaches what a stylist owed when they left?** Nobody, since a lesson is owed by one stylist. It stays on the lists, marked and set apart, and isn't in the owner's totals. Help that they hadn't confirmed never counts. A stylist who's made an apprentice can't log the lessons that they owe either, and those aren't marked.
+- **How far back may an entry be dated?** Any distance, so only the other person's check catches a wrong year.
 
 ## Rules that always hold
 What each person may see and do:
@@ -43,6 +45,7 @@ Counting:
 - A lesson is owed from the day of the help that completed it, however late that was confirmed. Entries for one day count in the order that they were logged.
 - An entry is from 1 minute to 16 hours long. A lesson counts as one, however long it took.
 - Saving an entry without changing it isn't an edit, so it stays confirmed.
+- A form that's open keeps the people that it offered. If a change of staff has since ruled out that entry, it's refused, and never goes to someone else.
 - An entry can't be moved to another person. Delete it and log it again.
 - A question needs a reason. The entry can still be confirmed as it is, and editing it clears the question.
 - Someone who has left can't sign in, and nothing new is logged with them. What they logged can still be confirmed. What they confirmed can still be edited, after a warning that they can't confirm it again.

@@ -22,7 +22,7 @@ For every mutation (src/state.stet and src/entry_rules.stet):
 - Only the apprentice changes what they'd like to learn.
 
 For confirming, questioning and deleting (src/entries.stet):
-- Each succeeds only if the entry says just what the person's screen sent back, and then it takes effect. Confirming a batch confirms all of it, and changes no other entry.
+- Each succeeds only if the entry says just what the person's screen sent back, and then it takes effect. Confirming a batch confirms all of it. None of them changes any other entry.
 
 For any history of terms (src/terms.stet):
 - A day goes by the last terms that had begun by then, and a day before the salon's first goes by that first day's. So terms from a later day never reach back.
@@ -31,7 +31,8 @@ For any list of entries (src/ledger.stet, src/ledger_proofs.stet and src/standin
 - An unconfirmed entry makes no difference to the count.
 - Every confirmed minute of help is in an earned lesson or left over, exactly once, and what's left over isn't enough for a lesson at the last help's rate.
 - Help counts by day, and within a day in the order that it was logged. Each earns, on its own day and at its own rate, as many lessons as its minutes and those carried over pay for. At one rate, that's the total divided by the rate.
-- A new entry leaves the lessons already earned as they were, whatever its rate, unless it's for a day before some confirmed help. That case can lower the count, as NOTES.md explains.
+- Confirming a pair's most recently logged entry leaves the lessons already earned as they were, whatever its rate, unless it's for a day before some confirmed help.
+- One more help, at any place in the order that help is counted, never earns fewer lessons, unless the rate falls from one of the others to a later one. That confirming an entry amounts to this is only tested. After a cut it can lower the count, as NOTES.md explains.
 - Each confirmed lesson settles one earned lesson, or is taught ahead, and those still owed are the newest. A pair's list of lessons has each one once, with the first taught beside the first earned, and the right status and wait.
 - A wait is the number of days since the lesson was earned, and never below 0. It's overdue exactly when that's more days than are allowed.
 
@@ -56,7 +57,7 @@ Where the proofs stop:
 - The order of the shared board, whom a person may log with, and what happens when someone leaves.
 - Accounts, and everything on the page, including its figures and lists.
 
-Only checked at run time, at each change: nobody but an owner sets someone else's name.
+Only checked at run time, at each change: nobody but an owner sets someone else's name, and nobody is given a name that someone at the salon has. Which names count as the same is only tested, and a lookalike letter from another alphabet gets past it.
 
 ## Reading the code
 

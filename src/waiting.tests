@@ -1,11 +1,13 @@
-import calls { Edit }
+import calls { Edit, Seen }
 import test_tabs { css }
 import server/scenarios { wait }
-import ./cast { Actor, agreed, hired, lasting, logged, open_salon }
+import ./cast { Actor, agreed, confirming, hired, lasting, logged, open_salon }
+import ./entries
 import ./main { play }
 import ./people
 import ./salon
-import ./terms { Terms, february, terms_of }
+import ./shown
+import ./terms { Terms, february, march, terms_of }
 
 with scenarios
 
@@ -121,5 +123,24 @@ test "the owner's screens look like a new salon's only if nothing is logged" wit
     expect not tab.is_visible("Nothing has been logged yet.")
     tab.visit("/waits")
     expect tab.is_visible("Nothing has been logged yet.") == is_new
+  })
+}
+
+// This is the first open question in NOTES.md. It records what happens, and not what should.
+test "after a cut in the rate, confirming help can clear an overdue lesson, and deleting it add one" {
+  play(() => {
+    (owner, ann, sam) = open_salon()
+    agreed(ann, sam, lasting(570, march(1)))
+    wait(24h)
+    late = logged(ann, sam, lasting(30, march(2)))
+    _ = owner.client.send(Server.salon.change_terms(Edit.of(terms_of(10.0), terms_of(8.0))))
+    agreed(ann, sam, lasting(390, march(2)))
+    wait(24h * 16)
+    expect owner.client.send(Server.waiting.overdue())[0].waits.size == 2
+
+    sam.client.send(confirming(late))
+    expect owner.client.send(Server.waiting.overdue())[0].waits.size == 1
+    ann.client.send(Server.entries.delete(Seen.of(shown.Record { ..late, status: :confirmed })))
+    expect owner.client.send(Server.waiting.overdue())[0].waits.size == 2
   })
 }
