@@ -1,3 +1,4 @@
+import tasks
 import test_tabs { css }
 import server/scenarios { TestClient, anonymous, checkpoint }
 import ./account { mailed_code, signed_in }
@@ -62,6 +63,30 @@ test "an owner can disable another, even the first, but not themselves" with sce
     ann.send(Server.people.set_disabled(id_of(ann, "owner"), true))
     expect first.send(Server.people.list()) fails e and e.kind is :signed_out
     expect ann.send(Server.people.set_disabled(ann_id, true)) fails e and e.kind is :forbidden
+  })
+}
+
+test "if two owners remove each other at once, one is left" with scenarios {
+  set_time_limit(2m)
+  play(() => {
+    (first, second) = (signed_in("owner"), invited("ann", :owner).0)
+    (owners, targets) = ([copy first, second], [id_of(first, "ann"), id_of(first, "owner")])
+    is_demotion = each(true, false)
+    _ = simulate(
+      only: [],
+      () => tasks.map_index(
+        2,
+        i => owners[i].post_call(
+          if is_demotion {
+            Server.people.set_role(targets[i], :stylist)
+          } else {
+            Server.people.set_disabled(targets[i], true)
+          }
+        ),
+      ),
+    )
+
+    expect owners.count(it => it.post_call(Server.people.list()).status() == 200) == 1
   })
 }
 
