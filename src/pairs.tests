@@ -1,18 +1,30 @@
-import calls { Edit }
+import calls { Edit, Seen }
 import tasks
 import test_tabs { css }
+import time { Date }
 import server/scenarios { wait }
 import ./cast {
   Actor, agreed, changing, confirming, hired, lasting, logged, logging, open_salon, records,
 }
 import ./main { play }
-import ./terms { february, march, terms_of }
+import ./terms { Hours, february, march, terms_of }
+import ./entries
 import ./salon
 
 with scenarios
 
 fn summary(reader: Actor, apprentice: Actor, stylist: Actor) -> Summary {
   reader.client.send(Server.pairs.one(apprentice.id, stylist.id)).summary
+}
+
+// The day that each lesson has been owed since, and the minutes that are left over.
+fn balance(apprentice: Actor, stylist: Actor) -> (List<Date>, Int) {
+  found = summary(apprentice, apprentice, stylist)
+  (found.owed.map(it => it.since), found.leftover)
+}
+
+fn set_rate(owner: Actor, from: Hours, to: Hours) {
+  _ = owner.client.send(Server.salon.change_terms(Edit.of(terms_of(from), terms_of(to))))
 }
 
 test "minutes and lessons stay with one stylist, and out of another's sight" {
@@ -99,6 +111,62 @@ test "help that's moved to another day takes that day's rate" {
     _ = ann.client.send(changing(record, lasting(600, march(1))))
     sam.client.send(confirming(records(sam, ann, sam)[0]))
     expect summary(ann, ann, sam).owed.size == 1
+  })
+}
+
+test "after a cut in the rate, confirming or deleting older help only moves the lesson's day" {
+  play(() => {
+    (owner, ann, sam) = open_salon()
+    agreed(ann, sam, lasting(570, march(1)))
+    wait(24h)
+    late = logged(ann, sam, lasting(30, march(2)))
+    wait(24h)
+    set_rate(owner, 10.0, 8.0)
+    wait(24h)
+    agreed(ann, sam, lasting(390, march(4)))
+    expect balance(ann, sam) == ([march(4)], 390)
+
+    sam.client.send(confirming(late))
+    expect balance(ann, sam) == ([march(2)], 390)
+    ann.client.send(Server.entries.delete(Seen.of(shown.Record { ..late, status: :confirmed })))
+    expect balance(ann, sam) == ([march(4)], 390)
+  })
+}
+
+test "a cut earns nothing by itself, and minutes to spare all go into one lesson at the next help" {
+  play(() => {
+    (owner, ann, sam) = open_salon()
+    agreed(ann, sam, lasting(540, march(1)))
+    wait(48h)
+    set_rate(owner, 10.0, 5.0)
+    expect balance(ann, sam) == ([], 540)
+    wait(24h)
+    agreed(ann, sam, lasting(60, march(4)))
+    expect balance(ann, sam) == ([march(4)], 60)
+    wait(24h)
+    agreed(ann, sam, lasting(240, march(5)))
+    expect balance(ann, sam) == ([march(4), march(5)], 0)
+  })
+}
+
+// Ann helps for `before` minutes on March 1, and `after` on the 4th. The rate changes on the 3rd.
+table NewRate | from: Hours | to: Hours | before: Int | after: Int | owed: Int {
+  deep_cut    | 10.0        | 2.0       | 540         | 300        | 3
+  cut         | 10.0        | 5.0       | 240         | 420        | 2
+  rise        | 5.0         | 10.0      | 240         | 420        | 1
+}
+
+test "leftover minutes make one lesson if they come to the new rate, and are carried on if not" {
+  play(() => {
+    change: NewRate = each(NewRate.all)
+    (owner, ann, sam) = open_salon()
+    set_rate(owner, 10.0, change.from)
+    agreed(ann, sam, lasting(change.before, march(1)))
+    wait(48h)
+    set_rate(owner, change.from, change.to)
+    wait(24h)
+    agreed(ann, sam, lasting(change.after, march(4)))
+    expect balance(ann, sam) == (List.filled(change.owed, march(4)), 60)
   })
 }
 
