@@ -103,6 +103,8 @@ export mutation confirm(user: User, edit db: State, seen: Seen<Record>) {
     id == seen.value.id or access.saved(db, id) == access.saved(old db, id)
   }
 
+  claim access.no_pair_loses_a_lesson(old db, db)
+
   id = seen.value.id
   saved = access.entry_for(db, user, id, :review)
   seen.check_unchanged(Record(id, saved))
@@ -120,6 +122,8 @@ export mutation confirm_all(user: User, edit db: State, seen: Seen<List<Record>>
   claim every id: Text {
     seen.value.any(it => it.id == id) or access.saved(db, id) == access.saved(old db, id)
   }
+
+  claim access.no_pair_loses_a_lesson(old db, db)
 
   current = seen.value.map(it => Record(it.id, access.entry_for(db, user, it.id, :review)))
   seen.check_unchanged(current)

@@ -90,22 +90,17 @@ test "it agrees with someone who keeps a queue, a day at a time" (steps: List<St
   expect (book.owed_since(), book.earned.leftover, book.taught_ahead()) == (queue, minutes, lessons)
 }
 
-test "unless the rate has been cut, confirming help never takes a lesson away or makes it newer" (
+test "whatever the rates, confirming help never takes a lesson away or makes it newer" (
   steps: List<Step>,
 ) {
-  // The drawn rates are dealt out again, so that they never fall from one help to the next.
   var entries = steps.map(
     step => help(
       march(step.day),
       step.minutes,
+      rate: step.rate,
       status: if step.is_confirmed { :confirmed } else { :waiting },
     )
   )
-
-  rates = steps.map(it => it.rate).sorted()
-  for place, at in List.filled_by(steps.size, i => i).sorted_by(i => steps[i].day) {
-    entries[at].facts.rate = rates[place]
-  }
 
   for at in 0..entries.size {
     was = Ledger(entries).owed_since()

@@ -79,6 +79,32 @@ proof fn latest_sorts_last(
   stable_sorts_agree(sorted_with_it, sorted + [extra], logged + [extra], is_earlier)
 }
 
+// Whatever the rates, and wherever they are in the log, confirming entries costs no lesson.
+pub proof fn confirming_costs_no_lesson(before: [Entry], after: [Entry]) {
+  require only_confirms(before, after)
+  claim loses_no_lesson(before, after)
+}
+
+pub spec fn only_confirms(before: [Entry], after: [Entry]) -> Bool {
+  after.size == before.size and every i, was in before {
+    after[i] == was or after[i] == Entry { ..was, status: :confirmed }
+  }
+}
+
+pub spec fn loses_no_lesson(before: [Entry], after: [Entry]) -> Bool {
+  // A proof's list can be longer than any that a program could hold.
+  if max(before.size, after.size) > Size.max_items() { return true }
+  if Ledger(before) returns was and Ledger(after) returns now {
+    keeps_every_lesson(was.earned.lessons, now.earned.lessons)
+  }
+}
+
+// Each lesson that was earned still is, on the same day or an earlier one.
+spec fn keeps_every_lesson(was: [Earned], now: [Earned]) -> Bool {
+  now.size >= was.size
+    and every i, lesson in was { now[i].day.day_number() <= lesson.day.day_number() }
+}
+
 // Unless the rate falls along the way, more help never earns fewer lessons, wherever it's counted.
 pub proof fn more_help_never_earns_less(earlier: [Facts], extra: Facts, later: [Facts]) {
   spec more = earlier + [extra] + later
