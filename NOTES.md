@@ -3,7 +3,7 @@
 ## Open questions
 The brief leaves these open. Each says what the app does for now.
 
-- **After a cut in the rate, what are leftover minutes worth?** Decide this before cutting the rate. They now count in full at the cheaper rate, so more help can mean fewer lessons. Say that 10 hours is cut to 8, and Ann has 9½ confirmed hours from before the cut and 6½ from after it. She's owed 2 lessons. If Sam then confirms another half hour from before the cut, that completes a lesson at the old rate, and she's owed 1. If she deletes that half hour, she's owed 2 again. The alternative is that minutes from before a cut complete one lesson at most, and the next starts from nothing. More help then never earns less, but Ann is owed 1 either way, and some pairs' counts would fall on the day that it's brought in.
+- **May a salon that has only raised its rate see minutes counted as after a cut?** It does in rare cases, where help at the higher rate is counted before help at the lower: help that's logged for an earlier day after a rise on the salon's first day, or an older entry that's moved to the day of a rise. Say that Ann logs 1 hour on the first day at 5 hours a lesson, the rate is raised to 10 that day, and she then logs 9 hours for the day before. She's owed 1 lesson with 1 hour left over. Making that 2 would let a later confirmation take one away.
 - **When is a lesson overdue?** Once it has been owed for more days than the owner allows. Changing that number applies at once, to every lesson.
 - **How much may "everyone" see?** Everyone at the salon sees who owes whom an overdue lesson, and since when. Hours, notes and lessons that aren't overdue are for the pair and the owner.
 - **What if a lesson is taught when none is owed?** It counts as taught ahead, and settles the next one that's earned with that stylist.
@@ -34,7 +34,9 @@ Entries:
 Counting:
 
 - Nothing counts until the other person confirms it.
-- No confirmed minute is lost or counted twice. What's left over carries toward the next lesson with the same stylist.
+- Whatever the rates have been, confirming help never leaves a pair with fewer lessons earned, and never moves an earned lesson to a later day.
+- Every confirmed minute is in one earned lesson or is left over. What's left over carries toward the next lesson with the same stylist.
+- No lesson takes more minutes than the highest rate of that pair's confirmed help.
 - A lesson always settles the oldest one owed, and only that one.
 - Only the owner sets the terms, and a new rate never changes what's been earned.
 - Terms are dated the day that they're set. An entry takes the rate of its day when it's logged or moved to another day, and otherwise keeps its rate.
@@ -43,6 +45,8 @@ Counting:
 ## Other rules that you'd notice
 - Nothing can be logged until the owner has set the terms. Earlier days go by the terms of that first day, including any change made on it.
 - A lesson is owed from the day of the help that completed it, however late that was confirmed. Entries for one day count in the order that they were logged.
+- Each help counts at its own rate. If the minutes carried into it already come to that rate, as they can after a cut, they make exactly one lesson, which takes all of them and is owed from that help's day. Its own minutes then count from nothing. If they come to less, they're added to its own.
+- A cut alone earns nothing until the pair's next confirmed help at the new rate.
 - An entry is from 1 minute to 16 hours long. A lesson counts as one, however long it took.
 - Saving an entry without changing it isn't an edit, so it stays confirmed.
 - A form that's open keeps the people that it offered. If a change of staff has since ruled out that entry, it's refused, and never goes to someone else.

@@ -33,5 +33,7 @@ proof fn whole_log_is_what_is_saved(db: State, pair: Pair, log: PairLog) {
 }
 
 pub spec fn no_pair_loses_a_lesson(before: State, after: State) -> Bool {
-  every pair: Pair { ledger.loses_no_lesson(saved_for(before, pair), saved_for(after, pair)) }
+  every pair: Pair {
+    ledger.loses_no_lesson(saved_for(before, pair), saved_for(after, pair))
+  }
 }

@@ -75,10 +75,21 @@ fn Earnings.add(edit self, help: Facts) {
   claim 0 <= @leftover < help.rate
   claim @minutes() == old @minutes() + help.minutes
 
-  // What was earned stays, and each new lesson costs this help's rate and dates from its day.
+  // What was earned stays, and each new lesson dates from this help's day. It costs this help's
+  // rate, except that the first takes all the minutes carried in, if that's more.
   spec count = (old @lessons).size
   claim @lessons.size >= count and @lessons[..count] == old @lessons
-  claim every i in count..@lessons.size { @lessons[i] == Earned { day: help.day, cost: help.rate } }
+  claim every i in count..@lessons.size {
+    @lessons[i].day == help.day
+      and @lessons[i].cost == max(help.rate, if i == count { old @leftover } else { 0 })
+  }
+
+  // After a cut, the minutes carried in can be enough by themselves. If they made more than one
+  // lesson, older help that completed them at the old rate would leave the pair with fewer.
+  if @leftover >= help.rate {
+    @lessons.push(Earned { day: help.day, cost: @leftover })
+    @leftover = 0
+  }
 
   minutes = @leftover + help.minutes
   @lessons.grow_by(minutes / help.rate, Earned { day: help.day, cost: help.rate })
@@ -107,19 +118,30 @@ pub fn Ledger.taught_ahead(self) -> Int {
 
 pub fn days_between(from: Date, to: Date) -> Int { Int(to.day_number()) - from.day_number() }
 
-// Each help adds its minutes to those carried over, and earns as many lessons as they pay for.
+// If the minutes carried into a help come to its rate, they make one lesson that takes them all.
+// Otherwise they're added to its own minutes, which then earn as many lessons as they pay for.
 spec fn earned_by(help: [Facts]) -> [Earned] {
   latest = help.last() else return []
   earlier = help[..help.size - 1]
-  count = (carried_after(earlier) + latest.minutes) / latest.rate
-  earned_by(earlier) + List.filled(count, Earned { day: latest.day, cost: latest.rate })
+  carried = carried_after(earlier)
+  at_its_rate = Earned { day: latest.day, cost: latest.rate }
+  added = if carried >= latest.rate {
+    [Earned { day: latest.day, cost: carried }]
+      + List.filled(latest.minutes / latest.rate, at_its_rate)
+  } else {
+    List.filled((carried + latest.minutes) / latest.rate, at_its_rate)
+  }
+
+  earned_by(earlier) + added
 }
 
 spec fn carried_after(help: [Facts]) -> Int {
   claim 0 <= result < (help.last()?.rate else 1)
 
   latest = help.last() else return 0
-  (carried_after(help[..help.size - 1]) + latest.minutes) % latest.rate
+  carried = carried_after(help[..help.size - 1])
+  minutes = if carried >= latest.rate { latest.minutes } else { carried + latest.minutes }
+  minutes % latest.rate
 }
 
 spec fn is_earlier(a: Facts, b: Facts) -> Bool { a.day.day_number() < b.day.day_number() }

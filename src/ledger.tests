@@ -39,20 +39,25 @@ test "leftover minutes meet a new rate at the next help" {
   dearer = Ledger([help(march(1), 900), help(march(2), 400, rate: 720)])
   expect dearer.owed_since() == [march(1)] and dearer.earned.leftover == 700
   cheaper = Ledger([help(march(1), 540), help(march(2), 10, rate: 480)])
-  expect cheaper.owed_since() == [march(2)] and cheaper.earned.leftover == 70
+  expect cheaper.owed_since() == [march(2)] and cheaper.earned.leftover == 10
 }
 
 test "help on one day counts in the order that it was logged" {
   (dearer, cheaper) = (help(march(2), 500), help(march(2), 50, rate: 300))
-  expect Ledger([dearer, cheaper]).earned.leftover == 250
+  expect Ledger([dearer, cheaper]).earned.leftover == 50
   expect Ledger([cheaper, dearer]).earned.leftover == 550
 }
 
-// This is an open question in NOTES.md, and the case that `more_help_never_earns_less` omits.
-test "after a cut in the rate, older help that's confirmed late can lower the count" {
+test "after a cut in the rate, older help that's confirmed late leaves the count as it was" {
   (first, last) = (help(march(1), 590), help(march(3), 10, rate: 300))
-  expect Ledger([first, last]).owed_since() == [march(3), march(3)]
+  expect Ledger([first, last]).owed_since() == [march(3)]
   expect Ledger([first, last, help(march(2), 10)]).owed_since() == [march(2)]
+}
+
+test "minutes that are carried in only make a lesson by themselves once they come to the rate" {
+  (carried, leftover, cost) = each((299, 9, 300), (300, 10, 300), (301, 10, 301), (599, 10, 599))
+  book = Ledger([help(march(1), carried), help(march(2), 10, rate: 300)])
+  expect book.earned == Earnings { lessons: [Earned { day: march(2), cost }], leftover }
 }
 
 type DayOfMarch = Int where 1 <= it <= 31
@@ -66,6 +71,11 @@ test "it agrees with someone who keeps a queue, a day at a time" (steps: List<St
       if step.kind is :lesson {
         lessons += 1
         continue
+      }
+
+      if minutes >= step.rate {
+        minutes = 0
+        queue.push(march(day))
       }
 
       minutes += step.minutes

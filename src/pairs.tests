@@ -170,7 +170,21 @@ test "leftover minutes make one lesson if they come to the new rate, and are car
   })
 }
 
-test "after a cut in the rate, leftover minutes become lessons at the next help" with test_tabs {
+// This is the open question in NOTES.md.
+test "a rise on the salon's first day works as a cut, for help that's then logged for an earlier day" {
+  play(() => {
+    (owner, ann, sam) = open_salon()
+    set_rate(owner, 10.0, 5.0)
+    agreed(ann, sam, lasting(60, march(1)))
+    set_rate(owner, 5.0, 10.0)
+    agreed(ann, sam, lasting(540, february(27)))
+    expect balance(ann, sam) == ([march(1)], 60)
+    agreed(ann, sam, lasting(60, february(28)))
+    expect balance(ann, sam) == ([february(28)], 60)
+  })
+}
+
+test "after a cut in the rate, leftover minutes become one lesson at the next help" with test_tabs {
   play(() => {
     (owner, ann, sam) = open_salon()
     agreed(ann, sam, lasting(500, february(20)))
@@ -180,6 +194,10 @@ test "after a cut in the rate, leftover minutes become lessons at the next help"
       == ["8 h 20 min toward the next", "Any more help earns it"]
 
     agreed(ann, sam, lasting(10, march(1)))
+    tab.reload()
+    expect tab.is_visible("Owes you 1 lesson") and tab.is_visible("50 min to go")
+
+    agreed(ann, sam, lasting(440, march(1)))
     tab.reload()
     expect tab.is_visible("Owes you 8 lessons") and tab.is_visible("30 min to go")
     expect tab.count(css(".ticket")) == 6 and tab.is_visible("and 2 more")

@@ -58,6 +58,11 @@ pub fn PaperLog.count(self, apprentice: Who, stylist: Who) -> (Count, List<Lesso
     } else if line.kind is :lesson {
       taught.push(line)
     } else {
+      if count.leftover >= line.rate {
+        count.leftover = 0
+        earned.push_back(line.day)
+      }
+
       count.minutes_helped += line.minutes
       count.leftover += line.minutes
       while count.leftover >= line.rate {

@@ -126,8 +126,7 @@ test "the owner's screens look like a new salon's only if nothing is logged" wit
   })
 }
 
-// This is the first open question in NOTES.md. It records what happens, and not what should.
-test "after a cut in the rate, confirming help can clear an overdue lesson, and deleting it add one" {
+test "after a cut in the rate, confirming help clears no overdue lesson, and deleting it adds none" {
   play(() => {
     (owner, ann, sam) = open_salon()
     agreed(ann, sam, lasting(570, march(1)))
@@ -136,11 +135,11 @@ test "after a cut in the rate, confirming help can clear an overdue lesson, and 
     _ = owner.client.send(Server.salon.change_terms(Edit.of(terms_of(10.0), terms_of(8.0))))
     agreed(ann, sam, lasting(390, march(2)))
     wait(24h * 16)
-    expect owner.client.send(Server.waiting.overdue())[0].waits.size == 2
+    expect owner.client.send(Server.waiting.overdue())[0].waits.size == 1
 
     sam.client.send(confirming(late))
     expect owner.client.send(Server.waiting.overdue())[0].waits.size == 1
     ann.client.send(Server.entries.delete(Seen.of(shown.Record { ..late, status: :confirmed })))
-    expect owner.client.send(Server.waiting.overdue())[0].waits.size == 2
+    expect owner.client.send(Server.waiting.overdue())[0].waits.size == 1
   })
 }
