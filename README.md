@@ -23,6 +23,7 @@ For every mutation (src/state.stet and src/entry_rules.stet):
 
 For confirming, questioning and deleting (src/entries.stet):
 - Each succeeds only if the entry says just what the person's screen sent back, and then it takes effect. Confirming a batch confirms all of it. None of them changes any other entry.
+- Whatever the rates have been, confirming one entry or a batch, at any place in a log, never leaves a pair with fewer lessons earned, and never moves an earned lesson to a later day.
 
 For any history of terms (src/terms.stet):
 - A day goes by the last terms that had begun by then, and a day before the salon's first goes by that first day's. So terms from a later day never reach back.
@@ -30,9 +31,8 @@ For any history of terms (src/terms.stet):
 For any list of entries (src/ledger.stet, src/ledger_proofs.stet and src/standing.stet):
 - An unconfirmed entry makes no difference to the count.
 - Every confirmed minute of help is in an earned lesson or left over, exactly once, and what's left over isn't enough for a lesson at the last help's rate.
-- Help counts by day, and within a day in the order that it was logged. Each earns, on its own day and at its own rate, as many lessons as its minutes and those carried over pay for. At one rate, that's the total divided by the rate.
+- Help counts by day, and within a day in the order that it was logged. If the minutes carried into a help come to its rate, they make exactly one lesson on its day, which takes all of them. Otherwise they're added to its own minutes. Those then earn, on its day and at its rate, as many lessons as they pay for. At one rate, that's the total divided by the rate.
 - Confirming a pair's most recently logged entry leaves the lessons already earned as they were, whatever its rate, unless it's for a day before some confirmed help.
-- One more help, at any place in the order that help is counted, never earns fewer lessons, unless the rate falls from one of the others to a later one. That confirming an entry amounts to this is only tested. After a cut it can lower the count, as NOTES.md explains.
 - Each confirmed lesson settles one earned lesson, or is taught ahead, and those still owed are the newest. A pair's list of lessons has each one once, with the first taught beside the first earned, and the right status and wait.
 - A wait is the number of days since the lesson was earned, and never below 0. It's overdue exactly when that's more days than are allowed.
 

@@ -49,8 +49,11 @@ pub fn readable(db: State, user: User, id: Str) -> Entry? {
 
 // All of a pair's entries and nobody else's, in the order that they were logged.
 pub spec fn saved_for(db: State, pair: Pair) -> [Entry] {
-  ids = db.entries.entries().map(row => row.0).filter(id => saved(db, id)?.pair == pair)
-  ids.filter_map(id => saved(db, id))
+  ids_for(db, pair).filter_map(id => saved(db, id))
+}
+
+spec fn ids_for(db: State, pair: Pair) -> [Text] {
+  db.entries.entries().map(row => row.0).filter(id => saved(db, id)?.pair == pair)
 }
 
 pub spec fn saved(db: State, id: Text) -> Entry? {

@@ -103,7 +103,9 @@ export mutation confirm(user: User, edit db: State, seen: Seen<Record>) {
     id == seen.value.id or access.saved(db, id) == access.saved(old db, id)
   }
 
-  claim access.no_pair_loses_a_lesson(old db, db)
+  claim access.no_pair_loses_a_lesson(old db, db) by {
+    access.confirming_costs_no_lesson(old db, db)
+  }
 
   id = seen.value.id
   saved = access.entry_for(db, user, id, :review)
@@ -123,7 +125,9 @@ export mutation confirm_all(user: User, edit db: State, seen: Seen<List<Record>>
     seen.value.any(it => it.id == id) or access.saved(db, id) == access.saved(old db, id)
   }
 
-  claim access.no_pair_loses_a_lesson(old db, db)
+  claim access.no_pair_loses_a_lesson(old db, db) by {
+    access.confirming_costs_no_lesson(old db, db)
+  }
 
   current = seen.value.map(it => Record(it.id, access.entry_for(db, user, it.id, :review)))
   seen.check_unchanged(current)

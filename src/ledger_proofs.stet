@@ -83,6 +83,13 @@ proof fn latest_sorts_last(
 pub proof fn confirming_costs_no_lesson(before: [Entry], after: [Entry]) {
   require only_confirms(before, after)
   claim loses_no_lesson(before, after)
+
+  if before.size <= Size.max_items() {
+    help_counts_by_day(before)
+    help_counts_by_day(after)
+    confirming_adds_help(before, after)
+    more_help_never_earns_less(confirmed(before, :help), confirmed(after, :help))
+  }
 }
 
 pub spec fn only_confirms(before: [Entry], after: [Entry]) -> Bool {
@@ -105,76 +112,126 @@ spec fn keeps_every_lesson(was: [Earned], now: [Earned]) -> Bool {
     and every i, lesson in was { now[i].day.day_number() <= lesson.day.day_number() }
 }
 
-// Unless the rate falls along the way, more help never earns fewer lessons, wherever it's counted.
-pub proof fn more_help_never_earns_less(earlier: [Facts], extra: Facts, later: [Facts]) {
-  spec more = earlier + [extra] + later
-  spec less = earlier + later
+// Help that has more among it is always ahead: by a lesson, or else in the minutes left over.
+proof fn more_help_never_earns_less(less: [Facts], more: [Facts]) {
+  require is_within(less, more) and is_by_day(more)
+  claim keeps_every_lesson(earned_by(less), earned_by(more))
+  claim earned_by(more).size > earned_by(less).size or carried_after(more) >= carried_after(less)
 
-  require never_cheaper(less)
+  if more.size > 0 {
+    rest = more[..more.size - 1]
+    if is_within(less, rest) {
+      more_help_never_earns_less(less, rest)
+    } else {
+      more_help_never_earns_less(less[..less.size - 1], rest)
+      none_is_earned_after_last_help(more)
+    }
+  }
+}
 
-  claim is_at_least(
-    earned_by(more).size,
-    carried_after(more),
-    earned_by(less).size,
-    carried_after(less),
-  )
+proof fn none_is_earned_after_last_help(help: [Facts]) {
+  require is_by_day(help) and help.size > 0
+  claim every lesson in earned_by(help) {
+    lesson.day.day_number() <= help[help.size - 1].day.day_number()
+  }
+}
 
-  if later.size > 0 {
-    spec rest = later[..later.size - 1]
-    spec latest = later[later.size - 1]
-    spec (more_before, less_before) = (earlier + [extra] + rest, earlier + rest)
-    prove more == more_before + [latest] and less == less_before + [latest]
-    prove never_cheaper(less_before)
-    more_help_never_earns_less(earlier, extra, rest)
-    prove carried_after(less_before) < latest.rate
-    adds_one_help(more_before, latest, more)
-    adds_one_help(less_before, latest, less)
-    stays_ahead(
-      earned_by(more_before).size,
-      carried_after(more_before),
-      earned_by(less_before).size,
-      carried_after(less_before),
-      latest,
-    )
+// Whether `less` is `more` with any of its items left out.
+spec fn is_within(less: [Facts], more: [Facts]) -> Bool {
+  claim if result {
+    less.size <= more.size and every it in less { more.has(it) }
+  }
+
+  if less.is_empty() { return true }
+  latest = more.last() else return false
+  is_within(less, more[..more.size - 1])
+    or (less.last() == latest and is_within(less[..less.size - 1], more[..more.size - 1]))
+}
+
+// The help that already counted stays in the same order.
+proof fn confirming_adds_help(before: [Entry], after: [Entry]) {
+  require only_confirms(before, after)
+  claim is_within(by_day(agreed_help(before)), by_day(agreed_help(after)))
+
+  if after.last() is some(latest) {
+    spec (was, now) = (before[..before.size - 1], after[..after.size - 1])
+    confirming_adds_help(was, now)
+    inserting_keeps_within(by_day(agreed_help(was)), by_day(agreed_help(now)), latest.facts)
+  }
+}
+
+proof fn inserting_keeps_within(less: [Facts], more: [Facts], extra: Facts) {
+  require is_within(less, more) and is_by_day(more)
+  claim is_within(less, inserted(more, extra))
+  claim is_within(inserted(less, extra), inserted(more, extra))
+
+  if more.size > 0 {
+    rest = more[..more.size - 1]
+    if is_within(less, rest) {
+      inserting_keeps_within(less, rest, extra)
+    } else {
+      inserting_keeps_within(less[..less.size - 1], rest, extra)
+    }
+  }
+}
+
+spec fn agreed_help(entries: [Entry]) -> [Facts] {
+  entries.filter(it => it.kind == :help and it.status is :confirmed).map(it => it.facts)
+}
+
+// The ledger's sort gives the same order as `by_day`, which a proof can follow an entry at a time.
+proof fn help_counts_by_day(entries: [Entry]) {
+  claim confirmed(entries, :help) == by_day(agreed_help(entries))
+
+  spec logged = agreed_help(entries)
+  by_day_is_stable(logged)
+  keeps_ties_by_indexes(by_day(logged), logged, sources(logged), is_earlier)
+  stable_sorts_agree(confirmed(entries, :help), by_day(logged), logged, is_earlier)
+}
+
+spec fn by_day(logged: [Facts]) -> [Facts] {
+  claim result.size == logged.size and is_by_day(result)
+
+  latest = logged.last() else return []
+  inserted(by_day(logged[..logged.size - 1]), latest)
+}
+
+spec fn inserted(sorted: [Facts], extra: Facts) -> [Facts] {
+  at = place_for(sorted, extra)
+  sorted[..at] + [extra] + sorted[at..]
+}
+
+// Help that's logged last is counted after all that isn't for a later day.
+spec fn place_for(sorted: [Facts], extra: Facts) -> Int {
+  claim 0 <= result <= sorted.size
+  claim result == 0 or not is_earlier(extra, sorted[result - 1])
+  claim every i in result..sorted.size { is_earlier(extra, sorted[i]) }
+
+  if sorted.last() is some(latest) and is_earlier(extra, latest) {
+    place_for(sorted[..sorted.size - 1], extra)
   } else {
-    prove more == earlier + [extra] and less == earlier
-    adds_one_help(earlier, extra, more)
+    sorted.size
   }
 }
 
-spec fn never_cheaper(help: [Facts]) -> Bool {
-  every j in 0..help.size {
-    every i in 0..j { help[i].rate <= help[j].rate }
+// Where in `logged` each item of `by_day(logged)` came from.
+spec fn sources(logged: [Facts]) -> [Int] {
+  claim result.size == logged.size
+  claim every i in 0..result.size { 0 <= result[i] < logged.size }
+
+  latest = logged.last() else return []
+  rest = logged[..logged.size - 1]
+  at = place_for(by_day(rest), latest)
+  sources(rest)[..at] + [rest.size] + sources(rest)[at..]
+}
+
+proof fn by_day_is_stable(logged: [Facts]) {
+  spec (sorted, from) = (by_day(logged), sources(logged))
+  claim every i in 0..sorted.size { identical(sorted[i], logged[from[i]]) }
+  claim every source in 0..sorted.size { from.count_of(source) == 1 }
+  claim every j in 0..sorted.size {
+    every i in 0..j { from[i] < from[j] or is_earlier(sorted[i], sorted[j]) }
   }
-}
 
-// Either more lessons, or as many with at least as many minutes left over.
-spec fn is_at_least(lessons: Int, minutes: Int, other_lessons: Int, other_minutes: Int) -> Bool {
-  lessons > other_lessons or (lessons == other_lessons and minutes >= other_minutes)
-}
-
-proof fn adds_one_help(help: [Facts], latest: Facts, with_it: [Facts]) {
-  require with_it == help + [latest]
-
-  spec minutes = carried_after(help) + latest.minutes
-  claim earned_by(with_it).size == earned_by(help).size + minutes / latest.rate
-  claim carried_after(with_it) == minutes % latest.rate
-}
-
-proof fn stays_ahead(
-  lessons: Int,
-  minutes: Int,
-  other_lessons: Int,
-  other_minutes: Int,
-  help: Facts,
-) {
-  require is_at_least(lessons, minutes, other_lessons, other_minutes)
-  require minutes >= 0 and 0 <= other_minutes < help.rate
-
-  claim is_at_least(
-    lessons + (minutes + help.minutes) / help.rate,
-    (minutes + help.minutes) % help.rate,
-    other_lessons + (other_minutes + help.minutes) / help.rate,
-    (other_minutes + help.minutes) % help.rate,
-  )
+  if logged.size > 0 { by_day_is_stable(logged[..logged.size - 1]) }
 }
