@@ -30,6 +30,13 @@ pub fn Ledger.new(entries: [Entry]) -> Ledger {
   claim if help.last() is some(latest) { result.earned.leftover < latest.rate }
   claim is_oldest_first(result.earned.lessons)
 
+  // No lesson takes more minutes than the highest rate of the confirmed help.
+  claim every lesson in result.earned.lessons {
+    any it in entries {
+      it.kind is :help and it.status is :confirmed and lesson.cost <= it.facts.rate
+    }
+  }
+
   claim result.taught.size == entries.count(it => it.kind is :lesson and it.status is :confirmed)
   claim result.taught == confirmed(entries, :lesson)
 
@@ -121,6 +128,10 @@ pub fn days_between(from: Date, to: Date) -> Int { Int(to.day_number()) - from.d
 // If the minutes carried into a help come to its rate, they make one lesson that takes them all.
 // Otherwise they're added to its own minutes, which then earn as many lessons as they pay for.
 spec fn earned_by(help: [Facts]) -> [Earned] {
+  claim every lesson in result {
+    any given in help { lesson.cost <= given.rate }
+  }
+
   latest = help.last() else return []
   earlier = help[..help.size - 1]
   carried = carried_after(earlier)
