@@ -37,6 +37,9 @@ test "the owner sets and changes the terms, and an apprentice only reads them" w
     tab.type("The salon's time zone", "Europe/London")
     tab.click("Set the terms")
 
+    expect tab.is_visible(
+      "After a cut, leftover minutes carry over, but if they already come to the new hours they all go into one lesson, at the pair's next confirmed help."
+    )
     tab.type("Hours that earn one lesson", "0")
     tab.click("Save terms")
     expect tab.is_visible("Choose from 0.5 to 500 hours.")

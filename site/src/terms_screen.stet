@@ -123,6 +123,9 @@ view TermsEditor(current: Terms) {
     <small class="hint">
       "New hours apply from today, and don't change what's been earned. New days apply to every lesson that's owed."
     </small>
+    <small class="hint">
+      "After a cut, leftover minutes carry over, but if they already come to the new hours they all go into one lesson, at the pair's next confirmed help."
+    </small>
     <button class="primary">"Save terms"</button>
   </form>
 }
