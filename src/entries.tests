@@ -1,12 +1,13 @@
 // These scenes call the server directly, as anyone could.
 import tasks
-import server/scenarios { anonymous, kill, start }
+import server/scenarios { anonymous, kill, start, wait }
 import ./cast {
   agreed, changing, confirming, confirming_all, hired, lasting, logged, logging, open_salon,
   records,
 }
 import ./main { play }
-import ./terms { february, march, terms_of }
+import ./terms { february, march, march_of, terms_of }
+import ./pairs
 import ./people
 import ./salon
 
@@ -95,6 +96,51 @@ test "an entry needs a believable length, and a day that has come at the salon" 
     _ = owner.client.send(Server.salon.change_terms(Edit.of(terms_of(10.0), moved)))
     expect logged(ann, sam, an_hour) fails e and e.message.contains("hasn't come")
     expect logged(ann, sam, lasting(960, february(28))).details.hours == 16
+  })
+}
+
+test "help or a lesson can be logged for 364 days ago, but not for a year ago" {
+  play(() => {
+    (_, ann, sam) = open_salon()
+    (author, partner) = if each(true, false) { (copy ann, copy sam) } else { (copy sam, copy ann) }
+    accepted = logged(author, partner, lasting(60, march_of(2026, 2)))
+    for year in [2026, 27] {
+      expect logged(author, partner, lasting(60, march_of(year, 1))) fails e
+        and e.message.contains("Check the year")
+    }
+
+    expect records(ann, ann, sam) == [accepted]
+  })
+}
+
+test "an entry that's refused a move to the wrong year stays as it was, and confirmed" {
+  play(() => {
+    (_, ann, sam) = open_salon()
+    agreed(ann, sam, an_hour)
+    record = copy records(ann, ann, sam)[0]
+    expect ann.client.send(changing(record, lasting(60, march_of(2026, 1)))) fails e
+      and e.message.contains("Check the year")
+    expect records(ann, ann, sam) == [copy record] and record.status is :confirmed
+  })
+}
+
+test "an entry that has grown old can be questioned, edited, confirmed and deleted, but not moved" {
+  play(() => {
+    (_, ann, sam) = open_salon()
+    day = march_of(2026, 2)
+    record = logged(ann, sam, lasting(540, day))
+    wait(24h * 19)
+    sam.client.send(Server.entries.question(Seen.of(record), "Wasn't it longer?"))
+    _ = ann.client.send(changing(record, lasting(600, day)))
+    sam.client.send(confirming(records(sam, ann, sam)[0]))
+    expect ann.client.send(Server.pairs.one(ann.id, sam.id)).summary.owed.map(it => it.since)
+      == [day]
+
+    confirmed = copy records(ann, ann, sam)[0]
+    expect ann.client.send(changing(confirmed, lasting(600, march_of(2026, 3)))) fails e
+      and e.message.contains("Check the year")
+    ann.client.send(Server.entries.delete(Seen.of(confirmed)))
+    expect records(ann, ann, sam).is_empty()
   })
 }
 

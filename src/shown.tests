@@ -78,6 +78,23 @@ test "a mistake is explained, and what was typed stays" with test_tabs {
   })
 }
 
+test "a wrong year is refused at the day's field, in a new entry and in an edit" with test_tabs {
+  play(() => {
+    (_, ann, sam) = open_salon()
+    record = logged(ann, sam, lasting(60, march(1)))
+    tab = open_pair(ann, ann, sam)
+    (opening, saving) = each(("Log help", "Log it"), ("Edit: Ann helped Sam for 1 h", "Save"))
+    tab.click(opening)
+    tab.type("Hours", "2")
+    tab.type("Day", each("2026-03-01", "0027-03-01"))
+    tab.click(saving)
+    expect tab.texts(css(".when > :first-child .field-error"))
+      == ["That's more than 364 days ago. Check the year."]
+    expect tab.attribute("Day", "aria-invalid") == "true" and tab.value("Hours") == "2"
+    expect records(ann, ann, sam) == [record]
+  })
+}
+
 test "help is logged once, whatever the network does" with test_tabs {
   play(() => {
     (_, ann, sam) = open_salon()

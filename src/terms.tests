@@ -1,4 +1,5 @@
-pub fn march(day: Int) -> Date { Date.of(2027, 3, day) else panic("no such day") }
+pub fn march_of(year: Int, day: Int) -> Date { Date.of(year, 3, day) else panic("no such day") }
+pub fn march(day: Int) -> Date { march_of(2027, day) }
 pub fn february(day: Int) -> Date { Date.of(2027, 2, day) else panic("no such day") }
 
 pub fn terms_of(hours_per_lesson: HoursPerLesson) -> Terms {
