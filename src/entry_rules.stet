@@ -31,6 +31,12 @@ pub fn Change.is_not_ahead_of(self, today: Date?) -> Bool {
   today is some(latest) and now.facts.day <= latest
 }
 
+pub fn Change.is_not_long_before(self, today: Date?) -> Bool {
+  now = @after else return true
+  if @before is some(was) and was.facts.day == now.facts.day { return true }
+  today is some(latest) and now.facts.day.day_number() + 364 >= latest.day_number()
+}
+
 pub fn Change.takes_rate_of_new_day(self, history: [DatedTerms]) -> Bool {
   now = @after else return true
   if @before is some(was) and was.facts.day == now.facts.day { return true }

@@ -166,6 +166,11 @@ pub State is saved_state.Stored {
     kept_day = tx.keeps_rule("nothing is logged for a day that hasn't come", has_come)
     proved require kept_day
 
+    is_recent =
+      all_changes(before, after, reader, it => it.is_not_long_before(before.date_at(tx.now)))
+    kept_year = tx.keeps_rule("nothing is logged for a day more than 364 days back", is_recent)
+    proved require kept_year
+
     past_terms = before.terms.all().values()
     takes_rate = all_changes(before, after, reader, it => it.takes_rate_of_new_day(past_terms))
     kept_new_rate = tx.keeps_rule("a new or moved entry takes the rate of its day", takes_rate)

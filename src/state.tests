@@ -1,7 +1,7 @@
 // These tests break each rule in `State.rules` on purpose. The mutations never do, so nothing else
 // would notice if a rule were weakened or removed.
 import ./entry { help, lesson }
-import ./terms { march, terms_of }
+import ./terms { march, march_of, terms_of }
 
 // Ann is an apprentice, Sam and Tess are stylists, and it's March 10.
 fn is_allowed(user_id: Str, before: State, after: State) -> Bool {
@@ -102,6 +102,21 @@ test "nothing is logged for a day that hasn't come" {
   expect who_may_change(none, help(march(10), 60, status: :waiting)) == ["ann"]
   expect who_may_change(none, help(march(11), 60, status: :waiting)).is_empty()
   expect who_may_change(waiting, help(march(11), 60, status: :waiting)).is_empty()
+}
+
+test "nothing is logged for a day more than 364 days back" {
+  from: Entry? = each(none, some(waiting), some(help(march_of(2020, 1), 60)))
+  expect who_may_change(from, help(march_of(2026, 11), 60, status: :waiting)) == ["ann"]
+  expect who_may_change(from, help(march_of(2026, 10), 60, status: :waiting)).is_empty()
+  expect who_may_change(none, lesson(march_of(2026, 10), status: :waiting)).is_empty()
+}
+
+test "an entry that keeps its day can be any age" {
+  day = march_of(27, 1)
+  ancient = help(day, 60, status: :waiting)
+  expect who_may_change(ancient, help(day, 90, status: :waiting)) == ["ann"]
+  expect who_may_change(ancient, help(day, 60)) == ["sam"]
+  expect who_may_change(ancient, none) == ["ann"]
 }
 
 test "a new or moved entry takes the rate of its day" {
