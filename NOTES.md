@@ -9,7 +9,6 @@ The brief leaves these open. Each says what the app does for now.
 - **What if a lesson is taught when none is owed?** It counts as taught ahead, and settles the next one that's earned with that stylist.
 - **What does a new rate apply to?** To help given from that day on, apart from what's logged already. Leftover minutes carry over unchanged, and meet the new rate at the pair's next confirmed help.
 - **Who teaches what a stylist owed when they left?** Nobody, since a lesson is owed by one stylist. It stays on the lists, marked and set apart, and isn't in the owner's totals. Help that they hadn't confirmed never counts. A stylist who's made an apprentice can't log the lessons that they owe either, and those aren't marked.
-- **How far back may an entry be dated?** Any distance, so only the other person's check catches a wrong year.
 
 ## Rules that always hold
 What each person may see and do:
@@ -25,6 +24,7 @@ Entries:
 - Nobody logs an entry in someone else's name, or with themselves.
 - Only an apprentice logs help, and only a stylist logs a lesson.
 - Nothing is logged for a day that hasn't come yet at the salon.
+- Nothing is logged for, or moved to, a day more than 364 days before the salon's date.
 - Only the other person confirms or questions an entry. The owner can't do it for them.
 - Nobody confirms something other than what their screen showed.
 - Only its author edits or deletes an entry.
@@ -48,6 +48,7 @@ Counting:
 - Each help counts at its own rate. If the minutes carried into it already come to that rate, as they can after a cut, they make exactly one lesson, which takes all of them and is owed from that help's day. Its own minutes then count from nothing. If they come to less, they're added to its own.
 - A cut alone earns nothing until the pair's next confirmed help at the new rate.
 - An entry is from 1 minute to 16 hours long. A lesson counts as one, however long it took.
+- The refusal of a day that's too far back shows at the day's field, and says to check the year. For a year such as 0027, it says to enter the year in full.
 - Saving an entry without changing it isn't an edit, so it stays confirmed.
 - A form that's open keeps the people that it offered. If a change of staff has since ruled out that entry, it's refused, and never goes to someone else.
 - An entry can't be moved to another person. Delete it and log it again.

@@ -2,6 +2,8 @@
 
 A log for a blow-dry salon, where the hours that apprentices spend assisting earn them lessons. Apprentices log their help, stylists log their lessons, and each confirms or questions the other's entries. A pair sees what's owed and since when, everyone sees what's overdue, and the owner gets every pair with the longest wait first. NOTES.md has the rules, and the questions that the brief left open.
 
+To catch a wrong year, an entry can't be logged for, or moved to, a day more than 364 days before the salon's date. One that keeps its day still counts, however old it becomes, and can be confirmed, questioned, edited and deleted.
+
 ## Starting it
 
     OWNER_EMAIL=you@example.com OWNER_PASSWORD=choose-a-password stet run
@@ -16,7 +18,7 @@ For every mutation (src/state.stet and src/entry_rules.stet):
 - Only its author logs, edits or deletes an entry. Apprentices log help and stylists log lessons, never with themselves.
 - Only the other person confirms or questions an entry, and they can't take a confirmation back.
 - A new or edited entry is unconfirmed.
-- Nothing is logged for a day after the salon's date. Working out that date is only tested.
+- Nothing is logged for, or moved to, a day after the salon's date or more than 364 days before it. Working out that date is only tested.
 - Only an owner sets terms. They're dated the day that they're set, and past terms are never changed.
 - An entry that's logged, or moved to another day, takes the rate in force on that day. One that keeps its day keeps its rate.
 - Only the apprentice changes what they'd like to learn.

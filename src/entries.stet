@@ -5,6 +5,7 @@ import server/backend { Tx, User }
 import server/private_rows
 import ./access
 import ./entry { Entry, Facts, Kind, Pair, Reason }
+import ./ledger { days_between }
 import ./partners
 import ./roles
 import ./shown { Details, Listed, Record }
@@ -188,13 +189,29 @@ fn facts_of(details: Details, rate: Rate) -> Facts {
   Facts { day: details.day, minutes: details.length(), note: details.note, rate }
 }
 
-// Refuses a day that has no rate yet, because there are no terms or because it hasn't come.
+// This is just short of a year, so that today's date with last year's number is refused.
+const most_days_back = 364
+
+// Refuses a day that nothing can be logged for, or moved to.
 fn rate_on(db: State, day: Date, now: Moment) -> Rate {
+  claim succeeds
+    == (db.date_at(now) is some(today)
+      and day <= today
+      and days_between(day, today) <= most_days_back)
+
+  claim if succeeds {
+    terms.in_force(db.terms.all().values(), day)?.rate() == result
+  }
+
   (some(today), some(in_force)) = (db.date_at(now), terms.in_force(db.terms.all().values(), day))
     else fail calls.invalid("Nothing can be logged until the owner has set the terms.")
 
   if day > today {
     fail calls.invalid("That day hasn't come yet.", field: "day")
+  }
+
+  if days_between(day, today) > most_days_back {
+    fail calls.invalid("That's more than {most_days_back} days ago. Check the year.", field: "day")
   }
 
   in_force.rate()

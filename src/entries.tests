@@ -113,6 +113,20 @@ test "help or a lesson can be logged for 364 days ago, but not for a year ago" {
   })
 }
 
+test "the 364 days are counted from the date at the salon" {
+  play(() => {
+    (owner, ann, sam) = open_salon()
+
+    // At 09:00 UTC on March 1, it's still February in Honolulu.
+    moved = terms.Terms { ..terms_of(10.0), time_zone: "Pacific/Honolulu" }
+    _ = owner.client.send(Server.salon.change_terms(Edit.of(terms_of(10.0), moved)))
+    a_year_ago = lasting(60, march_of(2026, 1))
+    expect logged(ann, sam, a_year_ago).details.day == a_year_ago.day
+    wait(1h)
+    expect logged(ann, sam, a_year_ago) fails e and e.message.contains("Check the year")
+  })
+}
+
 test "an entry that's refused a move to the wrong year stays as it was, and confirmed" {
   play(() => {
     (_, ann, sam) = open_salon()

@@ -86,10 +86,16 @@ test "a wrong year is refused at the day's field, in a new entry and in an edit"
     (opening, saving) = each(("Log help", "Log it"), ("Edit: Ann helped Sam for 1 h", "Save"))
     tab.click(opening)
     tab.type("Hours", "2")
-    tab.type("Day", each("2026-03-01", "0027-03-01"))
+
+    // Stet's date field stops a year below 1000 before it's sent.
+    (day, refusal) = each(
+      ("2026-03-01", "That's more than 364 days ago. Check the year."),
+      ("0027-03-01", "Enter the year in full."),
+    )
+
+    tab.type("Day", day)
     tab.click(saving)
-    expect tab.texts(css(".when > :first-child .field-error"))
-      == ["That's more than 364 days ago. Check the year."]
+    expect tab.texts(css(".when > :first-child .field-error")) == [refusal]
     expect tab.attribute("Day", "aria-invalid") == "true" and tab.value("Hours") == "2"
     expect records(ann, ann, sam) == [record]
   })
