@@ -1,6 +1,6 @@
 # Lessons Owed
 
-A log for a blow-dry salon, where the hours that apprentices spend assisting earn them lessons. Apprentices log their help, stylists log their lessons, and each confirms or questions the other's entries. A pair sees what's owed and since when, everyone sees what's overdue, and the owner gets every pair with the longest wait first. NOTES.md has the rules, and the questions that the brief left open.
+A log for a blow-dry salon, where the hours that apprentices spend assisting earn them lessons. Apprentices log their help, stylists log their lessons, and each confirms or questions the other's entries. A pair sees what's owed and since when, everyone sees what's overdue, and the owner gets every pair with the longest wait first. NOTES.md has the rules, and the questions that are still open.
 
 To catch a wrong year, an entry can't be logged for, or moved to, a day more than 364 days before the salon's date. One that keeps its day still counts, however old it becomes, and can be confirmed, questioned, edited and deleted.
 
