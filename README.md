@@ -34,7 +34,7 @@ For any list of entries (src/ledger.stet, src/ledger_proofs.stet and src/standin
 - An unconfirmed entry makes no difference to the count.
 - Every confirmed minute of help is in an earned lesson or left over, exactly once, and what's left over isn't enough for a lesson at the last help's rate.
 - No lesson takes more minutes than the highest rate of the pair's confirmed help.
-- Help counts by day, and within a day in the order that it was logged. If the minutes carried into a help come to its rate, they make exactly one lesson on its day, which takes all of them. Otherwise they're added to its own minutes. Those then earn, on its day and at its rate, as many lessons as they pay for. At one rate, that's the total divided by the rate.
+- Help counts by day, and within a day in the order that it was logged. If the minutes carried into a help come to its rate, they make exactly one lesson on its day, which takes all of them, and its own minutes count from nothing. Otherwise the two are added. Each help then earns, on its own day and at its own rate, as many lessons as those minutes pay for. At one rate, that's the total divided by the rate.
 - Confirming a pair's most recently logged entry leaves the lessons already earned as they were, whatever its rate, unless it's for a day before some confirmed help.
 - Each confirmed lesson settles one earned lesson, or is taught ahead, and those still owed are the newest. A pair's list of lessons has each one once, with the first taught beside the first earned, and the right status and wait.
 - A wait is the number of days since the lesson was earned, and never below 0. It's overdue exactly when that's more days than are allowed.

@@ -112,7 +112,7 @@ spec fn keeps_every_lesson(was: [Earned], now: [Earned]) -> Bool {
     and every i, lesson in was { now[i].day.day_number() <= lesson.day.day_number() }
 }
 
-// Help that has more among it is always ahead: by a lesson, or else in the minutes left over.
+// With extra help anywhere, a pair is a lesson ahead, or else has at least as many minutes left.
 proof fn more_help_never_earns_less(less: [Facts], more: [Facts]) {
   require is_within(less, more) and is_by_day(more)
   claim keeps_every_lesson(earned_by(less), earned_by(more))
