@@ -3,8 +3,8 @@
 ## Open questions
 Each says what the app does for now.
 
-- **May a salon that has only raised its rate see minutes counted as after a cut?** It does in rare cases, where help at the higher rate is counted before help at the lower: help that's logged for an earlier day after a rise on the salon's first day, or an older entry that's moved to the day of a rise. Say that Ann logs 1 hour on the first day at 5 hours a lesson, the rate is raised to 10 that day, and she then logs 9 hours for the day before. She's owed 1 lesson with 1 hour left over. Making that 2 would let a later confirmation take one away.
-- **Who teaches what a stylist owed when they left?** The owner has left this as it is for now. Nobody does, since a lesson is owed by one stylist. It stays on the lists, marked and set apart, and isn't in the owner's totals. A stylist who's made an apprentice can't log the lessons that they owe either, and those aren't marked.
+- **Is a lesson that's handed back still "Taken over"?** It is, since it joins that stylist's log as any handed lesson does. Their list of lessons has it once, and no longer as handed over. The pair's page records both handovers.
+- **May an owner who made an offer withdraw it once they're no longer an owner?** Only if they're one of its three people, since nobody else may see it.
 
 ## Rules that always hold
 What each person may see and do:
@@ -13,7 +13,7 @@ What each person may see and do:
 - A **stylist** logs the lessons that they teach, and confirms or questions the help that's logged to them.
 - An **owner** is a stylist who also sets the terms, invites people and gives roles, reads every pair's log, and gets the list of waits, longest first.
 - Only the two people in a pair, and the owner, can read that pair's entries.
-- Everyone at the salon sees who owes whom an overdue lesson, and since when. Hours, notes and lessons that aren't overdue are for the pair and the owner.
+- Everyone at the salon sees who owes whom an overdue lesson, since when, and whether it was taken over. Hours, notes and lessons that aren't overdue are for the pair and the owner, apart from the dates of lessons that are offered or handed over.
 - Someone who isn't signed in sees nothing, and nobody joins without an invitation.
 
 Entries:
@@ -35,17 +35,28 @@ Counting:
 - Every confirmed minute is in one earned lesson or is left over. What's left over carries toward the next lesson with the same stylist.
 - No lesson takes more minutes than the highest rate of that pair's confirmed help.
 - A lesson always settles the oldest one owed, and only that one.
-- A lesson that's taught when none is owed counts as taught ahead, and settles the next one that's earned with that stylist.
+- A lesson that's taught when none is owed counts as taught ahead, and settles the next one that's earned with that stylist, or handed to them.
 - Only the owner sets the terms, and a new rate never changes what's been earned.
 - A new rate applies to help given from that day on, apart from what's logged already.
 - Terms are dated the day that they're set. An entry takes the rate of its day when it's logged or moved to another day, and otherwise keeps its rate.
 - A lesson is overdue once it has been owed for more days than the owner allows. Changing that number applies at once, to every lesson.
 - Every overdue lesson is on the shared board.
 
+Handing lessons over:
+
+- Only the stylist who owes them, or an owner, offers lessons, and they're the pair's oldest owed. The taker is another stylist or owner, and never the apprentice. The taker and the apprentice must both be at the salon.
+- A pair has one open offer at most. Only its three people and owners see it.
+- No lesson changes hands unless the apprentice and the taker have each agreed to just what their screens showed. Nobody answers for them, and making an offer isn't agreeing to it.
+- Either of those two can decline an offer, and its maker or an owner can withdraw it. A handover is final, though a new offer can hand its lessons on or back.
+- Nobody agrees to an offer while it's out of date: while its lessons aren't the pair's oldest owed with the same dates, or the apprentice or the taker has left, or the taker is an apprentice.
+- A handover never makes, loses or redates a lesson. Every earned lesson is with exactly one stylist, and just after a handover the apprentice is owed the same lessons since the same days, less any that teaching ahead settles.
+- A handover shows neither stylist the other's entries, hours or wishes, and those stay where they were, as do leftover minutes.
+
 ## Other rules that you'd notice
 - Nothing can be logged until the owner has set the terms. Earlier days go by the terms of that first day, including any change made on it.
 - A lesson is owed from the day of the help that completed it, however late that was confirmed. Entries for one day count in the order that they were logged.
 - Each help counts at its own rate. If the minutes carried into it already come to that rate, as they can after a cut, they make exactly one lesson, which takes all of them and is owed from that help's day. Its own minutes then count from nothing. If they come to less, they're added to its own.
+- A rise counts as a cut does wherever help at the higher rate is counted before help at the lower. That's help that's logged for an earlier day after a rise on the salon's first day, or an older entry that's moved to the day of a rise.
 - Leftover minutes carry over a change of rate as they are, so a cut alone earns nothing until the pair's next confirmed help at the new rate.
 - An entry is from 1 minute to 16 hours long. A lesson counts as one, however long it took.
 - The refusal of a day that's too far back shows at the day's field, and says to check the year. For a year such as 0027, it says to enter the year in full.
@@ -54,7 +65,14 @@ Counting:
 - An entry can't be moved to another person. Delete it and log it again.
 - A question needs a reason. The entry can still be confirmed as it is, and editing it clears the question.
 - Someone who has left can't sign in, and nothing new is logged with them. Help that a stylist hadn't confirmed before leaving doesn't count. What a leaver logged can still be confirmed. What they confirmed can still be edited, after a warning that they can't confirm it again.
-- A change of role keeps a pair's log. A stylist can still log lessons for a former apprentice of theirs.
+- A change of role keeps a pair's log. A stylist can still log lessons for a former apprentice of theirs, or one whose lessons they've taken over.
+- If a stylist has left or been made an apprentice, and owes lessons to someone who's still here, the pair is in the owner's main list and totals, marked "Needs a stylist". Any other pair that someone has left is set apart.
+- Handed lessons join the taker's log on the day of the second agreement, oldest first, after the entries that were logged by then for that day. A lesson taught before that keeps what it settled, and those taught ahead settle the oldest handed ones at once. Later lessons settle the oldest owed, handed or not, and between equal dates, the one that joined first. An entry that's moved to that day goes by when it was first logged.
+- If a new time zone has put the salon's date back, handed lessons still join after all that's in the taker's log.
+- What's handed over is, say, the second lesson that the apprentice earned with a stylist. It has the date of whichever is second now, and joins the taker's log no sooner than that day. While there's no second, nobody owes it.
+- A lesson that the giver teaches never settles one that's been handed over, whatever day it's logged for.
+- Someone who has agreed to an offer can still decline it, until the other agrees. If an out-of-date offer comes right again, an agreement that was given to it stands.
+- A pair that has given or taken lessons stays on the lists, even with no entries.
 - An apprentice can tell each stylist what they'd like to learn next. Only the pair and the owner see that, and it stays until the apprentice changes it.
 - Nobody can take a name, or be invited or let back in under one, that someone at the salon already has. Case, extra spaces and invisible characters don't make a name different, but a lookalike letter from another alphabet does.
 - An owner who's added by OWNER_EMAIL is called Owner until they change it, or Owner 2 and so on if that's taken.

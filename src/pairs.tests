@@ -170,7 +170,6 @@ test "leftover minutes make one lesson if they come to the new rate, and are car
   })
 }
 
-// This is the first open question in NOTES.md.
 test "a rise on the salon's first day works as a cut, for help that's then logged for an earlier day" {
   play(() => {
     (owner, ann, sam) = open_salon()
