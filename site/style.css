@@ -175,6 +175,7 @@ main.flow > section { border-top: 0; padding-top: 0 }
 
 /* Waits */
 .late { color: var(--late) }
+.marked { --gap: 0.25rem 0.5rem }
 .named { flex-wrap: nowrap; font-weight: 600 }
 .wait { display: inline-flex; align-items: center; gap: 0.5rem }
 .wait strong { min-width: 4rem }

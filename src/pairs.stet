@@ -12,6 +12,7 @@ pub data Summary {
   apprentice: Person,
   stylist: Person,
   who_left: Text?,
+  needs_stylist: Bool,
   owed: List<Wait>,
   taught: Int,
   taught_ahead: Int,
@@ -33,11 +34,15 @@ pub fn Summary.new(db: State, user: User, today: Today, pair: Pair, log: PairLog
 
   book = Ledger(log.values())
   proof standing.first_wait_is_longest(log.values(), today)
+  (accounts, owed) = (database.members(), standing.owed(book, today))
   Summary {
     apprentice: Person(db, pair.apprentice_id),
     stylist: Person(db, pair.stylist_id),
-    who_left: shown.who_left(db, database.members(), pair),
-    owed: standing.owed(book, today),
+    who_left: shown.who_left(db, accounts, pair),
+    needs_stylist: not owed.is_empty()
+      and not shown.can_teach(accounts, pair.stylist_id)
+      and not shown.has_left(accounts, pair.apprentice_id),
+    owed,
     taught: book.taught.size,
     taught_ahead: book.taught_ahead(),
     minutes_helped: book.earned.minutes(),

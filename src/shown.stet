@@ -5,6 +5,7 @@ import server/backend { User }
 import server/members { Members }
 import ./access { PairLog }
 import ./entry { Entry, Kind, Minutes, Note, Pair, Status }
+import ./roles
 import ./state { State }
 
 pub data Person { key id: Text, name: Text }
@@ -13,6 +14,11 @@ pub fn Person.new(db: State, id: Str) -> Person { Person { id, name: db.name_of(
 
 // Someone whose invitation was withdrawn has no account, and counts as having left.
 pub fn has_left(accounts: Members, id: Str) -> Bool { accounts.get(id)?.disabled else true }
+
+// Whether they're a stylist or an owner, and still at the salon.
+pub fn can_teach(accounts: Members, id: Str) -> Bool {
+  accounts.get(id) is some(it) and not it.disabled and roles.with_rank(it.role) is not :apprentice
+}
 
 // The name of someone in the pair who can no longer sign in.
 pub fn who_left(db: State, accounts: Members, pair: Pair) -> Text? {

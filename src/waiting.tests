@@ -46,15 +46,49 @@ test "the owner's list has the longest waits first, and nobody else gets it" wit
   })
 }
 
-test "what a stylist owed when they left is kept, and set apart" with test_tabs {
+test "a pair whose stylist owes lessons and can't teach them needs a stylist" with test_tabs {
+  play(() => {
+    (owner, _, tess) = busy_salon()
+    has_left = each(true, false)
+    if has_left {
+      owner.client.send(Server.people.set_disabled(tess.id, true))
+    } else {
+      owner.client.send(Server.people.set_role(tess.id, :apprentice))
+    }
+
+    tab = owner.client.open_tab("/")
+    main_list: List<Text> = ["Tess Needs a stylist", "Sam", "Sam"]
+    expect tab.texts(css(".marked")) == main_list
+    expect tab.texts(css(".stats dd")) == ["6", "3", "1", if has_left { "0" } else { "1" }]
+
+    // Tess owes Ann nothing, so that pair isn't marked.
+    tab.click("See every pair")
+    expect tab.texts(css(".marked")) == main_list + ["Tess"]
+    expect tab.texts(css("#present .wait")) == ["20 days", "15 days", "14 days"]
+    expect tab.count(css("#parted tbody tr")) == if has_left { 1 } else { 0 }
+  })
+}
+
+test "what was owed when both had left is kept, and set apart" with test_tabs {
+  play(() => {
+    (owner, _, tess) = busy_salon()
+    for id in [copy tess.id, people.id_of(owner.client, "Bea")] {
+      owner.client.send(Server.people.set_disabled(id, true))
+    }
+
+    tab = owner.client.open_tab("/waits")
+    expect tab.texts(css("#present .wait")) == ["15 days"]
+    expect tab.texts(css("#parted .wait")) == ["20 days", "14 days"]
+    expect tab.texts(css(".stats dd")) == ["3", "1", "1", "0"]
+    expect not tab.is_visible("Needs a stylist")
+  })
+}
+
+test "what a stylist owed when they left stays on the shared board" with test_tabs {
   play(() => {
     (owner, _, tess) = busy_salon()
     owner.client.send(Server.people.set_disabled(tess.id, true))
-    tab = owner.client.open_tab("/waits")
-    expect tab.texts(css("#present .wait")) == ["15 days", "14 days"]
-    expect tab.texts(css("#parted .wait")) == ["20 days"]
-    expect tab.texts(css(".stats dd")) == ["4", "1", "1", "0"]
-    tab.visit("/overdue")
+    tab = owner.client.open_tab("/overdue")
     expect tab.texts(css("h2, .badge")) == ["Sam owes Ann", "Tess has left", "Tess owes Bea"]
   })
 }
@@ -100,7 +134,7 @@ test "the owner isn't told that nothing's logged when someone has left every pai
   play(() => {
     (owner, ann, sam) = open_salon()
     agreed(ann, sam, lasting(600, february(1)))
-    owner.client.send(Server.people.set_disabled(sam.id, true))
+    owner.client.send(Server.people.set_disabled(ann.id, true))
     tab = owner.client.open_tab("/")
     expect not tab.is_visible("invite your stylists and apprentices")
     tab.click("See every pair")

@@ -8,10 +8,12 @@ import ../../src/waiting
 import ./layout { Shell }
 import ./words
 
+fn is_in_main_list(summary: Summary) -> Bool { summary.who_left is none or summary.needs_stylist }
+
 view WaitsScreen() at "/waits" in Shell {
   live all = await Server.waiting.longest_first()
-  live present = @all.filter(it => it.who_left is none)
-  live parted = @all.filter(it => it.who_left is not none)
+  live present = @all.filter(is_in_main_list)
+  live parted = @all.filter(it => not is_in_main_list(it))
 
   <title>"Longest waits"</title>
   <hgroup>
@@ -36,7 +38,7 @@ view WaitsScreen() at "/waits" in Shell {
 // The top of the list, for the owner's first screen.
 pub view SalonGlance() {
   live all = Server.waiting.longest_first()
-  live present = (@all else []).filter(it => it.who_left is none)
+  live present = (@all else []).filter(is_in_main_list)
 
   pairs = @all else return
 
@@ -73,6 +75,7 @@ data Row {
   stylist_id: Text,
   apprentice: Text,
   stylist: Text,
+  needs_stylist: Bool,
   days: Int?,
   since: Date?,
   owed: Int,
@@ -88,6 +91,7 @@ fn Row.new(summary: Summary) -> Row {
     stylist_id: summary.stylist.id,
     apprentice: summary.apprentice.name,
     stylist: summary.stylist.name,
+    needs_stylist: summary.needs_stylist,
     days: summary.owed.first()?.days,
     since: summary.owed.first()?.since,
     owed: summary.owed.size,
@@ -122,6 +126,10 @@ view WaitsTable(summaries: [Summary], label: Str) {
           <a class="row-link" href="/pairs/{row.apprentice_id}/{row.stylist_id}">
             {row.apprentice}
           </a>
+        </span>
+        "stylist" => <span class="row marked">
+          {row.stylist}
+          if row.needs_stylist { <span class="badge warning">"Needs a stylist"</span> }
         </span>
         "since" => if row.since is some(day) { {words.date(day)} }
         "days" => <WaitBar row={row} longest={@longest}/>
