@@ -2,6 +2,7 @@
 // entry is edited, or confirmed out of order.
 import time { Date }
 import ./entry { Entry, Facts, Kind }
+import ./queue { Due, Joining }
 import ./terms { Rate }
 
 part ledger_proofs
@@ -11,11 +12,22 @@ pub data Earned { day: Date, cost: Rate }
 
 pub data Earnings { lessons: List<Earned> = [], leftover: Size = 0 }
 
-// Both lists have the oldest first, and each lesson that was taught settles the earned one at the
-// same position.
-pub data Ledger { earned: Earnings, taught: List<Facts> }
+// Lessons that join a log on `day`, after those of its first `logged_before` entries that are for
+// that day.
+pub data Batch { lessons: List<Due>, day: Date, logged_before: Size }
 
-pub fn Ledger.new(entries: [Entry]) -> Ledger {
+// What handovers have done to one pair.
+pub data Handed {
+  moved: Set<Size> = Set(),   // the index of each of its own lessons that has changed hands
+  batches: List<Batch> = [],  // what it has taken over and still has, in the order that they joined
+  given: List<Date> = [],     // the date of each lesson that it has handed over and hasn't got back
+}
+
+// `earned` and `taught` have the oldest first. Each lesson that was taught settles the one in `due`
+// at the same position.
+pub data Ledger { earned: Earnings, taught: List<Facts>, due: List<Due>, given: List<Date> }
+
+pub fn Ledger.new(entries: [Entry], handed: Handed = Handed {}) -> Ledger {
   // No confirmed minute is lost or counted twice, and no other minute counts.
   claim result.earned.minutes()
     == entries.sum(it => if it.kind is :help and it.status is :confirmed {
@@ -25,9 +37,9 @@ pub fn Ledger.new(entries: [Entry]) -> Ledger {
     })
 
   // Each lesson is earned as soon as there are minutes enough, so what's left isn't enough for one.
-  spec help = confirmed(entries, :help)
-  claim result.earned.lessons == earned_by(help)
-  claim if help.last() is some(latest) { result.earned.leftover < latest.rate }
+  spec counted = confirmed(entries, :help)
+  claim result.earned.lessons == earned_by(counted)
+  claim if counted.last() is some(latest) { result.earned.leftover < latest.rate }
   claim is_oldest_first(result.earned.lessons)
 
   // No lesson takes more minutes than the highest rate of the confirmed help.
@@ -40,7 +52,30 @@ pub fn Ledger.new(entries: [Entry]) -> Ledger {
   claim result.taught.size == entries.count(it => it.kind is :lesson and it.status is :confirmed)
   claim result.taught == confirmed(entries, :lesson)
 
-  Ledger { earned: earn(confirmed(entries, :help)), taught: confirmed(entries, :lesson) }
+  help = confirmed(entries, :help)
+  earned = earn(help)
+  joinings = handed.batches.map(batch => batch.joining(entries, help))
+  due = queue.line_up(earned.lessons, handed.moved, joinings)
+  Ledger { earned, taught: confirmed(entries, :lesson), due, given: handed.given }
+}
+
+fn Batch.joining(self, entries: [Entry], help: [Facts]) -> Joining {
+  Joining {
+    lessons: @lessons,
+    earned_before: earn(help.first_items(@count_before(entries, :help))).lessons.size,
+    taught_before: @count_before(entries, :lesson),
+  }
+}
+
+// How many confirmed entries of this kind count before these lessons join.
+fn Batch.count_before(self, entries: [Entry], kind: Kind) -> Size {
+  var count = 0
+  for at, it in entries {
+    is_before = if at < @logged_before { it.facts.day <= @day } else { it.facts.day < @day }
+    if is_before and it.kind == kind and it.status is :confirmed { count += 1 }
+  }
+
+  count
 }
 
 // They're by day, and within a day in the order that they were logged.
@@ -105,22 +140,22 @@ fn Earnings.add(edit self, help: Facts) {
 
 pub fn Earnings.minutes(self) -> Int { @lessons.sum(it => Int(it.cost)) + @leftover }
 
-// The day that each lesson still to be taught was earned, oldest first.
-pub fn Ledger.owed_since(self) -> List<Date> {
-  spec all = @earned.lessons
-  claim result.size == max(0, all.size - @taught.size)
+// The lessons that are still to be taught, oldest first.
+pub fn Ledger.owed(self) -> [Due] {
+  claim result.size == max(0, @due.size - @taught.size)
 
-  // The ones that are left are the newest.
-  claim every i in 0..result.size { result[i] == all[all.size - result.size + i].day }
+  // The ones that are left are the last in line.
+  claim every i in 0..result.size { result[i] == @due[@due.size - result.size + i] }
 
-  settled = min(@taught.size, @earned.lessons.size)
-  @earned.lessons[settled..].map(it => it.day)
+  @due[min(@taught.size, @due.size)..]
 }
 
-pub fn Ledger.taught_ahead(self) -> Int {
-  claim @taught.size + @owed_since().size == @earned.lessons.size + result
+pub fn Ledger.owed_since(self) -> List<Date> { @owed().map(it => it.since) }
 
-  max(0, @taught.size - @earned.lessons.size)
+pub fn Ledger.taught_ahead(self) -> Int {
+  claim @taught.size + @owed().size == @due.size + result
+
+  max(0, @taught.size - @due.size)
 }
 
 pub fn days_between(from: Date, to: Date) -> Int { Int(to.day_number()) - from.day_number() }

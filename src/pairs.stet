@@ -33,7 +33,7 @@ pub fn Summary.new(db: State, user: User, today: Today, pair: Pair, log: PairLog
   claim result.unconfirmed == log.values().count(it => it.status is not :confirmed)
 
   book = Ledger(log.values())
-  proof standing.first_wait_is_longest(log.values(), today)
+  proof standing.first_wait_is_longest(log.values(), ledger.Handed {}, today)
   (accounts, owed) = (database.members(), standing.owed(book, today))
   Summary {
     apprentice: Person(db, pair.apprentice_id),
@@ -60,7 +60,7 @@ pub spec fn Summary.pair(self) -> Pair {
 spec fn Summary.reports(self, book: Ledger, today: Today) -> Bool {
   @owed == standing.owed(book, today)
     and @taught == book.taught.size
-    and @taught + @owed.size == book.earned.lessons.size + @taught_ahead
+    and @taught + @owed.size == book.due.size + @taught_ahead
     and @minutes_helped == book.earned.minutes()
     and @leftover == book.earned.leftover
     and @rate == today.rate

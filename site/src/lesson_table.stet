@@ -17,7 +17,7 @@ data Row {
 Row is fields.Fields
 
 fn Row.new(lesson: Lesson) -> Row {
-  Lesson { number, outcome, earned_on, taught_on, days_waited, topic } = lesson
+  Lesson { number, outcome, earned_on, taught_on, days_waited, topic, is_taken_over: _ } = lesson
   Row { number, outcome, earned_on, taught_on, days_waited, topic }
 }
 
@@ -54,5 +54,6 @@ view OutcomeBadge(outcome: Outcome) {
     :taught_ahead => <span class="badge success">"Taught ahead"</span>
     :owed => <span class="badge primary">"Owed"</span>
     :overdue => <span class="badge danger">"Overdue"</span>
+    :handed_over => <span class="badge">"Handed over"</span>
   }
 }
