@@ -4,6 +4,7 @@ import server/backend { User }
 import server/private_rows
 import ./entry { Entry, Note, Pair }
 import ./ledger { Ledger }
+import ./offer { Offer }
 import ./roles
 import ./standing { Today, Wait }
 import ./state { State }
@@ -212,4 +213,63 @@ table refusals(action: Action, part: Part, is_confirmed: Bool) -> Str? {
   :review | :reviewer | false => none
   :review | :reviewer | true  => "You've confirmed that already. If it's wrong, ask them to edit it."
   :review | _         | _     => "Only the other person in an entry can confirm or question it."
+}
+
+pub type OfferAction = decline | withdraw
+
+pub fn may_offer(user: User, pair: Pair) -> Bool {
+  user.id == pair.stylist_id or roles.with_rank(user.role) is :owner
+}
+
+fn may_see(user: User, open: Offer) -> Bool {
+  may_read(user, open.pair) or user.id == open.taker_id
+}
+
+// The open offers that this user may see, by id and oldest first.
+pub fn offers(db: State, user: User) -> List<(Text, Offer)> {
+  claim every row in result {
+    row.1.pair.has(user.id) or row.1.taker_id == user.id or user.role >= roles.Role.owner.rank
+  }
+
+  db.offers.all().to_list().filter(row => may_see(user, row.1))
+}
+
+fn visible(db: State, user: User, id: Str) -> Offer? {
+  found = try db.offers.get(id)
+  if may_see(user, found) { found } else { none }
+}
+
+// Returns the offer if the user may do `action` to it, and otherwise says why they may not.
+pub fn offer_for(db: State, user: User, id: Str, action: OfferAction) -> Offer {
+  found = visible(db, user, id)
+    else fail calls.not_found("That offer isn't open. It may have been answered or withdrawn.")
+
+  if offer_refusal(user, found, action) is some(reason) { fail calls.forbidden(reason) }
+  found
+}
+
+pub fn offer_refusal(user: User, open: Offer, action: OfferAction) -> Str? {
+  may_withdraw = user.id == open.maker_id or roles.with_rank(user.role) is :owner
+  match action {
+    :withdraw if not may_withdraw => "Only whoever made an offer, or an owner, can withdraw it."
+    :decline if not open.needs_answer_from(user.id) =>
+      "Only the apprentice and the stylist who would take over can answer an offer."
+    else => none
+  }
+}
+
+// Whether an offer's lessons are still the oldest owed, with the same dates. This is all that its
+// taker may learn from the giver's entries.
+pub fn is_of_oldest_owed(db: State, open: Offer) -> Bool {
+  offer.owed(open.pair, Ledger(whole_log(db, open.pair))).starts_with(open.lessons)
+}
+
+// A pair's entries, whoever is asking. main.stet lists the functions that may come here.
+fn whole_log(db: State, pair: Pair) -> List<Entry> {
+  reader = private_rows.read_as(state.log_keeper)
+  entry_ids(db, pair).filter_map(id => state.opened(db.entries.get(id), reader))
+}
+
+fn entry_ids(db: State, pair: Pair) -> List<Text> {
+  db.entries.all_with_key(it => it.pair, (pair.apprentice_id, pair.stylist_id)).keys()
 }

@@ -8,6 +8,7 @@ import ./cast {
   records,
 }
 import ./main { play }
+import ./offers { declining, offering, withdrawing }
 import ./people { invited }
 import ./terms { february, terms_of }
 import ./shown
@@ -23,11 +24,13 @@ test "each route keeps users apart" with scenarios {
     :shared("/_calls/reset/*"),
     :shared("/_calls/salon/history"),
     :shared("/_calls/partners/choices"),  // Colleagues know each other's names.
+    :shared("/_calls/offers/takers"),
     :shared("/_calls/waiting/overdue"),
     // Any apprentice can pair up with any stylist, whose name is then on their screens. The last
     // tests in this file check that these give away nothing about a pair that they aren't in.
     :shared_input("/_calls/entries/log", "partner_id"),
     :shared_input("/_calls/pairs/set_wish", "stylist_id"),
+    :shared_input("/_calls/offers/make", "taker_id"),
     :shared_reply("/_calls/home/overview /_calls/pairs/one"),
   ])
 }
@@ -73,6 +76,7 @@ test "another pair can't tell what an entry says, or that it earned a lesson tha
     sam.client.send(confirming(secret))
     agreed(bea, tess, lasting(30, february(26)))
     _ = logged(tess, ann, lasting(30, february(26)))
+    for outsider in [bea, tess] { pry(outsider, ann, sam) }
   })
 }
 
@@ -102,8 +106,18 @@ test "nobody outside a pair can tell what its apprentice would like to learn" wi
         _ = outsider.client.post_call(changing(record, record.details))
         _ = outsider.client.post_call(Server.entries.delete(Seen.of(record)))
       }
+
+      pry(outsider, ann, sam)
     }
   })
+}
+
+// Asks each query about a pair, since there are too many people for two_worlds to try every two.
+fn pry(outsider: Actor, apprentice: Actor, stylist: Actor) {
+  _ = outsider.client.post_call(Server.entries.of_pair(apprentice.id, stylist.id))
+  _ = outsider.client.post_call(Server.pairs.one(apprentice.id, stylist.id))
+  _ = outsider.client.post_call(Server.offers.of_pair(apprentice.id, stylist.id))
+  _ = outsider.client.post_call(Server.offers.takers(apprentice.id, stylist.id))
 }
 
 fn play_with_terms(scene: fn()) {
@@ -118,12 +132,14 @@ fn set_up_users(name: Str) -> Customer {
   owner = signed_in("owner")
   (apprentice, stylist) = (hired(name, :apprentice), hired("with-{name}", :stylist))
   use_every_mutation(apprentice, stylist, name)
+  taker = hired("after-{name}", :stylist)
+  use_offers(apprentice, stylist, taker)
   (leaver, (signed_out, _)) = (hired("left-{name}", :stylist), invited("old-{name}"))
   _ = logged(apprentice, leaver, lasting(60, february(1), name))
   _ = (records(stylist, apprentice, stylist), records(leaver, apprentice, leaver))
   expect signed_out.post("/_calls/sign_out", "").status() == 204
   Customer {
-    people: [apprentice.client, stylist.client],
+    people: [apprentice.client, stylist.client, taker.client],
     staff: [copy owner],
     staff_only: [
       "/_calls/people/*",
@@ -146,4 +162,12 @@ fn use_every_mutation(apprentice: Actor, stylist: Actor, name: Str) {
     Server.entries.question(Seen.of(logged(apprentice, stylist, details)), "doubt-{name}")
   )
   apprentice.client.send(Server.entries.delete(Seen.of(logged(apprentice, stylist, details))))
+}
+
+fn use_offers(apprentice: Actor, stylist: Actor, taker: Actor) {
+  for day in 2..6 { agreed(apprentice, stylist, lasting(900, february(day))) }
+  making = offering(apprentice, stylist, 1, taker)
+  taker.client.send(declining(stylist.client.send(making)))
+  stylist.client.send(withdrawing(stylist.client.send(making)))
+  _ = stylist.client.send(making)
 }

@@ -1,6 +1,7 @@
 // What one person needs to know when they open the app.
 import server/backend { Now, User }
 import ./access
+import ./offers { OpenOffer }
 import ./pairs { Summary }
 import ./shown { Listed }
 import ./state { database }
@@ -8,6 +9,7 @@ import ./state { database }
 // Each list has what has waited longest first.
 pub data Overview {
   pairs: List<Summary> = [],
+  offers: List<OpenOffer> = [],
   to_confirm: List<Listed> = [],
   to_correct: List<Listed> = [],
   with_others: List<Listed> = [],
@@ -25,7 +27,11 @@ export query overview(user: User, now: Now) -> Overview {
     }
   }
 
-  var found = Overview { pairs: pairs.summaries_of(db, user, today, logs) }
+  var found = Overview {
+    pairs: pairs.summaries_of(db, user, today, logs),
+    offers: offers.asked_of(db, database.members(), user),
+  }
+
   for listed in reverse shown.list(db, user, unconfirmed) {
     match listed.record.status {
       :waiting if listed.may_review => found.to_confirm.push(listed)

@@ -12,6 +12,14 @@ pub type Source = own(index: Size) | taken_over(LessonId)
 // A lesson that's with this pair, whether or not it has been taught.
 pub data Due { since: Date, source: Source }
 
+// `stylist_id` is the stylist who has it.
+pub fn Due.id(self, stylist_id: Str) -> LessonId {
+  match @source {
+    :own(index) => LessonId { stylist_id, index }
+    :taken_over(id) => id
+  }
+}
+
 // Lessons that were taken over together, oldest first, and how far the pair's own log had got.
 pub data Joining { lessons: List<Due>, earned_before: Int, taught_before: Size }
 

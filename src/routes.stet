@@ -5,6 +5,7 @@ import ./account
 import ./account_mail
 import ./entries
 import ./home
+import ./offers
 import ./pairs
 import ./partners
 import ./people
@@ -25,6 +26,7 @@ pub fn add(edit router: backend.Router) {
   account.add_routes(edit router)
   entries.add_routes(edit router)
   home.add_routes(edit router)
+  offers.add_routes(edit router)
   pairs.add_routes(edit router)
   partners.add_routes(edit router)
   people.add_routes(edit router)

@@ -8,6 +8,7 @@ import server/saved_state
 import server/store
 import ./entry { Entry, Note, Pair }
 import ./entry_rules { Change }
+import ./offer { Offer, OfferChange }
 import ./roles { Role }
 import ./standing { Today }
 import ./terms { DatedTerms, Terms }
@@ -31,6 +32,15 @@ pub EntryIndexes is store.Indexes<Text, Private<Entry>> {
   }
 }
 
+// A pair has one open offer at most.
+pub data OfferIndexes { pair: store.Index<(Text, Text)> }
+
+pub OfferIndexes is store.Indexes<Text, Offer> {
+  fn add_keys(edit self, _id: Text, open: Offer) {
+    @pair.add_unique((open.pair.apprentice_id, open.pair.stylist_id))
+  }
+}
+
 pub type State {
   // By user id. Show these to others, and not email addresses.
   pub names: store.Table<Text, UserName> = store.Table(),
@@ -38,6 +48,7 @@ pub type State {
   pub entries: store.Table<Text, Private<Entry>, store.InMemory, EntryIndexes> = store.Table(),
   // What an apprentice would like to learn next, by their id and then the stylist's.
   pub wishes: store.Table<(Text, Text), Note> = store.Table(),
+  pub offers: store.Table<Text, Offer, store.InMemory, OfferIndexes> = store.Table(),
 }
 
 pub State is store.Tables
@@ -110,7 +121,7 @@ pub State is saved_state.Stored {
   // nothing is saved. Each `proved require` shows that no mutation can break one.
   fn rules(before: State, after: State, edit tx: saved_state.Tx) {
     // A new table won't compile until it's listed here. Give it a rule, or write `name: _`.
-    State { names, terms: history, entries, wishes } = after
+    State { names, terms: history, entries, wishes, offers: _ } = after
 
     only_own_name = names.all_changes(before.names, (member_id, _, _) => member_id == tx.user_id)
     tx.guard_rule(
@@ -191,6 +202,19 @@ pub State is saved_state.Stored {
     stands = all_changes(before, after, reader, it => it.keeps_confirmation(tx.user_id))
     kept_confirmation = tx.keeps_rule("a confirmation can't be taken back", stands)
     proved require kept_confirmation
+
+    is_owner = tx.role >= Role.owner.rank
+    by_giver = all_offers(before, after, it => it.is_made_by_giver_or_owner(tx.user_id, is_owner))
+    kept_maker = tx.keeps_rule("only the giver or an owner offers lessons, to another", by_giver)
+    proved require kept_maker
+
+    is_own_answer = all_offers(before, after, it => it.only_adds_own_agreement(tx.user_id))
+    kept_offer = tx.keeps_rule("an offer only changes by one's own agreement", is_own_answer)
+    proved require kept_offer
+
+    by_right = all_offers(before, after, it => it.is_ended_by_right(tx.user_id, is_owner))
+    kept_ending = tx.keeps_rule("only those asked, its maker or an owner end an offer", by_right)
+    proved require kept_ending
   }
 }
 
@@ -198,6 +222,13 @@ pub State is saved_state.Stored {
 fn all_changes(before: State, after: State, reader: Reader, is_fine: fn(Change) -> Bool) -> Bool {
   after.entries.all_changes(before.entries, (_, old_row, new_row) => {
     is_fine(Change { before: opened(old_row, reader), after: opened(new_row, reader) })
+  })
+}
+
+// Whether every offer that was made, changed or ended passes a test.
+fn all_offers(before: State, after: State, is_fine: fn(OfferChange) -> Bool) -> Bool {
+  after.offers.all_changes(before.offers, (_, was, now) => {
+    is_fine(OfferChange { before: was, after: now })
   })
 }
 

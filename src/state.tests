@@ -1,6 +1,8 @@
 // These tests break each rule in `State.rules` on purpose. The mutations never do, so nothing else
 // would notice if a rule were weakened or removed.
-import ./entry { help, lesson }
+import ./entry { ann_and_sam, help, lesson }
+import ./offer { Offered }
+import ./queue { LessonId }
 import ./terms { march, march_of, terms_of }
 
 // Ann is an apprentice, Sam and Tess are stylists, and it's March 10.
@@ -151,4 +153,54 @@ test "a new or edited entry is unconfirmed" {
 test "a confirmation can't be taken back" {
   expect who_may_change(confirmed, waiting).is_empty()
   expect who_may_change(confirmed, questioned).is_empty()
+}
+
+const first_lesson = LessonId { stylist_id: "sam", index: 0 }
+
+const offered = Offer {
+  pair: ann_and_sam,
+  taker_id: "tess",
+  maker_id: "sam",
+  lessons: [Offered { id: first_lesson, since: march(2) }],
+}
+
+// Sam owes Ann one lesson.
+fn salon_offering(open: Offer?) -> State {
+  var salon = salon_with(help(march(2), 600))
+  if open is some(saved) { salon.offers.put("2", saved) }
+  salon
+}
+
+fn who_may_change_offer(from: Offer?, to: Offer?) -> List<Text> {
+  who_may(salon_offering(from), salon => {
+    if to is some(changed) { salon.offers.put("2", changed) } else { salon.offers.remove("2") }
+  })
+}
+
+test "only the giver or an owner offers lessons, to another, and with nobody's agreement" {
+  expect who_may_change_offer(none, offered) == ["sam"]
+  expect who_may_change_offer(none, Offer { ..offered, maker_id: "owner" }) == ["owner"]
+  for id in ["ann", "tess"] {
+    expect who_may_change_offer(none, Offer { ..offered, maker_id: id }).is_empty()
+    expect who_may_change_offer(none, Offer { ..offered, agreed_by: Text(id) }).is_empty()
+  }
+
+  for id in ["ann", "sam"] {
+    expect who_may_change_offer(none, Offer { ..offered, taker_id: id }).is_empty()
+  }
+}
+
+test "an offer only changes by one's own agreement" {
+  expect who_may_change_offer(offered, Offer { ..offered, agreed_by: "ann" }) == ["ann"]
+  expect who_may_change_offer(offered, Offer { ..offered, agreed_by: "tess" }) == ["tess"]
+  expect who_may_change_offer(offered, Offer { ..offered, agreed_by: "sam" }).is_empty()
+  expect who_may_change_offer(offered, Offer { ..offered, taker_id: "owner" }).is_empty()
+  expect who_may_change_offer(offered, Offer { ..offered, agreed_by: "ann", lessons: [] })
+    .is_empty()
+}
+
+test "only those asked, its maker or an owner end an offer" {
+  expect who_may_change_offer(offered, none) == ["ann", "sam", "tess", "owner"]
+  expect who_may_change_offer(Offer { ..offered, maker_id: "owner", taker_id: "uma" }, none)
+    == ["ann", "owner"]
 }

@@ -1,0 +1,145 @@
+// Offering a pair's oldest owed lessons to another stylist, and answering an offer.
+import calls { Seen }
+import time { Date }
+import server/backend { Tx, User }
+import server/members { Members }
+import ./access
+import ./entry { Pair }
+import ./ledger { Ledger }
+import ./offer { Offer }
+import ./shown { Person }
+import ./state { database, State }
+
+// An offer as someone saw it, which the page sends back with their answer. It has only the lessons'
+// dates, since their places in the giver's log would tell the taker about the hours there.
+pub data Proposal {
+  key id: Text,
+  apprentice: Person,
+  giver: Person,
+  taker: Person,
+  dates: List<Date>,
+}
+
+fn Proposal.new(db: State, id: Str, saved: Offer) -> Proposal {
+  Proposal {
+    id,
+    apprentice: Person(db, saved.pair.apprentice_id),
+    giver: Person(db, saved.pair.stylist_id),
+    taker: Person(db, saved.taker_id),
+    dates: saved.lessons.map(it => it.since),
+  }
+}
+
+pub data OpenOffer {
+  proposal: Proposal,
+  yet_to_agree: List<Person>,
+  why_out_of_date: Text?,
+  may_decline: Bool,
+  may_withdraw: Bool,
+}
+
+fn OpenOffer.new(db: State, accounts: Members, user: User, id: Str, saved: Offer) -> OpenOffer {
+  proposal = Proposal(db, id, saved)
+  OpenOffer {
+    yet_to_agree: [proposal.apprentice, proposal.taker].filter(it => saved.agreed_by != it.id),
+    proposal,
+    why_out_of_date: why_out_of_date(db, accounts, saved),
+    may_decline: access.offer_refusal(user, saved, :decline) is none,
+    may_withdraw: access.offer_refusal(user, saved, :withdraw) is none,
+  }
+}
+
+fn why_out_of_date(db: State, accounts: Members, saved: Offer) -> Text? {
+  takers_pair = Pair { ..saved.pair, stylist_id: saved.taker_id }
+  if shown.who_left(db, accounts, takers_pair) is some(name) { return "{name} has left the salon." }
+  if not shown.can_teach(accounts, saved.taker_id) {
+    return "{db.name_of(saved.taker_id)} is now an apprentice."
+  }
+
+  if not access.is_of_oldest_owed(db, saved) {
+    return "These are no longer the oldest lessons owed."
+  }
+
+  none
+}
+
+// The offers that this person is asked to answer, oldest first. One stays after they've agreed.
+pub fn asked_of(db: State, accounts: Members, user: User) -> List<OpenOffer> {
+  asked = access.offers(db, user).filter(row => row.1.needs_answer_from(user.id))
+  asked.map(((id, saved)) => OpenOffer(db, accounts, user, id, saved))
+}
+
+export query of_pair(user: User, apprentice_id: Text, stylist_id: Text) -> OpenOffer? {
+  (db, pair) = (database.state(), Pair { apprentice_id, stylist_id })
+  open = access.offers(db, user).filter(row => row.1.pair == pair)
+  open.first().map(((id, saved)) => OpenOffer(db, database.members(), user, id, saved))
+}
+
+// Whom this person could offer a pair's lessons to.
+export query takers(user: User, apprentice_id: Text, stylist_id: Text) -> List<Person> {
+  (db, accounts) = (database.state(), database.members())
+  pair = Pair { apprentice_id, stylist_id }
+  if not access.may_offer(user, pair) or shown.has_left(accounts, apprentice_id) { return [] }
+  others = accounts.list().items.filter(it => may_take(accounts, pair, it.id))
+  others.map(it => Person(db, it.id)).sorted_by(person => person.name[..])
+}
+
+fn may_take(accounts: Members, pair: Pair, id: Str) -> Bool {
+  not pair.has(id) and shown.can_teach(accounts, id)
+}
+
+export mutation make(
+  user: User,
+  edit db: State,
+  edit tx: Tx,
+  apprentice_id: Text,
+  stylist_id: Text,
+  count: Int,
+  taker_id: Text,
+) -> Proposal {
+  pair = Pair { apprentice_id, stylist_id }
+  access.check_pair(db, user, pair)
+  if not access.may_offer(user, pair) {
+    fail calls.forbidden("Only the stylist who owes lessons, or an owner, can offer them.")
+  }
+
+  if db.offers.count_by(it => it.pair, (apprentice_id, stylist_id)) > 0 {
+    fail calls.invalid("There's an offer open already. It has to be answered or withdrawn first.")
+  }
+
+  if shown.has_left(tx.members, apprentice_id) {
+    fail calls.invalid("{db.name_of(apprentice_id)} has left the salon.")
+  }
+
+  if not may_take(tx.members, pair, taker_id) {
+    fail calls.invalid("Choose another stylist. They may have left, or changed role.")
+  }
+
+  owed = offer.owed(pair, Ledger(access.log_of(db, user, pair).values()))
+  if owed.is_empty() { fail calls.invalid("No lesson is owed.") }
+  if not (1 <= count <= owed.size) {
+    fail calls.invalid("Offer at least 1, and no more than the {owed.size} owed.", field: "count")
+  }
+
+  made = Offer { pair, taker_id, maker_id: user.id, lessons: owed[..count] }
+  id = tx.new_id()
+  db.offers.insert(id, made)
+  Proposal(db, id, made)
+}
+
+export mutation decline(user: User, edit db: State, seen: Seen<Proposal>) {
+  _ = as_seen(db, user, seen, :decline)
+  db.offers.remove(seen.value.id)
+}
+
+export mutation withdraw(user: User, edit db: State, seen: Seen<Proposal>) {
+  _ = as_seen(db, user, seen, :withdraw)
+  db.offers.remove(seen.value.id)
+}
+
+// Returns the offer if the user may do `action` to it, and it's just what their screen showed.
+fn as_seen(db: State, user: User, seen: Seen<Proposal>, action: access.OfferAction) -> Offer {
+  saved = access.offer_for(db, user, seen.value.id, action)
+  seen.check_unchanged(Proposal(db, seen.value.id, saved))
+  saved
+}
