@@ -3,7 +3,8 @@ import calls
 import server/backend { User }
 import server/private_rows
 import ./entry { Entry, Note, Pair }
-import ./ledger { Ledger }
+import ./handover
+import ./ledger { Handed, Ledger }
 import ./offer { Offer }
 import ./roles
 import ./standing { Today, Wait }
@@ -86,10 +87,28 @@ pub fn wish_of(db: State, user: User, pair: Pair) -> Note {
   db.wishes.get((pair.apprentice_id, pair.stylist_id)) else ""
 }
 
+pub spec fn has_log(db: State, pair: Pair) -> Bool {
+  not saved_for(db, pair).is_empty() or db.has_handover(pair)
+}
+
+// Adds an empty log for each wanted pair that has given or taken lessons, and has no entries.
+fn with_handovers(
+  db: State,
+  take logs: Map<Pair, PairLog>,
+  is_wanted: fn(Pair) -> Bool,
+) -> Map<Pair, PairLog> {
+  var all = logs
+  for pair in db.handovers.all().values().flat_map(it => [it.pair, it.takers_pair()]) {
+    if is_wanted(pair) and not all.has(pair) { all[pair] = Map() }
+  }
+
+  all
+}
+
 pub fn own_logs(db: State, user: User) -> Map<Pair, PairLog> {
   claim every pair, log in result { log.values() == saved_for(db, pair) }
   claim every pair: Pair {
-    result.has(pair) == (pair.has(user.id) and not saved_for(db, pair).is_empty())
+    result.has(pair) == (pair.has(user.id) and has_log(db, pair))
   }
 
   ids = db.entries.all_with_key(it => it.person, user.id).keys()
@@ -101,21 +120,21 @@ pub fn own_logs(db: State, user: User) -> Map<Pair, PairLog> {
 
   logs = by_pair(ids, id => readable(db, user, id))
   prove every pair, log in logs { is_whole_log(db, pair, log) }
-  logs
+  with_handovers(db, logs, pair => pair.has(user.id))
 }
 
 // For an owner, this is the whole salon's.
 pub fn all_logs(db: State, user: User) -> Map<Pair, PairLog> {
   claim every pair, log in result { log.values() == saved_for(db, pair) }
   claim every pair: Pair {
-    result.has(pair) == (may_read(user, pair) and not saved_for(db, pair).is_empty())
+    result.has(pair) == (may_read(user, pair) and has_log(db, pair))
   }
 
   logs = by_pair(db.entries.all().keys(), id => readable(db, user, id))
   prove every pair, log in logs { readable(db, user, log.keys()[0])?.pair == pair }
   prove every pair, _ in logs { may_read(user, pair) }
   prove every pair, log in logs { is_whole_log(db, pair, log) }
-  logs
+  with_handovers(db, logs, pair => may_read(user, pair))
 }
 
 // This is all that the whole salon may learn from a pair's entries.
@@ -124,16 +143,17 @@ pub fn overdue(db: State, today: Today) -> Map<Pair, List<Wait>> {
 
   // Each pair's overdue lessons are all there, and nothing else is.
   claim every pair: Pair {
-    if Ledger(saved_for(db, pair)) returns book {
+    if Ledger(saved_for(db, pair), handed: handed(db, pair)) returns book {
       (result.get(pair) else []) == standing.owed(book, today).filter(wait => wait.is_overdue)
     }
   }
 
   reader = private_rows.read_as(state.log_keeper)
-  logs = by_pair(db.entries.all().keys(), id => state.opened(db.entries.get(id), reader))
-  prove every pair, log in logs { is_whole_log(db, pair, log) }
+  logged = by_pair(db.entries.all().keys(), id => state.opened(db.entries.get(id), reader))
+  prove every pair, log in logged { is_whole_log(db, pair, log) }
+  logs = with_handovers(db, logged, _ => true)
   prove every pair, log in logs { log.values() == saved_for(db, pair) }
-  prove every pair: Pair { logs.has(pair) or saved_for(db, pair).is_empty() }
+  prove every pair: Pair { logs.has(pair) or not has_log(db, pair) }
 
   var board = Map<Pair, List<Wait>>()
   for pair, log in logs {
@@ -141,10 +161,12 @@ pub fn overdue(db: State, today: Today) -> Map<Pair, List<Wait>> {
     invariant every other, its_log in logs {
       _rest.has(other)
         or (board.get(other) else [])
-          == standing.owed(Ledger(its_log.values()), today).filter(wait => wait.is_overdue)
+          == standing.owed(Ledger(its_log.values(), handed: handed(db, other)), today)
+            .filter(wait => wait.is_overdue)
     }
 
-    late = standing.owed(Ledger(log.values()), today).filter(wait => wait.is_overdue)
+    book = Ledger(log.values(), handed: handed(db, pair))
+    late = standing.owed(book, today).filter(wait => wait.is_overdue)
     if not late.is_empty() { board[pair] = late }
   }
 
@@ -215,7 +237,7 @@ table refusals(action: Action, part: Part, is_confirmed: Bool) -> Str? {
   :review | _         | _     => "Only the other person in an entry can confirm or question it."
 }
 
-pub type OfferAction = decline | withdraw
+pub type OfferAction = agree | decline | withdraw
 
 pub fn may_offer(user: User, pair: Pair) -> Bool {
   user.id == pair.stylist_id or roles.with_rank(user.role) is :owner
@@ -252,8 +274,9 @@ pub fn offer_refusal(user: User, open: Offer, action: OfferAction) -> Str? {
   may_withdraw = user.id == open.maker_id or roles.with_rank(user.role) is :owner
   match action {
     :withdraw if not may_withdraw => "Only whoever made an offer, or an owner, can withdraw it."
-    :decline if not open.needs_answer_from(user.id) =>
+    :agree | :decline if not open.needs_answer_from(user.id) =>
       "Only the apprentice and the stylist who would take over can answer an offer."
+    :agree if open.agreed_by == user.id => "You've agreed to that already."
     else => none
   }
 }
@@ -261,7 +284,36 @@ pub fn offer_refusal(user: User, open: Offer, action: OfferAction) -> Str? {
 // Whether an offer's lessons are still the oldest owed, with the same dates. This is all that its
 // taker may learn from the giver's entries.
 pub fn is_of_oldest_owed(db: State, open: Offer) -> Bool {
-  offer.owed(open.pair, Ledger(whole_log(db, open.pair))).starts_with(open.lessons)
+  offer.owed(open.pair, whole_ledger(db, open.pair)).starts_with(open.lessons)
+}
+
+// What handovers have done to a pair, for someone who may read its log. Of the logs that those
+// lessons came from, it has only their dates.
+pub fn handed_for(db: State, user: User, pair: Pair) -> Handed {
+  claim result == if may_read(user, pair) { handed(db, pair) } else { Handed {} }
+
+  if may_read(user, pair) { handed(db, pair) } else { Handed {} }
+}
+
+pub fn handed(db: State, pair: Pair) -> Handed {
+  history = db.history_of(pair.apprentice_id)
+  lessons = history.filter(row => row.1.is_of(pair)).flat_map(row => row.1.lessons)
+  if lessons.is_empty() { return Handed {} }
+
+  var earned = Map<Text, List<ledger.Earned>>()
+  for lesson in lessons {
+    if earned.has(lesson.stylist_id) { continue }
+    origin = Pair { ..pair, stylist_id: lesson.stylist_id }
+    earned[lesson.stylist_id] = Ledger(whole_log(db, origin)).earned.lessons
+  }
+
+  handover.handed(history, pair.stylist_id, entry_ids(db, pair), lesson => {
+    earned[lesson.stylist_id].get(lesson.index)?.day
+  })
+}
+
+fn whole_ledger(db: State, pair: Pair) -> Ledger {
+  Ledger(whole_log(db, pair), handed: handed(db, pair))
 }
 
 // A pair's entries, whoever is asking. main.stet lists the functions that may come here.

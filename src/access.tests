@@ -8,7 +8,7 @@ import ./cast {
   records,
 }
 import ./main { play }
-import ./offers { declining, offering, withdrawing }
+import ./offers { declining, hand_over, offering, withdrawing }
 import ./people { invited }
 import ./terms { february, terms_of }
 import ./shown
@@ -133,11 +133,11 @@ fn set_up_users(name: Str) -> Customer {
   (apprentice, stylist) = (hired(name, :apprentice), hired("with-{name}", :stylist))
   use_every_mutation(apprentice, stylist, name)
   taker = hired("after-{name}", :stylist)
-  use_offers(apprentice, stylist, taker)
   (leaver, (signed_out, _)) = (hired("left-{name}", :stylist), invited("old-{name}"))
   _ = logged(apprentice, leaver, lasting(60, february(1), name))
   _ = (records(stylist, apprentice, stylist), records(leaver, apprentice, leaver))
   expect signed_out.post("/_calls/sign_out", "").status() == 204
+  use_offers(apprentice, stylist, taker)
   Customer {
     people: [apprentice.client, stylist.client, taker.client],
     staff: [copy owner],
@@ -166,6 +166,7 @@ fn use_every_mutation(apprentice: Actor, stylist: Actor, name: Str) {
 
 fn use_offers(apprentice: Actor, stylist: Actor, taker: Actor) {
   for day in 2..6 { agreed(apprentice, stylist, lasting(900, february(day))) }
+  hand_over(apprentice, stylist, 1, taker)
   making = offering(apprentice, stylist, 1, taker)
   taker.client.send(declining(stylist.client.send(making)))
   stylist.client.send(withdrawing(stylist.client.send(making)))

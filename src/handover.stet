@@ -2,6 +2,7 @@
 import time { Date }
 import ./entry { Pair }
 import ./ledger { Batch, Handed }
+import ./offer { Offer }
 import ./queue { Due, LessonId }
 
 // `pair` is the giver's, and `day` is the day of the second agreement. The lessons join the taker's
@@ -17,6 +18,12 @@ pub data Handover {
 
 pub fn Handover.takers_pair(self) -> Pair { Pair { ..@pair, stylist_id: @taker_id } }
 pub fn Handover.is_of(self, pair: Pair) -> Bool { @pair == pair or @takers_pair() == pair }
+
+pub fn Handover.carries_out(self, agreed: Offer) -> Bool {
+  @pair == agreed.pair
+    and @taker_id == agreed.taker_id
+    and @lessons == agreed.lessons.map(it => it.id)
+}
 
 // One apprentice's handovers with their ids, oldest first.
 pub type History = List<(Text, Handover)>

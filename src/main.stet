@@ -18,7 +18,13 @@ import ./routes
 import ./state { database }
 
 // Nothing else can look inside a saved entry.
-claim never uses private_rows.read_as except [access.readable, access.overdue, access.is_of_oldest_owed, state.State.rules]
+claim never uses private_rows.read_as except [
+  access.readable,
+  access.overdue,
+  access.is_of_oldest_owed,
+  access.handed_for,
+  state.State.rules,
+]
 
 fn main() {
   system.private_file_modes()  // so that this machine's other users can't read what it saves

@@ -16,7 +16,17 @@ pub data Offer {
   agreed_by: Text? = none,
 }
 
-pub fn Offer.needs_answer_from(self, id: Str) -> Bool { @pair.apprentice_id == id or @taker_id == id }
+pub fn Offer.needs_answer_from(self, id: Str) -> Bool {
+  @pair.apprentice_id == id or @taker_id == id
+}
+
+// Whether this person's agreement would be the second of the two that it needs.
+pub fn Offer.is_completed_by(self, id: Str) -> Bool {
+  (id == @taker_id and @agreed_by == @pair.apprentice_id)
+    or (id == @pair.apprentice_id and @agreed_by == @taker_id)
+}
+
+pub fn Offer.takers_pair(self) -> Pair { Pair { ..@pair, stylist_id: @taker_id } }
 
 // What a pair could offer, oldest first.
 pub fn owed(pair: Pair, book: Ledger) -> List<Offered> {
@@ -36,7 +46,8 @@ pub fn OfferChange.is_made_by_giver_or_owner(self, user_id: Str, is_owner: Bool)
 
 pub fn OfferChange.only_adds_own_agreement(self, user_id: Str) -> Bool {
   (some(was), some(now)) = (@before, @after) else return true
-  now == was or (was.needs_answer_from(user_id) and now == Offer { ..was, agreed_by: Text(user_id) })
+  now == was
+    or (was.needs_answer_from(user_id) and now == Offer { ..was, agreed_by: Text(user_id) })
 }
 
 pub fn OfferChange.is_ended_by_right(self, user_id: Str, is_owner: Bool) -> Bool {

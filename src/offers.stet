@@ -5,6 +5,7 @@ import server/backend { Tx, User }
 import server/members { Members }
 import ./access
 import ./entry { Pair }
+import ./handover { Handover }
 import ./ledger { Ledger }
 import ./offer { Offer }
 import ./shown { Person }
@@ -34,24 +35,28 @@ pub data OpenOffer {
   proposal: Proposal,
   yet_to_agree: List<Person>,
   why_out_of_date: Text?,
+  may_agree: Bool,
   may_decline: Bool,
   may_withdraw: Bool,
 }
 
 fn OpenOffer.new(db: State, accounts: Members, user: User, id: Str, saved: Offer) -> OpenOffer {
-  proposal = Proposal(db, id, saved)
+  (proposal, why) = (Proposal(db, id, saved), why_out_of_date(db, accounts, saved))
   OpenOffer {
     yet_to_agree: [proposal.apprentice, proposal.taker].filter(it => saved.agreed_by != it.id),
     proposal,
-    why_out_of_date: why_out_of_date(db, accounts, saved),
+    may_agree: why is none and access.offer_refusal(user, saved, :agree) is none,
+    why_out_of_date: why,
     may_decline: access.offer_refusal(user, saved, :decline) is none,
     may_withdraw: access.offer_refusal(user, saved, :withdraw) is none,
   }
 }
 
 fn why_out_of_date(db: State, accounts: Members, saved: Offer) -> Text? {
-  takers_pair = Pair { ..saved.pair, stylist_id: saved.taker_id }
-  if shown.who_left(db, accounts, takers_pair) is some(name) { return "{name} has left the salon." }
+  if shown.who_left(db, accounts, saved.takers_pair()) is some(name) {
+    return "{name} has left the salon."
+  }
+
   if not shown.can_teach(accounts, saved.taker_id) {
     return "{db.name_of(saved.taker_id)} is now an apprentice."
   }
@@ -115,7 +120,8 @@ export mutation make(
     fail calls.invalid("Choose another stylist. They may have left, or changed role.")
   }
 
-  owed = offer.owed(pair, Ledger(access.log_of(db, user, pair).values()))
+  entries = access.log_of(db, user, pair).values()
+  owed = offer.owed(pair, Ledger(entries, handed: access.handed_for(db, user, pair)))
   if owed.is_empty() { fail calls.invalid("No lesson is owed.") }
   if not (1 <= count <= owed.size) {
     fail calls.invalid("Offer at least 1, and no more than the {owed.size} owed.", field: "count")
@@ -125,6 +131,41 @@ export mutation make(
   id = tx.new_id()
   db.offers.insert(id, made)
   Proposal(db, id, made)
+}
+
+// The second agreement hands the lessons over.
+export mutation agree(user: User, edit db: State, edit tx: Tx, seen: Seen<Proposal>) {
+  offer_id = seen.value.id
+  saved = as_seen(db, user, seen, :agree)
+  if why_out_of_date(db, tx.members, saved) is some(why) {
+    fail calls.invalid("That offer is out of date. {why}")
+  }
+
+  if not saved.is_completed_by(user.id) {
+    db.offers.put(offer_id, Offer { ..saved, agreed_by: user.id })
+    return
+  }
+
+  day = db.date_at(tx.now) else panic("no lesson is owed until there are terms")
+  done = Handover {
+    offer_id,
+    pair: saved.pair,
+    taker_id: saved.taker_id,
+    lessons: saved.lessons.map(it => it.id),
+    day,
+    joins_on: joining_day(db, user, saved.takers_pair(), day),
+  }
+
+  db.offers.remove(offer_id)
+  db.handovers.insert(tx.new_id(), done)
+}
+
+// If a new time zone has put the date back, the taker's log can have days after today. Lessons that
+// joined before those would change what had been settled.
+fn joining_day(db: State, user: User, pair: Pair, today: Date) -> Date {
+  logged = access.log_of(db, user, pair).map((_, it) => it.facts.day)
+  joined = access.handed_for(db, user, pair).batches.map(it => it.day)
+  (logged + joined).filter(day => day > today).max() else today
 }
 
 export mutation decline(user: User, edit db: State, seen: Seen<Proposal>) {

@@ -1,10 +1,12 @@
 import calls { ExportCall }
 import server/scenarios
-import ./cast { Actor, agreed, hired, lasting, open_salon }
+import ./cast { Actor, agreed, hired, lasting, open_salon, records }
 import ./home
 import ./main { play }
 import ./offers
+import ./pairs
 import ./people
+import ./waiting
 import ./terms { february, march }
 
 with scenarios
@@ -32,8 +34,21 @@ pub fn offering(apprentice: Actor, giver: Actor, count: Int, taker: Actor) -> Ex
   Server.offers.make(apprentice.id, giver.id, count, taker.id)
 }
 
+pub fn agreeing(seen: Proposal) -> ExportCall<()> { Server.offers.agree(Seen.of(seen)) }
 pub fn declining(seen: Proposal) -> ExportCall<()> { Server.offers.decline(Seen.of(seen)) }
 pub fn withdrawing(seen: Proposal) -> ExportCall<()> { Server.offers.withdraw(Seen.of(seen)) }
+
+// The giver offers that many lessons, and the apprentice and the taker agree.
+pub fn hand_over(apprentice: Actor, giver: Actor, count: Int, taker: Actor) {
+  made = giver.client.send(offering(apprentice, giver, count, taker))
+  apprentice.client.send(agreeing(made))
+  taker.client.send(agreeing(made))
+}
+
+// The day that each lesson has been owed since.
+pub fn owes(stylist: Actor, apprentice: Actor) -> List<Date> {
+  pairs.summary(apprentice, apprentice, stylist).owed.map(it => it.since)
+}
 
 pub fn open_offer(reader: Actor, apprentice: Actor, giver: Actor) -> OpenOffer? {
   reader.client.send(Server.offers.of_pair(apprentice.id, giver.id))
@@ -83,9 +98,14 @@ test "its three people and owners see an offer, and it waits for the apprentice 
       expect on_first_screen(reader).map(it => it.proposal) == [made]
     }
 
+    for other in [owner, sam] {
+      expect other.client.send(agreeing(made)) fails e and e.kind is :forbidden
+    }
+
     for outsider in [bea, uma] {
       expect on_first_screen(outsider).is_empty()
       expect open_offer(outsider, ann, sam) is none
+      expect outsider.client.send(agreeing(made)) fails e and e.kind is :not_found
       expect outsider.client.send(declining(made)) fails e and e.kind is :not_found
       expect outsider.client.send(withdrawing(made)) fails e and e.kind is :not_found
     }
@@ -126,5 +146,52 @@ test "an offer is out of date if a lesson is taught, even if the next has the sa
     agreed(sam, ann, lasting(45, march(1)))
     expect on_first_screen(tess)[0].why_out_of_date
       == "These are no longer the oldest lessons owed."
+  })
+}
+
+test "nothing moves until both agree, and then the lessons keep their dates and the hours stay" {
+  play(() => {
+    Salon { ann, bea, sam, tess, .. } = sam_owes_three()
+    made = sam.client.send(offering(ann, sam, 2, tess))
+    tess.client.send(agreeing(made))
+    expect tess.client.send(agreeing(made)) fails e and e.kind is :forbidden
+    expect owes(sam, ann).size == 3 and owes(tess, ann).is_empty()
+    expect on_first_screen(tess)[0].yet_to_agree == [made.apprentice]
+
+    ann.client.send(agreeing(made))
+    (his, hers) = (pairs.summary(sam, ann, sam), pairs.summary(tess, ann, tess))
+    expect hers.owed.map(it => (it.since, it.days, it.is_taken_over))
+      == [(february(1), 28, true), (february(10), 19, true)]
+    expect bea.client.send(Server.waiting.overdue()).map(it => (it.stylist.name, it.waits))
+      == [("Tess", hers.owed)]
+    expect tess.client.send(Server.home.overview()).pairs == [hers]
+    expect owes(sam, ann) == [february(20)] and (his.leftover, hers.leftover) == (120, 0)
+    expect records(tess, ann, sam).is_empty()
+    expect pairs.summary(tess, ann, sam) fails e and e.kind is :not_found
+
+    // It's final.
+    expect ann.client.send(declining(made)) fails e and e.kind is :not_found
+    expect sam.client.send(withdrawing(made)) fails e and e.kind is :not_found
+
+    for stylist in [sam, tess] { agreed(stylist, ann, lasting(45, march(1))) }
+    expect owes(sam, ann).is_empty() and owes(tess, ann) == [february(10)]
+  })
+}
+
+test "an offer that's out of date can't be agreed to, and has to end before another is made" {
+  play(() => {
+    Salon { ann, sam, tess, uma, .. } = sam_owes_three()
+    made = sam.client.send(offering(ann, sam, 2, tess))
+    ann.client.send(agreeing(made))
+    agreed(sam, ann, lasting(45, march(1)))
+    open = copy on_first_screen(tess)[0]
+    expect open.why_out_of_date is not none and not open.may_agree and open.may_decline
+    expect tess.client.send(agreeing(made)) fails e and e.message.contains("out of date")
+    expect owes(sam, ann) == [february(10), february(20)]
+
+    expect sam.client.send(offering(ann, sam, 1, uma)) fails e and e.message.contains("already")
+    sam.client.send(withdrawing(made))
+    uma.client.send(declining(sam.client.send(offering(ann, sam, 1, uma))))
+    expect owes(sam, ann) == [february(10), february(20)]
   })
 }

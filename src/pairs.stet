@@ -25,15 +25,16 @@ pub data Summary {
 
 pub fn Summary.new(db: State, user: User, today: Today, pair: Pair, log: PairLog) -> Summary {
   // No query can count some of a pair's entries and not others, or count another pair's.
-  proved require log.values() == access.saved_for(db, pair)
+  proved require log.values() == access.saved_for(db, pair) and access.may_read(user, pair)
 
   claim result.pair() == pair
-  claim result.reports(Ledger(log.values()), today)
+  claim result.reports(Ledger(log.values(), handed: access.handed(db, pair)), today)
   claim result.has_longest_wait_first(today)
   claim result.unconfirmed == log.values().count(it => it.status is not :confirmed)
 
-  book = Ledger(log.values())
-  proof standing.first_wait_is_longest(log.values(), ledger.Handed {}, today)
+  handed = access.handed_for(db, user, pair)
+  book = Ledger(log.values(), handed: handed)
+  proof standing.first_wait_is_longest(log.values(), handed, today)
   (accounts, owed) = (database.members(), standing.owed(book, today))
   Summary {
     apprentice: Person(db, pair.apprentice_id),
@@ -97,7 +98,9 @@ pub fn summaries_of(
   today: Today,
   logs: Map<Pair, PairLog>,
 ) -> List<Summary> {
-  proved require every pair, log in logs { log.values() == access.saved_for(db, pair) }
+  proved require every pair, log in logs {
+    log.values() == access.saved_for(db, pair) and access.may_read(user, pair)
+  }
 
   claim result.size == logs.size
   claim every pair, _ in logs {
@@ -105,7 +108,8 @@ pub fn summaries_of(
   }
 
   claim every summary in result {
-    logs.get(summary.pair()) is some(log) and summary.reports(Ledger(log.values()), today)
+    logs.get(summary.pair()) is some(log)
+      and summary.reports(Ledger(log.values(), handed: access.handed(db, summary.pair())), today)
   }
 
   // Nobody who is owed a lesson comes after a pair that's owed none, or only newer ones.
@@ -121,7 +125,8 @@ pub fn summaries_of(
 
   summaries = logs.map((pair, log) => Summary(db, user, today, pair, log))
   prove every summary in summaries {
-    logs.get(summary.pair()) is some(log) and summary.reports(Ledger(log.values()), today)
+    logs.get(summary.pair()) is some(log)
+      and summary.reports(Ledger(log.values(), handed: access.handed(db, summary.pair())), today)
   }
 
   sorted = longest_wait_first(summaries)
@@ -136,10 +141,8 @@ export query one(user: User, now: Now, apprentice_id: Text, stylist_id: Text) ->
   access.check_pair(db, user, pair)
   today = db.today(now) else fail calls.not_found()
   log = access.log_of(db, user, pair)
-  Story {
-    summary: Summary(db, user, today, pair, log),
-    lessons: standing.lessons(Ledger(log.values()), today),
-  }
+  book = Ledger(log.values(), handed: access.handed_for(db, user, pair))
+  Story { summary: Summary(db, user, today, pair, log), lessons: standing.lessons(book, today) }
 }
 
 export mutation set_wish(

@@ -13,7 +13,7 @@ import ./salon
 
 with scenarios
 
-fn summary(reader: Actor, apprentice: Actor, stylist: Actor) -> Summary {
+pub fn summary(reader: Actor, apprentice: Actor, stylist: Actor) -> Summary {
   reader.client.send(Server.pairs.one(apprentice.id, stylist.id)).summary
 }
 

@@ -2,7 +2,7 @@
 import time { Date }
 import server/backend { Now, User }
 import server/members { Member }
-import ./entry { Kind }
+import ./entry { Kind, Pair }
 import ./roles { Role }
 import ./shown { Person }
 import ./state { database, State }
@@ -29,5 +29,7 @@ pub fn is_partner(db: State, own_id: Str, role: Role, other: Member) -> Bool {
   if role is :apprentice { return not is_apprentice }
 
   // An apprentice who has become a stylist may still be owed lessons.
-  is_apprentice or db.entries.count_by(it => it.pair, (other.id, Text(own_id))) > 0
+  is_apprentice
+    or db.entries.count_by(it => it.pair, (other.id, Text(own_id))) > 0
+    or db.has_handover(Pair { apprentice_id: other.id, stylist_id: own_id })
 }

@@ -8,6 +8,7 @@ import server/saved_state
 import server/store
 import ./entry { Entry, Note, Pair }
 import ./entry_rules { Change }
+import ./handover { Handover, History }
 import ./offer { Offer, OfferChange }
 import ./roles { Role }
 import ./standing { Today }
@@ -41,6 +42,12 @@ pub OfferIndexes is store.Indexes<Text, Offer> {
   }
 }
 
+pub data HandoverIndexes { apprentice: store.Index<Text> }
+
+pub HandoverIndexes is store.Indexes<Text, Handover> {
+  fn add_keys(edit self, _id: Text, done: Handover) { @apprentice.add(done.pair.apprentice_id) }
+}
+
 pub type State {
   // By user id. Show these to others, and not email addresses.
   pub names: store.Table<Text, UserName> = store.Table(),
@@ -49,6 +56,8 @@ pub type State {
   // What an apprentice would like to learn next, by their id and then the stylist's.
   pub wishes: store.Table<(Text, Text), Note> = store.Table(),
   pub offers: store.Table<Text, Offer, store.InMemory, OfferIndexes> = store.Table(),
+  // A handover's id is made at the second agreement, so it has its place among the entries' ids.
+  pub handovers: store.Table<Text, Handover, store.InMemory, HandoverIndexes> = store.Table(),
 }
 
 pub State is store.Tables
@@ -92,6 +101,15 @@ pub fn State.today(self, now: Moment) -> Today? {
   }
 }
 
+pub fn State.history_of(self, apprentice_id: Str) -> History {
+  @handovers.all_with_key(it => it.apprentice, Text(apprentice_id)).to_list()
+}
+
+// Whether this pair has ever given or taken lessons.
+pub fn State.has_handover(self, pair: Pair) -> Bool {
+  @history_of(pair.apprentice_id).any(row => row.1.is_of(pair))
+}
+
 pub fn State.add_entry(edit self, id: Str, take saved: Entry) {
   @entries.insert(id, Private(log_keeper, saved))
 }
@@ -121,7 +139,7 @@ pub State is saved_state.Stored {
   // nothing is saved. Each `proved require` shows that no mutation can break one.
   fn rules(before: State, after: State, edit tx: saved_state.Tx) {
     // A new table won't compile until it's listed here. Give it a rule, or write `name: _`.
-    State { names, terms: history, entries, wishes, offers: _ } = after
+    State { names, terms: history, entries, wishes, offers, handovers } = after
 
     only_own_name = names.all_changes(before.names, (member_id, _, _) => member_id == tx.user_id)
     tx.guard_rule(
@@ -215,6 +233,19 @@ pub State is saved_state.Stored {
     by_right = all_offers(before, after, it => it.is_ended_by_right(tx.user_id, is_owner))
     kept_ending = tx.keeps_rule("only those asked, its maker or an owner end an offer", by_right)
     proved require kept_ending
+
+    is_final = handovers.all_old_rows(before.handovers, _ => false)
+    kept_handovers = tx.keeps_rule("a handover is final", is_final)
+    proved require kept_handovers
+
+    both_agreed = handovers.all_changes(before.handovers, (_, _, added) => {
+      done = added else return true
+      open = before.offers.get(done.offer_id) else return false
+      open.is_completed_by(tx.user_id) and done.carries_out(open) and not offers.has(done.offer_id)
+    })
+
+    kept_agreement = tx.keeps_rule("lessons change hands only as both have agreed", both_agreed)
+    proved require kept_agreement
   }
 }
 

@@ -1,6 +1,7 @@
 // These tests break each rule in `State.rules` on purpose. The mutations never do, so nothing else
 // would notice if a rule were weakened or removed.
 import ./entry { ann_and_sam, help, lesson }
+import ./handover { passing }
 import ./offer { Offered }
 import ./queue { LessonId }
 import ./terms { march, march_of, terms_of }
@@ -203,4 +204,32 @@ test "only those asked, its maker or an owner end an offer" {
   expect who_may_change_offer(offered, none) == ["ann", "sam", "tess", "owner"]
   expect who_may_change_offer(Offer { ..offered, maker_id: "owner", taker_id: "uma" }, none)
     == ["ann", "owner"]
+}
+
+const handed = Handover { ..passing("sam", "tess", [0], 10), offer_id: "2" }
+
+fn who_may_hand_over(open: Offer?, done: Handover) -> List<Text> {
+  who_may(salon_offering(open), salon => {
+    salon.offers.remove("2")
+    salon.handovers.put("3", done)
+  })
+}
+
+test "lessons change hands only as both have agreed" {
+  by_ann = Offer { ..offered, agreed_by: "ann" }
+  expect who_may_hand_over(by_ann, handed) == ["tess"]
+  expect who_may_hand_over(Offer { ..offered, agreed_by: "tess" }, handed) == ["ann"]
+  expect who_may_hand_over(offered, handed).is_empty()
+  expect who_may_hand_over(none, handed).is_empty()
+  expect who_may_hand_over(by_ann, Handover { ..handed, taker_id: "owner" }).is_empty()
+  expect who_may_hand_over(Offer { ..by_ann, lessons: [] }, handed).is_empty()
+
+  // The offer is used up.
+  expect who_may(salon_offering(by_ann), salon => salon.handovers.put("3", handed)).is_empty()
+}
+
+test "a handover is final" {
+  var before = salon_offering(none)
+  before.handovers.put("3", handed)
+  expect who_may(before, salon => salon.handovers.remove("3")).is_empty()
 }

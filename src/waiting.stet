@@ -16,9 +16,9 @@ export query longest_first(owner: Staff, now: Now) -> List<Summary> {
 }
 
 fn list_for(db: State, user: User, today: Today) -> List<Summary> {
-  // An owner gets every pair that has logged anything.
+  // An owner gets every pair that has an entry or a handover.
   claim every pair: Pair {
-    if user.role >= Role.owner.rank and not access.saved_for(db, pair).is_empty() {
+    if user.role >= Role.owner.rank and access.has_log(db, pair) {
       any summary in result { summary.pair() == pair }
     }
   }
