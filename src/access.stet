@@ -3,7 +3,7 @@ import calls
 import server/backend { User }
 import server/private_rows
 import ./entry { Entry, Note, Pair }
-import ./handover
+import ./handover { Handover }
 import ./ledger { Handed, Ledger }
 import ./offer { Offer }
 import ./roles
@@ -285,6 +285,19 @@ pub fn offer_refusal(user: User, open: Offer, action: OfferAction) -> Str? {
 // taker may learn from the giver's entries.
 pub fn is_of_oldest_owed(db: State, open: Offer) -> Bool {
   offer.owed(open.pair, whole_ledger(db, open.pair)).starts_with(open.lessons)
+}
+
+// Whether a handover moved the giver's oldest owed lessons to the taker, with their dates, and did
+// nothing else but settle the oldest of them with what the taker had taught ahead.
+pub fn keeps_what_is_owed(before: State, after: State, done: Handover) -> Bool {
+  (giver, taker) = (done.pair, done.takers_pair())
+  (was_owed, takers) = (offer.owed(giver, whole_ledger(before, giver)), whole_ledger(before, taker))
+  moved = was_owed.first_items(done.lessons.size)
+  unsettled = moved[min(moved.size, takers.taught_ahead())..]
+  moved.map(it => it.id) == done.lessons
+    and offer.owed(giver, whole_ledger(after, giver)) == was_owed[moved.size..]
+    and offer.owed(taker, whole_ledger(after, taker))
+      == (offer.owed(taker, takers) + unsettled).sorted_by(it => it.since)
 }
 
 // What handovers have done to a pair, for someone who may read its log. Of the logs that those

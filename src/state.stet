@@ -6,6 +6,7 @@ import server/members { Members }
 import server/private_rows { Private, Reader }
 import server/saved_state
 import server/store
+import ./access
 import ./entry { Entry, Note, Pair }
 import ./entry_rules { Change }
 import ./handover { Handover, History }
@@ -246,6 +247,13 @@ pub State is saved_state.Stored {
 
     kept_agreement = tx.keeps_rule("lessons change hands only as both have agreed", both_agreed)
     proved require kept_agreement
+
+    owed_the_same = handovers.all_changes(before.handovers, (_, _, added) => {
+      done = added else return true
+      access.keeps_what_is_owed(before, after, done)
+    })
+
+    tx.guard_rule("a handover never makes, loses or redates a lesson", owed_the_same)
   }
 }
 

@@ -228,6 +228,27 @@ test "lessons change hands only as both have agreed" {
   expect who_may(salon_offering(by_ann), salon => salon.handovers.put("3", handed)).is_empty()
 }
 
+test "a handover never makes, loses or redates a lesson" {
+  by_ann = Offer { ..offered, agreed_by: "ann" }
+  unearned = LessonId { stylist_id: "sam", index: 1 }
+  of_unearned = Offer { ..by_ann, lessons: [Offered { id: unearned, since: march(2) }] }
+  expect who_may_hand_over(of_unearned, Handover { ..handed, lessons: [unearned] }).is_empty()
+
+  // Tess's lesson on the 9th has settled the 8th, so joining before it would leave that owed.
+  var before = salon_offering(by_ann)
+  for id, logged in [help(march(8), 600), lesson(march(9))] {
+    before.put_entry("1{id}", Entry { ..logged, pair: by_ann.takers_pair() })
+  }
+
+  day = each(8, 10)
+  allowed = who_may(before, salon => {
+    salon.offers.remove("2")
+    salon.handovers.put("3", Handover { ..handed, joins_on: march(day) })
+  })
+
+  expect allowed.is_empty() == (day == 8)
+}
+
 test "a handover is final" {
   var before = salon_offering(none)
   before.handovers.put("3", handed)
