@@ -3,7 +3,6 @@ import calls { Edit, Seen }
 import tasks
 import server/scenarios { kill, start, wait }
 import ./cast { agreed, changing, confirming, lasting, logging, records }
-import ./entries
 import ./main { play }
 import ./offers {
   Salon, agreeing, declining, hand_over, offering, on_first_screen, owes, sam_owes_three,

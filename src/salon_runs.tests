@@ -4,8 +4,9 @@ import server/scenarios { kill, start, wait }
 import ./cast { Actor, changing, confirming, hired, lasting, logged, open_salon, records }
 import ./entry { Kind }
 import ./main { play }
+import ./offers { Proposal, agreeing, offering, withdrawing }
 import ./pairs { Summary }
-import ./paper_log { Count, Line, PaperLog, Who, date_of }
+import ./paper_log { Count, Line, PaperLog, Slip, Who, date_of }
 import ./shown { Record }
 import ./terms { Hours, Terms }
 import ./entries
@@ -56,6 +57,9 @@ table Patience | days: Int {
 // Which entry, counting back from the newest and wrapping around.
 type Pick = Int where 0 <= it <= 7
 
+// How many of a pair's lessons are offered to the other stylist.
+type Share = Int where 1 <= it <= 3
+
 type Step =
   | log(Couple, Kind, When, Length)
   | agree(Couple, Kind, When, Length)
@@ -65,13 +69,17 @@ type Step =
   | change(Pick, When?, Length?, is_confirmed: Bool)
   | delete(Pick)
   | set_terms(Price, Patience)
+  | offer(Couple, Share)
+  | take_over(Couple)
+  | hand_over(Couple, Share)
   | next_day
   | restart
 
 // A sign-in lasts for 30 days, and a step can take one.
 type Steps = List<Step> where it.size <= 24
 
-type Run { actors: List<Actor>, paper: PaperLog }
+// The apprentice has agreed to each of the open offers.
+type Run { actors: List<Actor>, paper: PaperLog, open: Map<Couple, (Proposal, List<Slip>)> = Map() }
 
 fn Run.new() -> Run {
   (owner, ann, sam) = open_salon()
@@ -115,6 +123,12 @@ fn Run.perform(edit self, step: Step) {
       @actor(line.author()).client.send(Server.entries.delete(Seen.of(@seen(line))))
     }
     :set_terms(price, patience) => @set_terms(price, patience)
+    :offer(couple, share) => @offer(couple, share)
+    :take_over(couple) => @take_over(couple)
+    :hand_over(couple, share) => {
+      @offer(couple, share)
+      @take_over(couple)
+    }
     :next_day => {
       wait(24h)
       @paper.rates.push(@paper.rate_on(@paper.today()))
@@ -130,6 +144,7 @@ fn Run.log(edit self, couple: Couple, kind: Kind, when: When, length: Length) {
   day = @paper.today() - when.days_ago
   var line = Line {
     id: "",
+    written: @paper.next(),
     apprentice: couple.apprentice,
     stylist: couple.stylist,
     kind,
@@ -203,6 +218,40 @@ fn Run.set_terms(edit self, price: Price, patience: Patience) {
   @paper.days_to_teach = patience.days
 }
 
+fn Couple.taker(self) -> Who {
+  if @stylist is :sam { :owner } else { :sam }
+}
+
+fn Run.offer(edit self, couple: Couple, share: Share) {
+  (apprentice, giver) = (copy @actor(couple.apprentice), copy @actor(couple.stylist))
+  if @open.swap_remove(couple) is some((earlier, _)) { giver.client.send(withdrawing(earlier)) }
+  owed = @paper.settle(couple.apprentice, couple.stylist).1
+  call = offering(apprentice, giver, share, @actor(couple.taker()))
+  if share > owed.size {
+    expect giver.client.send(call) fails e and e.kind is :invalid
+    return
+  }
+
+  made = giver.client.send(call)
+  expect made.dates == owed[..share].map(it => date_of(it.day))
+  apprentice.client.send(agreeing(made))
+  @open[couple] = (made, owed[..share].list())
+}
+
+fn Run.take_over(edit self, couple: Couple) {
+  (made, slips) = copy (@open.get(couple) else return)
+  client = copy @actor(couple.taker()).client
+  oldest = @paper.settle(couple.apprentice, couple.stylist).1.first_items(slips.size).list()
+  if oldest.map(it => (it.earned_with, it.number, it.day))
+      == slips.map(it => (it.earned_with, it.number, it.day)) {
+    client.send(agreeing(made))
+    @open.swap_remove(couple)
+    @paper.pass(couple.apprentice, couple.stylist, couple.taker(), slips)
+  } else {
+    expect client.send(agreeing(made)) fails e and e.kind is :invalid
+  }
+}
+
 fn Run.compare(self) {
   var counts = Map<(Text, Text), Count>()
   for couple in Couple.all {
@@ -215,7 +264,9 @@ fn Run.compare(self) {
     story = apprentice.client.send(Server.pairs.one(apprentice.id, stylist.id))
     expect count_in(story.summary) == count and story.lessons == lessons
     expect story.summary.rate == @paper.rate_on(@paper.today())
-    if not lines.is_empty() { counts[@ids(couple)] = count }
+    if not lines.is_empty() or @paper.has_passed(couple.apprentice, couple.stylist) {
+      counts[@ids(couple)] = count
+    }
   }
 
   expect_list(@actor(:owner).client.send(Server.waiting.longest_first()), counts)
@@ -250,8 +301,8 @@ fn expect_board(board: [waiting.Overdue], counts: Map<(Text, Text), Count>) {
   expect order == order.sorted()
 }
 
-// This leaves two rates, leftover minutes, and lessons that are taught, owed and overdue, so that
-// even a short run has something to disturb.
+// This leaves two rates, leftover minutes, and lessons that are taught, owed, overdue and handed
+// over, so that even a short run has something to disturb.
 const busy_start: List<Step> = [
   :agree(:ann_sam, :help, :two_weeks_ago, :longest),
   :agree(:bea_sam, :help, :last_week, :longest),
@@ -262,6 +313,8 @@ const busy_start: List<Step> = [
   :agree(:bea_owner, :lesson, :yesterday, :short),
   :log(:ann_sam, :lesson, :today, :short),
   :agree(:bea_sam, :help, :today, :nearly),
+  :hand_over(:bea_sam, 2),
+  :offer(:ann_sam, 1),
 ]
 
 test "every count agrees with a paper log, whatever four pairs and the owner do" (
