@@ -1,5 +1,6 @@
 // How things stand between an apprentice and a stylist.
 import calls { Edit }
+import time { Date }
 import server/backend { Now, Tx, User }
 import ./access { PairLog }
 import ./entry { Note, Pair }
@@ -134,7 +135,10 @@ pub fn summaries_of(
   sorted
 }
 
-pub data Story { summary: Summary, lessons: List<Lesson> }
+pub data HandedOver { key id: Text, day: Date, giver: Person, taker: Person, count: Int }
+
+// The newest handover comes first.
+pub data Story { summary: Summary, lessons: List<Lesson>, handovers: List<HandedOver> }
 
 export query one(user: User, now: Now, apprentice_id: Text, stylist_id: Text) -> Story {
   (db, pair) = (database.state(), Pair { apprentice_id, stylist_id })
@@ -142,7 +146,18 @@ export query one(user: User, now: Now, apprentice_id: Text, stylist_id: Text) ->
   today = db.today(now) else fail calls.not_found()
   log = access.log_of(db, user, pair)
   book = Ledger(log.values(), handed: access.handed_for(db, user, pair))
-  Story { summary: Summary(db, user, today, pair, log), lessons: standing.lessons(book, today) }
+  handovers = db.history_of(apprentice_id).filter(row => row.1.is_of(pair)).reversed()
+  Story {
+    summary: Summary(db, user, today, pair, log),
+    lessons: standing.lessons(book, today),
+    handovers: handovers.map(((id, done)) => HandedOver {
+      id,
+      day: done.day,
+      giver: Person(db, done.pair.stylist_id),
+      taker: Person(db, done.taker_id),
+      count: done.lessons.size,
+    }),
+  }
 }
 
 export mutation set_wish(

@@ -7,7 +7,7 @@ import widgets/toasts
 import ../../src/entries
 import ../../src/entry { Kind }
 import ../../src/partners { Choices }
-import ../../src/shown { Details, Listed }
+import ../../src/shown { Details, Listed, Person }
 import ./layout { Field }
 
 const usual_help: List<Text> = ["Shampooing", "Sweeping up", "Towels", "Holding sections"]
@@ -46,7 +46,11 @@ view LogDialog(choices: Choices, on.close) {
       }
     >
       <h2>{log_title(choices.kind)}</h2>
-      <PartnerPicker choices={choices}/>
+      <PersonPicker
+        name="partner_id"
+        legend={if choices.kind is :help { "Who did you help?" } else { "Who did you teach?" }}
+        people={choices.partners}
+      />
       <EntryFields kind={choices.kind} draft={edit @draft}/>
       <footer>
         <button type="button" on.click={on.close()}>"Cancel"</button>
@@ -56,20 +60,18 @@ view LogDialog(choices: Choices, on.close) {
   </dialog.Dialog>
 }
 
-view PartnerPicker(choices: Choices) {
-  <fieldset name="partner_id">
-    <legend>
-      if choices.kind is :help { "Who did you help?" } else { "Who did you teach?" }
-    </legend>
+pub view PersonPicker(name: Literal, legend: Str, people: List<Person>) {
+  <fieldset name={name}>
+    <legend>{legend}</legend>
     <div class="chips">
-      for partner in choices.partners {
+      for partner in people {
         <label class="partner">
           <input
             type="radio"
-            name="partner_id"
+            name={name}
             aria-label={partner.name}
             value={partner.id}
-            checked={choices.partners.size == 1}
+            checked={people.size == 1}
             required
           />
           <Avatar name={partner.name}/>

@@ -10,6 +10,7 @@ import ../../src/partners { Choices }
 import ../../src/shown { Listed }
 import ./entry_forms { LogButton }
 import ./entry_list { EntryList }
+import ./handing_over { OfferCard }
 import ./layout { Shell }
 import ./pair_card { PairCard }
 import ./terms_screen { NoTermsYet }
@@ -26,6 +27,14 @@ view HomeScreen() at "/" in Shell {
       <hgroup><h1>"Hello, {@me.name}"</h1><p>{locale.date(choices.today, :full)}</p></hgroup>
       <LogButton choices={choices}/>
     </header>
+    if not @overview.offers.is_empty() {
+      <section id="offers">
+        <h2>"Offers to hand lessons over"</h2>
+        for open in @overview.offers key "{open.proposal.apprentice.id}/{open.proposal.giver.id}" {
+          <OfferCard open={open}/>
+        }
+      </section>
+    }
     if not @overview.to_confirm.is_empty() { <ToConfirm rows={@overview.to_confirm}/> }
     <Entries id="to-correct" heading="Sent back to you" rows={@overview.to_correct}/>
     if @me.role is :owner { <SalonGlance/> }

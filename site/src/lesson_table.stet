@@ -10,15 +10,19 @@ data Row {
   outcome: Outcome,
   earned_on: Date?,
   taught_on: Date?,
-  days_waited: Int,
+  days_waited: Int?,
   topic: Text,
+  is_taken_over: Bool,
 }
 
 Row is fields.Fields
 
 fn Row.new(lesson: Lesson) -> Row {
-  Lesson { number, outcome, earned_on, taught_on, days_waited, topic, is_taken_over: _ } = lesson
-  Row { number, outcome, earned_on, taught_on, days_waited, topic }
+  Lesson { number, outcome, earned_on, taught_on, days_waited, topic, is_taken_over } = lesson
+
+  // The wait for one that's been handed over is on the taker's list.
+  wait = if outcome is :handed_over { none } else { some(days_waited) }
+  Row { number, outcome, earned_on, taught_on, days_waited: wait, topic, is_taken_over }
 }
 
 pub view LessonTable(lessons: List<Lesson>) {
@@ -37,10 +41,13 @@ pub view LessonTable(lessons: List<Lesson>) {
     view cell(row, field) {
       match field {
         "number" => "No. {row.number}"
-        "outcome" => <OutcomeBadge outcome={row.outcome}/>
+        "outcome" => <span class="row marked">
+          <OutcomeBadge outcome={row.outcome}/>
+          if row.is_taken_over { <span class="badge">"Taken over"</span> }
+        </span>
         "earned_on" => if row.earned_on is some(day) { {words.date(day)} }
         "taught_on" => if row.taught_on is some(day) { {words.date(day)} }
-        "days_waited" => "{words.days(row.days_waited)}"
+        "days_waited" => if row.days_waited is some(days) { {words.days(days)} }
         else => "{@table.cell_text(row, field)}"
       }
     }

@@ -2,11 +2,13 @@
 import extra/data_table/pagination
 import widgets/tabs
 import ../../src/entries
+import ../../src/offers
 import ../../src/pairs { Summary }
 import ../../src/partners { Choices }
 import ../../src/shown { Listed }
 import ./entry_forms { LogButton }
 import ./entry_list { EntryList }
+import ./handing_over { Handovers, OfferButton, OfferCard }
 import ./layout { Shell }
 import ./lesson_table { LessonTable }
 import ./tally { Comb, Tickets }
@@ -27,6 +29,8 @@ view PairScreen(
   live story = await Server.pairs.one(apprentice_id, stylist_id)
   live log = await Server.entries.of_pair(apprentice_id, stylist_id)
   live choices = await Server.partners.choices()
+  live open_offer = await Server.offers.of_pair(apprentice_id, stylist_id)
+  live takers = await Server.offers.takers(apprentice_id, stylist_id)
   live summary = @story.summary
   live names = "{@summary.apprentice.name} & {@summary.stylist.name}"
   var part = Part.log
@@ -37,13 +41,18 @@ view PairScreen(
       <h1>{@names}</h1>
       <p>"Only what both have agreed on is counted."</p>
     </hgroup>
-    if @choices is some(choices) { <LogButton choices={within_pair(choices, @summary)}/> }
+    <div class="row">
+      <OfferButton summary={@summary} takers={@takers} has_open_offer={@open_offer is not none}/>
+      if @choices is some(choices) { <LogButton choices={within_pair(choices, @summary)}/> }
+    </div>
   </header>
   if @summary.who_left is some(name) { <p class="alert warning">"{name} has left the salon."</p> }
+  if @open_offer is some(open) { <OfferCard open={open}/> }
   <div class="with-aside">
     <Balance summary={@summary} is_apprentice={@choices?.own_id == apprentice_id}/>
     <Totals summary={@summary}/>
   </div>
+  <Handovers rows={@story.handovers}/>
   <tabs.Tabs
     id="parts"
     aria-label="History"

@@ -1,5 +1,6 @@
 // The drawings of how a pair stands: a ticket for each lesson owed, and a comb that fills up.
 import locale
+import time { Date }
 import ../../src/pairs { Summary }
 import ../../src/standing { Wait }
 import ./words
@@ -14,9 +15,21 @@ pub view Tickets(owed: List<Wait>) {
         <small>
           if wait.is_overdue { "Overdue" } else { "Owed" }
         </small>
+        if wait.is_taken_over { <small>"Taken over"</small> }
       </li>
     }
     if owed.size > most_tickets { <li class="muted">"and {owed.size - most_tickets} more"</li> }
+  </ul>
+}
+
+// Every one is drawn, since someone is agreeing to them all.
+pub view DateTickets(dates: List<Date>) {
+  <ul class="tickets" aria-label="Lessons offered, oldest first">
+    for i, day in dates key i {
+      <li class="ticket">
+        <strong>{locale.date(day, :month_and_day)}</strong><small>{day.year}</small>
+      </li>
+    }
   </ul>
 }
 

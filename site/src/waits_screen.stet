@@ -76,6 +76,7 @@ data Row {
   apprentice: Text,
   stylist: Text,
   needs_stylist: Bool,
+  taken_over: Int,
   days: Int?,
   since: Date?,
   owed: Int,
@@ -92,6 +93,7 @@ fn Row.new(summary: Summary) -> Row {
     apprentice: summary.apprentice.name,
     stylist: summary.stylist.name,
     needs_stylist: summary.needs_stylist,
+    taken_over: summary.owed.count(wait => wait.is_taken_over),
     days: summary.owed.first()?.days,
     since: summary.owed.first()?.since,
     owed: summary.owed.size,
@@ -130,6 +132,7 @@ view WaitsTable(summaries: [Summary], label: Str) {
         "stylist" => <span class="row marked">
           {row.stylist}
           if row.needs_stylist { <span class="badge warning">"Needs a stylist"</span> }
+          if row.taken_over > 0 { <span class="badge">"Taken over: {row.taken_over}"</span> }
         </span>
         "since" => if row.since is some(day) { {words.date(day)} }
         "days" => <WaitBar row={row} longest={@longest}/>
