@@ -112,6 +112,57 @@ test "nobody outside a pair can tell what its apprentice would like to learn" wi
   })
 }
 
+test "a handover shows neither stylist the other's entries, hours or wishes" with scenarios {
+  set_time_limit(5m)
+  is_givers = each(true, false)
+  two_worlds.run(play, worlds => {
+    (_, ann, sam) = open_salon()
+    tess = hired("Tess", :stylist)
+    (insider, outsider) = if is_givers { (copy sam, copy tess) } else { (copy tess, copy sam) }
+
+    _ = worlds.secretly_either(
+      owner: ann.client,
+      outsiders: [copy outsider.client],
+      () => keep_a_secret(ann, insider, 960, "Curls"),
+      () => keep_a_secret(ann, insider, 10, "Waves"),
+    )
+
+    agreed(ann, sam, lasting(600, february(10)))
+    hand_over(ann, sam, 1, tess)
+    own = logged(outsider, ann, lasting(30, february(2)))
+    _ = outsider.client.post_call(changing(own, own.details))
+    pry(outsider, ann, insider)
+  })
+}
+
+// Long help earns a lesson, which is then taught. So the secret changes which lesson is handed
+// over.
+fn keep_a_secret(apprentice: Actor, stylist: Actor, minutes: Int, words: Text) -> scenarios.Reply {
+  agreed(apprentice, stylist, lasting(minutes, february(1), words))
+  if minutes >= 600 { agreed(stylist, apprentice, lasting(45, february(2), words)) }
+  apprentice.client.post_call(Server.pairs.set_wish(stylist.id, Edit.of("", words)))
+}
+
+test "nobody else can tell that lessons have been offered" with scenarios {
+  set_time_limit(5m)
+  two_worlds.run(play, worlds => {
+    (owner, ann, sam) = open_salon()
+    uma = hired("Uma", :stylist)
+    agreed(ann, sam, lasting(600, february(1)))
+    agreed(ann, uma, lasting(30, february(1)))
+    _ = worlds.secretly(
+      owner: sam.client,
+      outsiders: [copy uma.client, anonymous()],
+      () => sam.client.post_call(offering(ann, sam, 1, owner)),
+    )
+
+    own = logged(uma, ann, lasting(30, february(2)))
+    _ = uma.client.post_call(changing(own, own.details))
+    _ = uma.client.post_call(offering(ann, sam, 1, uma))
+    pry(uma, ann, sam)
+  })
+}
+
 // Asks each query about a pair, since there are too many people for two_worlds to try every two.
 fn pry(outsider: Actor, apprentice: Actor, stylist: Actor) {
   _ = outsider.client.post_call(Server.entries.of_pair(apprentice.id, stylist.id))
