@@ -1,11 +1,13 @@
 // Who may see and do what. Queries and mutations get their entries from these functions.
 import calls
+import time { Date }
 import server/backend { User }
 import server/private_rows
 import ./entry { Entry, Note, Pair }
 import ./handover { Handover }
-import ./ledger { Handed, Ledger }
+import ./ledger { Earned, Handed, Ledger }
 import ./offer { Offer }
+import ./queue { Due, LessonId }
 import ./roles
 import ./standing { Today, Wait }
 import ./state { State }
@@ -97,8 +99,27 @@ fn with_handovers(
   take logs: Map<Pair, PairLog>,
   is_wanted: fn(Pair) -> Bool,
 ) -> Map<Pair, PairLog> {
+  claim every pair: Pair {
+    result.has(pair) == ((old logs).has(pair) or (is_wanted(pair) and db.has_handover(pair)))
+  }
+
+  claim every pair, log in result {
+    if (old logs).get(pair) is some(had) { identical(log, had) } else { log.is_empty() }
+  }
+
+  pairs = db.handovers.all().values().flat_map(it => [it.pair, it.takers_pair()])
+  prove every pair: Pair { pairs.has(pair) == db.has_handover(pair) }
+  spec logged = logs
   var all = logs
-  for pair in db.handovers.all().values().flat_map(it => [it.pair, it.takers_pair()]) {
+  for at, pair in pairs {
+    invariant every other: Pair {
+      all.has(other) == (logged.has(other) or (is_wanted(other) and pairs[..at].has(other)))
+    }
+
+    invariant every other, log in all {
+      if logged.get(other) is some(had) { identical(log, had) } else { log.is_empty() }
+    }
+
     if is_wanted(pair) and not all.has(pair) { all[pair] = Map() }
   }
 
@@ -153,7 +174,9 @@ pub fn overdue(db: State, today: Today) -> Map<Pair, List<Wait>> {
   prove every pair, log in logged { is_whole_log(db, pair, log) }
   logs = with_handovers(db, logged, _ => true)
   prove every pair, log in logs { log.values() == saved_for(db, pair) }
-  prove every pair: Pair { logs.has(pair) or not has_log(db, pair) }
+  prove every pair: Pair {
+    logs.has(pair) or (saved_for(db, pair).is_empty() and not db.has_handover(pair))
+  }
 
   var board = Map<Pair, List<Wait>>()
   for pair, log in logs {
@@ -257,6 +280,10 @@ pub fn offers(db: State, user: User) -> List<(Text, Offer)> {
 }
 
 fn visible(db: State, user: User, id: Str) -> Offer? {
+  claim if result is some(open) {
+    open.pair.has(user.id) or open.taker_id == user.id or user.role >= roles.Role.owner.rank
+  }
+
   found = try db.offers.get(id)
   if may_see(user, found) { found } else { none }
 }
@@ -303,26 +330,73 @@ pub fn keeps_what_is_owed(before: State, after: State, done: Handover) -> Bool {
 // What handovers have done to a pair, for someone who may read its log. Of the logs that those
 // lessons came from, it has only their dates.
 pub fn handed_for(db: State, user: User, pair: Pair) -> Handed {
-  claim result == if may_read(user, pair) { handed(db, pair) } else { Handed {} }
+  claim if may_read(user, pair) { identical(result, handed(db, pair)) } else { result == Handed {} }
 
   if may_read(user, pair) { handed(db, pair) } else { Handed {} }
 }
 
 pub fn handed(db: State, pair: Pair) -> Handed {
-  history = db.history_of(pair.apprentice_id)
-  lessons = history.filter(row => row.1.is_of(pair)).flat_map(row => row.1.lessons)
-  if lessons.is_empty() { return Handed {} }
+  // The pair has each lesson that it was the last to take, once and with its date, and no other.
+  claim every lesson: Due {
+    result.lessons().count_of(lesson) == if is_taken_over(db, pair, lesson) { 1 } else { 0 }
+  }
 
-  var earned = Map<Text, List<ledger.Earned>>()
-  for lesson in lessons {
+  claim every index: Size {
+    result.moved.has(index)
+      == (last_taker(db, pair.apprentice_id, LessonId { stylist_id: pair.stylist_id, index })
+        is not none)
+  }
+
+  claim db.has_handover(pair) or result.batches.is_empty()
+
+  history = db.history_of(pair.apprentice_id)
+  if history.is_empty() { return Handed {} }
+
+  lessons = history.filter(row => row.1.is_of(pair)).flat_map(row => row.1.lessons)
+  earned = earnings_behind(db, pair.apprentice_id, lessons)
+  prove every id: LessonId {
+    if handover.last_taker(history, id) == pair.stylist_id { lessons.has(id) }
+  }
+
+  handover.handed(history, pair.stylist_id, entry_ids(db, pair), earned)
+}
+
+// What an apprentice has earned with each stylist that one of these lessons was earned with.
+fn earnings_behind(db: State, apprentice_id: Text, lessons: [LessonId]) -> Map<Text, List<Earned>> {
+  claim every id in lessons {
+    handover.date_of(result, id) == earned_on(db, apprentice_id, id)
+  }
+
+  var earned = Map<Text, List<Earned>>()
+  for at, lesson in lessons {
+    invariant every id in lessons[..at] { earned.has(id.stylist_id) }
+    invariant every stylist_id, its in earned {
+      its == earned_by(db, Pair { apprentice_id, stylist_id })
+    }
+
     if earned.has(lesson.stylist_id) { continue }
-    origin = Pair { ..pair, stylist_id: lesson.stylist_id }
+    origin = Pair { apprentice_id, stylist_id: lesson.stylist_id }
     earned[lesson.stylist_id] = Ledger(whole_log(db, origin)).earned.lessons
   }
 
-  handover.handed(history, pair.stylist_id, entry_ids(db, pair), lesson => {
-    earned[lesson.stylist_id].get(lesson.index)?.day
-  })
+  earned
+}
+
+spec fn earned_by(db: State, pair: Pair) -> [Earned] { ledger.earned_in(saved_for(db, pair)) }
+
+// A lesson's date is always that of the help that earned it, whoever has it.
+spec fn earned_on(db: State, apprentice_id: Text, id: LessonId) -> Date? {
+  earned_by(db, Pair { apprentice_id, stylist_id: id.stylist_id }).get(id.index)?.day
+}
+
+spec fn last_taker(db: State, apprentice_id: Text, id: LessonId) -> Text? {
+  handover.last_taker(db.history_of(apprentice_id), id)
+}
+
+spec fn is_taken_over(db: State, pair: Pair, lesson: Due) -> Bool {
+  lesson.source is :taken_over(id)
+    and last_taker(db, pair.apprentice_id, id) == pair.stylist_id
+    and earned_on(db, pair.apprentice_id, id) == lesson.since
 }
 
 fn whole_ledger(db: State, pair: Pair) -> Ledger {
@@ -331,10 +405,29 @@ fn whole_ledger(db: State, pair: Pair) -> Ledger {
 
 // A pair's entries, whoever is asking. main.stet lists the functions that may come here.
 fn whole_log(db: State, pair: Pair) -> List<Entry> {
+  claim result == saved_for(db, pair)
+
   reader = private_rows.read_as(state.log_keeper)
   entry_ids(db, pair).filter_map(id => state.opened(db.entries.get(id), reader))
 }
 
 fn entry_ids(db: State, pair: Pair) -> List<Text> {
-  db.entries.all_with_key(it => it.pair, (pair.apprentice_id, pair.stylist_id)).keys()
+  claim result.filter(id => saved(db, id) is not none) == ids_for(db, pair)
+
+  ids = db.entries.all_with_key(it => it.pair, (pair.apprentice_id, pair.stylist_id)).keys()
+  spec indexed = db.entries.rows_with(it => it.pair, (pair.apprentice_id, pair.stylist_id))
+  prove every id: Text { ids.has(id) == (indexed.get(id) is not none) }
+  prove every id: Text {
+    if saved(db, id) is some(it) { ids.has(id) == (it.pair == pair) }
+  }
+
+  proof log_is_in_order_of_ids(db, pair)
+  prove every id in ids.filter(it => saved(db, it) is not none) { ids_for(db, pair).has(id) }
+  prove every id in ids_for(db, pair) { ids.filter(it => saved(db, it) is not none).has(id) }
+  proof same_members_sorted(
+    ids.filter(id => saved(db, id) is not none),
+    ids_for(db, pair),
+    (a, b) => a < b,
+  )
+  ids
 }

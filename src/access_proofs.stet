@@ -81,3 +81,27 @@ proof fn log_is_in_order_of_ids(db: State, pair: Pair) {
     if saved(db, id) is not none { all.has(id) }
   }
 }
+
+// Whatever has been handed over, each earned lesson is with exactly one stylist, once and with the
+// date that it was earned. No stylist has one that isn't earned.
+pub proof fn every_lesson_is_with_one_stylist(db: State, pair: Pair, book: Ledger, id: LessonId) {
+  require book == Ledger(saved_for(db, pair), handed: handed(db, pair))
+
+  spec holder = last_taker(db, pair.apprentice_id, id) else id.stylist_id
+  spec date = earned_on(db, pair.apprentice_id, id)
+  claim book.due.count(it => it.id(pair.stylist_id) == id)
+    == if pair.stylist_id == holder and date is not none { 1 } else { 0 }
+  claim every it in book.due {
+    if it.id(pair.stylist_id) == id { it.since == date }
+  }
+
+  prove every it in book.due { book.due.count_of(it) > 0 }
+  if pair.stylist_id == holder and date is some(since) {
+    spec has_moved = last_taker(db, pair.apprentice_id, id) is not none
+    spec lesson = Due { since, source: if has_moved { :taken_over(id) } else { :own(id.index) } }
+    prove book.due.count_of(lesson) == 1
+    prove every it in book.due { (it.id(pair.stylist_id) == id) == (it == lesson) }
+  } else {
+    prove every it in book.due { it.id(pair.stylist_id) != id }
+  }
+}

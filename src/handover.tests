@@ -14,7 +14,9 @@ pub fn passing(giver_id: Text, taker_id: Text, indexes: [Size], day: Int) -> Han
 
 // Ann's lessons with Sam were earned on these days of March. The pair's entries are "1" and "4".
 fn handed_to(stylist_id: Text, history: History, earned: [Int]) -> Handed {
-  handed(history, stylist_id, ["1", "4"], id => earned.get(id.index).map(day => march(day)))
+  var with_sam = Map<Text, List<Earned>>()
+  with_sam["sam"] = earned.map(day => Earned { day: march(day), cost: 600 })
+  handed(history, stylist_id, ["1", "4"], with_sam)
 }
 
 // Each batch's day, how many entries it follows, and its lessons' days.

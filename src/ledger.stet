@@ -23,6 +23,8 @@ pub data Handed {
   given: List<Date> = [],     // the date of each lesson that it has handed over and hasn't got back
 }
 
+pub spec fn Handed.lessons(self) -> [Due] { @batches.flat_map(it => it.lessons) }
+
 // `earned` and `taught` have the oldest first. Each lesson that was taught settles the one in `due`
 // at the same position.
 pub data Ledger { earned: Earnings, taught: List<Facts>, due: List<Due>, given: List<Date> }
@@ -39,6 +41,7 @@ pub fn Ledger.new(entries: [Entry], handed: Handed = Handed {}) -> Ledger {
   // Each lesson is earned as soon as there are minutes enough, so what's left isn't enough for one.
   spec counted = confirmed(entries, :help)
   claim result.earned.lessons == earned_by(counted)
+  claim result.earned.lessons == earned_in(entries) by { help_counts_by_day(entries) }
   claim if counted.last() is some(latest) { result.earned.leftover < latest.rate }
   claim is_oldest_first(result.earned.lessons)
 
@@ -52,9 +55,26 @@ pub fn Ledger.new(entries: [Entry], handed: Handed = Handed {}) -> Ledger {
   claim result.taught.size == entries.count(it => it.kind is :lesson and it.status is :confirmed)
   claim result.taught == confirmed(entries, :lesson)
 
+  // Each lesson that the pair has kept or taken over is due once, and those still owed go by date.
+  claim every lesson: Due {
+    result.due.count_of(lesson)
+      == handed.lessons().count_of(lesson)
+        + if queue.is_kept(result.earned.lessons, handed.moved, lesson) { 1 } else { 0 }
+  }
+
+  claim queue.is_by_date_from(result.due, result.taught.size)
+  claim result.given == handed.given
+  claim if entries.is_empty() and handed.batches.is_empty() { result.due.is_empty() }
+
+  // Without a handover, they're due in the order that they were earned.
+  claim if handed.moved.is_empty() and handed.batches.is_empty() {
+    result.due.map(it => it.since) == result.earned.lessons.map(it => it.day)
+  }
+
   help = confirmed(entries, :help)
   earned = earn(help)
   joinings = handed.batches.map(batch => batch.joining(entries, help))
+  proof flat_map_same(joinings, it => it.lessons, handed.batches, it => it.lessons)
   due = queue.line_up(earned.lessons, handed.moved, joinings)
   Ledger { earned, taught: confirmed(entries, :lesson), due, given: handed.given }
 }
@@ -69,8 +89,15 @@ fn Batch.joining(self, entries: [Entry], help: [Facts]) -> Joining {
 
 // How many confirmed entries of this kind count before these lessons join.
 fn Batch.count_before(self, entries: [Entry], kind: Kind) -> Size {
+  claim result <= entries.count(it => it.kind == kind and it.status is :confirmed)
+  claim result == @counted_before(entries, kind)
+
   var count = 0
   for at, it in entries {
+    invariant count <= entries[..at].count(seen => seen.kind == kind and seen.status is :confirmed)
+
+    invariant count == @counted_before(entries[..at], kind)
+
     is_before = if at < @logged_before { it.facts.day <= @day } else { it.facts.day < @day }
     if is_before and it.kind == kind and it.status is :confirmed { count += 1 }
   }
@@ -160,6 +187,8 @@ pub fn Ledger.taught_ahead(self) -> Int {
 
 pub fn days_between(from: Date, to: Date) -> Int { Int(to.day_number()) - from.day_number() }
 
+pub spec fn earned_in(entries: [Entry]) -> [Earned] { earned_by(by_day(agreed_help(entries))) }
+
 // If the minutes carried into a help come to its rate, they make one lesson that takes them all.
 // Otherwise they're added to its own minutes, which then earn as many lessons as they pay for.
 spec fn earned_by(help: [Facts]) -> [Earned] {
@@ -190,13 +219,21 @@ spec fn carried_after(help: [Facts]) -> Int {
   minutes % latest.rate
 }
 
+spec fn Batch.counted_before(self, entries: [Entry], kind: Kind) -> Int {
+  cut = min(@logged_before, entries.size)
+  entries[..cut].count(it => it.kind == kind and it.status is :confirmed and it.facts.day <= @day)
+    + entries[cut..].count(
+      it => it.kind == kind and it.status is :confirmed and it.facts.day < @day
+    )
+}
+
 spec fn is_earlier(a: Facts, b: Facts) -> Bool { a.day.day_number() < b.day.day_number() }
 
 spec fn is_by_day(help: [Facts]) -> Bool {
   every i in 1..help.size { help[i - 1].day.day_number() <= help[i].day.day_number() }
 }
 
-spec fn is_oldest_first(lessons: [Earned]) -> Bool {
+pub spec fn is_oldest_first(lessons: [Earned]) -> Bool {
   every i in 1..lessons.size {
     lessons[i - 1].day.day_number() <= lessons[i].day.day_number()
   }

@@ -8,13 +8,56 @@ pub proof fn unconfirmed_counts_for_nothing(
   later: [Entry],
   with_it: [Entry],
   without_it: [Entry],
+  handed: Handed,
+  handed_without_it: Handed,
 ) {
   require extra.status is not :confirmed
   require with_it == earlier + [extra] + later and without_it == earlier + later
-  claim Ledger(with_it) == Ledger(without_it)
+  require identical(handed_without_it, Handed { ..handed, batches: handed_without_it.batches })
+  require handed_without_it.batches == handed.batches.map(it => it.without_entry_at(earlier.size))
+  claim Ledger(with_it, handed: handed) == Ledger(without_it, handed: handed_without_it)
+
+  prove every batch in handed.batches {
+    every kind: Kind {
+      batch.counted_before(with_it, kind)
+        == batch.without_entry_at(earlier.size).counted_before(without_it, kind)
+    }
+  } by {
+    unconfirmed_is_not_counted_before(earlier, extra, later, batch, kind)
+  }
 
   prove confirmed(with_it, :help) == confirmed(without_it, :help)
   prove confirmed(with_it, :lesson) == confirmed(without_it, :lesson)
+}
+
+proof fn unconfirmed_is_not_counted_before(
+  earlier: [Entry],
+  extra: Entry,
+  later: [Entry],
+  batch: Batch,
+  kind: Kind,
+) {
+  require extra.status is not :confirmed
+
+  spec (with_it, without_it) = (earlier + [extra] + later, earlier + later)
+  claim batch.counted_before(with_it, kind)
+    == batch.without_entry_at(earlier.size).counted_before(without_it, kind)
+
+  spec cut = min(batch.logged_before, with_it.size)
+  if cut <= earlier.size {
+    prove with_it[..cut] == without_it[..cut]
+    prove with_it[cut..] == earlier[cut..] + [extra] + later
+      and without_it[cut..] == earlier[cut..] + later
+  } else {
+    spec some_later = later[..cut - 1 - earlier.size]
+    prove with_it[..cut] == earlier + [extra] + some_later
+      and without_it[..cut - 1] == earlier + some_later
+    prove with_it[cut..] == without_it[cut - 1..]
+  }
+}
+
+spec fn Batch.without_entry_at(self, at: Int) -> Batch {
+  if 0 <= at < @logged_before { Batch { ..self, logged_before: @logged_before - 1 } } else { self }
 }
 
 // While the rate stays the same, a pair can check the count by dividing their minutes by it.

@@ -135,6 +135,19 @@ export mutation make(
 
 // The second agreement hands the lessons over.
 export mutation agree(user: User, edit db: State, edit tx: Tx, seen: Seen<Proposal>) {
+  // It's only taken for the offer that this person's screen showed, and not while that's out of
+  // date.
+  spec open = (old db).offers.row(seen.value.id)
+  claim if succeeds {
+    open is some(it)
+      and is_shown_by(it, seen.value)
+      and it.needs_answer_from(user.id)
+      and access.is_of_oldest_owed(old db, it)
+  }
+
+  claim db.offers.differs_only_at((old db).offers, seen.value.id)
+  claim identical(db, State { ..old db, offers: db.offers, handovers: db.handovers })
+
   offer_id = seen.value.id
   saved = as_seen(db, user, seen, :agree)
   if why_out_of_date(db, tx.members, saved) is some(why) {
@@ -158,6 +171,12 @@ export mutation agree(user: User, edit db: State, edit tx: Tx, seen: Seen<Propos
 
   db.offers.remove(offer_id)
   db.handovers.insert(tx.new_id(), done)
+}
+
+spec fn is_shown_by(saved: Offer, shown: Proposal) -> Bool {
+  saved.pair == Pair { apprentice_id: shown.apprentice.id, stylist_id: shown.giver.id }
+    and saved.taker_id == shown.taker.id
+    and saved.lessons.map(it => it.since) == shown.dates
 }
 
 // If a new time zone has put the date back, the taker's log can have days after today. Lessons that

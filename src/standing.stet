@@ -65,21 +65,39 @@ pub data Lesson {
 // Every lesson that's been earned, taken over or taught, in the order that they're settled. Those
 // that have been handed over are among them by date.
 pub fn lessons(book: Ledger, today: Today) -> List<Lesson> {
-  var all = List<Lesson>(), given = book.given[..]
-  for lesson in kept_lessons(book, today) {
-    while given.first() is some(day) and lesson.follows(day) {
+  claim lists(result, kept_lessons(book, today), book.given)
+
+  kept = kept_lessons(book, today)
+  var all = List<Lesson>(), listed = 0
+  for at, lesson in kept {
+    invariant 0 <= listed <= book.given.size and lists(all, kept[..at], book.given[..listed])
+
+    while book.given.get(listed) is some(day) and lesson.follows(day) {
+      invariant 0 <= listed <= book.given.size and lists(all, kept[..at], book.given[..listed])
+
       all.push(Lesson { number: all.size + 1, outcome: :handed_over, earned_on: day })
-      given = given[1..]
+      listed += 1
     }
 
     all.push(Lesson { ..lesson, number: all.size + 1 })
   }
 
-  for day in given {
-    all.push(Lesson { number: all.size + 1, outcome: :handed_over, earned_on: day })
+  for at in listed..book.given.size {
+    invariant lists(all, kept, book.given[..at])
+
+    all.push(Lesson { number: all.size + 1, outcome: :handed_over, earned_on: book.given[at] })
   }
 
   all
+}
+
+// Whether `all` is numbered from 1, and has just these lessons in order, and these as handed over.
+spec fn lists(all: [Lesson], kept: [Lesson], given: [Date]) -> Bool {
+  (every i, shown in all { shown.number == i + 1 })
+    and all.filter(it => it.outcome is not :handed_over).map(it => Lesson { ..it, number: 0 })
+      == kept.map(it => Lesson { ..it, number: 0 })
+    and all.filter(it => it.outcome is :handed_over).map(it => it.earned_on)
+      == given.map(day => some(day))
 }
 
 // Whether this is listed after a lesson from that day which was handed over.

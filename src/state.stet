@@ -103,11 +103,26 @@ pub fn State.today(self, now: Moment) -> Today? {
 }
 
 pub fn State.history_of(self, apprentice_id: Str) -> History {
+  // These are all of theirs and nobody else's, oldest first.
+  claim every row in result {
+    @handovers.row(row.0) == row.1 and row.1.pair.apprentice_id == apprentice_id
+  }
+
+  claim every id: Text {
+    if @handovers.row(id) is some(done) and done.pair.apprentice_id == apprentice_id {
+      result.has((id, done))
+    }
+  }
+
+  claim every i in 1..result.size { result[i - 1].0 < result[i].0 }
+
   @handovers.all_with_key(it => it.apprentice, Text(apprentice_id)).to_list()
 }
 
 // Whether this pair has ever given or taken lessons.
 pub fn State.has_handover(self, pair: Pair) -> Bool {
+  claim result == @handovers.entries().any(row => row.1.is_of(pair))
+
   @history_of(pair.apprentice_id).any(row => row.1.is_of(pair))
 }
 

@@ -25,6 +25,7 @@ pub view OfferButton(summary: Summary, takers: List<Person>, has_open_offer: Boo
 
 view OfferDialog(summary: Summary, takers: List<Person>, on.close) {
   <dialog.Dialog class="entry-dialog" aria-label="New offer" on.close={on.close()}>
+    // allow(unchecked-edit): it only makes a new offer, and replaces nothing that's saved.
     <form
       on.submit={
         _ = await Server.offers.make(summary.apprentice.id, summary.stylist.id, form)
