@@ -2,6 +2,8 @@
 
 A log for a blow-dry salon, where the hours that apprentices spend assisting earn them lessons. Apprentices log their help, stylists log their lessons, and each confirms or questions the other's entries. A pair sees what's owed and since when, everyone sees what's overdue, and the owner gets every pair with the longest wait first. NOTES.md has the rules, and the questions that are still open.
 
+A stylist who can't teach what they owe, or an owner, can offer a pair's oldest lessons to another stylist, with Hand over on the pair's page. They change hands, with their dates, once the apprentice and that stylist have both agreed on their first screens.
+
 To catch a wrong year, an entry can't be logged for, or moved to, a day more than 364 days before the salon's date. One that keeps its day still counts, however old it becomes, and can be confirmed, questioned, edited and deleted.
 
 ## Starting it
@@ -14,7 +16,7 @@ Open http://127.0.0.1:8080, sign in, set the terms, and invite the others under 
 
 ## What's proved
 
-For every mutation (src/state.stet and src/entry_rules.stet):
+For every mutation (src/state.stet, src/entry_rules.stet and src/offer.stet):
 - Only its author logs, edits or deletes an entry. Apprentices log help and stylists log lessons, never with themselves.
 - Only the other person confirms or questions an entry, and they can't take a confirmation back.
 - A new or edited entry is unconfirmed.
@@ -22,6 +24,11 @@ For every mutation (src/state.stet and src/entry_rules.stet):
 - Only an owner sets terms. They're dated the day that they're set, and past terms are never changed.
 - An entry that's logged, or moved to another day, takes the rate in force on that day. One that keeps its day keeps its rate.
 - Only the apprentice changes what they'd like to learn.
+- Only a pair's stylist or an owner makes an offer, and never to either of that pair. It starts with nobody's agreement, and then changes only by the apprentice or the taker adding their own. Only those two, its maker or an owner can end it.
+- Lessons change hands only when one of those two agrees to an offer that the other has agreed to. They're just that offer's lessons, and go to its taker. That ends the offer, and a handover is never changed or removed.
+
+For agreeing to an offer (src/offers.stet):
+- It succeeds only for the apprentice or the taker, and only if the offer has just the three people and the dates that their screen sent back. It changes no entry, wish or other offer.
 
 For confirming, questioning and deleting (src/entries.stet):
 - Each succeeds only if the entry says just what the person's screen sent back, and then it takes effect. Confirming a batch confirms all of it. None of them changes any other entry.
@@ -30,20 +37,23 @@ For confirming, questioning and deleting (src/entries.stet):
 For any history of terms (src/terms.stet):
 - A day goes by the last terms that had begun by then, and a day before the salon's first goes by that first day's. So terms from a later day never reach back.
 
-For any list of entries (src/ledger.stet, src/ledger_proofs.stet and src/standing.stet):
+For any list of entries and any handovers (src/ledger.stet, src/ledger_proofs.stet, src/queue.stet and src/standing.stet):
 - An unconfirmed entry makes no difference to the count.
 - Every confirmed minute of help is in an earned lesson or left over, exactly once, and what's left over isn't enough for a lesson at the last help's rate.
 - No lesson takes more minutes than the highest rate of the pair's confirmed help.
 - Help counts by day, and within a day in the order that it was logged. If the minutes carried into a help come to its rate, they make exactly one lesson on its day, which takes all of them, and its own minutes count from nothing. Otherwise the two are added. Each help then earns, on its own day and at its own rate, as many lessons as those minutes pay for. At one rate, that's the total divided by the rate.
 - Confirming a pair's most recently logged entry leaves the lessons already earned as they were, whatever its rate, unless it's for a day before some confirmed help.
-- Each confirmed lesson settles one earned lesson, or is taught ahead, and those still owed are the newest. A pair's list of lessons has each one once, with the first taught beside the first earned, and the right status and wait.
+- Each confirmed lesson settles one of the lessons that are with the pair, or is taught ahead, and those still owed go by date. Without a handover, the first taught settles the first earned, so those still owed are the newest. Which one it settles after a handover is only tested.
+- A pair's list of lessons has each one that's with it once, beside the lesson that settled it, with the right status and wait, and marked if it was taken over. Finding those that it has handed over is only tested.
 - A wait is the number of days since the lesson was earned, and never below 0. It's overdue exactly when that's more days than are allowed.
 
-For any saved data (src/access.stet, src/pairs.stet and src/waiting.stet):
-- The one function that hands out an entry gives it to its pair or an owner, and to nobody else. The compiler checks that no query can open one in any other way, apart from the function behind the shared board.
-- In every query, a pair's summary counts all of its own entries and nobody else's.
+For any saved data (src/access.stet, src/access_proofs.stet, src/pairs.stet and src/waiting.stet):
+- Every earned lesson is with exactly one stylist, once, and has the date that it was earned. That's whoever took it last, or else the stylist with whom it was earned. Nobody has a lesson that isn't earned now.
+- The one function that hands out an entry gives it to its pair or an owner, and to nobody else. The compiler checks that no query can open one in any other way, apart from three functions. One is behind the shared board, one says whether an offer is still of the oldest lessons owed, and one gives a pair the dates of the lessons that it has given or taken. That these give away no more is only tested.
+- The two functions that hand out an offer give it to its three people or an owner, and to nobody else. That the queries use only those is only tested.
+- In every query, a pair's summary counts all of its own entries and the lessons that it has taken over, and nobody else's entries.
 - The shared board has every overdue lesson and no other, on one card for each pair, whoever looks.
-- The owner's list has each pair that has an entry, once. It goes by the days since each pair's oldest owed lesson was earned, longest first, and pairs that are owed nothing come last.
+- The owner's list has each pair that has an entry or a handover, once. It goes by the days since each pair's oldest owed lesson was earned, longest first, and pairs that are owed nothing come last.
 - The date and the days allowed come from the newest terms (`State.today`).
 
 Where the proofs stop:
@@ -54,19 +64,22 @@ Where the proofs stop:
 ## What's only tested
 
 - That what's allowed works, that what's typed is what's saved, and that each refusal says why.
-- That the parts fit together. src/salon_runs.tests has four pairs log, confirm, question, edit and delete on the real server, while the terms change, days pass and it restarts. After each step, every pair's count and lessons, the owner's list, and each person's pairs and board are compared with the plain model in src/paper_log.tests.
+- That the parts fit together. src/salon_runs.tests has four pairs log, confirm, question, edit, delete and hand lessons over on the real server, while the terms change, days pass and it restarts. After each step, every pair's count and lessons, the owner's list, and each person's pairs and board are compared with the plain model in src/paper_log.tests. src/handover_runs.tests compares many more runs with it, in which three stylists hand lessons on and back.
+- That an offer is of the oldest lessons owed and to a stylist who's still here, that a pair has one at most, and when it's out of date.
 - That an edit from an out-of-date screen is refused, and that races, lost replies, crashes and restarts lose or repeat nothing.
-- That no reply gives away another pair's entries, what its apprentice would like to learn, or anyone's email address.
-- The order of the shared board, whom a person may log with, and what happens when someone leaves.
+- That no reply gives away another pair's entries, what its apprentice would like to learn, or anyone's email address, and that a handover shows neither stylist the other's entries, hours or wishes.
+- The order of the shared board, whom a person may log with, what happens when someone leaves, and which pairs need a stylist.
 - Accounts, and everything on the page, including its figures and lists.
+
+Only checked at run time, at each handover: just after it, the apprentice is owed the same lessons since the same days, less the oldest handed ones that teaching ahead settles. One that broke this wouldn't be saved.
 
 Only checked at run time, at each change: nobody but an owner sets someone else's name, and nobody is given a name that someone at the salon has. Which names count as the same is only tested, and a lookalike letter from another alphabet gets past it.
 
 ## Reading the code
 
-src/ is the server. Begin with entry.stet, entry_rules.stet and ledger.stet, and then access.stet, which says who may see and do what. The two files that end in _proofs.stet never run. site/src/ is the page, with a file for each screen.
+src/ is the server. Begin with entry.stet, entry_rules.stet and ledger.stet, and then access.stet, which says who may see and do what. For handovers, go on to offers.stet, handover.stet and queue.stet. The two files that end in _proofs.stet never run. site/src/ is the page, with a file for each screen.
 
-The page uses Stet's look, data table, pagination, dialogs, menus, tabs, toasts, avatars and icons. It leaves out the combobox, since a salon's few names are quicker to tap than to type. Entries and people are lists and not data tables, since each row is a line of text with its buttons.
+The page uses Stet's look, data table, pagination, dialogs, menus, tabs, toasts, avatars and icons. It leaves out the combobox, since a salon's few names are quicker to tap than to type. Entries, handovers and people are lists and not data tables, since each row is a line of text with its buttons.
 
 ## Putting it online
 For a hosting service, run `stet release --verify --target x86_64-linux-gnu` and then `stet deploy docker`, which adds a Dockerfile and out/backup. Ship everything in out/, and give it these settings. `stet doc DEPLOY BACKUPS` has the rest.
