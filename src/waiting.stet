@@ -58,7 +58,14 @@ fn board_for(db: State, accounts: Members, user: User, today: Today) -> List<Ove
     may_open: access.may_read(user, pair),
   })
 
-  // Ties go by name, since the order of the log would tell who logged something first.
+  oldest_first(board)
+}
+
+// Ties go by name, since the order of the log would tell who logged something first.
+fn oldest_first(board: [Overdue]) -> List<Overdue> {
+  proved require every card in board { not card.waits.is_empty() }
+  claim is_permutation(result, board)
+
   board.sorted_by(
     it => (it.who_left is not none, it.waits[0].since, it.apprentice.name[..], it.stylist.name[..])
   )
