@@ -3,8 +3,7 @@
 ## Open questions
 Each says what the app does for now.
 
-- **Is a lesson that's handed back still "Taken over"?** It is, since it joins that stylist's log as any handed lesson does. Their list of lessons has it once, and no longer as handed over. The pair's page records both handovers.
-- **May an owner who made an offer withdraw it once they're no longer an owner?** Only if they're one of its three people, since nobody else may see it.
+- **Should the whole salon see "Help waiting to be confirmed"?** For now, only a pair and the owners see that pair's row, though everyone sees the overdue lessons above it. A row gives hours, and the rule below keeps those to the pair and the owner. The ticket doesn't lift that rule, and in its cases only they look.
 
 ## Rules that always hold
 What each person may see and do:
@@ -42,12 +41,20 @@ Counting:
 - A lesson is overdue once it has been owed for more days than the owner allows. Changing that number applies at once, to every lesson.
 - Every overdue lesson is on the shared board.
 
+Help that's held up:
+
+- Help is held up when it's waiting to be confirmed, and its own day is more than the days allowed before today. Questioned help isn't held up, and nor is a lesson.
+- The Overdue page has one row for each pair with held-up help, unless either of them has left. Only that pair and owners see it.
+- A row's figures are of just that pair's held-up help, with none missed or counted twice.
+- Listing help doesn't make it count. It changes nothing about what's owed, what's overdue or the order of the owner's list.
+
 Handing lessons over:
 
 - Only the stylist who owes them, or an owner, offers lessons, and they're the pair's oldest owed. The taker is another stylist or owner, and never the apprentice. The taker and the apprentice must both be at the salon.
 - A pair has one open offer at most. Only its three people and owners see it.
 - No lesson changes hands unless the apprentice and the taker have each agreed to just what their screens showed. Nobody answers for them, and making an offer isn't agreeing to it.
 - Either of those two can decline an offer, and its maker or an owner can withdraw it. A handover is final, though a new offer can hand its lessons on or back.
+- An owner who made an offer and is no longer an owner can withdraw it only if they're one of its three people, since nobody else may see it.
 - Nobody agrees to an offer while it's out of date: while its lessons aren't the pair's oldest owed with the same dates, or the apprentice or the taker has left, or the taker is an apprentice.
 - A handover never makes, loses or redates a lesson. Every earned lesson is with exactly one stylist, and just after a handover the apprentice is owed the same lessons since the same days, less any that teaching ahead settles.
 - A handover shows neither stylist the other's entries, hours or wishes, and those stay where they were, as do leftover minutes.
@@ -65,12 +72,16 @@ Handing lessons over:
 - An entry can't be moved to another person. Delete it and log it again.
 - A question needs a reason. The entry can still be confirmed as it is, and editing it clears the question.
 - Someone who has left can't sign in, and nothing new is logged with them. Help that a stylist hadn't confirmed before leaving doesn't count. What a leaver logged can still be confirmed. What they confirmed can still be edited, after a warning that they can't confirm it again.
+- A row of held-up help gives both names, how many entries are held up, their total time, and the oldest one's day with the days since, and links to the pair's page. The oldest day comes first, and ties go by the apprentice's name and then the stylist's. Someone who has no rows to see gets no heading.
+- A pair is "All square" only if nothing is owed, taught ahead or unconfirmed. If there are only unconfirmed entries, of either kind and questioned or not, it says how many, as in "2 entries unconfirmed".
 - A change of role keeps a pair's log. A stylist can still log lessons for a former apprentice of theirs, or one whose lessons they've taken over.
 - If a stylist has left or been made an apprentice, and owes lessons to someone who's still here, the pair is in the owner's main list and totals, marked "Needs a stylist". Any other pair that someone has left is set apart.
 - Handed lessons join the taker's log on the day of the second agreement, oldest first, after the entries that were logged by then for that day. A lesson taught before that keeps what it settled, and those taught ahead settle the oldest handed ones at once. Later lessons settle the oldest owed, handed or not, and between equal dates, the one that joined first. An entry that's moved to that day goes by when it was first logged.
 - If a new time zone has put the salon's date back, handed lessons still join after all that's in the taker's log.
 - What's handed over is, say, the second lesson that the apprentice earned with a stylist. It has the date of whichever is second now, and joins the taker's log no sooner than that day. While there's no second, nobody owes it.
 - A lesson that the giver teaches never settles one that's been handed over, whatever day it's logged for.
+- A lesson that's handed back is marked "Taken over", and joins that stylist's log as any handed lesson does. Their list of lessons has it once, and no longer as handed over. The pair's page records both handovers.
+- The offer form's "How many lessons" starts at the number owed when the form is opened, and doesn't change by itself after that.
 - Someone who has agreed to an offer can still decline it, until the other agrees. If an out-of-date offer comes right again, an agreement that was given to it stands.
 - A pair that has given or taken lessons stays on the lists, even with no entries.
 - An apprentice can tell each stylist what they'd like to learn next. Only the pair and the owner see that, and it stays until the apprentice changes it.
