@@ -1,8 +1,9 @@
-// Who is waiting for a lesson, across the whole salon.
+// Who is waiting for a lesson, or for their help to be confirmed, across the whole salon.
 import server/backend { Now, Staff, User }
 import server/members { Members }
 import ./access
 import ./entry { Pair }
+import ./held_up { Backlog }
 import ./pairs { Summary }
 import ./roles { Role }
 import ./shown { Person }
@@ -73,4 +74,28 @@ fn oldest_first(board: [Overdue]) -> List<Overdue> {
 
 spec fn Overdue.pair(self) -> Pair {
   Pair { apprentice_id: @apprentice.id, stylist_id: @stylist.id }
+}
+
+pub data HeldUp { apprentice: Person, stylist: Person, backlog: Backlog }
+
+// A row gives a pair's hours, so unlike the board, it's only for those who may read their log.
+export query held_up_help(user: User, now: Now) -> List<HeldUp> {
+  db = database.state()
+  today = db.today(now) else return []
+  held_up_for(db, database.members(), user, today)
+}
+
+fn held_up_for(db: State, accounts: Members, user: User, today: Today) -> List<HeldUp> {
+  var rows = List<HeldUp>()
+  for pair, log in access.all_logs(db, user) {
+    if shown.who_left(db, accounts, pair) is not none { continue }
+    backlog = held_up.backlog(log.values(), today) else continue
+    rows.push(HeldUp {
+      apprentice: Person(db, pair.apprentice_id),
+      stylist: Person(db, pair.stylist_id),
+      backlog,
+    })
+  }
+
+  rows.sorted_by(it => (it.backlog.since, it.apprentice.name[..], it.stylist.name[..]))
 }

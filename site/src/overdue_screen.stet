@@ -1,13 +1,15 @@
-// The board of overdue lessons, which the whole salon sees.
+// The board of overdue lessons, which the whole salon sees, and below it the help that's held up.
 import avatar { Avatar }
 import icons { Icon }
 import ../../src/waiting { Overdue }
+import ./held_up_list { HeldUpList }
 import ./layout { Shell }
 import ./tally { Tickets }
 import ./words
 
 view OverdueScreen() at "/overdue" in Shell {
   live board = await Server.waiting.overdue()
+  live held_up = await Server.waiting.held_up_help()
 
   <title>"Overdue lessons"</title>
   <hgroup>
@@ -22,6 +24,7 @@ view OverdueScreen() at "/overdue" in Shell {
       <OverdueCard overdue={overdue}/>
     }
   </ul>
+  if not @held_up.is_empty() { <HeldUpList held_up={@held_up}/> }
 }
 
 view OverdueCard(overdue: Overdue) {

@@ -15,6 +15,7 @@ expect [0, 45, 60, 135].map(length) == ["0 min", "45 min", "1 h", "2 h 15 min"]
 
 pub fn date(day: Date) -> Text { locale.date(day) }
 pub fn days(count: Int) -> Text { count.with_noun("day", "days") }
+pub fn entries(count: Int) -> Text { count.with_noun("entry", "entries") }
 pub fn lessons(count: Int) -> Text { count.with_noun("lesson", "lessons") }
 
 pub fn since(wait: Wait) -> Text {

@@ -1,0 +1,144 @@
+// What the Overdue page shows of help that's held up.
+import calls { Edit, Seen }
+import test_tabs { BrowserTab, css }
+import server/scenarios { wait }
+import ./cast { Actor, changing, confirming, hired, lasting, logged, open_salon }
+import ./entries
+import ./main { play }
+import ./people
+import ./salon
+import ./shown { Record }
+import ./terms { Terms, february, terms_of }
+
+with scenarios
+
+const heading = "Help waiting to be confirmed"
+
+data Salon { owner: Actor, ann: Actor, sam: Actor, tess: Actor, helps: List<Record> }
+
+// Ann's 6 h of February 1, 4 h 30 min of the 14th and 3 h of the 15th are all waiting for Tess.
+fn three_waiting() -> Salon {
+  (owner, ann, sam) = open_salon()
+  tess = hired("Tess", :stylist)
+  helps = [(1, 360), (14, 270), (15, 180)].map(
+    ((day, minutes)) => logged(ann, tess, lasting(minutes, february(day)))
+  )
+  Salon { owner, ann, sam, tess, helps }
+}
+
+// An open screen follows other people's changes, after a moment.
+fn rows(tab: BrowserTab) -> List<Text> {
+  wait(5s)
+  tab.texts(css("#held-up tbody tr"))
+}
+
+test "a pair's row links to their page, and takes in more help as the days pass" with test_tabs {
+  play(() => {
+    owner = three_waiting().owner
+    tab = owner.client.open_tab("/overdue")
+    expect tab.is_visible("No lesson is overdue.") and tab.is_visible(heading)
+    expect rows(tab) == ["A Ann Tess 2 entries 10 h 30 min Feb 1, 2027 28 days"]
+    tab.click("Ann")
+    expect tab.is_visible("Ann & Tess") and tab.is_visible("No lessons owed")
+    tab.close()
+
+    // This screen is left open over midnight.
+    wait(14h + 58m)
+    late = owner.client.open_tab("/overdue")
+    expect rows(late) == ["A Ann Tess 2 entries 10 h 30 min Feb 1, 2027 28 days"]
+    wait(3m)
+    expect rows(late) == ["A Ann Tess 3 entries 13 h 30 min Feb 1, 2027 29 days"]
+  })
+}
+
+test "help leaves the list as it's confirmed, and only then counts" with test_tabs {
+  play(() => {
+    Salon { tess, helps, .. } = three_waiting()
+    tab = tess.client.open_tab("/overdue")
+    expect rows(tab) == ["A Ann Tess 2 entries 10 h 30 min Feb 1, 2027 28 days"]
+    tess.client.send(confirming(helps[0]))
+    expect rows(tab) == ["A Ann Tess 1 entry 4 h 30 min Feb 14, 2027 15 days"]
+    expect tab.is_visible("No lesson is overdue.")
+
+    tess.client.send(confirming(helps[1]))
+    expect rows(tab).is_empty() and not tab.is_visible(heading)
+    expect tab.texts(css(".overdue hgroup, .ticket"))
+      == ["Tess owes Ann Since Feb 14, 2027 · 15 days", "Feb 14 Overdue"]
+  })
+}
+
+test "questioned help isn't held up until it's edited, and deleted help isn't at all"
+    with test_tabs {
+  play(() => {
+    Salon { ann, tess, helps, .. } = three_waiting()
+    tess.client.send(Server.entries.question(Seen.of(helps[0]), "Was it?"))
+    tab = ann.client.open_tab("/overdue")
+    expect rows(tab) == ["A Ann Tess 1 entry 4 h 30 min Feb 14, 2027 15 days"]
+    _ = ann.client.send(changing(helps[0], lasting(300, february(1))))
+    expect rows(tab) == ["A Ann Tess 2 entries 9 h 30 min Feb 1, 2027 28 days"]
+    ann.client.send(Server.entries.delete(Seen.of(helps[1])))
+    expect rows(tab) == ["A Ann Tess 1 entry 5 h Feb 1, 2027 28 days"]
+  })
+}
+
+fn allowing(days_to_teach: terms.DaysToTeach) -> Terms { Terms { ..terms_of(10.0), days_to_teach } }
+
+test "a change to the days allowed applies at once to what's held up" with test_tabs {
+  play(() => {
+    owner = three_waiting().owner
+    tab = owner.client.open_tab("/overdue")
+    _ = owner.client.send(Server.salon.change_terms(Edit.of(allowing(14), allowing(20))))
+    expect rows(tab) == ["A Ann Tess 1 entry 6 h Feb 1, 2027 28 days"]
+    _ = owner.client.send(Server.salon.change_terms(Edit.of(allowing(20), allowing(28))))
+    expect rows(tab).is_empty() and not tab.is_visible(heading)
+  })
+}
+
+test "rows go by their oldest day and then by name, and a pair goes if either leaves"
+    with test_tabs {
+  play(() => {
+    (owner, ann, sam) = open_salon()
+    (bea, tess) = (hired("Bea", :apprentice), hired("Tess", :stylist))
+    _ = logged(ann, sam, lasting(120, february(10)))
+    _ = logged(bea, sam, lasting(120, february(1)))
+    _ = logged(ann, tess, lasting(120, february(1)))
+    _ = logged(tess, bea, lasting(120, february(2)))
+
+    all: List<Text> = [
+      "A Ann Tess 1 entry 2 h Feb 1, 2027 28 days",
+      "B Bea Sam 1 entry 2 h Feb 1, 2027 28 days",
+      "A Ann Sam 1 entry 2 h Feb 10, 2027 19 days",
+    ]
+    tab = owner.client.open_tab("/overdue")
+    expect rows(tab) == all
+    owner.client.send(Server.people.set_disabled(tess.id, true))
+    expect rows(tab) == all[1..]
+    owner.client.send(Server.people.set_disabled(bea.id, true))
+    expect rows(tab) == all[2..]
+  })
+}
+
+test "one apprentice's rows for one day go by the stylist's name, whatever their role is now"
+    with test_tabs {
+  play(() => {
+    Salon { owner, ann, sam, tess, .. } = three_waiting()
+    _ = logged(ann, sam, lasting(30, february(1)))
+    _ = logged(ann, hired("Kit", :stylist), lasting(45, february(1)))
+    owner.client.send(Server.people.set_role(tess.id, :apprentice))
+    expect rows(ann.client.open_tab("/overdue")) == [
+      "A Ann Kit 1 entry 45 min Feb 1, 2027 28 days",
+      "A Ann Sam 1 entry 30 min Feb 1, 2027 28 days",
+      "A Ann Tess 2 entries 10 h 30 min Feb 1, 2027 28 days",
+    ]
+  })
+}
+
+test "someone outside a pair sees neither its row nor the heading" with test_tabs {
+  play(() => {
+    Salon { ann, sam, .. } = three_waiting()
+    tab = sam.client.open_tab("/overdue")
+    expect rows(tab).is_empty() and not tab.is_visible(heading)
+    _ = logged(ann, sam, lasting(30, february(2)))
+    expect rows(tab) == ["A Ann Sam 1 entry 30 min Feb 2, 2027 27 days"]
+  })
+}
