@@ -80,6 +80,28 @@ test "another pair can't tell what an entry says, or that it earned a lesson tha
   })
 }
 
+test "nobody outside a pair can tell that its help is held up" with scenarios {
+  set_time_limit(5m)
+  two_worlds.run(play, worlds => {
+    (_, ann, sam) = open_salon()
+    (bea, tess) = (hired("Bea", :apprentice), hired("Tess", :stylist))
+
+    // Each outsider has a row of their own, with one of the pair.
+    _ = (logged(ann, tess, lasting(30, february(2))), logged(bea, sam, lasting(30, february(2))))
+    _ = worlds.secretly(
+      owner: ann.client,
+      outsiders: [bea.client, tess.client, anonymous()],
+      () => ann.client.post_call(logging(ann, sam, lasting(700, february(1)))),
+    )
+
+    for (outsider, partner) in [(copy bea, copy sam), (copy tess, copy ann)] {
+      own = logged(outsider, partner, lasting(30, february(3)))
+      _ = outsider.client.post_call(changing(own, own.details))
+      pry(outsider, ann, sam)
+    }
+  })
+}
+
 test "nobody outside a pair can tell what its apprentice would like to learn" with scenarios {
   set_time_limit(5m)
   two_worlds.run(play, worlds => {

@@ -2,6 +2,7 @@
 // types with the server, so keep it from calling any of the server's functions.
 import time { Date }
 import ./entry { Kind, Status }
+import ./held_up { Backlog }
 import ./standing { Lesson, Outcome, Wait }
 
 pub type Who = ann | bea | sam | owner
@@ -79,6 +80,24 @@ pub data Count {
   minutes_helped: Int = 0,
   leftover: Int = 0,
   unconfirmed: Int = 0,
+}
+
+// This reads from the newest line back, so the last one that it finds is the oldest.
+pub fn PaperLog.held_up(self, apprentice: Who, stylist: Who) -> Backlog? {
+  var found: Backlog? = none
+  lines = @lines_of(apprentice, stylist)
+  for line in reverse lines.sorted_by(it => it.day) {
+    days = @today() - line.day
+    if line.kind is :lesson or line.status is not :waiting or days <= @days_to_teach { continue }
+    found = Backlog {
+      entries: (found?.entries else 0) + 1,
+      minutes: (found?.minutes else 0) + line.minutes,
+      since: date_of(line.day),
+      days,
+    }
+  }
+
+  found
 }
 
 // Each lesson that a pair's help has earned, with the help that completed it.

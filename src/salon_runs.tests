@@ -275,6 +275,18 @@ fn Run.compare(self) {
     expect_list(actor.client.send(Server.home.overview()).pairs, own)
     expect_board(actor.client.send(Server.waiting.overdue()), counts)
   }
+
+  for who in Who.all { @expect_held_up(who) }
+}
+
+fn Run.expect_held_up(self, reader: Who) {
+  // This is the order of their names.
+  couples: List<Couple> = [:ann_owner, :ann_sam, :bea_owner, :bea_sam]
+  own = couples.filter(it => reader is :owner or reader == it.apprentice or reader == it.stylist)
+  expected = own.filter_map(it => some((@ids(it), try @paper.held_up(it.apprentice, it.stylist))))
+  rows = @actor(reader).client.send(Server.waiting.held_up_help())
+  expect rows.map(it => ((it.apprentice.id, it.stylist.id), it.backlog))
+    == expected.sorted_by(it => it.1.since)
 }
 
 fn count_in(summary: Summary) -> Count {
@@ -301,8 +313,8 @@ fn expect_board(board: [waiting.Overdue], counts: Map<(Text, Text), Count>) {
   expect order == order.sorted()
 }
 
-// This leaves two rates, leftover minutes, and lessons that are taught, owed, overdue and handed
-// over, so that even a short run has something to disturb.
+// This leaves two rates, leftover minutes, held-up help, and lessons that are taught, owed, overdue
+// and handed over, so that even a short run has something to disturb.
 const busy_start: List<Step> = [
   :agree(:ann_sam, :help, :two_weeks_ago, :longest),
   :agree(:bea_sam, :help, :last_week, :longest),
@@ -315,6 +327,9 @@ const busy_start: List<Step> = [
   :agree(:bea_sam, :help, :today, :nearly),
   :hand_over(:bea_sam, 2),
   :offer(:ann_sam, 1),
+  :log(:bea_owner, :help, :two_weeks_ago, :short),
+  :log(:ann_sam, :help, :two_weeks_ago, :brief),
+  :log(:ann_sam, :help, :last_week, :half),
 ]
 
 test "every count agrees with a paper log, whatever four pairs and the owner do" (
