@@ -85,6 +85,42 @@ test "a pair's screen shows what's owed, since when, and which lesson settled wh
   })
 }
 
+// Reads both people's cards, and the pair's page.
+fn expect_nothing_owed(apprentice: Actor, stylist: Actor, detail: Str) {
+  for reader in [apprentice, stylist] {
+    tab = reader.client.open_tab("/")
+    expect tab.texts(css(".pair-card hgroup > *")) == ["No lessons owed", detail]
+    tab.visit("/pairs/{apprentice.id}/{stylist.id}")
+    expect tab.texts(css(".promise h2, .promise p")) == ["No lessons owed", detail]
+    expect tab.is_visible("All square") == (detail == "All square")
+    tab.close()
+  }
+}
+
+test "a pair isn't all square while an entry is waiting or questioned" with test_tabs {
+  play(() => {
+    (ann, tess) = (open_salon().1, hired("Tess", :stylist))
+    record = logged(ann, tess, lasting(180, march(1)))
+    expect_nothing_owed(ann, tess, "1 entry unconfirmed")
+    tess.client.send(Server.entries.question(Seen.of(record), "Was it?"))
+    expect_nothing_owed(ann, tess, "1 entry unconfirmed")
+    tess.client.send(confirming(records(tess, ann, tess)[0]))
+    expect_nothing_owed(ann, tess, "All square")
+  })
+}
+
+test "a lesson counts among the unconfirmed entries, and a pair that's ahead still says so"
+    with test_tabs {
+  play(() => {
+    (_, ann, sam) = open_salon()
+    _ = logged(ann, sam, lasting(180, february(1)))
+    taught = logged(sam, ann, lasting(45, march(1)))
+    expect_nothing_owed(ann, sam, "2 entries unconfirmed")
+    ann.client.send(confirming(taught))
+    expect_nothing_owed(ann, sam, "1 lesson taught ahead")
+  })
+}
+
 test "a stylist sees what the apprentice would like to learn, and can't change it" with test_tabs {
   play(() => {
     (owner, ann, sam) = open_salon()

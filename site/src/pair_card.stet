@@ -24,7 +24,7 @@ pub view PairCard(summary: Summary, own_id: Str) {
       </hgroup>
       <Tickets owed={summary.owed}/>
     } else {
-      <hgroup><h3>"No lessons owed"</h3><p>{words.all_square(summary.taught_ahead)}</p></hgroup>
+      <hgroup><h3>"No lessons owed"</h3><p>{words.nothing_owed(summary)}</p></hgroup>
     }
     <Wish summary={summary}/>
     <Comb summary={summary}/>

@@ -104,7 +104,7 @@ view Balance(summary: Summary, is_apprentice: Bool) {
     } else {
       <div>
         <h2>"No lessons owed"</h2>
-        <p>{words.all_square(summary.taught_ahead)}</p>
+        <p>{words.nothing_owed(summary)}</p>
       </div>
     }
     if is_apprentice { <WishForm summary={summary}/> } else { <Wish summary={summary}/> }

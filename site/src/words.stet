@@ -1,6 +1,7 @@
 // How lengths, days and counts are put into words.
 import locale
 import time { Date }
+import ../../src/pairs { Summary }
 import ../../src/standing { Wait }
 
 pub fn length(minutes: Int) -> Text {
@@ -22,6 +23,11 @@ pub fn since(wait: Wait) -> Text {
   if wait.days == 0 { "Since today" } else { "Since {date(wait.since)} · {days(wait.days)}" }
 }
 
-pub fn all_square(taught_ahead: Int) -> Text {
-  if taught_ahead == 0 { "All square" } else { "{lessons(taught_ahead)} taught ahead" }
+// What's said of a pair when no lesson is owed.
+pub fn nothing_owed(summary: Summary) -> Text {
+  match (summary.taught_ahead, summary.unconfirmed) {
+    (0, 0) => "All square"
+    (0, unconfirmed) => "{entries(unconfirmed)} unconfirmed"
+    (ahead, _) => "{lessons(ahead)} taught ahead"
+  }
 }
