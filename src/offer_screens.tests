@@ -46,6 +46,52 @@ test "a stylist offers lessons from the pair's page, and both agree on their fir
   })
 }
 
+test "the offer form starts at the number owed, each time that it's opened" with test_tabs {
+  set_time_limit(2m)
+  play(() => {
+    Salon { ann, sam, .. } = sam_owes_three()
+    tab = sam.client.open_tab("/pairs/{ann.id}/{sam.id}")
+    tab.click("Hand over")
+    expect tab.value("How many lessons") == "3"
+    tab.click("Tess")
+    tab.click("Make the offer")
+    expect tab.texts(css(".offer li strong")) == ["Feb 1", "Feb 10", "Feb 20"]
+    tab.click("Withdraw")
+
+    tab.click("Hand over")
+    tab.click("Tess")
+    tab.type("How many lessons", "1")
+    tab.click("Make the offer")
+    expect tab.texts(css(".offer li strong")) == ["Feb 1"]
+    tab.click("Withdraw")
+
+    tab.click("Hand over")
+    expect tab.value("How many lessons") == "3"
+    tab.type("How many lessons", "2")
+    tab.click("Cancel")
+    for _ in 0..2 { agreed(sam, ann, lasting(45, march(1))) }
+    wait(5s)
+    tab.click("Hand over")
+    expect tab.value("How many lessons") == "1"
+  })
+}
+
+test "an open offer form keeps its number when another lesson is earned" with test_tabs {
+  set_time_limit(2m)
+  play(() => {
+    Salon { ann, sam, .. } = sam_owes_three()
+    tab = sam.client.open_tab("/pairs/{ann.id}/{sam.id}")
+    tab.click("Hand over")
+    agreed(ann, sam, lasting(600, march(1)))
+    wait(5s)
+    expect tab.has_text(css(".entry-dialog p"), "Sam owes Ann 4 lessons")
+    expect tab.value("How many lessons") == "3"
+    tab.click("Tess")
+    tab.click("Make the offer")
+    expect tab.texts(css(".offer li strong")) == ["Feb 1", "Feb 10", "Feb 20"]
+  })
+}
+
 test "an offer says when it's out of date, and can then only be declined or withdrawn"
     with test_tabs {
   set_time_limit(2m)

@@ -24,6 +24,9 @@ pub view OfferButton(summary: Summary, takers: List<Person>, has_open_offer: Boo
 }
 
 view OfferDialog(summary: Summary, takers: List<Person>, on.close) {
+  // If the field followed what's owed, someone could offer more than the number that they'd read.
+  var owed_at_first = summary.owed.size
+
   <dialog.Dialog class="entry-dialog" aria-label="New offer" on.close={on.close()}>
     // allow(unchecked-edit): it only makes a new offer, and replaces nothing that's saved.
     <form
@@ -38,7 +41,13 @@ view OfferDialog(summary: Summary, takers: List<Person>, on.close) {
         "{summary.stylist.name} owes {summary.apprentice.name} {words.lessons(summary.owed.size)}. The oldest go first, and each keeps its date."
       </p>
       <PersonPicker name="taker_id" legend="Who would teach them?" people={takers}/>
-      <Field label="How many lessons" name="count" inputmode="numeric" required/>
+      <Field
+        label="How many lessons"
+        name="count"
+        value={@owed_at_first}
+        inputmode="numeric"
+        required
+      />
       <footer>
         <button type="button" on.click={on.close()}>"Cancel"</button>
         <button class="primary">"Make the offer"</button>
