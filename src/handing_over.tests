@@ -73,6 +73,19 @@ test "lessons can be handed on and back, and are the same after a restart" {
   })
 }
 
+test "a lesson that's handed back is listed once, as taken over, and both handovers are recorded" {
+  play(() => {
+    Salon { ann, sam, tess, .. } = sam_owes_three()
+    hand_over(ann, sam, 1, tess)
+    hand_over(ann, tess, 1, sam)
+    story = sam.client.send(Server.pairs.one(ann.id, sam.id))
+    expect story.lessons.map(it => (it.earned_on?.day else 0, it.outcome, it.is_taken_over))
+      == [(1, :overdue, true), (10, :overdue, false), (20, :owed, false)]
+    expect story.handovers.map(it => "{it.giver.name} to {it.taker.name}")
+      == ["Tess to Sam", "Sam to Tess"]
+  })
+}
+
 test "a taker can teach an apprentice who has become a stylist, and nobody else can" {
   play(() => {
     Salon { owner, ann, sam, tess, uma, .. } = sam_owes_three()

@@ -136,6 +136,23 @@ test "the apprentice or the taker declines an offer, and its maker or an owner w
   })
 }
 
+test "an owner who's been demoted can withdraw their offer only if they're one of its three people" {
+  play(() => {
+    Salon { owner, ann, sam, tess, uma, .. } = sam_owes_three()
+    maker = copy each(sam, tess, uma)
+    owner.client.send(Server.people.set_role(maker.id, :owner))
+    made = maker.client.send(offering(ann, sam, 1, tess))
+    owner.client.send(Server.people.set_role(maker.id, :stylist))
+    if maker.id == uma.id {
+      expect maker.client.send(withdrawing(made)) fails e and e.kind is :not_found
+      expect open_offer(ann, ann, sam) is not none
+    } else {
+      maker.client.send(withdrawing(made))
+      expect open_offer(ann, ann, sam) is none
+    }
+  })
+}
+
 test "an offer is out of date if a lesson is taught, even if the next has the same date" {
   play(() => {
     Salon { ann, sam, tess, .. } = sam_owes_three()
