@@ -86,9 +86,37 @@ export query held_up_help(user: User, now: Now) -> List<HeldUp> {
 }
 
 fn held_up_for(db: State, accounts: Members, user: User, today: Today) -> List<HeldUp> {
+  // Nobody learns the hours of a pair that they aren't in, unless they're an owner.
+  claim every row in result { row.pair().has(user.id) or user.role >= Role.owner.rank }
+
+  // A row's figures are of all that its pair has held up, and of nothing else.
+  claim every row in result {
+    row.backlog.describes(access.saved_for(db, row.pair()), today)
+  }
+
+  claim every pair: Pair {
+    result.count(row => row.pair() == pair)
+      == if is_listed(db, accounts, user, today, pair) { 1 } else { 0 }
+  }
+
+  claim every i in 1..result.size { result[i - 1].may_precede(result[i]) }
+
+  logs = access.all_logs(db, user)
   var rows = List<HeldUp>()
-  for pair, log in access.all_logs(db, user) {
-    if shown.who_left(db, accounts, pair) is not none { continue }
+  for pair, log in logs {
+    invariant every row in rows {
+      row.backlog.describes(access.saved_for(db, row.pair()), today)
+    }
+
+    invariant every other: Pair {
+      rows.count(row => row.pair() == other)
+        == if is_listed(db, accounts, user, today, other) and not _rest.has(other) { 1 } else { 0 }
+    }
+
+    if shown.has_left(accounts, pair.apprentice_id) or shown.has_left(accounts, pair.stylist_id) {
+      continue
+    }
+
     backlog = held_up.backlog(log.values(), today) else continue
     rows.push(HeldUp {
       apprentice: Person(db, pair.apprentice_id),
@@ -98,4 +126,21 @@ fn held_up_for(db: State, accounts: Members, user: User, today: Today) -> List<H
   }
 
   rows.sorted_by(it => (it.backlog.since, it.apprentice.name[..], it.stylist.name[..]))
+}
+
+spec fn is_listed(db: State, accounts: Members, user: User, today: Today, pair: Pair) -> Bool {
+  access.may_read(user, pair)
+    and not shown.has_left(accounts, pair.apprentice_id)
+    and not shown.has_left(accounts, pair.stylist_id)
+    and access.saved_for(db, pair).any(it => held_up.is_held_up(it, today))
+}
+
+spec fn HeldUp.may_precede(self, next: HeldUp) -> Bool {
+  if @backlog.since != next.backlog.since { return @backlog.since < next.backlog.since }
+  if @apprentice.name != next.apprentice.name { return @apprentice.name < next.apprentice.name }
+  @stylist.name <= next.stylist.name
+}
+
+spec fn HeldUp.pair(self) -> Pair {
+  Pair { apprentice_id: @apprentice.id, stylist_id: @stylist.id }
 }
