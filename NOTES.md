@@ -72,7 +72,7 @@ Handing lessons over:
 - An entry can't be moved to another person. Delete it and log it again.
 - A question needs a reason. The entry can still be confirmed as it is, and editing it clears the question.
 - Someone who has left can't sign in, and nothing new is logged with them. Help that a stylist hadn't confirmed before leaving doesn't count. What a leaver logged can still be confirmed. What they confirmed can still be edited, after a warning that they can't confirm it again.
-- A row of held-up help gives both names, how many entries are held up, their total time, and the oldest one's day with the days since, and links to the pair's page. The oldest day comes first, and ties go by the apprentice's name and then the stylist's. Someone who has no rows to see gets no heading.
+- A row of held-up help gives both names, how many entries are held up, their total time, and the oldest one's day with the days since, and links to the pair's page. The oldest day comes first, and ties go by the apprentice's name and then the stylist's. As on the shared board, capitals sort before small letters, and accented letters after both. Someone who has no rows to see gets no heading.
 - A pair is "All square" only if nothing is owed, taught ahead or unconfirmed. If there are only unconfirmed entries, of either kind and questioned or not, it says how many, as in "2 entries unconfirmed".
 - A change of role keeps a pair's log. A stylist can still log lessons for a former apprentice of theirs, or one whose lessons they've taken over.
 - If a stylist has left or been made an apprentice, and owes lessons to someone who's still here, the pair is in the owner's main list and totals, marked "Needs a stylist". Any other pair that someone has left is set apart.

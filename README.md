@@ -2,6 +2,8 @@
 
 A log for a blow-dry salon, where the hours that apprentices spend assisting earn them lessons. Apprentices log their help, stylists log their lessons, and each confirms or questions the other's entries. A pair sees what's owed and since when, everyone sees what's overdue, and the owner gets every pair with the longest wait first. NOTES.md has the rules, and the questions that are still open.
 
+Help that has waited to be confirmed for more than the days allowed is held up. It still doesn't count, but the Overdue page lists it below the lessons, with a row for each pair. Only that pair and the owner see a row, since it gives their hours.
+
 A stylist who can't teach what they owe, or an owner, can offer a pair's oldest lessons to another stylist, with Hand over on the pair's page. They change hands, with their dates, once the apprentice and that stylist have both agreed on their first screens.
 
 To catch a wrong year, an entry can't be logged for, or moved to, a day more than 364 days before the salon's date. One that keeps its day still counts, however old it becomes, and can be confirmed, questioned, edited and deleted.
@@ -47,13 +49,15 @@ For any list of entries and any handovers (src/ledger.stet, src/ledger_proofs.st
 - A pair's list of lessons has each one that's with it once, beside the lesson that settled it, with the right status and wait, and marked if it was taken over. Finding those that it has handed over is only tested.
 - A wait is the number of days since the lesson was earned, and never below 0. It's overdue exactly when that's more days than are allowed.
 
-For any saved data (src/access.stet, src/access_proofs.stet, src/pairs.stet and src/waiting.stet):
+For any saved data (src/access.stet, src/access_proofs.stet, src/held_up.stet, src/pairs.stet and src/waiting.stet):
 - Every earned lesson is with exactly one stylist, once, and has the date that it was earned. That's whoever took it last, or else the stylist with whom it was earned. Nobody has a lesson that isn't earned now.
 - The one function that hands out an entry gives it to its pair or an owner, and to nobody else. The compiler checks that no query can open one in any other way, apart from three functions. One is behind the shared board, one says whether an offer is still of the oldest lessons owed, and one gives a pair the dates of the lessons that it has given or taken. That these give away no more is only tested.
 - The two functions that hand out an offer give it to its three people or an owner, and to nobody else. That the queries use only those is only tested.
 - In every query, a pair's summary counts all of its own entries and the lessons that it has taken over, and nobody else's entries.
 - The shared board has every overdue lesson and no other, on one card for each pair, whoever looks.
 - The owner's list has each pair that has an entry or a handover, once. It goes by the days since each pair's oldest owed lesson was earned, longest first, and pairs that are owed nothing come last.
+- The list of held-up help has one row for each pair that has any and that nobody has left, and no other. An owner gets all of those rows, and anyone else gets just their own. Telling who has left is only tested.
+- A row's count, total time, oldest day and days since are of just that pair's held-up help, with each entry counted once. That's help that's waiting, for a day more than the days allowed before today, so never a lesson or questioned help. Rows go by that oldest day, then by the apprentice's name and then by the stylist's. Looking up the names is only tested.
 - The date and the days allowed come from the newest terms (`State.today`).
 
 Where the proofs stop:
@@ -64,10 +68,10 @@ Where the proofs stop:
 ## What's only tested
 
 - That what's allowed works, that what's typed is what's saved, and that each refusal says why.
-- That the parts fit together. src/salon_runs.tests has four pairs log, confirm, question, edit, delete and hand lessons over on the real server, while the terms change, days pass and it restarts. After each step, every pair's count and lessons, the owner's list, and each person's pairs and board are compared with the plain model in src/paper_log.tests. src/handover_runs.tests compares many more runs with it, in which three stylists hand lessons on and back.
+- That the parts fit together. src/salon_runs.tests has four pairs log, confirm, question, edit, delete and hand lessons over on the real server, while the terms change, days pass and it restarts. After each step, every pair's count and lessons, the owner's list, and each person's pairs, board and held-up help are compared with the plain model in src/paper_log.tests. src/handover_runs.tests compares many more runs with it, in which three stylists hand lessons on and back.
 - That an offer is of the oldest lessons owed and to a stylist who's still here, that a pair has one at most, and when it's out of date.
 - That an edit from an out-of-date screen is refused, and that races, lost replies, crashes and restarts lose or repeat nothing.
-- That no reply gives away another pair's entries, what its apprentice would like to learn, or anyone's email address, and that a handover shows neither stylist the other's entries, hours or wishes.
+- That no reply gives away another pair's entries or held-up help, what its apprentice would like to learn, or anyone's email address, and that a handover shows neither stylist the other's entries, hours or wishes.
 - The order of the shared board, whom a person may log with, what happens when someone leaves, and which pairs need a stylist.
 - Accounts, and everything on the page, including its figures and lists.
 
