@@ -18,7 +18,7 @@ Open http://127.0.0.1:8080, sign in, set the terms, and invite the others under 
 
 ## What's proved
 
-For every mutation (src/state.stet, src/entry_rules.stet and src/offer.stet):
+For every change that's saved (src/state.stet, src/entry_rules.stet and src/offer.stet):
 - Only its author logs, edits or deletes an entry. Apprentices log help and stylists log lessons, never with themselves.
 - Only the other person confirms or questions an entry, and they can't take a confirmation back.
 - A new or edited entry is unconfirmed.
@@ -26,43 +26,48 @@ For every mutation (src/state.stet, src/entry_rules.stet and src/offer.stet):
 - Only an owner sets terms. They're dated the day that they're set, and past terms are never changed.
 - An entry that's logged, or moved to another day, takes the rate in force on that day. One that keeps its day keeps its rate.
 - Only the apprentice changes what they'd like to learn.
-- Only a pair's stylist or an owner makes an offer, and never to either of that pair. It starts with nobody's agreement, and then changes only by the apprentice or the taker adding their own. Only those two, its maker or an owner can end it.
-- Lessons change hands only when one of those two agrees to an offer that the other has agreed to. They're just that offer's lessons, and go to its taker. That ends the offer, and a handover is never changed or removed.
+- Only a pair's stylist or an owner makes an offer. The taker, who would take the lessons over, is never one of that pair.
+- An offer starts with nobody's agreement. Only the apprentice and the taker can agree, each for themselves, and nothing else in it changes. Only those two, its maker or an owner can end it.
+- Lessons change hands only once the apprentice and the taker have each answered the offer. That the answer has to be Agree, and not Decline or Withdraw, is only tested.
+- A handover gives just that offer's lessons to its taker, and ends the offer. It's never changed or removed.
 
 For agreeing to an offer (src/offers.stet):
-- It succeeds only for the apprentice or the taker, and only if the offer has just the three people and the dates that their screen sent back. It changes no entry, wish or other offer.
+- It succeeds only for the apprentice or the taker, and only if the offer's three people and its dates are just what their screen sent back. It changes no entry, wish or other offer.
 
-For confirming, questioning and deleting (src/entries.stet):
+For confirming, questioning and deleting an entry (src/entries.stet):
 - Each succeeds only if the entry says just what the person's screen sent back, and then it takes effect. Confirming a batch confirms all of it. None of them changes any other entry.
-- Whatever the rates have been, confirming one entry or a batch, at any place in a log, never leaves a pair with fewer lessons earned, and never moves an earned lesson to a later day.
+- Whatever the rates have been, confirming an entry or a batch, however old, never leaves a pair with fewer lessons earned, and never moves an earned lesson to a later day.
 
 For any history of terms (src/terms.stet):
-- A day goes by the last terms that had begun by then, and a day before the salon's first goes by that first day's. So terms from a later day never reach back.
+- A day goes by the last terms that had begun by then, so later terms never reach back. Days before the salon had any terms go by those of its first day.
 
 For any list of entries and any handovers (src/ledger.stet, src/ledger_proofs.stet, src/queue.stet and src/standing.stet):
 - An unconfirmed entry makes no difference to the count.
 - Every confirmed minute of help is in an earned lesson or left over, exactly once, and what's left over isn't enough for a lesson at the last help's rate.
 - No lesson takes more minutes than the highest rate of the pair's confirmed help.
-- Help counts by day, and within a day in the order that it was logged. If the minutes carried into a help come to its rate, they make exactly one lesson on its day, which takes all of them, and its own minutes count from nothing. Otherwise the two are added. Each help then earns, on its own day and at its own rate, as many lessons as those minutes pay for. At one rate, that's the total divided by the rate.
+- Help counts by day, and within a day in the order that it was logged. Its minutes are added to what's left over, and earn as many lessons as they pay for, on its day and at its rate. While the rate stays the same, that's the total divided by the rate.
+- After a cut in the rate, what's left over may be enough for a lesson by itself. It then all goes into one lesson, on the day of the next help, whose own minutes count from nothing.
 - Confirming a pair's most recently logged entry leaves the lessons already earned as they were, whatever its rate, unless it's for a day before some confirmed help.
-- Each confirmed lesson settles one of the lessons that are with the pair, or is taught ahead, and those still owed go by date. Without a handover, the first taught settles the first earned, so those still owed are the newest. Which one it settles after a handover is only tested.
-- A pair's list of lessons has each one that's with it once, beside the lesson that settled it, with the right status and wait, and marked if it was taken over. Finding those that it has handed over is only tested.
+- Each confirmed lesson settles one that the stylist owes that apprentice, or is taught ahead. Those still owed are listed oldest first. Without a handover, the first taught settles the first earned, so those still owed are the newest. Which one it settles after a handover is only tested.
+- A pair's list of lessons shows each one that the stylist has kept or taken over, once. It gives the right status and wait, the lesson that settled it, and whether it was taken over. Finding those that they've handed over is only tested.
 - A wait is the number of days since the lesson was earned, and never below 0. It's overdue exactly when that's more days than are allowed.
 
 For any saved data (src/access.stet, src/access_proofs.stet, src/held_up.stet, src/pairs.stet and src/waiting.stet):
-- Every earned lesson is with exactly one stylist, once, and has the date that it was earned. That's whoever took it last, or else the stylist with whom it was earned. Nobody has a lesson that isn't earned now.
-- The one function that hands out an entry gives it to its pair or an owner, and to nobody else. The compiler checks that no query can open one in any other way, apart from three functions. One is behind the shared board, one says whether an offer is still of the oldest lessons owed, and one gives a pair the dates of the lessons that it has given or taken. That these give away no more is only tested.
-- The two functions that hand out an offer give it to its three people or an owner, and to nobody else. That the queries use only those is only tested.
-- In every query, a pair's summary counts all of its own entries and the lessons that it has taken over, and nobody else's entries.
+- Every earned lesson is with exactly one stylist, once: whoever took it last, or else the one with whom it was earned. It has the date that it was earned, and nobody has a lesson that isn't earned now.
+- Only its pair and owners can read an entry. Three things are worked out from other people's entries: the shared board, whether an offer is still of the oldest lessons owed, and the dates of handed lessons. That these give away no more is only tested.
+- The check on who may see an offer lets in only its three people and owners. That every screen goes through that check is only tested.
+- A pair's figures count all of its own entries and the lessons that it has taken over, and nobody else's entries.
 - The shared board has every overdue lesson and no other, on one card for each pair, whoever looks.
-- The owner's list has each pair that has an entry or a handover, once. It goes by the days since each pair's oldest owed lesson was earned, longest first, and pairs that are owed nothing come last.
-- The list of held-up help has one row for each pair that has any and that nobody has left, and no other. An owner gets all of those rows, and anyone else gets just their own. Telling who has left is only tested.
-- A row's count, total time, oldest day and days since are of just that pair's held-up help, with each entry counted once. That's help that's waiting, for a day more than the days allowed before today, so never a lesson or questioned help. Rows go by that oldest day, then by the apprentice's name and then by the stylist's. Looking up the names is only tested.
-- The date and the days allowed come from the newest terms (`State.today`).
+- The owner's list has every pair that has an entry or a handover. The sort behind it gives each pair once, with the longest wait first and those that are owed nothing last. That the owner gets just that order is only tested. The page also sets apart some pairs where someone has left.
+- The list of held-up help has just one row for each pair that has any, unless one of them has left. An owner gets every row, and anyone else gets just their own. Telling who has left is only tested.
+- A row's count, total time, oldest day and days since are of just that pair's held-up help, with each entry counted once. Help is held up if it's waiting, and its day is more than the days allowed before today. A lesson or questioned help never is.
+- Those rows go by their oldest day, then by the apprentice's name and then by the stylist's. Looking up the names is only tested.
+- The salon's time zone and the days allowed come from the newest terms.
 
 Where the proofs stop:
-- The rules for every mutation are about changes, and are checked at each one too. Entries that an earlier version saved aren't checked again.
-- The claims about the board and the lists end at the functions that build them. The few lines of each query that fetch the data, the user and the date, and pass on the answer, are only tested.
+- They don't hold a handed lesson to the date that was agreed. It's, say, the second that the apprentice has earned with a stylist, so its date moves if that help changes.
+- The rules for every change are checked at each one too, but say nothing of what's saved already. So entries that an earlier version saved aren't checked again.
+- The proofs cover working out the board, the lists and a pair's figures. Fetching the data, the user and the date for that, and showing the answer, are only tested.
 - They take Stet's word for its store, calendar and time zones, and that a later id sorts after an earlier one, which is what "newest" and "the order that it was logged" rest on. They say nothing of a call that panics.
 
 ## What's only tested
@@ -77,7 +82,7 @@ Where the proofs stop:
 
 Only checked at run time, at each handover: just after it, the apprentice is owed the same lessons since the same days, less the oldest handed ones that teaching ahead settles. One that broke this wouldn't be saved.
 
-Only checked at run time, at each change: nobody but an owner sets someone else's name, and nobody is given a name that someone at the salon has. Which names count as the same is only tested, and a lookalike letter from another alphabet gets past it.
+Only checked at run time, at each change: nobody but an owner sets someone else's name, and nobody is given a name that someone at the salon has. Which names count as the same is only tested, and a lookalike letter from another alphabet gets past it. So do a few invisible characters, which is a bug (REVIEWS.md).
 
 ## Reading the code
 
