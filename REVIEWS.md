@@ -26,3 +26,35 @@ Each of these follows NOTES.md, so it isn't a bug. I tried each, with 10 hours t
 - **The claims.** In a scratch copy, I made Decline complete a handover, and reversed the owner's list. Every claim was still proved, and tests caught both. README.md had called both proved.
 
 I didn't try data that an earlier version saved, or a real mail relay.
+
+## 8 January 2027, a second review, of 29e9e5c
+
+The code is the same as above, so I looked where that review didn't. I found two small bugs, both in what the page shows. I saw no wrong count, lost data, leak or panic.
+
+### Bug: on a narrow phone, the hours that you type can't be read
+- **Input.** In Chromium, as a phone that's 320 px wide, Ann opens Log help, and types 12 in Hours and 45 in Minutes.
+- **Right answer.** She can read both numbers before she logs them, since they're what earns her lessons.
+- **What it did.** Each field showed a sliver of one digit, and the labels ran together as "HoursMinutes". At 344 px the hours still didn't fit. From 360 px it's fine.
+
+### Bug: a name that's written backwards can show as someone else's
+- **Input.** Sam and Tess are stylists. Tess saves the name U+202E, "maS", U+202C. Those two invisible characters have a browser draw what's between them from right to left.
+- **Right answer.** It's refused, or doesn't show as "Sam". People pick each other by name, and the owner has allowed only lookalike letters from another alphabet.
+- **What it did.** The name was saved, and in Chromium, Ann's Log help form offered "Sam" and "Sam", the second with an empty avatar. It takes intent. It's close to the first review's bug, but here the letters differ even with the invisible characters left out.
+
+### For the owner to decide
+None of these breaks NOTES.md. I tried each.
+
+1. **Should a mistyped rate be correctable?** The owner's first terms say 1 hour in place of 10, and they correct that the next day. Ann then logs 10 hours for a day before the first. Sam sees only "Ann helped Sam for 10 h", confirms it, and owes 10 overdue lessons. The first day and all earlier ones keep the wrong rate for good, and no entry shows its rate.
+2. **Should lessons that are owed to a leaver stay on the shared board?** Ann leaves while Sam owes her an overdue lesson. The whole salon goes on seeing "Sam owes Ann", marked "Ann has left", though the owner's totals say that none is overdue. Sam can't log a lesson, even for a day before she left, and it can't be handed over. It stays until she's let back in.
+3. **Should inviting an address again change its name and role without a warning?** Val is invited as a stylist. People has no way to resend that, so the owner types her name and address again. The form starts at Apprentice, and she joins as one. If the owner instead invites Wendy at that address, Val is gone from People, and the 10 hours that Ann logged to Val are now Wendy's to confirm.
+4. **Should the owner be told when an invitation can't be delivered?** The relay refuses the address. Inviting still succeeds, and the person stays listed as invited. Only the server's log says that the mail was given up.
+
+### What I tried
+- **Data that earlier versions saved.** I built cde2ad8 and 7e10abd, saved 200 entries with each, killed it, and started today's build. Every entry and count was the same, at one rate throughout, and a handover then worked. Entries for the years 0001 and 0027, which the first one allowed, broke nothing. Going back to cde2ad8 after a handover was refused, and lost nothing.
+- **The data folder.** A journal that's cut short, altered, emptied or removed stops the server with a clear message. So do a second server on the same folder, and a missing disk with DATA_THERE. A folder that's reached through a link works.
+- **Mail, through an SMTP relay on this machine, without TLS or a login.** Odd addresses, a relay that's slow or refuses or defers, missing settings, and a kill with mail waiting. A deferred invitation came five minutes later, and worked.
+- **Accounts.** Used, replaced and expired links, a changed password, and OWNER_EMAIL set to a stylist's address or a new one.
+- **The page, in Chromium.** A session that ends under an open form, and then the same person or another signs in. Back after signing out or with a dialog open, an owner who's demoted while looking, two owners editing the terms, and help that's logged under an open Confirm all. Sorting and paging 30 pairs, long and Hebrew names, widths from 320 to 1,300 px, decimal commas, and all 418 of Chromium's time zones as the salon's.
+- **In scenes.** A clock that's put back three days across a restart, and a full disk followed by a power cut.
+
+I couldn't try backups, since `stet deploy` needs a tool that wasn't installed.
