@@ -1,9 +1,7 @@
 # Notes
 
 ## Open questions
-Each says what the app does for now.
-
-- **Should the whole salon see "Help waiting to be confirmed"?** For now, only a pair and the owners see that pair's row, though everyone sees the overdue lessons above it. A row gives hours, and the rule below keeps those to the pair and the owner. The ticket doesn't lift that rule, and in its cases only they look.
+There are none.
 
 ## Rules that always hold
 What each person may see and do:
@@ -44,7 +42,8 @@ Counting:
 Help that's held up:
 
 - Help is held up when it's waiting to be confirmed, and its own day is more than the days allowed before today. Questioned help isn't held up, and nor is a lesson.
-- The Overdue page has one row for each pair with held-up help, unless either of them has left. Only that pair and owners see it.
+- The Overdue page has one row for each pair with held-up help, unless either of them has left.
+- Only that pair and owners see its held-up help, though everyone sees the overdue lessons above it.
 - A row's figures are of just that pair's held-up help, with none missed or counted twice.
 - Listing help doesn't make it count. It changes nothing about what's owed, what's overdue or the order of the owner's list.
 
@@ -60,7 +59,7 @@ Handing lessons over:
 - A handover shows neither stylist the other's entries, hours or wishes, and those stay where they were, as do leftover minutes.
 
 ## Other rules that you'd notice
-- Nothing can be logged until the owner has set the terms. Earlier days go by the terms of that first day, including any change made on it.
+- Nothing can be logged until the owner has set the terms. Earlier days go by the terms of that first day, including any change made on it. A later correction doesn't reach them.
 - A lesson is owed from the day of the help that completed it, however late that was confirmed. Entries for one day count in the order that they were logged.
 - Each help counts at its own rate. If the minutes carried into it already come to that rate, as they can after a cut, they make exactly one lesson, which takes all of them and is owed from that help's day. Its own minutes then count from nothing. If they come to less, they're added to its own.
 - A rise counts as a cut does wherever help at the higher rate is counted before help at the lower. That's help that's logged for an earlier day after a rise on the salon's first day, or an older entry that's moved to the day of a rise.
@@ -72,13 +71,14 @@ Handing lessons over:
 - An entry can't be moved to another person. Delete it and log it again.
 - A question needs a reason. The entry can still be confirmed as it is, and editing it clears the question.
 - Someone who has left can't sign in, and nothing new is logged with them. Help that a stylist hadn't confirmed before leaving doesn't count. What a leaver logged can still be confirmed. What they confirmed can still be edited, after a warning that they can't confirm it again.
+- Overdue lessons that are owed to someone who has left stay on the shared board, and can't be handed over.
 - A row of held-up help gives both names, how many entries are held up, their total time, and the oldest one's day with the days since, and links to the pair's page. The oldest day comes first, and ties go by the apprentice's name and then the stylist's. As on the shared board, capitals sort before small letters, and accented letters after both. Someone who has no rows to see gets no heading.
 - A pair is "All square" only if nothing is owed, taught ahead or unconfirmed. If there are only unconfirmed entries, of either kind and questioned or not, it says how many, as in "2 entries unconfirmed".
 - A change of role keeps a pair's log. A stylist can still log lessons for a former apprentice of theirs, or one whose lessons they've taken over.
 - If a stylist has left or been made an apprentice, and owes lessons to someone who's still here, the pair is in the owner's main list and totals, marked "Needs a stylist". Any other pair that someone has left is set apart.
 - Handed lessons join the taker's log on the day of the second agreement, oldest first, after the entries that were logged by then for that day. A lesson taught before that keeps what it settled, and those taught ahead settle the oldest handed ones at once. Later lessons settle the oldest owed, handed or not, and between equal dates, the one that joined first. An entry that's moved to that day goes by when it was first logged.
 - If a new time zone has put the salon's date back, handed lessons still join after all that's in the taker's log.
-- What's handed over is, say, the second lesson that the apprentice earned with a stylist. It has the date of whichever is second now, and joins the taker's log no sooner than that day. While there's no second, nobody owes it.
+- What's handed over is, say, the second lesson that the apprentice earned with a stylist. It has the date of whichever is second now, and joins the taker's log no sooner than that day. While there's no second, nobody owes it. Nobody is asked again when that changes.
 - A lesson that the giver teaches never settles one that's been handed over, whatever day it's logged for.
 - A lesson that's handed back is marked "Taken over", and joins that stylist's log as any handed lesson does. Their list of lessons has it once, and no longer as handed over. The pair's page records both handovers.
 - The offer form's "How many lessons" starts at the number owed when the form is opened, and doesn't change by itself after that.
@@ -87,3 +87,5 @@ Handing lessons over:
 - An apprentice can tell each stylist what they'd like to learn next. Only the pair and the owner see that, and it stays until the apprentice changes it.
 - Nobody can take a name, or be invited or let back in under one, that someone at the salon already has. Case, extra spaces and invisible characters don't make a name different, but a lookalike letter from another alphabet does.
 - An owner who's added by OWNER_EMAIL is called Owner until they change it, or Owner 2 and so on if that's taken.
+- Withdrawing an invitation gives no warning of help that was logged to that person, who then counts as having left.
+- The owner isn't told if an invitation can't be delivered.
