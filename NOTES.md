@@ -55,6 +55,7 @@ Handing lessons over:
 - Either of those two can decline an offer, and its maker or an owner can withdraw it. A handover is final, though a new offer can hand its lessons on or back.
 - An owner who made an offer and is no longer an owner can withdraw it only if they're one of its three people, since nobody else may see it.
 - Nobody agrees to an offer while it's out of date: while its lessons aren't the pair's oldest owed with the same dates, or the apprentice or the taker has left, or the taker is an apprentice.
+- No lesson changes hands while one that its giver logged for that apprentice is waiting to be confirmed. Until then a new offer is refused, and an open one is out of date. A questioned lesson stops neither.
 - A handover never makes, loses or redates a lesson. Every earned lesson is with exactly one stylist, and just after a handover the apprentice is owed the same lessons since the same days, less any that teaching ahead settles.
 - A handover shows neither stylist the other's entries, hours or wishes, and those stay where they were, as do leftover minutes.
 

@@ -314,6 +314,16 @@ pub fn is_of_oldest_owed(db: State, open: Offer) -> Bool {
   offer.owed(open.pair, whole_ledger(db, open.pair)).starts_with(open.lessons)
 }
 
+pub fn has_waiting_lesson(db: State, pair: Pair) -> Bool {
+  claim result
+    == any id: Text {
+      saved(db, id) is some(it) and it.pair == pair and it.kind is :lesson and it.status is :waiting
+    }
+
+  proof log_is_in_order_of_ids(db, pair)
+  whole_log(db, pair).any(it => it.is_waiting_lesson())
+}
+
 // Whether a handover moved the giver's oldest owed lessons to the taker, with their dates, and did
 // nothing else but settle the oldest of them with what the taker had taught ahead.
 pub fn keeps_what_is_owed(before: State, after: State, done: Handover) -> Bool {

@@ -32,6 +32,8 @@ pub fn Entry.reviewer_id(self) -> Text {
   if @kind is :help { @pair.stylist_id } else { @pair.apprentice_id }
 }
 
+pub fn Entry.is_waiting_lesson(self) -> Bool { @kind is :lesson and @status is :waiting }
+
 // Whether two versions of an entry differ in nothing but their status.
 pub fn Entry.says_the_same(self, other: Entry) -> Bool {
   @pair == other.pair and @kind == other.kind and @facts == other.facts

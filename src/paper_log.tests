@@ -73,6 +73,10 @@ pub fn PaperLog.lines_of(self, apprentice: Who, stylist: Who) -> List<Line> {
   @lines.filter(line => line.apprentice == apprentice and line.stylist == stylist)
 }
 
+pub fn PaperLog.has_lesson_to_confirm(self, apprentice: Who, stylist: Who) -> Bool {
+  @lines_of(apprentice, stylist).any(line => line.author() == stylist and line.status is :waiting)
+}
+
 pub data Count {
   owed: List<Wait> = [],
   taught: Int = 0,

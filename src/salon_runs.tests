@@ -227,7 +227,7 @@ fn Run.offer(edit self, couple: Couple, share: Share) {
   if @open.swap_remove(couple) is some((earlier, _)) { giver.client.send(withdrawing(earlier)) }
   owed = @paper.settle(couple.apprentice, couple.stylist).1
   call = offering(apprentice, giver, share, @actor(couple.taker()))
-  if share > owed.size {
+  if share > owed.size or @paper.has_lesson_to_confirm(couple.apprentice, couple.stylist) {
     expect giver.client.send(call) fails e and e.kind is :invalid
     return
   }
@@ -243,7 +243,8 @@ fn Run.take_over(edit self, couple: Couple) {
   client = copy @actor(couple.taker()).client
   oldest = @paper.settle(couple.apprentice, couple.stylist).1.first_items(slips.size).list()
   if oldest.map(it => (it.earned_with, it.number, it.day))
-      == slips.map(it => (it.earned_with, it.number, it.day)) {
+        == slips.map(it => (it.earned_with, it.number, it.day))
+      and not @paper.has_lesson_to_confirm(couple.apprentice, couple.stylist) {
     client.send(agreeing(made))
     @open.swap_remove(couple)
     @paper.pass(couple.apprentice, couple.stylist, couple.taker(), slips)
@@ -323,10 +324,11 @@ const busy_start: List<Step> = [
   :agree(:ann_sam, :help, :today, :half),
   :set_terms(:half, :one_week),
   :agree(:bea_owner, :lesson, :yesterday, :short),
-  :log(:ann_sam, :lesson, :today, :short),
   :agree(:bea_sam, :help, :today, :nearly),
   :hand_over(:bea_sam, 2),
   :offer(:ann_sam, 1),
+  :log(:ann_sam, :lesson, :today, :short),
+  :take_over(:ann_sam),
   :log(:bea_owner, :help, :two_weeks_ago, :short),
   :log(:ann_sam, :help, :two_weeks_ago, :brief),
   :log(:ann_sam, :help, :last_week, :half),

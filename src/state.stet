@@ -263,6 +263,14 @@ pub State is saved_state.Stored {
     kept_agreement = tx.keeps_rule("lessons change hands only as both have agreed", both_agreed)
     proved require kept_agreement
 
+    none_waiting = handovers.all_changes(before.handovers, (_, _, added) => {
+      done = added else return true
+      not access.has_waiting_lesson(after, done.pair)
+    })
+
+    kept_taught = tx.keeps_rule("no lesson changes hands while its giver's waits", none_waiting)
+    proved require kept_taught
+
     owed_the_same = handovers.all_changes(before.handovers, (_, _, added) => {
       done = added else return true
       access.keeps_what_is_owed(before, after, done)

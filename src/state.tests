@@ -1,6 +1,6 @@
 // These tests break each rule in `State.rules` on purpose. The mutations never do, so nothing else
 // would notice if a rule were weakened or removed.
-import ./entry { ann_and_sam, help, lesson }
+import ./entry { Kind, Status, ann_and_sam, help, lesson }
 import ./handover { passing }
 import ./offer { Offered }
 import ./queue { LessonId }
@@ -226,6 +226,20 @@ test "lessons change hands only as both have agreed" {
 
   // The offer is used up.
   expect who_may(salon_offering(by_ann), salon => salon.handovers.put("3", handed)).is_empty()
+}
+
+test "no lesson changes hands while one that its giver logged for that apprentice is waiting" {
+  status: Status = each(:waiting, :questioned("Was it?"))
+  pair = Pair { apprentice_id: each("ann", "bea"), stylist_id: each("sam", "tess") }
+  kind: Kind = each(:help, :lesson)
+  var before = salon_offering(Offer { ..offered, agreed_by: "ann" })
+  before.put_entry("11", Entry { ..waiting, pair, kind, status })
+  allowed = who_may(before, salon => {
+    salon.offers.remove("2")
+    salon.handovers.put("3", handed)
+  })
+
+  expect allowed.is_empty() == (pair == ann_and_sam and kind is :lesson and status is :waiting)
 }
 
 test "a handover never makes, loses or redates a lesson" {
