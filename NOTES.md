@@ -84,6 +84,7 @@ Handing lessons over:
 - A lesson that's handed back is marked "Taken over", and joins that stylist's log as any handed lesson does. Their list of lessons has it once, and no longer as handed over. The pair's page records both handovers.
 - The offer form's "How many lessons" starts at the number owed when the form is opened, and doesn't change by itself after that.
 - Someone who has agreed to an offer can still decline it, until the other agrees. If an out-of-date offer comes right again, an agreement that was given to it stands.
+- An offer that's out of date for a waiting lesson says that the apprentice has to confirm or question it. A taker is only told that these are no longer the oldest lessons owed, as they would be once it's confirmed, unless they're an owner, who can read that log anyway.
 - A pair that has given or taken lessons stays on the lists, even with no entries.
 - An apprentice can tell each stylist what they'd like to learn next. Only the pair and the owner see that, and it stays until the apprentice changes it.
 - Nobody can take a name, or be invited or let back in under one, that someone at the salon already has. Case, extra spaces and invisible characters don't make a name different, but a lookalike letter from another alphabet does.

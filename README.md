@@ -6,6 +6,8 @@ Help that has waited to be confirmed for more than the days allowed is held up. 
 
 A stylist who can't teach what they owe, or an owner, can offer a pair's oldest lessons to another stylist, with Hand over on the pair's page. They change hands, with their dates, once the apprentice and that stylist have both agreed on their first screens.
 
+Nothing is handed over while a lesson that the giver logged for that apprentice is waiting to be confirmed. That doesn't cover one that's logged after the handover, or that was questioned and is confirmed after it. Such a lesson settles the giver's next, or counts as taught ahead, and the taker still owes what they took.
+
 To catch a wrong year, an entry can't be logged for, or moved to, a day more than 364 days before the salon's date. One that keeps its day still counts, however old it becomes, and can be confirmed, questioned, edited and deleted.
 
 ## Starting it
@@ -29,6 +31,7 @@ For every change that's saved (src/state.stet, src/entry_rules.stet and src/offe
 - Only a pair's stylist or an owner makes an offer. The taker, who would take the lessons over, is never one of that pair.
 - An offer starts with nobody's agreement. Only the apprentice and the taker can agree, each for themselves, and nothing else in it changes. Only those two, its maker or an owner can end it.
 - Lessons change hands only once the apprentice and the taker have each answered the offer. That the answer has to be Agree, and not Decline or Withdraw, is only tested.
+- No lesson changes hands while one that its giver logged for that apprentice is waiting to be confirmed.
 - A handover gives just that offer's lessons to its taker, and ends the offer. It's never changed or removed.
 
 For agreeing to an offer (src/offers.stet):
@@ -54,7 +57,7 @@ For any list of entries and any handovers (src/ledger.stet, src/ledger_proofs.st
 
 For any saved data (src/access.stet, src/access_proofs.stet, src/held_up.stet, src/pairs.stet and src/waiting.stet):
 - Every earned lesson is with exactly one stylist, once: whoever took it last, or else the one with whom it was earned. It has the date that it was earned, and nobody has a lesson that isn't earned now.
-- Only its pair and owners can read an entry. Three things are worked out from other people's entries: the shared board, whether an offer is still of the oldest lessons owed, and the dates of handed lessons. That these give away no more is only tested.
+- Only its pair and owners can read an entry. Three things are worked out from other people's entries: the shared board, whether an offer is still of the oldest lessons owed with no lesson waiting, and the dates of handed lessons. That these give away no more is only tested.
 - The check on who may see an offer lets in only its three people and owners. That every screen goes through that check is only tested.
 - A pair's figures count all of its own entries and the lessons that it has taken over, and nobody else's entries.
 - The shared board has every overdue lesson and no other, on one card for each pair, whoever looks.
@@ -74,9 +77,9 @@ Where the proofs stop:
 
 - That what's allowed works, that what's typed is what's saved, and that each refusal says why.
 - That the parts fit together. src/salon_runs.tests has four pairs log, confirm, question, edit, delete and hand lessons over on the real server, while the terms change, days pass and it restarts. After each step, every pair's count and lessons, the owner's list, and each person's pairs, board and held-up help are compared with the plain model in src/paper_log.tests. src/handover_runs.tests compares many more runs with it, in which three stylists hand lessons on and back.
-- That an offer is of the oldest lessons owed and to a stylist who's still here, that a pair has one at most, and when it's out of date.
+- That an offer is of the oldest lessons owed and to a stylist who's still here, that a pair has one at most, that none is made while a lesson is waiting, and when it's out of date.
 - That an edit from an out-of-date screen is refused, and that races, lost replies, crashes and restarts lose or repeat nothing.
-- That no reply gives away another pair's entries or held-up help, what its apprentice would like to learn, or anyone's email address, and that a handover shows neither stylist the other's entries, hours or wishes.
+- That no reply gives away another pair's entries or held-up help, what its apprentice would like to learn, or anyone's email address, and that a handover shows neither stylist the other's entries, hours or wishes. An offer's taker can't tell a waiting lesson from any other change in the giver's log that puts it out of date.
 - The order of the shared board, whom a person may log with, what happens when someone leaves, and which pairs need a stylist.
 - Accounts, and everything on the page, including its figures and lists.
 

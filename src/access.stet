@@ -308,17 +308,18 @@ pub fn offer_refusal(user: User, open: Offer, action: OfferAction) -> Str? {
   }
 }
 
-// Whether an offer's lessons are still the oldest owed, with the same dates. This is all that its
-// taker may learn from the giver's entries.
+// Whether an offer's lessons are surely still the oldest owed, with the same dates. If a lesson is
+// waiting to be confirmed, one of them may have been taught. This one answer is all that the taker
+// may learn from the giver's entries.
 pub fn is_of_oldest_owed(db: State, open: Offer) -> Bool {
-  offer.owed(open.pair, whole_ledger(db, open.pair)).starts_with(open.lessons)
+  not has_waiting_lesson(db, open.pair)
+    and offer.owed(open.pair, whole_ledger(db, open.pair)).starts_with(open.lessons)
 }
 
 pub fn has_waiting_lesson(db: State, pair: Pair) -> Bool {
-  claim result
-    == any id: Text {
-      saved(db, id) is some(it) and it.pair == pair and it.kind is :lesson and it.status is :waiting
-    }
+  claim result == any id: Text {
+    saved(db, id) is some(it) and it.pair == pair and it.kind is :lesson and it.status is :waiting
+  }
 
   proof log_is_in_order_of_ids(db, pair)
   whole_log(db, pair).any(it => it.is_waiting_lesson())

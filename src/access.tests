@@ -165,6 +165,30 @@ fn keep_a_secret(apprentice: Actor, stylist: Actor, minutes: Int, words: Text) -
   apprentice.client.post_call(Server.pairs.set_wish(stylist.id, Edit.of("", words)))
 }
 
+test "a taker can't tell a waiting lesson from another reason that an offer is out of date"
+    with scenarios {
+  set_time_limit(5m)
+  two_worlds.run(play, worlds => {
+    (_, ann, sam) = open_salon()
+    tess = hired("Tess", :stylist)
+
+    // This lesson isn't overdue, so the shared board has nothing to show in either world.
+    agreed(ann, sam, lasting(600, february(25)))
+    made = sam.client.send(offering(ann, sam, 1, tess))
+    _ = worlds.secretly_either(
+      owner: ann.client,
+      outsiders: [copy tess.client],
+      () => sam.client.post_call(logging(sam, ann, lasting(45, february(26)))),
+      () => ann.client.post_call(changing(records(ann, ann, sam)[0], lasting(60, february(25)))),
+    )
+
+    _ = tess.client.post_call(offers.agreeing(made))
+    own = logged(tess, ann, lasting(30, february(2)))
+    _ = tess.client.post_call(changing(own, own.details))
+    pry(tess, ann, sam)
+  })
+}
+
 test "nobody else can tell that lessons have been offered" with scenarios {
   set_time_limit(5m)
   two_worlds.run(play, worlds => {

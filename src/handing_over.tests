@@ -3,6 +3,7 @@ import calls { Edit, Seen }
 import tasks
 import server/scenarios { kill, start, wait }
 import ./cast { agreed, changing, confirming, lasting, logging, records }
+import ./entries
 import ./main { play }
 import ./offers {
   Salon, agreeing, declining, hand_over, offering, on_first_screen, owes, sam_owes_three,
@@ -172,16 +173,19 @@ test "a lesson changes hands once or not at all, whatever races with the agreeme
   set_time_limit(3m)
   play(() => {
     Salon { ann, sam, tess, uma, .. } = sam_owes_three()
-    taught = cast.logged(sam, ann, lasting(45, march(1)))
+    doubted = cast.logged(sam, ann, lasting(45, march(1)))
+    ann.client.send(Server.entries.question(Seen.of(doubted), "Was it?"))
+    taught = copy records(ann, ann, sam)[0]
     made = sam.client.send(offering(ann, sam, 2, tess))
-    rival = each(0..4)
+    rival = each(0..5)
     did = simulate(only: [], () => tasks.map_index(3, i => match (i, rival) {
       (0, _) => ann.client.post_call(agreeing(made))
       (1, _) => tess.client.post_call(agreeing(made))
       (_, 0) => ann.client.post_call(confirming(taught))
       (_, 1) => sam.client.post_call(withdrawing(made))
       (_, 2) => ann.client.post_call(declining(made))
-      else => sam.client.post_call(offering(ann, sam, 1, uma))
+      (_, 3) => sam.client.post_call(offering(ann, sam, 1, uma))
+      else => sam.client.post_call(logging(sam, ann, lasting(45, march(1))))
     })).map(reply => reply.status() < 300)
 
     all = [february(1), february(10), february(20)]

@@ -41,7 +41,7 @@ pub data OpenOffer {
 }
 
 fn OpenOffer.new(db: State, accounts: Members, user: User, id: Str, saved: Offer) -> OpenOffer {
-  (proposal, why) = (Proposal(db, id, saved), why_out_of_date(db, accounts, saved))
+  (proposal, why) = (Proposal(db, id, saved), why_out_of_date(db, accounts, user, saved))
   OpenOffer {
     yet_to_agree: [proposal.apprentice, proposal.taker].filter(it => saved.agreed_by != it.id),
     proposal,
@@ -52,7 +52,7 @@ fn OpenOffer.new(db: State, accounts: Members, user: User, id: Str, saved: Offer
   }
 }
 
-fn why_out_of_date(db: State, accounts: Members, saved: Offer) -> Text? {
+fn why_out_of_date(db: State, accounts: Members, user: User, saved: Offer) -> Text? {
   if shown.who_left(db, accounts, saved.takers_pair()) is some(name) {
     return "{name} has left the salon."
   }
@@ -62,10 +62,18 @@ fn why_out_of_date(db: State, accounts: Members, saved: Offer) -> Text? {
   }
 
   if not access.is_of_oldest_owed(db, saved) {
-    return "These are no longer the oldest lessons owed."
+    // A taker who can't read the giver's log gets the same words whatever has happened there.
+    return ask_for_review(db, user, saved.pair) else "These are no longer the oldest lessons owed."
   }
 
   none
+}
+
+// What to tell this person if the pair has a waiting lesson that they may read.
+fn ask_for_review(db: State, user: User, pair: Pair) -> Text? {
+  if not access.log_of(db, user, pair).any((_, it) => it.is_waiting_lesson()) { return none }
+  (apprentice, giver) = (db.name_of(pair.apprentice_id), db.name_of(pair.stylist_id))
+  "{apprentice} has to confirm or question a lesson from {giver} first."
 }
 
 // The offers that this person is asked to answer, oldest first. One stays after they've agreed.
@@ -120,6 +128,8 @@ export mutation make(
     fail calls.invalid("Choose another stylist. They may have left, or changed role.")
   }
 
+  if ask_for_review(db, user, pair) is some(request) { fail calls.invalid(request) }
+
   entries = access.log_of(db, user, pair).values()
   owed = offer.owed(pair, Ledger(entries, handed: access.handed_for(db, user, pair)))
   if owed.is_empty() { fail calls.invalid("No lesson is owed.") }
@@ -150,7 +160,7 @@ export mutation agree(user: User, edit db: State, edit tx: Tx, seen: Seen<Propos
 
   offer_id = seen.value.id
   saved = as_seen(db, user, seen, :agree)
-  if why_out_of_date(db, tx.members, saved) is some(why) {
+  if why_out_of_date(db, tx.members, user, saved) is some(why) {
     fail calls.invalid("That offer is out of date. {why}")
   }
 
