@@ -1,0 +1,90 @@
+// Inviting an address that has been invited already.
+import calls { ExportCall }
+import test_tabs { css }
+import server/scenarios { anonymous, checkpoint, wait }
+import ./account { mailed_code, signed_in }
+import ./cast { Actor, lasting, open_salon }
+import ./entries
+import ./home
+import ./main { play }
+import ./people { id_of }
+import ./reset
+import ./roles { Role }
+import ./terms { march }
+
+with scenarios
+
+// Val is invited as a stylist, and Ann logs 10 hours to her. Returns the owner, and Val's code.
+fn invite_val() -> (Actor, Text) {
+  ((owner, ann, _), since) = (open_salon(), checkpoint())
+  owner.client.send(Server.people.invite("Val", "val@example.com", :stylist))
+  code = mailed_code("Val", since)
+  _ = ann.client.send(Server.entries.log(:help, lasting(600, march(1)), id_of(owner.client, "Val")))
+  (owner, code)
+}
+
+fn accepting(code: Text) -> ExportCall<()> { Server.reset.set_password(code, "a-password") }
+
+// Who signs in at Val's address, and the hours of each entry that they have to confirm.
+fn at_vals_address() -> (Text, Role, List<Int>) {
+  client = signed_in("val")
+  (me, overview) = (client.send(Server.account.me()), client.send(Server.home.overview()))
+  (me.name, me.role, overview.to_confirm.map(it => it.record.details.hours else 0))
+}
+
+test "inviting an address under another name or role is refused, and leaves its link working" {
+  play(() => {
+    (owner, code) = invite_val()
+    since = checkpoint()
+    for inviting in [
+      Server.people.invite("Wendy", "val@example.com", :stylist),
+      Server.people.invite("Wendy", "VAL@example.com", :stylist),
+      Server.people.invite("Val", "val@example.com", :apprentice),
+    ] {
+      expect owner.client.send(inviting) fails e
+        and e.message.starts_with("Val is already invited at that address, as a stylist.")
+    }
+
+    wait(1m)
+    expect since.outgoing_calls("MAIL").is_empty()
+    anonymous().send(accepting(code))
+    expect at_vals_address() == ("Val", :stylist, [10])
+  })
+}
+
+test "inviting someone again as they are sends a new link" {
+  play(() => {
+    (owner, old_code) = invite_val()
+    since = checkpoint()
+    owner.client.send(Server.people.invite("Val", "val@example.com", :stylist))
+    new_code = mailed_code("Val", since)
+    expect anonymous().send(accepting(old_code)) fails _
+    anonymous().send(accepting(new_code))
+    expect at_vals_address() == ("Val", :stylist, [10])
+  })
+}
+
+test "once an invitation is withdrawn, someone else can be invited there, and gets no hours" {
+  play(() => {
+    (owner, _) = invite_val()
+    owner.client.send(Server.people.withdraw(id_of(owner.client, "Val")))
+    since = checkpoint()
+    owner.client.send(Server.people.invite("Wendy", "val@example.com", :stylist))
+    anonymous().send(accepting(mailed_code("Val", since)))
+    expect at_vals_address() == ("Wendy", :stylist, [])
+  })
+}
+
+test "the form says who is invited at an address if their role isn't chosen again" with test_tabs {
+  play(() => {
+    tab = invite_val().0.client.open_tab("/people")
+    tab.type("Their name", "Val")
+    tab.type("Their email", "val@example.com")
+    tab.click("Invite")
+    expect tab.has_text(css("form"), "Val is already invited at that address, as a stylist.")
+    expect tab.texts(css("main li:last-child .badge")) == ["Invited", "Stylist"]
+    tab.type("Their role", "Stylist")
+    tab.click("Invite")
+    expect tab.is_visible("Their invitation is on its way.")
+  })
+}
