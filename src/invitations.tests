@@ -88,3 +88,68 @@ test "the form says who is invited at an address if their role isn't chosen agai
     expect tab.is_visible("Their invitation is on its way.")
   })
 }
+
+// There are few of each, so that steps often meet at one address.
+table Guest | typed: Str | name_is: Str {
+  val       | "Val"      | "val"
+  loud_val  | " VAL"     | "val"
+  wendy     | "Wendy"    | "wendy"
+}
+
+table Address | typed: Str        | mailbox: Str {
+  first       | "one@example.com" | "one@example.com"
+  loud_first  | "ONE@Example.com" | "one@example.com"
+  second      | "two@example.com" | "two@example.com"
+}
+
+type Step = invite(Guest, Address, Role) | set_role(Address, Role) | withdraw(Address)
+type Steps = List<Step> where it.size <= 12
+
+test "whoever is invited at an address stays as they are, whatever else is sent there" (
+  steps: Steps,
+) {
+  set_time_limit(2m)
+  play(() => {
+    owner = signed_in("owner")
+    var invited = Map<Text, (Guest, Role)>()
+    first: List<Step> = [:invite(:val, :first, :stylist)]
+    for step in first + steps {
+      match step {
+        :invite(guest, address, role) => {
+          is_welcome = match invited.get(address.mailbox) {
+            some((there, as_role)) => there.name_is == guest.name_is and as_role == role
+            none => not invited.any((_, it) => it.0.name_is == guest.name_is)
+          }
+
+          since = checkpoint()
+          call = Server.people.invite(guest.typed, address.typed, role)
+          if is_welcome {
+            owner.send(call)
+            _ = invited.get_or_insert(address.mailbox, (guest, role))
+          } else {
+            expect owner.send(call) fails e and e.kind is :invalid
+          }
+
+          wait(30s)
+          expect since.outgoing_calls("MAIL").size == if is_welcome { 1 } else { 0 }
+        }
+        :set_role(address, role) => if edit invited.get(address.mailbox) is some(there) {
+          owner.send(Server.people.set_role(id_at(owner, address), role))
+          there.1 = role
+        }
+        :withdraw(address) => if invited.swap_remove(address.mailbox) is not none {
+          owner.send(Server.people.withdraw(id_at(owner, address)))
+        }
+      }
+
+      listed = owner.send(Server.people.list()).filter(it => it.is_invited)
+      expect Map.of(listed, it => (it.email.lower_ascii(), (it.name, it.role)))
+        == Map.of(invited.keys(), at => (at, (Text(invited[at].0.typed), invited[at].1)))
+    }
+  })
+}
+
+fn id_at(owner: scenarios.TestClient, address: Address) -> Text {
+  everyone = owner.send(Server.people.list())
+  everyone.first_where(it => it.email.lower_ascii() == address.mailbox)?.id else panic("not listed")
+}

@@ -66,6 +66,9 @@ data Invitation { name: UserName, email: Text, role: Role }
 
 Invitation is backend.Change {
   fn save(self, owner: Staff, edit db: State, edit tx: Tx) {
+    // Everyone who has ever been invited has a name, so this gives a role only to someone new.
+    claim before members.set_role(_, id, _, _, _) { not (old db).names.has(id) }
+
     member = password_reset.invite(edit tx, @email, members.as_staff(owner), database)
     members.set_role(edit tx, member.id, @role.rank, members.as_staff(owner), database)
     account.check_name_is_free(db, tx, member.id, @name)

@@ -163,6 +163,13 @@ pub State is saved_state.Stored {
       only_own_name or tx.role >= Role.owner.rank,
     )
 
+    stays_theirs = names.all_changes(before.names, (member_id, old_name, _) => {
+      old_name is none or member_id == tx.user_id
+    })
+
+    kept_names = tx.keeps_rule("once someone has a name, only they change it", stays_theirs)
+    proved require kept_names
+
     names_are_free = names.all_changes(before.names, (member_id, _, new_name) => {
       name = new_name else return true
       not after.is_name_taken(tx.members, member_id, name)

@@ -50,6 +50,12 @@ test "only the owner can set someone else's name" {
   expect who_may(State {}, salon => salon.names.put("ann", "Ann")) == ["ann", "owner"]
 }
 
+test "once someone has a name, only they change it" {
+  var before = State {}
+  before.names.put("ann", "Ann")
+  expect who_may(before, salon => salon.names.put("ann", "Wendy")) == ["ann"]
+}
+
 test "nobody is given a name that someone at the salon has" {
   var tx = saved_state.fake_tx("ann", march(10).start_of_day())
   var before = State {}
