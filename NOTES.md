@@ -89,6 +89,7 @@ Handing lessons over:
 - A pair that has given or taken lessons stays on the lists, even with no entries.
 - An apprentice can tell each stylist what they'd like to learn next. Only the pair and the owner see that, and it stays until the apprentice changes it.
 - Nobody can take a name, or be invited or let back in under one, that someone at the salon already has. Case, extra spaces and invisible characters don't make a name different, but a lookalike letter from another alphabet does.
+- An invitation that's sent again goes by that same comparison of names, and keeps the name as it was first typed.
 - An owner who's added by OWNER_EMAIL is called Owner until they change it, or Owner 2 and so on if that's taken.
 - Withdrawing an invitation gives no warning of help that was logged to that person, who then counts as having left.
 - The owner isn't told if an invitation can't be delivered.

@@ -16,6 +16,8 @@ To catch a wrong year, an entry can't be logged for, or moved to, a day more tha
 
 Open http://127.0.0.1:8080, sign in, set the terms, and invite the others under People. With no mail settings, `stet run` prints each invitation's link, and a built server does so if you set SMTP=log. The server also starts without those two settings, but nobody can sign in until there's an owner. Owners can demote or disable each other.
 
+To send an invitation again, invite that address with the same name and role. To invite someone else there, withdraw it first.
+
 `.ci/run` proves the claims and runs the tests, which need Node 22.15 or later. Run `stet accept` after changing a saved type.
 
 ## What's proved
@@ -27,12 +29,16 @@ For every change that's saved (src/state.stet, src/entry_rules.stet and src/offe
 - Nothing is logged for, or moved to, a day after the salon's date or more than 364 days before it. Working out that date is only tested.
 - Only an owner sets terms. They're dated the day that they're set, and past terms are never changed.
 - An entry that's logged, or moved to another day, takes the rate in force on that day. One that keeps its day keeps its rate.
+- Once someone has a name, nobody else changes it, by an invitation or in any other way.
 - Only the apprentice changes what they'd like to learn.
 - Only a pair's stylist or an owner makes an offer. The taker, who would take the lessons over, is never one of that pair.
 - An offer starts with nobody's agreement. Only the apprentice and the taker can agree, each for themselves, and nothing else in it changes. Only those two, its maker or an owner can end it.
 - Lessons change hands only once the apprentice and the taker have each answered the offer. That the answer has to be Agree, and not Decline or Withdraw, is only tested.
 - No lesson changes hands while one that its giver logged for that apprentice is waiting to be confirmed.
 - A handover gives just that offer's lessons to its taker, and ends the offer. It's never changed or removed.
+
+For an invitation (src/people.stet):
+- It sets a role only for someone who has no name saved yet, so never for someone who's already invited. That one with another name or role is refused, sends nothing and leaves the link working is only tested.
 
 For agreeing to an offer (src/offers.stet):
 - It succeeds only for the apprentice or the taker, and only if the offer's three people and its dates are just what their screen sent back. It changes no entry, wish or other offer.

@@ -1,5 +1,6 @@
 // Inviting an address that has been invited already.
 import calls { ExportCall }
+import tasks
 import test_tabs { css }
 import server/scenarios { anonymous, checkpoint, wait }
 import ./account { mailed_code, signed_in }
@@ -72,6 +73,24 @@ test "once an invitation is withdrawn, someone else can be invited there, and ge
     owner.client.send(Server.people.invite("Wendy", "val@example.com", :stylist))
     anonymous().send(accepting(mailed_code("Val", since)))
     expect at_vals_address() == ("Wendy", :stylist, [])
+  })
+}
+
+test "if two people are invited at one address at once, just one of them is" {
+  set_time_limit(2m)
+  play(() => {
+    owner = signed_in("owner")
+    guests: List<(Text, Role)> = [("Val", :stylist), ("Wendy", :apprentice)]
+    statuses = simulate(only: [], () => tasks.map_index(2, i => {
+      owner.post_call(Server.people.invite(guests[i].0, "val@example.com", guests[i].1)).status()
+    }))
+
+    winner = statuses.find_where(it => it < 300) else panic("one of them comes first")
+    expect 400 <= statuses[1 - winner] < 500
+    expect owner.send(Server.people.list())
+        .filter(it => it.is_invited)
+        .map(it => (it.name, it.role))
+      == [guests[winner]]
   })
 }
 

@@ -54,7 +54,9 @@ export query list(owner: Staff) -> List<Account> {
   })
 }
 
-// Adds a member, and mails them a link. Until they've used it, inviting them again sends a new one.
+// Adds a member, and mails them a link. Until they've used it, inviting them again with the same
+// name and role sends a new one.
+//
 // Checking the mail settings needs a port, which a transaction can't use. So this returns `After`,
 // and Invitation's `save` is the transaction.
 export mutation invite(_: Staff, name: UserName, email: Text, role: Role) -> After<Invitation, ()> {
@@ -70,10 +72,24 @@ Invitation is backend.Change {
     claim before members.set_role(_, id, _, _, _) { not (old db).names.has(id) }
 
     member = password_reset.invite(edit tx, @email, members.as_staff(owner), database)
+    if db.names.get(member.id) is some(name) {
+      // If this fails, nothing above is saved, so no mail is sent and their link still works.
+      @check_is_for(name, roles.with_rank(member.role))
+      return
+    }
+
     members.set_role(edit tx, member.id, @role.rank, members.as_staff(owner), database)
     account.check_name_is_free(db, tx, member.id, @name)
-    db.names.put(member.id, @name)
+    db.names.insert(member.id, @name)
   }
+}
+
+fn Invitation.check_is_for(self, name: Str, role: Role) {
+  if state.name_key(@name) == state.name_key(name) and @role == role { return }
+  article = if role is :stylist { "a" } else { "an" }
+  fail calls.invalid(
+    "{name} is already invited at that address, as {article} {role.name}. To send a new link, give that name and role."
+  )
 }
 
 // Removes someone who hasn't accepted, which ends their link and frees their address. Their name

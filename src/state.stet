@@ -76,7 +76,7 @@ pub fn State.is_name_taken(self, accounts: Members, id: Str, name: Str) -> Bool 
 }
 
 // Names are compared as a page shows them, without invisible characters or runs of spaces.
-fn name_key(name: Str) -> Text {
+pub fn name_key(name: Str) -> Text {
   visible = Text.from_chars(name.char_list().filter(it => not unicode.is_default_ignorable(it)))
   unicode.name_key(unicode.words(visible).join(" "))
 }
