@@ -2,7 +2,7 @@
 import server/scenarios
 
 // Starts the server and runs a scene. Put any settings that the server needs here, as in "LIMIT=5".
-pub fn play(scene: fn()) {
+pub fn play(autostart: Bool = true, scene: fn()) {
   settings: [Str] = [
     "OWNER_EMAIL=owner@example.com",
     "OWNER_PASSWORD=a-password",
@@ -11,5 +11,5 @@ pub fn play(scene: fn()) {
     "SITE_URL=https://app.example",
   ]
 
-  scenarios.run(main, settings: settings, scene)
+  scenarios.run(main, autostart: autostart, settings: settings, scene)
 }

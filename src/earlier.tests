@@ -1,0 +1,25 @@
+// Scenes that start on data which today's rules couldn't have made. Commit c41ea58 saved it, in a
+// scene that began with `open_salon`:
+// - Ann logged three entries of 16 hours to the stylist Tess for February 20, which are waiting.
+// - The stylists odd0 to odd5 took the names in `false_names`, in account.tests.
+// - The apprentices left0 to left4 took the names in `old_lookalikes` there, and then left.
+import server/scenarios
+import ./account { signed_in }
+import ./cast { Actor }
+import ./entry { Kind }
+import ./main
+import ./people { id_of }
+
+const saved = embed "earlier_data/"
+
+pub fn play(scene: fn()) {
+  main.play(autostart: false, () => {
+    for (name, bytes) in saved { scenarios.write_file("data/{name}", bytes) }
+    scenarios.start([])
+    scene()
+  })
+}
+
+pub fn actor(name: Str, logs: Kind) -> Actor {
+  Actor { client: signed_in(name), id: id_of(signed_in("owner"), name), logs }
+}
