@@ -20,6 +20,7 @@ Entries:
 - Only an apprentice logs help, and only a stylist logs a lesson.
 - Nothing is logged for a day that hasn't come yet at the salon.
 - Nothing is logged for, or moved to, a day more than 364 days before the salon's date.
+- No change adds to an apprentice's help for a day and leaves it above 24 hours, counting every stylist, and whether it's waiting, questioned or confirmed. Lessons don't count toward that. A day that was saved with more still counts, and takes any change that adds nothing to it.
 - Only the other person confirms or questions an entry. The owner can't do it for them.
 - Nobody confirms something other than what their screen showed.
 - Only its author edits or deletes an entry.

@@ -2,7 +2,7 @@
 import calls
 import time { Date }
 import server/backend { User }
-import server/private_rows
+import server/private_rows { Private }
 import ./entry { Entry, Note, Pair }
 import ./handover { Handover }
 import ./ledger { Earned, Handed, Ledger }
@@ -82,6 +82,36 @@ pub fn log_of(db: State, user: User, pair: Pair) -> PairLog {
   log = logs.swap_remove(pair) else Map()
   prove if may_read(user, pair) { is_whole_log(db, pair, log) }
   log
+}
+
+// The minutes of an apprentice's help for a day, with any stylist and whatever its status. This
+// doesn't ask who wants to know, so main.stet lists the functions that may come here.
+pub fn help_on(db: State, apprentice_id: Text, day: Date) -> Int {
+  claim result == db.entries.entries().sum(row => help_in(row.1, apprentice_id, day))
+
+  rows = db.entries.all_with_key(it => it.help, (apprentice_id, day)).to_list()
+  spec indexed = db.entries.rows_with(it => it.help, (apprentice_id, day))
+  spec all = db.entries.entries()
+  spec wanted = all.filter(row => indexed.get(row.0) is not none)
+  prove every row in rows { wanted.has(row) }
+  prove every row in wanted { rows.has(row) }
+  proof same_members_sorted(rows, wanted, (a, b) => a.0 < b.0)
+  prove every row in all {
+    indexed.get(row.0) is not none or help_in(row.1, apprentice_id, day) == 0
+  }
+
+  proof sum_same(rows, row => minutes_in(row.1), row => help_in(row.1, apprentice_id, day))
+  rows.sum(row => minutes_in(row.1))
+}
+
+fn minutes_in(row: Private<Entry>) -> Int {
+  state.opened(row, private_rows.read_as(state.log_keeper))?.facts.minutes else 0
+}
+
+spec fn help_in(row: Private<Entry>, apprentice_id: Text, day: Date) -> Int {
+  it = state.opened(row, private_rows.read_as(state.log_keeper)) else return 0
+  is_counted = it.kind is :help and it.pair.apprentice_id == apprentice_id and it.facts.day == day
+  if is_counted { it.facts.minutes } else { 0 }
 }
 
 pub fn wish_of(db: State, user: User, pair: Pair) -> Note {

@@ -37,6 +37,13 @@ pub fn Change.is_not_long_before(self, today: Date?) -> Bool {
   today is some(latest) and now.facts.day.day_number() + 364 >= latest.day_number()
 }
 
+// The apprentice and the day of help that's being logged or edited. No other day can gain by this.
+pub fn Change.day_of_written_help(self) -> (Text, Date)? {
+  now = try @after
+  if now.kind is :lesson or @is_review() { return none }
+  (now.pair.apprentice_id, now.facts.day)
+}
+
 pub fn Change.takes_rate_of_new_day(self, history: [DatedTerms]) -> Bool {
   now = @after else return true
   if @before is some(was) and was.facts.day == now.facts.day { return true }

@@ -77,6 +77,11 @@ pub fn PaperLog.has_lesson_to_confirm(self, apprentice: Who, stylist: Who) -> Bo
   @lines_of(apprentice, stylist).any(line => line.author() == stylist and line.status is :waiting)
 }
 
+// The minutes of help that are written down for the day of this line, by its apprentice.
+pub fn PaperLog.help_beside(self, line: Line) -> Int {
+  @lines.filter(it => it.author() == line.apprentice and it.day == line.day).sum(it => it.minutes)
+}
+
 pub data Count {
   owed: List<Wait> = [],
   taught: Int = 0,

@@ -106,9 +106,8 @@ fn Run.seen(self, line: Line) -> Record {
 
 fn Run.perform(edit self, step: Step) {
   match step {
-    :log(couple, kind, when, length) => @log(couple, kind, when, length)
-    :agree(couple, kind, when, length) => {
-      @log(couple, kind, when, length)
+    :log(couple, kind, when, length) => { _ = @log(couple, kind, when, length) }
+    :agree(couple, kind, when, length) => if @log(couple, kind, when, length) {
       @confirm(@paper.lines.size - 1)
     }
     :confirm(pick) => if @picked(pick) is some(at) { @confirm(at) }
@@ -140,7 +139,8 @@ fn Run.perform(edit self, step: Step) {
   }
 }
 
-fn Run.log(edit self, couple: Couple, kind: Kind, when: When, length: Length) {
+// Returns false if it's refused.
+fn Run.log(edit self, couple: Couple, kind: Kind, when: When, length: Length) -> Bool {
   day = @paper.today() - when.days_ago
   var line = Line {
     id: "",
@@ -155,8 +155,15 @@ fn Run.log(edit self, couple: Couple, kind: Kind, when: When, length: Length) {
   }
 
   details = lasting(line.minutes, date_of(day), line.note)
-  line.id = logged(@actor(line.author()), @actor(line.reviewer()), details).id
+  (author, reviewer) = (copy @actor(line.author()), copy @actor(line.reviewer()))
+  if kind is :help and @paper.help_beside(line) + line.minutes > 1440 {
+    expect logged(author, reviewer, details) fails e and e.kind is :invalid
+    return false
+  }
+
+  line.id = logged(author, reviewer, details).id
   @paper.lines.push(line)
+  true
 }
 
 fn Run.confirm(edit self, at: Int) {
@@ -200,8 +207,14 @@ fn Run.change(edit self, at: Int, when: When?, length: Length?) {
   if line != was { line.status = :waiting }
 
   details = lasting(line.minutes, date_of(line.day), line.note)
-  _ = @actor(line.author()).client.send(changing(@seen(was), details))
+  (client, call) = (copy @actor(line.author()).client, changing(@seen(was), details))
   @paper.lines[at] = line
+  if line.kind is :help and @paper.help_beside(line) > 1440 {
+    expect client.send(call) fails e and e.kind is :invalid
+    @paper.lines[at] = was
+  } else {
+    _ = client.send(call)
+  }
 }
 
 fn Run.set_terms(edit self, price: Price, patience: Patience) {

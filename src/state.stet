@@ -23,14 +23,20 @@ pub type UserName = Text
 // may look inside each.
 pub const log_keeper = "the log"
 
-pub data EntryIndexes { pair: store.Index<(Text, Text)>, person: store.Index<Text> }
+pub data EntryIndexes {
+  pair: store.Index<(Text, Text)>,
+  person: store.Index<Text>,
+  help: store.Index<(Text, Date)>,
+}
 
 pub EntryIndexes is store.Indexes<Text, Private<Entry>> {
   fn add_keys(edit self, _id: Text, stored: Private<Entry>) {
-    Pair { apprentice_id, stylist_id } = stored.read_for_index(@pair).pair
+    saved = stored.read_for_index(@pair)
+    Pair { apprentice_id, stylist_id } = saved.pair
     @pair.add((apprentice_id, stylist_id))
     @person.add(apprentice_id)
     @person.add(stylist_id)
+    if saved.kind is :help { @help.add((apprentice_id, saved.facts.day)) }
   }
 }
 
@@ -222,6 +228,15 @@ pub State is saved_state.Stored {
       all_changes(before, after, reader, it => it.is_not_long_before(before.date_at(tx.now)))
     kept_year = tx.keeps_rule("nothing is logged for a day more than 364 days back", is_recent)
     proved require kept_year
+
+    fits_day = all_changes(before, after, reader, it => {
+      (apprentice_id, day) = it.day_of_written_help() else return true
+      total = access.help_on(after, apprentice_id, day)
+      total <= 24 * 60 or total <= access.help_on(before, apprentice_id, day)
+    })
+
+    kept_hours = tx.keeps_rule("no change adds to a day's help and leaves over 24 hours", fits_day)
+    proved require kept_hours
 
     past_terms = before.terms.all().values()
     takes_rate = all_changes(before, after, reader, it => it.takes_rate_of_new_day(past_terms))

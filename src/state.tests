@@ -1,6 +1,6 @@
 // These tests break each rule in `State.rules` on purpose. The mutations never do, so nothing else
 // would notice if a rule were weakened or removed.
-import ./entry { Kind, Status, ann_and_sam, help, lesson }
+import ./entry { Kind, Minutes, Status, ann_and_sam, help, lesson }
 import ./handover { passing }
 import ./offer { Offered }
 import ./queue { LessonId }
@@ -126,6 +126,45 @@ test "an entry that keeps its day can be any age" {
   expect who_may_change(ancient, help(day, 90, status: :waiting)) == ["ann"]
   expect who_may_change(ancient, help(day, 60)) == ["sam"]
   expect who_may_change(ancient, none) == ["ann"]
+}
+
+// Ann has logged 1 hour to Sam for March 3, and these to Tess for March 2.
+fn salon_with_long_day(lengths: [Minutes], status: Status = :waiting) -> State {
+  var salon = salon_with(help(march(3), 60, status: :waiting))
+  to_tess = Pair { ..ann_and_sam, stylist_id: "tess" }
+  for at, minutes in lengths {
+    salon.put_entry("2{at}", Entry { ..help(march(2), minutes, status: status), pair: to_tess })
+  }
+
+  salon
+}
+
+test "no change adds to an apprentice's help for a day and leaves it above 24 hours" {
+  before =
+    salon_with_long_day([960, 420], status: each(:waiting, :questioned("Was it?"), :confirmed))
+  id = each("1", "new")
+  for (minutes, allowed) in [(60, 1), (61, 0)] {
+    written = help(march(2), minutes, status: :waiting)
+    expect who_may(before, salon => salon.put_entry(id, written)).size == allowed
+  }
+
+  // Two entries that would each fit don't fit together.
+  expect who_may(before, salon => {
+    for key in ["1", "new"] { salon.put_entry(key, waiting) }
+  }).is_empty()
+}
+
+test "a day that has too much help takes a lesson, a confirmation or a cut, but no more help" {
+  var before = salon_with_long_day([960, 960])
+  before.put_entry("1", waiting)
+  for (id, written, allowed) in [
+    ("new", lesson(march(2), status: :waiting), 1),
+    ("1", confirmed, 1),
+    ("1", help(march(2), 59, status: :waiting), 1),
+    ("1", help(march(2), 61, status: :waiting), 0),
+  ] {
+    expect who_may(before, salon => salon.put_entry(id, written)).size == allowed
+  }
 }
 
 test "a new or moved entry takes the rate of its day" {
