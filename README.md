@@ -10,6 +10,8 @@ Nothing is handed over while a lesson that the giver logged for that apprentice 
 
 To catch a wrong year, an entry can't be logged for, or moved to, a day more than 364 days before the salon's date. One that keeps its day still counts, however old it becomes, and can be confirmed, questioned, edited and deleted.
 
+An apprentice's help for one day can come to 24 hours at most, with all stylists together. A day that an earlier version saved with more still counts, and can be changed in any way that adds nothing to it.
+
 ## Starting it
 
     OWNER_EMAIL=you@example.com OWNER_PASSWORD=choose-a-password stet run
@@ -27,6 +29,7 @@ For every change that's saved (src/state.stet, src/entry_rules.stet and src/offe
 - Only the other person confirms or questions an entry, and they can't take a confirmation back.
 - A new or edited entry is unconfirmed.
 - Nothing is logged for, or moved to, a day after the salon's date or more than 364 days before it. Working out that date is only tested.
+- No change adds to an apprentice's help for a day and leaves it above 24 hours, counting all of that day's help, with any stylist and whatever its status. Logging and editing check the new total on every call, and the proof is that nothing gets round that check.
 - Only an owner sets terms. They're dated the day that they're set, and past terms are never changed.
 - An entry that's logged, or moved to another day, takes the rate in force on that day. One that keeps its day keeps its rate.
 - Once someone has a name, nobody else changes it, by an invitation or in any other way.
@@ -84,6 +87,7 @@ Where the proofs stop:
 - That what's allowed works, that what's typed is what's saved, and that each refusal says why.
 - That the parts fit together. src/salon_runs.tests has four pairs log, confirm, question, edit, delete and hand lessons over on the real server, while the terms change, days pass and it restarts. After each step, every pair's count and lessons, the owner's list, and each person's pairs, board and held-up help are compared with the plain model in src/paper_log.tests. src/handover_runs.tests compares many more runs with it, in which three stylists hand lessons on and back.
 - That an offer is of the oldest lessons owed and to a stylist who's still here, that a pair has one at most, that none is made while a lesson is waiting, and when it's out of date.
+- That data which an earlier version saved still opens, with the same names and counts. src/earlier.tests says what's in that sample.
 - That an edit from an out-of-date screen is refused, and that races, lost replies, crashes and restarts lose or repeat nothing.
 - That no reply gives away another pair's entries or held-up help, what its apprentice would like to learn, or anyone's email address, and that a handover shows neither stylist the other's entries, hours or wishes. An offer's taker can't tell a waiting lesson from any other change in the giver's log that puts it out of date.
 - The order of the shared board, whom a person may log with, what happens when someone leaves, and which pairs need a stylist.
@@ -95,7 +99,7 @@ Only checked at run time, at each change: nobody but an owner sets someone else'
 
 ## Reading the code
 
-src/ is the server. Begin with entry.stet, entry_rules.stet and ledger.stet, and then access.stet, which says who may see and do what. For handovers, go on to offers.stet, handover.stet and queue.stet. The two files that end in _proofs.stet never run. site/src/ is the page, with a file for each screen.
+src/ is the server. Begin with entry.stet, entry_rules.stet and ledger.stet, and then access.stet, which says who may see and do what. For handovers, go on to offers.stet, handover.stet and queue.stet. The two files that end in _proofs.stet never run. site/src/ is the page, with a file for each screen, and share/ is for both.
 
 The page uses Stet's look, data table, pagination, dialogs, menus, tabs, toasts, avatars and icons. It leaves out the combobox, since a salon's few names are quicker to tap than to type. Entries, handovers and people are lists and not data tables, since each row is a line of text with its buttons.
 

@@ -13,3 +13,4 @@ limits site
   may connect to self
 
 ui site/
+shared share/

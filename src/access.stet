@@ -84,10 +84,12 @@ pub fn log_of(db: State, user: User, pair: Pair) -> PairLog {
   log
 }
 
+pub fn own_help_on(db: State, user: User, day: Date) -> Int { help_on(db, user.id, day) }
+
 // The minutes of an apprentice's help for a day, with any stylist and whatever its status. This
 // doesn't ask who wants to know, so main.stet lists the functions that may come here.
 pub fn help_on(db: State, apprentice_id: Text, day: Date) -> Int {
-  claim result == db.entries.entries().sum(row => help_in(row.1, apprentice_id, day))
+  claim result == saved_help(db, apprentice_id, day)
 
   rows = db.entries.all_with_key(it => it.help, (apprentice_id, day)).to_list()
   spec indexed = db.entries.rows_with(it => it.help, (apprentice_id, day))
@@ -101,11 +103,17 @@ pub fn help_on(db: State, apprentice_id: Text, day: Date) -> Int {
   }
 
   proof sum_same(rows, row => minutes_in(row.1), row => help_in(row.1, apprentice_id, day))
+  proof { unfold saved_help(db, apprentice_id, day) }
   rows.sum(row => minutes_in(row.1))
 }
 
 fn minutes_in(row: Private<Entry>) -> Int {
   state.opened(row, private_rows.read_as(state.log_keeper))?.facts.minutes else 0
+}
+
+spec fn saved_help(db: State, apprentice_id: Text, day: Date) -> Int {
+  opaque
+  db.entries.entries().sum(row => help_in(row.1, apprentice_id, day))
 }
 
 spec fn help_in(row: Private<Entry>, apprentice_id: Text, day: Date) -> Int {

@@ -3,6 +3,7 @@ import calls { Edit, Seen }
 import time { Date }
 import server/backend { Tx, User }
 import server/private_rows
+import ../share/lengths
 import ./access
 import ./entry { Entry, Facts, Kind, Pair, Reason }
 import ./ledger { days_between }
@@ -31,6 +32,7 @@ export query one(user: User, id: Text) -> Editable? {
 // The page says which kind it's logging, so that help isn't saved as a lesson if its author was
 // made a stylist while the form was open.
 export mutation log(
+  user: User,
   edit db: State,
   edit tx: Tx,
   kind: Kind,
@@ -55,7 +57,8 @@ export mutation log(
 
   logged = Entry { pair, kind, facts: facts_of(details, rate_on(db, details.day, tx.now)) }
   id = tx.new_id()
-  db.add_entry(id, logged)
+  if db.entries.has(id) { panic("the id is in use") }
+  save(edit db, user, id, logged)
   Record(id, logged)
 }
 
@@ -75,7 +78,7 @@ export mutation change(
   }
 
   changed = Entry { ..saved, facts: facts_of(details, rate), status: :waiting }
-  if changed.facts != saved.facts { db.put_entry(id, changed) }
+  if changed.facts != saved.facts { save(edit db, user, id, changed) }
   Record(id, changed).details
 }
 
@@ -187,6 +190,26 @@ spec fn is_as_seen(db: State, record: Record) -> Bool {
 
 fn facts_of(details: Details, rate: Rate) -> Facts {
   Facts { day: details.day, minutes: details.length(), note: details.note, rate }
+}
+
+// Saves an entry that this user has logged or edited, unless that overfills their day. A change
+// that adds nothing passes, since an earlier version may have saved a day with over 24 hours.
+fn save(edit db: State, user: User, id: Text, written: Entry) {
+  spec day = written.facts.day
+  claim succeeds
+    == (access.help_on(db, user.id, day) <= max(24 * 60, access.help_on(old db, user.id, day)))
+
+  claim db.entries.row(id)?.owner == state.log_keeper and access.saved(db, id) == written
+  claim db.entries.differs_only_at((old db).entries, id)
+  claim identical(db, State { ..old db, entries: db.entries })
+
+  so_far = access.own_help_on(db, user, written.facts.day)
+  db.put_entry(id, written)
+  if access.own_help_on(db, user, written.facts.day) > max(24 * 60, so_far) {
+    fail calls.invalid(
+      "A day's help can come to 24 hours at most, and you've logged {lengths.in_words(so_far)} for that day."
+    )
+  }
 }
 
 // This is just short of a year, so that today's date with last year's number is refused.

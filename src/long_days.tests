@@ -1,5 +1,6 @@
 // An apprentice's help for one day comes to 24 hours at most.
 import calls { Seen }
+import tasks
 import test_tabs { css }
 import server/scenarios
 import ./cast {
@@ -66,6 +67,20 @@ test "a day that was saved with 48 hours still counts, and takes any change that
     expect (moved.details.day, moved.details.hours) == (february(21), some(15))
     expect ann.client.send(changing(moved, lasting(900, february(20)))) fails e
       and e.message == too_long("32 h")
+  })
+}
+
+test "of three entries that are logged at once, only those that fit the day are saved" {
+  set_time_limit(2m)
+  play(() => {
+    (owner, ann, sam) = open_salon()
+    stylists = [copy sam, copy owner, copy sam]
+    statuses = simulate(only: [], () => tasks.map_index(3, i => {
+      ann.client.post_call(cast.logging(ann, stylists[i], lasting(600, march(1)))).status()
+    }))
+
+    expect statuses.sorted() == [200, 200, 400]
+    expect (records(ann, ann, sam) + records(ann, ann, owner)).size == 2
   })
 }
 

@@ -23,6 +23,7 @@ claim never uses private_rows.read_as except [
   access.overdue,
   access.is_of_oldest_owed,
   access.handed_for,
+  access.own_help_on,
   state.State.rules,
 ]
 

@@ -132,10 +132,6 @@ pub fn State.has_handover(self, pair: Pair) -> Bool {
   @history_of(pair.apprentice_id).any(row => row.1.is_of(pair))
 }
 
-pub fn State.add_entry(edit self, id: Str, take saved: Entry) {
-  @entries.insert(id, Private(log_keeper, saved))
-}
-
 pub fn State.put_entry(edit self, id: Str, take saved: Entry) {
   @entries.put(id, Private(log_keeper, saved))
 }

@@ -1,19 +1,11 @@
 // How lengths, days and counts are put into words.
 import locale
 import time { Date }
+import ../../share/lengths
 import ../../src/pairs { Summary }
 import ../../src/standing { Wait }
 
-pub fn length(minutes: Int) -> Text {
-  match (minutes / 60, minutes % 60) {
-    (0, rest) => "{rest} min"
-    (hours, 0) => "{hours} h"
-    (hours, rest) => "{hours} h {rest} min"
-  }
-}
-
-expect [0, 45, 60, 135].map(length) == ["0 min", "45 min", "1 h", "2 h 15 min"]
-
+pub fn length(minutes: Int) -> Text { lengths.in_words(minutes) }
 pub fn date(day: Date) -> Text { locale.date(day) }
 pub fn days(count: Int) -> Text { count.with_noun("day", "days") }
 pub fn entries(count: Int) -> Text { count.with_noun("entry", "entries") }
