@@ -4,6 +4,7 @@ import server/scenarios {
   Checkpoint, Reply, TestClient, anonymous, as_user, becomes_true, checkpoint, kill, last_as_reply,
   start,
 }
+import ./earlier
 import ./main { play }
 import ./people { invited }
 
@@ -121,5 +122,87 @@ test "however someone gets a name, it can't look the same as a colleague's" with
     // One that can be told apart is free.
     expect ann.send(Server.account.rename(Edit.of("Ann", "Zoe Li"))) == "Zoe Li"
     expect ann.send(Server.account.rename(Edit.of("Zoe Li", "ZoéLi"))) == "ZoéLi"
+  })
+}
+
+// Each of these shows as "Sam", or as nothing.
+const false_names: List<UserName> = [
+  "Sam\u{2800}",
+  "Sam\u{1}",
+  "Sam\u{7f}",
+  "Sam\u{fff9}",
+  "\u{202e}maS\u{202c}",
+  "\u{2800}",
+]
+
+const what_a_name_holds = "A name needs a letter, and can't have symbols or hidden characters."
+
+test "a name that hides something is refused, in a change of name and in an invitation"
+    with scenarios {
+  play(() => {
+    (owner, _, (tess, _)) = (signed_in("owner"), invited("Sam"), invited("Tess"))
+    for name in false_names {
+      expect tess.send(Server.account.rename(Edit.of("Tess", name))) fails e
+        and e.message == what_a_name_holds
+      expect owner.send(Server.people.invite(name, "new@example.com", :stylist)) fails e
+        and e.message == what_a_name_holds
+    }
+
+    expect owner.send(Server.people.list()).map(it => it.name) == ["Owner", "Sam", "Tess"]
+  })
+}
+
+// The last five need a joiner, a variation selector, a vowel separator or a wide space.
+const real_names: List<UserName> = [
+  "Zoë",
+  "D'Arcy-Lee",
+  "Tess 2",
+  "שרה",
+  "美咲",
+  "O’Neil, Jr.",
+  "Nguye\u{302}\u{303}n",
+  "Keʻala",
+  "Gal·la",
+  "Даша",
+  "Νίκη",
+  "فاطمة",
+  "प्रिया",
+  "สมศักดิ์",
+  "민준",
+  "ጸሐይ",
+  "བསྟན་འཛིན",
+  "メアリー・ジェーン",
+  "علی\u{200c}رضا",
+  "ශ්\u{200d}රියානි",
+  "葛\u{e0100}城",
+  "ᠰᠠᠷ\u{180e}ᠠ",
+  "山田\u{3000}花子",
+]
+
+test "real names in any alphabet can be taken, and invited" with scenarios {
+  play(() => {
+    (owner, (tess, _)) = (signed_in("owner"), invited("Tess"))
+    for at, name in real_names {
+      expect tess.send(Server.account.rename(Edit.of("Tess", name))) == name
+      _ = tess.send(Server.account.rename(Edit.of(name, "Tess")))
+      owner.send(Server.people.invite(name, "new{at}@example.com", :stylist))
+    }
+
+    expect owner.send(Server.people.list())[2..].map(it => it.name) == real_names
+  })
+}
+
+test "someone whose false name was saved earlier can sign in and change it"
+    with scenarios, test_tabs {
+  earlier.play(() => {
+    at = each(0..false_names.size)
+    tab = signed_in("odd{at}").open_tab("/account")
+    expect signed_in("odd{at}").send(Server.account.me()).name == false_names[at]
+    tab.type("Your name", "Tess\u{2800}")
+    tab.click("Save name")
+    expect tab.is_visible(what_a_name_holds)
+    tab.type("Your name", "Odette")
+    tab.click("Save name")
+    expect tab.has_text("Your account", "Odette")
   })
 }
