@@ -12,6 +12,7 @@ What each person may see and do:
 - Only the two people in a pair, and the owner, can read that pair's entries.
 - Everyone at the salon sees who owes whom an overdue lesson, since when, and whether it was taken over. Hours, notes and lessons that aren't overdue are for the pair and the owner, apart from the dates of lessons that are offered or handed over.
 - Someone who isn't signed in sees nothing, and nobody joins without an invitation.
+- Nobody takes a name, or is invited under one, that holds anything but what README.md lists. A name that was saved earlier stays until its person changes it.
 - An invitation never changes the name or role of someone who's already invited. Until it's accepted, inviting that address with the same name and role sends a new link. With another name or role it's refused, sends nothing, and says who is invited there and as what.
 
 Entries:

@@ -69,6 +69,47 @@ test "nobody is given a name that someone at the salon has" {
   expect (tx.broken_rule is none) == (name == "Ann")
 }
 
+// Unicode's own lists of what may be drawn as nothing, or has no agreed shape, and then the symbols
+// that are blank. Of a long run of unassigned or private characters, this has just the start.
+fn unseen_characters() -> List<Char> {
+  var codes: List<Int> = [0x2800, 0xfffc, 0x1d159]
+  for property in ["Cc", "Cf", "Co", "Cn", "White_Space", "Default_Ignorable_Code_Point"] {
+    for run in (unicode.property_ranges(property) else panic("no such property")).chunks(2) {
+      for code in run[0]..=min(run[1], run[0] + 500) { codes.push(code) }
+    }
+  }
+
+  codes.filter_map(code => Char.of(code))
+}
+
+test "no character that can't be seen makes a name blank, or a copy of someone else's" {
+  set_time_limit(2m)
+  var tx = saved_state.fake_tx("ann", march(10).start_of_day())
+  var before = State {}
+  sam = members.add_account(edit tx, "sam@example.com", members.no_password(), database)
+  before.names.put(sam.id, "Sam Li")
+
+  var let_through = Set<Int>()
+  for c in unseen_characters() {
+    var names: List<Text> = ["{c}", "Sam Li{c}", "{c}Sam Li", "Sam {c}Li"]
+
+    // Only these are wide enough to break a word.
+    if c is not ' ' | '\u{a0}' | '\u{3000}' { names.push("S{c}am Li") }
+
+    // A blank that has a width can stand for the space.
+    if c.is_space() or unicode.is_letter(c) { names.push("Sam{c}Li") }
+    if c is '\u{202a}'..='\u{202e}' | '\u{2066}'..='\u{2069}' { names.push("{c}iL maS") }
+    for name in names.filter_map(it => UserName.of(it)) {
+      var after = copy before, attempt = copy tx
+      after.names.put("ann", name)
+      saved_state.run_rules(before, after, edit attempt)
+      if attempt.broken_rule is none { let_through.add(Int(c)) }
+    }
+  }
+
+  expect let_through == Set()
+}
+
 test "only the owner sets terms, and past ones stay" {
   dearer = DatedTerms { since: march(10), terms: terms_of(20.0) }
   expect who_may(salon_with(none), salon => salon.terms.put("4", dearer)) == ["owner"]
