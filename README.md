@@ -12,6 +12,8 @@ To catch a wrong year, an entry can't be logged for, or moved to, a day more tha
 
 An apprentice's help for one day can come to 24 hours at most, with all stylists together. A day that an earlier version saved with more still counts, and can be changed in any way that adds nothing to it.
 
+A name may hold only letters, accents, digits, punctuation and spaces, in any alphabet, and needs at least one letter. The zero-width joiners and selectors that some alphabets spell with count as accents, and don't make a name different. So symbols, emoji, thin spaces and other hidden characters are refused. That doesn't stop names that merely look alike, as with a letter from another alphabet, an accent or a letter that a font draws faintly or not at all, or words that swap places in a name that's partly right-to-left. A name that was saved before this rule stays until its person changes it, even if they leave and are let back in.
+
 ## Starting it
 
     OWNER_EMAIL=you@example.com OWNER_PASSWORD=choose-a-password stet run
@@ -95,7 +97,7 @@ Where the proofs stop:
 
 Only checked at run time, at each handover: just after it, the apprentice is owed the same lessons since the same days, less the oldest handed ones that teaching ahead settles. One that broke this wouldn't be saved.
 
-Only checked at run time, at each change: nobody but an owner sets someone else's name, and nobody is given a name that someone at the salon has. Which names count as the same is only tested, and a lookalike letter from another alphabet gets past it. So do a few invisible characters, which is a bug (REVIEWS.md).
+Only checked at run time, at each change: nobody but an owner sets someone else's name, and nobody is given a name that someone at the salon has, or that holds anything but what's listed above. Which names count as the same is only tested, and so is that no control, format or blank character can hide in one.
 
 ## Reading the code
 

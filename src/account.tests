@@ -100,16 +100,34 @@ test "an owner who's added by a new OWNER_EMAIL doesn't get the first one's name
 
 // On the page, each of these looks just like "Zoé Li", apart from its case.
 const lookalikes: List<UserName> = [
-  "ZOÉ li", " Zoé Li ", "Zoe\u{301} Li", "Zoé   Li", "Zoé\u{a0}Li", "Zoé\tLi", "Zoé\nLi",
-  "Zoé Li\u{200b}", "Zo\u{ad}é Li", "Zoé \u{2060} Li", "Zoe\u{200d}\u{301} Li",
+  "ZOÉ li",
+  " Zoé Li ",
+  "Zoe\u{301} Li",
+  "Zoé   Li",
+  "Zoé\u{a0}Li",
+  "Zoe\u{200d}\u{301} Li",
+]
+
+// So do these, which only an earlier version would save.
+const old_lookalikes: List<UserName> = [
+  "Zoé\tLi",
+  "Zoé\nLi",
+  "Zoé Li\u{200b}",
+  "Zo\u{ad}é Li",
+  "Zoé \u{2060} Li",
 ]
 
 test "however someone gets a name, it can't look the same as a colleague's" with scenarios {
-  play(() => {
-    (owner, (ann, _), (leaver, leaver_id)) = (signed_in("owner"), invited("Ann"), invited("Sam"))
-    name = copy lookalikes[each(0..lookalikes.size)]
-    _ = leaver.send(Server.account.rename(Edit.of("Sam", name)))
-    owner.send(Server.people.set_disabled(leaver_id, true))
+  earlier.play(() => {
+    (owner, ann) = (signed_in("owner"), signed_in("Ann"))
+    at = each(0..old_lookalikes.size + lookalikes.size)
+    name = copy (old_lookalikes + lookalikes)[at]
+    leaver_id = people.id_of(owner, if at < old_lookalikes.size { "left{at}" } else { "Sam" })
+    if at >= old_lookalikes.size {
+      _ = signed_in("Sam").send(Server.account.rename(Edit.of("Sam", name)))
+      owner.send(Server.people.set_disabled(leaver_id, true))
+    }
+
     owner.send(Server.people.invite("Zoé Li", "zoe@example.com", :stylist))
 
     expect ann.send(Server.account.rename(Edit.of("Ann", name))) fails e
@@ -163,6 +181,7 @@ const real_names: List<UserName> = [
   "Nguye\u{302}\u{303}n",
   "Keʻala",
   "Gal·la",
+  "D´Souza",
   "Даша",
   "Νίκη",
   "فاطمة",

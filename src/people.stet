@@ -79,7 +79,7 @@ Invitation is backend.Change {
     }
 
     members.set_role(edit tx, member.id, @role.rank, members.as_staff(owner), database)
-    account.check_name_is_free(db, tx, member.id, @name)
+    account.check_name(db, tx, member.id, @name)
     db.names.insert(member.id, @name)
   }
 }

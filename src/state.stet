@@ -87,6 +87,27 @@ pub fn name_key(name: Str) -> Text {
   unicode.name_key(unicode.words(visible).join(" "))
 }
 
+// Whether a name shows just what it holds. This isn't part of UserName, since names that an earlier
+// version saved have to open.
+pub fn is_plain_name(name: Str) -> Bool {
+  chars = name.char_list()
+  chars.any(unicode.is_letter) and chars.all(may_be_in_name)
+}
+
+// Symbols are left out because some are blank, and thin spaces because they'd hide inside a word.
+fn may_be_in_name(c: Char) -> Bool {
+  if c is ' ' | '\u{a0}' | '\u{3000}' { return true }
+
+  // Persian, Sinhala, Mongolian and others spell with these joiners and selectors, which have no
+  // width, and which `name_key` leaves out.
+  if unicode.is_default_ignorable(c) {
+    return c is '\u{200c}' | '\u{200d}' | '\u{180e}' or unicode.mark_category(c) is not none
+  }
+
+  category = unicode.category(c)
+  unicode.is_word_char(c) or category.label.starts_with("P") or category is :modifier_symbol
+}
+
 pub fn State.current_terms(self) -> Terms? { @terms.all().values().last()?.terms }
 
 // The date at the salon, which isn't known until there are terms.
@@ -178,6 +199,9 @@ pub State is saved_state.Stored {
     })
 
     tx.guard_rule("nobody is given a name that someone at the salon has", names_are_free)
+
+    are_plain = names.all_new_values(before.names, name => name, name => is_plain_name(name))
+    tx.guard_rule("nobody is given a name that hides something", are_plain)
 
     only_owner_sets_terms = history.all_changes(before.terms, (_, old_terms, _) => {
       old_terms is none and tx.role >= Role.owner.rank
