@@ -70,6 +70,7 @@ Handing lessons over:
 - Leftover minutes carry over a change of rate as they are, so a cut alone earns nothing until the pair's next confirmed help at the new rate.
 - An entry is from 1 minute to 16 hours long. A lesson counts as one, however long it took.
 - The refusal of a day that's too far back shows at the day's field, and says to check the year. For a year such as 0027, it says to enter the year in full.
+- From 320 px wide, an entry's form shows its whole day, hours and minutes, and their labels.
 - Saving an entry without changing it isn't an edit, so it stays confirmed.
 - A form that's open keeps the people that it offered. If a change of staff has since ruled out that entry, it's refused, and never goes to someone else.
 - An entry can't be moved to another person. Delete it and log it again.

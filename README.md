@@ -22,7 +22,7 @@ Open http://127.0.0.1:8080, sign in, set the terms, and invite the others under 
 
 To send an invitation again, invite that address with the same name and role. To invite someone else there, withdraw it first.
 
-`.ci/run` proves the claims and runs the tests, which need Node 22.15 or later. Run `stet accept` after changing a saved type.
+`.ci/run` proves the claims and runs the tests, which need Node 22.15 or later, and Chromium. Run `stet accept` after changing a saved type.
 
 ## What's proved
 
@@ -93,7 +93,7 @@ Where the proofs stop:
 - That an edit from an out-of-date screen is refused, and that races, lost replies, crashes and restarts lose or repeat nothing.
 - That no reply gives away another pair's entries or held-up help, what its apprentice would like to learn, or anyone's email address, and that a handover shows neither stylist the other's entries, hours or wishes. An offer's taker can't tell a waiting lesson from any other change in the giver's log that puts it out of date.
 - The order of the shared board, whom a person may log with, what happens when someone leaves, and which pairs need a stylist.
-- Accounts, and everything on the page, including its figures and lists.
+- Accounts, and everything on the page, including its figures and lists. The entry forms are measured in Chromium, at widths from 320 px up.
 
 Only checked at run time, at each handover: just after it, the apprentice is owed the same lessons since the same days, less the oldest handed ones that teaching ahead settles. One that broke this wouldn't be saved.
 

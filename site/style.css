@@ -131,6 +131,11 @@ h2, h3 {
   align-items: start;
 }
 .when input { width: 100%; min-width: 0 }
+/* The three don't fit across a phone, so the day gets a row of its own. */
+@media (width < 25rem) {
+  .when { grid-template-columns: 1fr 1fr }
+  .when > :first-child { grid-column: 1 / -1 }
+}
 .chips { display: flex; flex-wrap: wrap; gap: 0.4rem }
 .partner {
   position: relative;
