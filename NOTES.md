@@ -91,7 +91,7 @@ Handing lessons over:
 - An offer that's out of date for a waiting lesson says that the apprentice has to confirm or question it. A taker is only told that these are no longer the oldest lessons owed, as they would be once it's confirmed, unless they're an owner, who can read that log anyway.
 - A pair that has given or taken lessons stays on the lists, even with no entries.
 - An apprentice can tell each stylist what they'd like to learn next. Only the pair and the owner see that, and it stays until the apprentice changes it.
-- Nobody can take a name, or be invited or let back in under one, that someone at the salon already has. Case, extra spaces and invisible characters don't make a name different, but a lookalike letter from another alphabet does.
+- Nobody can take a name, or be invited or let back in under one, that someone at the salon already has. Case, extra spaces and zero-width characters don't make a name different. A lookalike letter from another alphabet does, and so does a blank or control character in a name that was saved earlier.
 - An invitation that's sent again goes by that same comparison of names, and keeps the name as it was first typed.
 - An owner who's added by OWNER_EMAIL is called Owner until they change it, or Owner 2 and so on if that's taken.
 - Withdrawing an invitation gives no warning of help that was logged to that person, who then counts as having left.

@@ -43,7 +43,7 @@ For every change that's saved (src/state.stet, src/entry_rules.stet and src/offe
 - A handover gives just that offer's lessons to its taker, and ends the offer. It's never changed or removed.
 
 For an invitation (src/people.stet):
-- It sets a role only for someone who has no name saved yet, so never for someone who's already invited. That one with another name or role is refused, sends nothing and leaves the link working is only tested.
+- It sets a role only for someone who has no name saved yet, so never for someone who's already invited. Refusing one with another name or role, sending nothing and keeping the link are only tested.
 
 For agreeing to an offer (src/offers.stet):
 - It succeeds only for the apprentice or the taker, and only if the offer's three people and its dates are just what their screen sent back. It changes no entry, wish or other offer.
@@ -81,6 +81,7 @@ For any saved data (src/access.stet, src/access_proofs.stet, src/held_up.stet, s
 Where the proofs stop:
 - They don't hold a handed lesson to the date that was agreed. It's, say, the second that the apprentice has earned with a stylist, so its date moves if that help changes.
 - The rules for every change are checked at each one too, but say nothing of what's saved already. So entries that an earlier version saved aren't checked again.
+- The store's indexes aren't private. Any query could learn from them who has a log with whom, and on which days an apprentice helped. That none gives this away is only tested.
 - The proofs cover working out the board, the lists and a pair's figures. Fetching the data, the user and the date for that, and showing the answer, are only tested.
 - They take Stet's word for its store, calendar and time zones, and that a later id sorts after an earlier one, which is what "newest" and "the order that it was logged" rest on. They say nothing of a call that panics.
 

@@ -92,6 +92,8 @@ pub fn help_on(db: State, apprentice_id: Text, day: Date) -> Int {
   claim result == saved_help(db, apprentice_id, day)
 
   rows = db.entries.all_with_key(it => it.help, (apprentice_id, day)).to_list()
+
+  // The index has just the rows that count, so the rest of the table adds nothing.
   spec indexed = db.entries.rows_with(it => it.help, (apprentice_id, day))
   spec all = db.entries.entries()
   spec wanted = all.filter(row => indexed.get(row.0) is not none)
@@ -354,6 +356,7 @@ pub fn is_of_oldest_owed(db: State, open: Offer) -> Bool {
     and offer.owed(open.pair, whole_ledger(db, open.pair)).starts_with(open.lessons)
 }
 
+// As with `help_on`, only the functions that main.stet lists may come here.
 pub fn has_waiting_lesson(db: State, pair: Pair) -> Bool {
   claim result == any id: Text {
     saved(db, id) is some(it) and it.pair == pair and it.kind is :lesson and it.status is :waiting

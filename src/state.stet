@@ -310,7 +310,7 @@ pub State is saved_state.Stored {
       not access.has_waiting_lesson(after, done.pair)
     })
 
-    kept_taught = tx.keeps_rule("no lesson changes hands while its giver's waits", none_waiting)
+    kept_taught = tx.keeps_rule("a handover waits for the giver's waiting lesson", none_waiting)
     proved require kept_taught
 
     owed_the_same = handovers.all_changes(before.handovers, (_, _, added) => {
