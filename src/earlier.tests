@@ -14,7 +14,7 @@ import ./people { id_of }
 const saved = embed "earlier_data/"
 
 pub fn play(scene: fn()) {
-  main.play(autostart: false, () => {
+  main.play_with(autostart: false, () => {
     for (name, bytes) in saved { scenarios.write_file("data/{name}", bytes) }
     scenarios.start([])
     scene()
