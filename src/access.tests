@@ -2,14 +2,13 @@ import calls { Edit, Seen }
 import server/access_test { Customer }
 import server/scenarios { anonymous }
 import server/two_worlds
-import ./account { signed_in }
 import ./cast {
-  Actor, agreed, changing, confirming, confirming_all, hired, lasting, logged, logging, open_salon,
-  records,
+  Actor, agreed, agreeing, changing, confirming, confirming_all, declining, hand_over, hired,
+  invited, lasting, logged, logging, offering, open_salon, records, signed_in, withdrawing,
 }
 import ./main { play }
-import ./offers { declining, hand_over, offering, withdrawing }
-import ./people { invited }
+import ./offers
+import ./people
 import ./terms { february, terms_of }
 import ./shown
 import ./entries
@@ -182,7 +181,7 @@ test "a taker can't tell a waiting lesson from another reason that an offer is o
       () => ann.client.post_call(changing(records(ann, ann, sam)[0], lasting(60, february(25)))),
     )
 
-    _ = tess.client.post_call(offers.agreeing(made))
+    _ = tess.client.post_call(agreeing(made))
     own = logged(tess, ann, lasting(30, february(2)))
     _ = tess.client.post_call(changing(own, own.details))
     pry(tess, ann, sam)

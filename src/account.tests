@@ -1,33 +1,9 @@
-// Scenes get their users from `signed_in`, and from `invited` in people.tests.
-import test_tabs { BrowserTab, open_tab }
-import server/scenarios {
-  Checkpoint, Reply, TestClient, anonymous, as_user, becomes_true, checkpoint, kill, last_as_reply,
-  start,
-}
+import test_tabs { open_tab }
+import server/scenarios { kill, start }
+import ./cast { id_of, invited, sign_in_by_form, signed_in }
 import ./earlier
 import ./main { play }
-import ./people { invited }
-
-// Returns the code in the newest mail to them, which starts with that or with a link that ends in
-// it.
-pub fn mailed_code(name: Str, since: Checkpoint) -> Text {
-  to_them: Text = "MAIL {name.lower_ascii()}@example.com"
-  expect becomes_true(20s, () => not since.outgoing_calls(to_them).is_empty())
-  line = copy last_as_reply(since.outgoing_calls(to_them)).body.lines()[0]
-  Text(line.cut('#').1 else line)
-}
-
-// The settings in `play` add an owner, who is `signed_in("owner")`.
-pub fn signed_in(name: Str) -> TestClient {
-  signing_in = Server.account.sign_in("{name.lower_ascii()}@example.com", "a-password")
-  as_user(name).with_login(anonymous().post_call(signing_in))
-}
-
-pub fn sign_in_by_form(tab: BrowserTab, name: Str, password: Str) {
-  tab.type("Email", "{name.lower_ascii()}@example.com")
-  tab.type("Password", password)
-  tab.click("Sign in")
-}
+import ./people
 
 test "signing in takes the right password, which its owner can change" with scenarios, test_tabs {
   play(() => {
@@ -122,7 +98,7 @@ test "however someone gets a name, it can't look the same as a colleague's" with
     (owner, ann) = (signed_in("owner"), signed_in("Ann"))
     at = each(0..old_lookalikes.size + lookalikes.size)
     name = copy (old_lookalikes + lookalikes)[at]
-    leaver_id = people.id_of(owner, if at < old_lookalikes.size { "left{at}" } else { "Sam" })
+    leaver_id = id_of(owner, if at < old_lookalikes.size { "left{at}" } else { "Sam" })
     if at >= old_lookalikes.size {
       _ = signed_in("Sam").send(Server.account.rename(Edit.of("Sam", name)))
       owner.send(Server.people.set_disabled(leaver_id, true))

@@ -1,17 +1,59 @@
 // The people in the scenes, and shorthand for what they do.
 import calls { Edit, ExportCall, Seen }
+import test_tabs { BrowserTab }
 import time { Date }
-import server/scenarios { TestClient }
-import ./account { signed_in }
-import ./entry { Kind, Note }
-import ./people { id_of, invited }
-import ./roles { Role }
-import ./shown { Count, Details, Record }
-import ./terms { terms_of }
-import ./salon
+import server/scenarios {
+  Checkpoint, TestClient, anonymous, as_user, becomes_true, checkpoint, last_as_reply,
+}
+import ./account
 import ./entries
+import ./entry { Kind, Note }
+import ./home
+import ./offers { OpenOffer, Proposal }
+import ./pairs { Summary }
+import ./people
+import ./reset
+import ./roles { Role }
+import ./salon
+import ./shown { Count, Details, Record }
+import ./terms { february, terms_of }
 
 pub data Actor { client: TestClient, id: Text, logs: Kind }
+
+// The settings in `play` add an owner, who is `signed_in("owner")`.
+pub fn signed_in(name: Str) -> TestClient {
+  signing_in = Server.account.sign_in("{name.lower_ascii()}@example.com", "a-password")
+  as_user(name).with_login(anonymous().post_call(signing_in))
+}
+
+pub fn sign_in_by_form(tab: BrowserTab, name: Str, password: Str) {
+  tab.type("Email", "{name.lower_ascii()}@example.com")
+  tab.type("Password", password)
+  tab.click("Sign in")
+}
+
+// Returns the code in the newest mail to them, which starts with that or with a link that ends in
+// it.
+pub fn mailed_code(name: Str, since: Checkpoint) -> Text {
+  to_them: Text = "MAIL {name.lower_ascii()}@example.com"
+  expect becomes_true(20s, () => not since.outgoing_calls(to_them).is_empty())
+  line = copy last_as_reply(since.outgoing_calls(to_them)).body.lines()[0]
+  Text(line.cut('#').1 else line)
+}
+
+// Returns someone whom the owner has invited, and their account's id.
+pub fn invited(name: Str, role: Role = :apprentice) -> (TestClient, Text) {
+  (owner, since) = (signed_in("owner"), checkpoint())
+  owner.send(Server.people.invite(name, "{name.lower_ascii()}@example.com", role))
+  anonymous().send(Server.reset.set_password(mailed_code(name, since), "a-password"))
+  (signed_in(name), id_of(owner, name))
+}
+
+pub fn id_of(owner: TestClient, name: Str) -> Text {
+  everyone = owner.send(Server.people.list())
+  copy (everyone.first_where(it => it.email == "{name.lower_ascii()}@example.com")
+    else panic("not listed")).id
+}
 
 pub fn hired(name: Str, role: Role) -> Actor {
   (client, id) = invited(name, role)
@@ -25,6 +67,25 @@ pub fn open_salon() -> (Actor, Actor, Actor) {
   client.send(Server.salon.set_first_terms(terms_of(10.0)))
   owner = Actor { id: id_of(client, "owner"), client, logs: :lesson }
   (owner, hired("Ann", :apprentice), hired("Sam", :stylist))
+}
+
+pub data Salon { owner: Actor, ann: Actor, bea: Actor, sam: Actor, tess: Actor, uma: Actor }
+
+// Sam owes Ann three lessons, since February 1, 10 and 20, with two hours left over.
+pub fn sam_owes_three() -> Salon {
+  (owner, ann, sam) = open_salon()
+  for (day, minutes) in [(1, 600), (10, 600), (20, 720)] {
+    agreed(ann, sam, lasting(minutes, february(day)))
+  }
+
+  Salon {
+    owner,
+    ann,
+    bea: hired("Bea", :apprentice),
+    sam,
+    tess: hired("Tess", :stylist),
+    uma: hired("Uma", :stylist),
+  }
 }
 
 pub fn lasting(minutes: Count, day: Date, note: Note = "") -> Details {
@@ -56,4 +117,40 @@ pub fn agreed(author: Actor, partner: Actor, details: Details) {
 
 pub fn changing(record: Record, details: Details) -> ExportCall<Details> {
   Server.entries.change(record.id, Edit.of(record.details, details))
+}
+
+pub fn summary(reader: Actor, apprentice: Actor, stylist: Actor) -> Summary {
+  reader.client.send(Server.pairs.one(apprentice.id, stylist.id)).summary
+}
+
+// The day that each lesson has been owed since.
+pub fn owes(stylist: Actor, apprentice: Actor) -> List<Date> {
+  summary(apprentice, apprentice, stylist).owed.map(it => it.since)
+}
+
+pub fn open_pair(reader: Actor, apprentice: Actor, stylist: Actor) -> BrowserTab {
+  reader.client.open_tab("/pairs/{apprentice.id}/{stylist.id}")
+}
+
+pub fn offering(apprentice: Actor, giver: Actor, count: Int, taker: Actor) -> ExportCall<Proposal> {
+  Server.offers.make(apprentice.id, giver.id, count, taker.id)
+}
+
+pub fn agreeing(seen: Proposal) -> ExportCall<()> { Server.offers.agree(Seen.of(seen)) }
+pub fn declining(seen: Proposal) -> ExportCall<()> { Server.offers.decline(Seen.of(seen)) }
+pub fn withdrawing(seen: Proposal) -> ExportCall<()> { Server.offers.withdraw(Seen.of(seen)) }
+
+// The giver offers that many lessons, and the apprentice and the taker agree.
+pub fn hand_over(apprentice: Actor, giver: Actor, count: Int, taker: Actor) {
+  made = giver.client.send(offering(apprentice, giver, count, taker))
+  apprentice.client.send(agreeing(made))
+  taker.client.send(agreeing(made))
+}
+
+pub fn open_offer(reader: Actor, apprentice: Actor, giver: Actor) -> OpenOffer? {
+  reader.client.send(Server.offers.of_pair(apprentice.id, giver.id))
+}
+
+pub fn on_first_screen(reader: Actor) -> List<OpenOffer> {
+  reader.client.send(Server.home.overview()).offers
 }

@@ -5,11 +5,9 @@
 // - The apprentices left0 to left4 took the names in `old_lookalikes` there, and then left.
 // - A day then passed, so that the server forgot its request keys, which each scene uses again.
 import server/scenarios
-import ./account { signed_in }
-import ./cast { Actor }
+import ./cast { Actor, id_of, signed_in }
 import ./entry { Kind }
 import ./main
-import ./people { id_of }
 
 const saved = embed "earlier_data/"
 

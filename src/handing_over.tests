@@ -2,14 +2,14 @@
 import calls { Edit, Seen }
 import tasks
 import server/scenarios { kill, start, wait }
-import ./cast { agreed, changing, confirming, lasting, logging, records }
+import ./cast {
+  Salon, agreed, agreeing, changing, confirming, declining, hand_over, lasting, logged, logging,
+  offering, on_first_screen, open_offer, owes, records, sam_owes_three, summary, withdrawing,
+}
 import ./entries
 import ./main { play }
-import ./offers {
-  Salon, agreeing, declining, hand_over, offering, on_first_screen, owes, sam_owes_three,
-  withdrawing,
-}
-import ./pairs { summary }
+import ./offers
+import ./pairs
 import ./people
 import ./salon
 import ./terms { Terms, february, march, terms_of }
@@ -139,7 +139,7 @@ test "an offer is out of date only while its dates or its people have changed" {
     }
 
     second.client.send(agreeing(made))
-    expect offers.open_offer(sam, ann, sam) is none and summary(sam, ann, sam).owed.size == 1
+    expect open_offer(sam, ann, sam) is none and summary(sam, ann, sam).owed.size == 1
   })
 }
 
@@ -173,7 +173,7 @@ test "a lesson changes hands once or not at all, whatever races with the agreeme
   set_time_limit(3m)
   play(() => {
     Salon { ann, sam, tess, uma, .. } = sam_owes_three()
-    doubted = cast.logged(sam, ann, lasting(45, march(1)))
+    doubted = logged(sam, ann, lasting(45, march(1)))
     ann.client.send(Server.entries.question(Seen.of(doubted), "Was it?"))
     taught = copy records(ann, ann, sam)[0]
     made = sam.client.send(offering(ann, sam, 2, tess))

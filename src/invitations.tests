@@ -3,12 +3,12 @@ import calls { ExportCall }
 import tasks
 import test_tabs { css }
 import server/scenarios { anonymous, checkpoint, wait }
-import ./account { mailed_code, signed_in }
-import ./cast { Actor, lasting, open_salon }
+import ./account
+import ./cast { Actor, id_of, lasting, mailed_code, open_salon, signed_in }
 import ./entries
 import ./home
 import ./main { play }
-import ./people { id_of }
+import ./people
 import ./reset
 import ./roles { Role }
 import ./terms { march }

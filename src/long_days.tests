@@ -4,12 +4,12 @@ import tasks
 import test_tabs { css }
 import server/scenarios
 import ./cast {
-  agreed, changing, confirming, confirming_all, hired, lasting, logged, open_salon, records,
+  agreed, changing, confirming, confirming_all, hired, lasting, logged, logging, open_salon,
+  records, summary,
 }
 import ./earlier
 import ./entries
 import ./main { play }
-import ./pairs { summary }
 import ./terms { february, march }
 
 with scenarios
@@ -76,7 +76,7 @@ test "of three entries that are logged at once, only those that fit the day are 
     (owner, ann, sam) = open_salon()
     stylists = [copy sam, copy owner, copy sam]
     statuses = simulate(only: [], () => tasks.map_index(3, i => {
-      ann.client.post_call(cast.logging(ann, stylists[i], lasting(600, march(1)))).status()
+      ann.client.post_call(logging(ann, stylists[i], lasting(600, march(1)))).status()
     }))
 
     expect statuses.sorted() == [200, 200, 400]

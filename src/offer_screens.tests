@@ -1,9 +1,10 @@
 // What the page shows of offers and handovers. Each scene starts with Sam owing Ann three lessons.
 import test_tabs { css }
 import server/scenarios { wait }
-import ./cast { agreed, lasting }
+import ./cast {
+  Salon, agreed, agreeing, hand_over, lasting, offering, owes, sam_owes_three, withdrawing,
+}
 import ./main { play }
-import ./offers { Salon, agreeing, hand_over, offering, owes, sam_owes_three, withdrawing }
 import ./people
 import ./terms { february, march }
 

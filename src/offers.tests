@@ -1,62 +1,17 @@
-import calls { ExportCall }
+import calls
 import server/scenarios
-import ./cast { Actor, agreed, hired, lasting, open_salon, records }
+import ./cast {
+  Salon, agreed, agreeing, declining, lasting, offering, on_first_screen, open_offer, owes, records,
+  sam_owes_three, summary, withdrawing,
+}
 import ./home
 import ./main { play }
 import ./offers
-import ./pairs
 import ./people
 import ./waiting
 import ./terms { february, march }
 
 with scenarios
-
-pub data Salon { owner: Actor, ann: Actor, bea: Actor, sam: Actor, tess: Actor, uma: Actor }
-
-// Sam owes Ann three lessons, since February 1, 10 and 20, with two hours left over.
-pub fn sam_owes_three() -> Salon {
-  (owner, ann, sam) = open_salon()
-  for (day, minutes) in [(1, 600), (10, 600), (20, 720)] {
-    agreed(ann, sam, lasting(minutes, february(day)))
-  }
-
-  Salon {
-    owner,
-    ann,
-    bea: hired("Bea", :apprentice),
-    sam,
-    tess: hired("Tess", :stylist),
-    uma: hired("Uma", :stylist),
-  }
-}
-
-pub fn offering(apprentice: Actor, giver: Actor, count: Int, taker: Actor) -> ExportCall<Proposal> {
-  Server.offers.make(apprentice.id, giver.id, count, taker.id)
-}
-
-pub fn agreeing(seen: Proposal) -> ExportCall<()> { Server.offers.agree(Seen.of(seen)) }
-pub fn declining(seen: Proposal) -> ExportCall<()> { Server.offers.decline(Seen.of(seen)) }
-pub fn withdrawing(seen: Proposal) -> ExportCall<()> { Server.offers.withdraw(Seen.of(seen)) }
-
-// The giver offers that many lessons, and the apprentice and the taker agree.
-pub fn hand_over(apprentice: Actor, giver: Actor, count: Int, taker: Actor) {
-  made = giver.client.send(offering(apprentice, giver, count, taker))
-  apprentice.client.send(agreeing(made))
-  taker.client.send(agreeing(made))
-}
-
-// The day that each lesson has been owed since.
-pub fn owes(stylist: Actor, apprentice: Actor) -> List<Date> {
-  pairs.summary(apprentice, apprentice, stylist).owed.map(it => it.since)
-}
-
-pub fn open_offer(reader: Actor, apprentice: Actor, giver: Actor) -> OpenOffer? {
-  reader.client.send(Server.offers.of_pair(apprentice.id, giver.id))
-}
-
-pub fn on_first_screen(reader: Actor) -> List<OpenOffer> {
-  reader.client.send(Server.home.overview()).offers
-}
 
 test "an offer is of one to all, by the stylist or an owner, and to another stylist who's here" {
   play(() => {
@@ -176,7 +131,7 @@ test "nothing moves until both agree, and then the lessons keep their dates and 
     expect on_first_screen(tess)[0].yet_to_agree == [made.apprentice]
 
     ann.client.send(agreeing(made))
-    (his, hers) = (pairs.summary(sam, ann, sam), pairs.summary(tess, ann, tess))
+    (his, hers) = (summary(sam, ann, sam), summary(tess, ann, tess))
     expect hers.owed.map(it => (it.since, it.days, it.is_taken_over))
       == [(february(1), 28, true), (february(10), 19, true)]
     expect bea.client.send(Server.waiting.overdue()).map(it => (it.stylist.name, it.waits))
@@ -184,7 +139,7 @@ test "nothing moves until both agree, and then the lessons keep their dates and 
     expect tess.client.send(Server.home.overview()).pairs == [hers]
     expect owes(sam, ann) == [february(20)] and (his.leftover, hers.leftover) == (120, 0)
     expect records(tess, ann, sam).is_empty()
-    expect pairs.summary(tess, ann, sam) fails e and e.kind is :not_found
+    expect summary(tess, ann, sam) fails e and e.kind is :not_found
 
     // It's final.
     expect ann.client.send(declining(made)) fails e and e.kind is :not_found

@@ -5,6 +5,7 @@ import time { Date }
 import server/scenarios { wait }
 import ./cast {
   Actor, agreed, changing, confirming, hired, lasting, logged, logging, open_salon, records,
+  summary,
 }
 import ./main { play }
 import ./terms { Hours, february, march, terms_of }
@@ -12,10 +13,6 @@ import ./entries
 import ./salon
 
 with scenarios
-
-pub fn summary(reader: Actor, apprentice: Actor, stylist: Actor) -> Summary {
-  reader.client.send(Server.pairs.one(apprentice.id, stylist.id)).summary
-}
 
 // The day that each lesson has been owed since, and the minutes that are left over.
 fn balance(apprentice: Actor, stylist: Actor) -> (List<Date>, Int) {

@@ -1,28 +1,12 @@
 import tasks
 import test_tabs { css }
-import server/scenarios { TestClient, anonymous, checkpoint }
-import ./account { mailed_code, signed_in }
+import server/scenarios { anonymous, checkpoint }
+import ./cast { id_of, invited, lasting, mailed_code, open_salon, signed_in }
 import ./main { play }
 import ./people
 import ./reset
-import ./roles { Role }
-import ./cast
 import ./entries
 import ./terms
-
-// Returns someone whom the owner has invited, and their account's id.
-pub fn invited(name: Str, role: Role = :apprentice) -> (TestClient, Text) {
-  (owner, since) = (signed_in("owner"), checkpoint())
-  owner.send(Server.people.invite(name, "{name.lower_ascii()}@example.com", role))
-  anonymous().send(Server.reset.set_password(mailed_code(name, since), "a-password"))
-  (signed_in(name), id_of(owner, name))
-}
-
-pub fn id_of(owner: TestClient, name: Str) -> Text {
-  everyone = owner.send(Server.people.list())
-  copy (everyone.first_where(it => it.email == "{name.lower_ascii()}@example.com")
-    else panic("not listed")).id
-}
 
 test "an owner invites another, demotes them, and disables them" with scenarios, test_tabs {
   play(() => {
@@ -93,10 +77,10 @@ test "if two owners remove each other at once, one is left" with scenarios {
 test "withdrawing an invitation ends its link, and keeps the help that was logged"
     with scenarios, test_tabs {
   play(() => {
-    ((owner, ann, _), since) = (cast.open_salon(), checkpoint())
+    ((owner, ann, _), since) = (open_salon(), checkpoint())
     owner.client.send(Server.people.invite("Tess", "tess@example.com", :stylist))
     (id, code) = (id_of(owner.client, "Tess"), mailed_code("Tess", since))
-    _ = ann.client.send(Server.entries.log(:help, cast.lasting(60, terms.march(1)), id))
+    _ = ann.client.send(Server.entries.log(:help, lasting(60, terms.march(1)), id))
     owner.client.send(Server.people.withdraw(id))
     expect anonymous().send(Server.reset.set_password(code, "a-password")) fails _
     expect ann.client.open_tab("/").texts(css(".pair-card a, .badge")) == ["Tess", "Has left"]

@@ -1,10 +1,13 @@
 // Four pairs use the real server, and after each step its replies are compared with a paper log.
 import calls { Edit, Seen }
 import server/scenarios { kill, start, wait }
-import ./cast { Actor, changing, confirming, hired, lasting, logged, open_salon, records }
+import ./cast {
+  Actor, agreeing, changing, confirming, hand_over, hired, lasting, logged, offering, open_salon,
+  records, withdrawing,
+}
 import ./entry { Kind }
 import ./main { play }
-import ./offers { Proposal, agreeing, offering, withdrawing }
+import ./offers { Proposal }
 import ./pairs { Summary }
 import ./paper_log { Count, Line, PaperLog, Slip, Who, date_of }
 import ./shown { Record }

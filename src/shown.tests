@@ -1,16 +1,12 @@
 // Logging, confirming, questioning, editing and deleting, through a pair's screen.
-import test_tabs { BrowserTab, css }
+import test_tabs { css }
 import server/scenarios { wait }
-import ./cast { Actor, agreed, changing, confirming, lasting, logged, open_salon, records }
+import ./cast { agreed, changing, confirming, lasting, logged, open_pair, open_salon, records }
 import ./main { play }
 import ./people
 import ./terms { february, march }
 
 with scenarios
-
-fn open_pair(reader: Actor, apprentice: Actor, stylist: Actor) -> BrowserTab {
-  reader.client.open_tab("/pairs/{apprentice.id}/{stylist.id}")
-}
 
 test "help earns a lesson once it's confirmed, and a confirmed lesson settles it" with test_tabs {
   play(() => {

@@ -2,11 +2,12 @@
 import calls { Seen }
 import test_tabs { css }
 import server/scenarios { wait }
-import ./cast { Actor, agreed, confirming, hired, lasting, logged, open_salon }
+import ./cast {
+  Actor, agreed, agreeing, confirming, hand_over, hired, lasting, logged, offering, on_first_screen,
+  open_offer, open_salon, owes, records, summary,
+}
 import ./entries
 import ./main { play }
-import ./offers { agreeing, hand_over, offering, on_first_screen, open_offer, owes }
-import ./pairs { summary }
 import ./people
 import ./terms { february, march }
 
@@ -90,7 +91,7 @@ test "a lesson that's logged or confirmed after a handover settles none that was
     doubted = logged(sam, ann, lasting(45, february(27)))
     ann.client.send(Server.entries.question(Seen.of(doubted), "Was it?"))
     hand_over(ann, sam, 2, tess)
-    ann.client.send(confirming(cast.records(ann, ann, sam)[0]))
+    ann.client.send(confirming(records(ann, ann, sam)[0]))
     agreed(sam, ann, lasting(45, february(28)))
     expect owes(tess, ann).size == 2 and summary(ann, ann, sam).taught_ahead == 2
   })

@@ -1,7 +1,7 @@
 import calls { Edit, Seen }
 import test_tabs { css }
 import server/scenarios { wait }
-import ./cast { Actor, agreed, confirming, hired, lasting, logged, open_salon }
+import ./cast { Actor, agreed, confirming, hired, id_of, lasting, logged, open_salon }
 import ./entries
 import ./main { play }
 import ./people
@@ -72,7 +72,7 @@ test "a pair whose stylist owes lessons and can't teach them needs a stylist" wi
 test "what was owed when both had left is kept, and set apart" with test_tabs {
   play(() => {
     (owner, _, tess) = busy_salon()
-    for id in [copy tess.id, people.id_of(owner.client, "Bea")] {
+    for id in [copy tess.id, id_of(owner.client, "Bea")] {
       owner.client.send(Server.people.set_disabled(id, true))
     }
 
