@@ -20,14 +20,16 @@ import ./terms { february, terms_of }
 
 pub data Actor { client: TestClient, id: Text, logs: Kind }
 
+pub fn email_of(name: Str) -> Text { "{name.lower_ascii()}@example.com" }
+
 // The settings in `play` add an owner, who is `signed_in("owner")`.
 pub fn signed_in(name: Str) -> TestClient {
-  signing_in = Server.account.sign_in("{name.lower_ascii()}@example.com", "a-password")
+  signing_in = Server.account.sign_in(email_of(name), "a-password")
   as_user(name).with_login(anonymous().post_call(signing_in))
 }
 
 pub fn sign_in_by_form(tab: BrowserTab, name: Str, password: Str) {
-  tab.type("Email", "{name.lower_ascii()}@example.com")
+  tab.type("Email", email_of(name))
   tab.type("Password", password)
   tab.click("Sign in")
 }
@@ -35,7 +37,7 @@ pub fn sign_in_by_form(tab: BrowserTab, name: Str, password: Str) {
 // Returns the code in the newest mail to them, which starts with that or with a link that ends in
 // it.
 pub fn mailed_code(name: Str, since: Checkpoint) -> Text {
-  to_them: Text = "MAIL {name.lower_ascii()}@example.com"
+  to_them: Text = "MAIL {email_of(name)}"
   expect becomes_true(20s, () => not since.outgoing_calls(to_them).is_empty())
   line = copy last_as_reply(since.outgoing_calls(to_them)).body.lines()[0]
   Text(line.cut('#').1 else line)
@@ -44,14 +46,15 @@ pub fn mailed_code(name: Str, since: Checkpoint) -> Text {
 // Returns someone whom the owner has invited, and their account's id.
 pub fn invited(name: Str, role: Role = :apprentice) -> (TestClient, Text) {
   (owner, since) = (signed_in("owner"), checkpoint())
-  owner.send(Server.people.invite(name, "{name.lower_ascii()}@example.com", role))
+  owner.send(Server.people.invite(name, email_of(name), role))
   anonymous().send(Server.reset.set_password(mailed_code(name, since), "a-password"))
   (signed_in(name), id_of(owner, name))
 }
 
+// The id of whoever has the address `email_of(name)`, however it was capitalized.
 pub fn id_of(owner: TestClient, name: Str) -> Text {
   everyone = owner.send(Server.people.list())
-  copy (everyone.first_where(it => it.email == "{name.lower_ascii()}@example.com")
+  copy (everyone.first_where(it => it.email.lower_ascii() == email_of(name))
     else panic("not listed")).id
 }
 
@@ -71,21 +74,21 @@ pub fn open_salon() -> (Actor, Actor, Actor) {
 
 pub data Salon { owner: Actor, ann: Actor, bea: Actor, sam: Actor, tess: Actor, uma: Actor }
 
-// Sam owes Ann three lessons, since February 1, 10 and 20, with two hours left over.
-pub fn sam_owes_three() -> Salon {
+// As `open_salon`, with the apprentice Bea and the stylists Tess and Uma too.
+pub fn full_salon() -> Salon {
   (owner, ann, sam) = open_salon()
-  for (day, minutes) in [(1, 600), (10, 600), (20, 720)] {
-    agreed(ann, sam, lasting(minutes, february(day)))
+  (bea, tess, uma) = (hired("Bea", :apprentice), hired("Tess", :stylist), hired("Uma", :stylist))
+  Salon { owner, ann, bea, sam, tess, uma }
+}
+
+// Sam owes Ann up to three lessons, since February 1, 10 and 20. The third leaves two hours over.
+pub fn sam_owes(count: Int) -> Salon {
+  opened = full_salon()
+  for (day, minutes) in [(1, 600), (10, 600), (20, 720)][..count] {
+    agreed(opened.ann, opened.sam, lasting(minutes, february(day)))
   }
 
-  Salon {
-    owner,
-    ann,
-    bea: hired("Bea", :apprentice),
-    sam,
-    tess: hired("Tess", :stylist),
-    uma: hired("Uma", :stylist),
-  }
+  opened
 }
 
 pub fn lasting(minutes: Count, day: Date, note: Note = "") -> Details {

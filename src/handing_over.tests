@@ -4,7 +4,7 @@ import tasks
 import server/scenarios { kill, start, wait }
 import ./cast {
   Salon, agreed, agreeing, changing, confirming, declining, hand_over, lasting, logged, logging,
-  offering, on_first_screen, open_offer, owes, records, sam_owes_three, summary, withdrawing,
+  offering, on_first_screen, open_offer, owes, records, sam_owes, summary, withdrawing,
 }
 import ./entries
 import ./main { play }
@@ -18,7 +18,7 @@ with scenarios
 
 test "a lesson taught before a handover keeps what it settled, and the next settles the oldest" {
   play(() => {
-    Salon { ann, sam, tess, .. } = sam_owes_three()
+    Salon { ann, sam, tess, .. } = sam_owes(3)
     for day in [5, 25] { agreed(ann, tess, lasting(600, february(day))) }
     agreed(tess, ann, lasting(45, march(1)))
     hand_over(ann, sam, 1, tess)
@@ -30,7 +30,7 @@ test "a lesson taught before a handover keeps what it settled, and the next sett
 
 test "a lesson taught ahead settles the oldest handed one, and later help earns more" {
   play(() => {
-    Salon { ann, sam, tess, .. } = sam_owes_three()
+    Salon { ann, sam, tess, .. } = sam_owes(3)
     agreed(tess, ann, lasting(45, february(26)))
     expect summary(ann, ann, tess).taught_ahead == 1
     hand_over(ann, sam, 3, tess)
@@ -45,7 +45,7 @@ test "a lesson taught ahead settles the oldest handed one, and later help earns 
 
 test "handed lessons follow the help that earned them" {
   play(() => {
-    Salon { ann, sam, tess, .. } = sam_owes_three()
+    Salon { ann, sam, tess, .. } = sam_owes(3)
     hand_over(ann, sam, 3, tess)
     _ = ann.client.send(changing(records(ann, ann, sam)[1], lasting(660, february(10))))
     expect owes(tess, ann) == [february(1), february(20)] and owes(sam, ann).is_empty()
@@ -57,7 +57,7 @@ test "handed lessons follow the help that earned them" {
 
 test "lessons can be handed on and back, and are the same after a restart" {
   play(() => {
-    Salon { ann, sam, tess, uma, .. } = sam_owes_three()
+    Salon { ann, sam, tess, uma, .. } = sam_owes(3)
     hand_over(ann, sam, 2, tess)
     hand_over(ann, tess, 1, uma)
     expect [sam, tess, uma].map(it => owes(it, ann))
@@ -76,7 +76,7 @@ test "lessons can be handed on and back, and are the same after a restart" {
 
 test "a lesson that's handed back is listed once, as taken over, and both handovers are recorded" {
   play(() => {
-    Salon { ann, sam, tess, .. } = sam_owes_three()
+    Salon { ann, sam, tess, .. } = sam_owes(3)
     hand_over(ann, sam, 1, tess)
     hand_over(ann, tess, 1, sam)
     story = sam.client.send(Server.pairs.one(ann.id, sam.id))
@@ -89,7 +89,7 @@ test "a lesson that's handed back is listed once, as taken over, and both handov
 
 test "a taker can teach an apprentice who has become a stylist, and nobody else can" {
   play(() => {
-    Salon { owner, ann, sam, tess, uma, .. } = sam_owes_three()
+    Salon { owner, ann, sam, tess, uma, .. } = sam_owes(3)
     owner.client.send(Server.people.set_role(ann.id, :stylist))
     hand_over(ann, sam, 2, tess)
     agreed(tess, ann, lasting(45, march(1)))
@@ -100,7 +100,7 @@ test "a taker can teach an apprentice who has become a stylist, and nobody else 
 
 test "an owner who makes an offer to themselves still has to agree to it" {
   play(() => {
-    Salon { owner, ann, sam, .. } = sam_owes_three()
+    Salon { owner, ann, sam, .. } = sam_owes(3)
     made = owner.client.send(offering(ann, sam, 1, owner))
     ann.client.send(agreeing(made))
     expect owes(owner, ann).is_empty() and on_first_screen(owner)[0].may_agree
@@ -113,7 +113,7 @@ type Upset = redated | apprentice_left | taker_left | taker_is_apprentice
 
 test "an offer is out of date only while its dates or its people have changed" {
   play(() => {
-    Salon { owner, ann, sam, tess, .. } = sam_owes_three()
+    Salon { owner, ann, sam, tess, .. } = sam_owes(3)
     made = sam.client.send(offering(ann, sam, 2, tess))
     upset: Upset = each(Upset.all)
     (first, second) = if upset is :apprentice_left { (ann, tess) } else { (tess, ann) }
@@ -145,7 +145,7 @@ test "an offer is out of date only while its dates or its people have changed" {
 
 test "an agreement counts only for just what the screen showed" {
   play(() => {
-    Salon { ann, sam, tess, .. } = sam_owes_three()
+    Salon { ann, sam, tess, .. } = sam_owes(3)
     withdrawn = sam.client.send(offering(ann, sam, 1, tess))
     tess.client.send(agreeing(withdrawn))
     sam.client.send(withdrawing(withdrawn))
@@ -158,7 +158,7 @@ test "an agreement counts only for just what the screen showed" {
 
 test "a handover changes nothing that's settled if a new time zone has put the date back" {
   play(() => {
-    Salon { owner, ann, sam, tess, .. } = sam_owes_three()
+    Salon { owner, ann, sam, tess, .. } = sam_owes(3)
     wait(16h)
     agreed(ann, tess, lasting(600, february(5)))
     agreed(tess, ann, lasting(45, march(2)))
@@ -172,7 +172,7 @@ test "a handover changes nothing that's settled if a new time zone has put the d
 test "a lesson changes hands once or not at all, whatever races with the agreements" {
   set_time_limit(3m)
   play(() => {
-    Salon { ann, sam, tess, uma, .. } = sam_owes_three()
+    Salon { ann, sam, tess, uma, .. } = sam_owes(3)
     doubted = logged(sam, ann, lasting(45, march(1)))
     ann.client.send(Server.entries.question(Seen.of(doubted), "Was it?"))
     taught = copy records(ann, ann, sam)[0]

@@ -2,7 +2,7 @@
 import calls { Edit, Seen }
 import test_tabs { BrowserTab, css }
 import server/scenarios { wait }
-import ./cast { Actor, changing, confirming, hired, lasting, logged, open_salon }
+import ./cast { Actor, Salon, changing, confirming, full_salon, hired, lasting, logged, open_salon }
 import ./entries
 import ./main { play }
 import ./people
@@ -14,16 +14,11 @@ with scenarios
 
 const heading = "Help waiting to be confirmed"
 
-data Salon { owner: Actor, ann: Actor, sam: Actor, tess: Actor, helps: List<Record> }
-
-// Ann's 6 h of February 1, 4 h 30 min of the 14th and 3 h of the 15th are all waiting for Tess.
-fn three_waiting() -> Salon {
-  (owner, ann, sam) = open_salon()
-  tess = hired("Tess", :stylist)
-  helps = [(1, 360), (14, 270), (15, 180)].map(
+// Ann logs 6 h for February 1, 4 h 30 min for the 14th and 3 h for the 15th, which wait for Tess.
+fn log_three(ann: Actor, tess: Actor) -> List<Record> {
+  [(1, 360), (14, 270), (15, 180)].map(
     ((day, minutes)) => logged(ann, tess, lasting(minutes, february(day)))
   )
-  Salon { owner, ann, sam, tess, helps }
 }
 
 // An open screen follows other people's changes, after a moment.
@@ -34,7 +29,8 @@ fn rows(tab: BrowserTab) -> List<Text> {
 
 test "a pair's row links to their page, and takes in more help as the days pass" with test_tabs {
   play(() => {
-    owner = three_waiting().owner
+    Salon { owner, ann, tess, .. } = full_salon()
+    _ = log_three(ann, tess)
     tab = owner.client.open_tab("/overdue")
     expect tab.is_visible("No lesson is overdue.") and tab.is_visible(heading)
     expect rows(tab) == ["A Ann Tess 2 entries 10 h 30 min Feb 1, 2027 28 days"]
@@ -53,7 +49,8 @@ test "a pair's row links to their page, and takes in more help as the days pass"
 
 test "help leaves the list as it's confirmed, and only then counts" with test_tabs {
   play(() => {
-    Salon { tess, helps, .. } = three_waiting()
+    Salon { ann, tess, .. } = full_salon()
+    helps = log_three(ann, tess)
     tab = tess.client.open_tab("/overdue")
     expect rows(tab) == ["A Ann Tess 2 entries 10 h 30 min Feb 1, 2027 28 days"]
     tess.client.send(confirming(helps[0]))
@@ -70,7 +67,8 @@ test "help leaves the list as it's confirmed, and only then counts" with test_ta
 test "questioned help isn't held up until it's edited, and deleted help isn't at all"
     with test_tabs {
   play(() => {
-    Salon { ann, tess, helps, .. } = three_waiting()
+    Salon { ann, tess, .. } = full_salon()
+    helps = log_three(ann, tess)
     tess.client.send(Server.entries.question(Seen.of(helps[0]), "Was it?"))
     tab = ann.client.open_tab("/overdue")
     expect rows(tab) == ["A Ann Tess 1 entry 4 h 30 min Feb 14, 2027 15 days"]
@@ -85,7 +83,8 @@ fn allowing(days_to_teach: terms.DaysToTeach) -> Terms { Terms { ..terms_of(10.0
 
 test "a change to the days allowed applies at once to what's held up" with test_tabs {
   play(() => {
-    owner = three_waiting().owner
+    Salon { owner, ann, tess, .. } = full_salon()
+    _ = log_three(ann, tess)
     tab = owner.client.open_tab("/overdue")
     _ = owner.client.send(Server.salon.change_terms(Edit.of(allowing(14), allowing(20))))
     expect rows(tab) == ["A Ann Tess 1 entry 6 h Feb 1, 2027 28 days"]
@@ -121,7 +120,8 @@ test "rows go by their oldest day and then by name, and a pair goes if either le
 test "one apprentice's rows for one day go by the stylist's name, whatever their role is now"
     with test_tabs {
   play(() => {
-    Salon { owner, ann, sam, tess, .. } = three_waiting()
+    Salon { owner, ann, sam, tess, .. } = full_salon()
+    _ = log_three(ann, tess)
     _ = logged(ann, sam, lasting(30, february(1)))
     _ = logged(ann, hired("Kit", :stylist), lasting(45, february(1)))
     owner.client.send(Server.people.set_role(tess.id, :apprentice))
@@ -135,7 +135,8 @@ test "one apprentice's rows for one day go by the stylist's name, whatever their
 
 test "someone outside a pair sees neither its row nor the heading" with test_tabs {
   play(() => {
-    Salon { ann, sam, .. } = three_waiting()
+    Salon { ann, sam, tess, .. } = full_salon()
+    _ = log_three(ann, tess)
     tab = sam.client.open_tab("/overdue")
     expect rows(tab).is_empty() and not tab.is_visible(heading)
     _ = logged(ann, sam, lasting(30, february(2)))

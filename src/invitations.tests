@@ -4,7 +4,7 @@ import tasks
 import test_tabs { css }
 import server/scenarios { anonymous, checkpoint, wait }
 import ./account
-import ./cast { Actor, id_of, lasting, mailed_code, open_salon, signed_in }
+import ./cast { Actor, email_of, id_of, lasting, mailed_code, open_salon, signed_in }
 import ./entries
 import ./home
 import ./main { play }
@@ -116,9 +116,9 @@ table Guest | typed: Str | name_is: Str {
 }
 
 table Address | typed: Str        | mailbox: Str {
-  first       | "one@example.com" | "one@example.com"
-  loud_first  | "ONE@Example.com" | "one@example.com"
-  second      | "two@example.com" | "two@example.com"
+  first       | "one@example.com" | "one"
+  loud_first  | "ONE@Example.com" | "one"
+  second      | "two@example.com" | "two"
 }
 
 type Step = invite(Guest, Address, Role) | set_role(Address, Role) | withdraw(Address)
@@ -153,22 +153,17 @@ test "whoever is invited at an address stays as they are, whatever else is sent 
           expect since.outgoing_calls("MAIL").size == if is_welcome { 1 } else { 0 }
         }
         :set_role(address, role) => if edit invited.get(address.mailbox) is some(there) {
-          owner.send(Server.people.set_role(id_at(owner, address), role))
+          owner.send(Server.people.set_role(id_of(owner, address.mailbox), role))
           there.1 = role
         }
         :withdraw(address) => if invited.swap_remove(address.mailbox) is not none {
-          owner.send(Server.people.withdraw(id_at(owner, address)))
+          owner.send(Server.people.withdraw(id_of(owner, address.mailbox)))
         }
       }
 
       listed = owner.send(Server.people.list()).filter(it => it.is_invited)
       expect Map.of(listed, it => (it.email.lower_ascii(), (it.name, it.role)))
-        == Map.of(invited.keys(), at => (at, (Text(invited[at].0.typed), invited[at].1)))
+        == Map.of(invited.keys(), at => (email_of(at), (Text(invited[at].0.typed), invited[at].1)))
     }
   })
-}
-
-fn id_at(owner: scenarios.TestClient, address: Address) -> Text {
-  everyone = owner.send(Server.people.list())
-  everyone.first_where(it => it.email.lower_ascii() == address.mailbox)?.id else panic("not listed")
 }

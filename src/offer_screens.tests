@@ -1,9 +1,7 @@
 // What the page shows of offers and handovers. Each scene starts with Sam owing Ann three lessons.
 import test_tabs { css }
 import server/scenarios { wait }
-import ./cast {
-  Salon, agreed, agreeing, hand_over, lasting, offering, owes, sam_owes_three, withdrawing,
-}
+import ./cast { Salon, agreed, agreeing, hand_over, lasting, offering, owes, sam_owes, withdrawing }
 import ./main { play }
 import ./people
 import ./terms { february, march }
@@ -14,7 +12,7 @@ test "a stylist offers lessons from the pair's page, and both agree on their fir
     with test_tabs {
   set_time_limit(2m)
   play(() => {
-    Salon { ann, sam, tess, uma, .. } = sam_owes_three()
+    Salon { ann, sam, tess, uma, .. } = sam_owes(3)
     expect not ann.client.open_tab("/pairs/{ann.id}/{sam.id}").is_visible("Hand over")
     his = sam.client.open_tab("/pairs/{ann.id}/{sam.id}")
     his.click("Hand over")
@@ -50,7 +48,7 @@ test "a stylist offers lessons from the pair's page, and both agree on their fir
 test "the offer form starts at the number owed, each time that it's opened" with test_tabs {
   set_time_limit(2m)
   play(() => {
-    Salon { ann, sam, .. } = sam_owes_three()
+    Salon { ann, sam, .. } = sam_owes(3)
     tab = sam.client.open_tab("/pairs/{ann.id}/{sam.id}")
     tab.click("Hand over")
     expect tab.value("How many lessons") == "3"
@@ -80,7 +78,7 @@ test "the offer form starts at the number owed, each time that it's opened" with
 test "an open offer form keeps its number when another lesson is earned" with test_tabs {
   set_time_limit(2m)
   play(() => {
-    Salon { ann, sam, .. } = sam_owes_three()
+    Salon { ann, sam, .. } = sam_owes(3)
     tab = sam.client.open_tab("/pairs/{ann.id}/{sam.id}")
     tab.click("Hand over")
     agreed(ann, sam, lasting(600, march(1)))
@@ -97,7 +95,7 @@ test "an offer says when it's out of date, and can then only be declined or with
     with test_tabs {
   set_time_limit(2m)
   play(() => {
-    Salon { ann, sam, tess, .. } = sam_owes_three()
+    Salon { ann, sam, tess, .. } = sam_owes(3)
     ann.client.send(agreeing(sam.client.send(offering(ann, sam, 2, tess))))
     (hers, his) = (tess.client.open_tab("/"), sam.client.open_tab("/pairs/{ann.id}/{sam.id}"))
     agreed(sam, ann, lasting(45, march(1)))
@@ -113,7 +111,7 @@ test "an offer says when it's out of date, and can then only be declined or with
 test "pressing Agree doesn't agree to an offer that has just taken another's place" with test_tabs {
   set_time_limit(2m)
   play(() => {
-    Salon { ann, sam, tess, .. } = sam_owes_three()
+    Salon { ann, sam, tess, .. } = sam_owes(3)
     first = sam.client.send(offering(ann, sam, 1, tess))
     tab = tess.client.open_tab("/")
     tab.set_network(:offline)
@@ -130,7 +128,7 @@ test "pressing Agree doesn't agree to an offer that has just taken another's pla
 test "every screen marks what was taken over, and both pairs' pages record it" with test_tabs {
   set_time_limit(2m)
   play(() => {
-    Salon { owner, ann, bea, sam, tess, .. } = sam_owes_three()
+    Salon { owner, ann, bea, sam, tess, .. } = sam_owes(3)
     hand_over(ann, sam, 2, tess)
     agreed(ann, tess, lasting(600, february(25)))
     taken: List<Text> = ["Feb 1 Overdue Taken over", "Feb 10 Overdue Taken over"]
@@ -164,7 +162,7 @@ test "the owner finds a stylist for a pair that needs one, and the totals stay t
     with test_tabs {
   set_time_limit(2m)
   play(() => {
-    Salon { owner, ann, bea, sam, tess, uma } = sam_owes_three()
+    Salon { owner, ann, bea, sam, tess, uma } = sam_owes(3)
     agreed(bea, tess, lasting(600, february(5)))
     has_left = each(true, false)
     if has_left {

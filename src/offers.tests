@@ -2,7 +2,7 @@ import calls
 import server/scenarios
 import ./cast {
   Salon, agreed, agreeing, declining, lasting, offering, on_first_screen, open_offer, owes, records,
-  sam_owes_three, summary, withdrawing,
+  sam_owes, summary, withdrawing,
 }
 import ./home
 import ./main { play }
@@ -15,7 +15,7 @@ with scenarios
 
 test "an offer is of one to all, by the stylist or an owner, and to another stylist who's here" {
   play(() => {
-    Salon { owner, ann, bea, sam, tess, uma } = sam_owes_three()
+    Salon { owner, ann, bea, sam, tess, uma } = sam_owes(3)
     owner.client.send(Server.people.set_disabled(uma.id, true))
     for count in [-1, 0, 4] {
       expect sam.client.send(offering(ann, sam, count, tess)) fails e and e.kind is :invalid
@@ -44,7 +44,7 @@ test "an offer is of one to all, by the stylist or an owner, and to another styl
 
 test "its three people and owners see an offer, and it waits for the apprentice and the taker" {
   play(() => {
-    Salon { owner, ann, bea, sam, tess, uma } = sam_owes_three()
+    Salon { owner, ann, bea, sam, tess, uma } = sam_owes(3)
     made = sam.client.send(offering(ann, sam, 2, tess))
     expect [made.apprentice, made.giver, made.taker].map(it => it.name) == ["Ann", "Sam", "Tess"]
     expect made.dates == [february(1), february(10)]
@@ -69,7 +69,7 @@ test "its three people and owners see an offer, and it waits for the apprentice 
 
 test "the apprentice or the taker declines an offer, and its maker or an owner withdraws it" {
   play(() => {
-    Salon { owner, ann, sam, tess, uma, .. } = sam_owes_three()
+    Salon { owner, ann, sam, tess, uma, .. } = sam_owes(3)
     for (maker, ending, allowed) in [
       (copy sam, declining, [ann.id, tess.id]),
       (copy sam, withdrawing, [sam.id, owner.id]),
@@ -93,7 +93,7 @@ test "the apprentice or the taker declines an offer, and its maker or an owner w
 
 test "an owner who's been demoted can withdraw their offer only if they're one of its three people" {
   play(() => {
-    Salon { owner, ann, sam, tess, uma, .. } = sam_owes_three()
+    Salon { owner, ann, sam, tess, uma, .. } = sam_owes(3)
     maker = copy each(sam, tess, uma)
     owner.client.send(Server.people.set_role(maker.id, :owner))
     made = maker.client.send(offering(ann, sam, 1, tess))
@@ -110,7 +110,7 @@ test "an owner who's been demoted can withdraw their offer only if they're one o
 
 test "an offer is out of date if a lesson is taught, even if the next has the same date" {
   play(() => {
-    Salon { ann, sam, tess, .. } = sam_owes_three()
+    Salon { ann, sam, tess, .. } = sam_owes(3)
     agreed(ann, sam, lasting(600, february(1)))
     _ = sam.client.send(offering(ann, sam, 1, tess))
     agreed(ann, sam, lasting(600, february(2)))
@@ -123,7 +123,7 @@ test "an offer is out of date if a lesson is taught, even if the next has the sa
 
 test "nothing moves until both agree, and then the lessons keep their dates and the hours stay" {
   play(() => {
-    Salon { ann, bea, sam, tess, .. } = sam_owes_three()
+    Salon { ann, bea, sam, tess, .. } = sam_owes(3)
     made = sam.client.send(offering(ann, sam, 2, tess))
     tess.client.send(agreeing(made))
     expect tess.client.send(agreeing(made)) fails e and e.kind is :forbidden
@@ -152,7 +152,7 @@ test "nothing moves until both agree, and then the lessons keep their dates and 
 
 test "an offer that's out of date can't be agreed to, and has to end before another is made" {
   play(() => {
-    Salon { ann, sam, tess, uma, .. } = sam_owes_three()
+    Salon { ann, sam, tess, uma, .. } = sam_owes(3)
     made = sam.client.send(offering(ann, sam, 2, tess))
     ann.client.send(agreeing(made))
     agreed(sam, ann, lasting(45, march(1)))

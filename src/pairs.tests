@@ -1,10 +1,9 @@
 import calls { Edit, Seen }
 import tasks
 import test_tabs { css }
-import time { Date }
 import server/scenarios { wait }
 import ./cast {
-  Actor, agreed, changing, confirming, hired, lasting, logged, logging, open_salon, records,
+  Actor, agreed, changing, confirming, hired, lasting, logged, logging, open_salon, owes, records,
   summary,
 }
 import ./main { play }
@@ -13,12 +12,6 @@ import ./entries
 import ./salon
 
 with scenarios
-
-// The day that each lesson has been owed since, and the minutes that are left over.
-fn balance(apprentice: Actor, stylist: Actor) -> (List<Date>, Int) {
-  found = summary(apprentice, apprentice, stylist)
-  (found.owed.map(it => it.since), found.leftover)
-}
 
 fn set_rate(owner: Actor, from: Hours, to: Hours) {
   _ = owner.client.send(Server.salon.change_terms(Edit.of(terms_of(from), terms_of(to))))
@@ -157,12 +150,12 @@ test "after a cut in the rate, confirming or deleting older help only moves the 
     set_rate(owner, 10.0, 8.0)
     wait(24h)
     agreed(ann, sam, lasting(390, march(4)))
-    expect balance(ann, sam) == ([march(4)], 390)
+    expect owes(sam, ann) == [march(4)] and summary(ann, ann, sam).leftover == 390
 
     sam.client.send(confirming(late))
-    expect balance(ann, sam) == ([march(2)], 390)
+    expect owes(sam, ann) == [march(2)] and summary(ann, ann, sam).leftover == 390
     ann.client.send(Server.entries.delete(Seen.of(shown.Record { ..late, status: :confirmed })))
-    expect balance(ann, sam) == ([march(4)], 390)
+    expect owes(sam, ann) == [march(4)] and summary(ann, ann, sam).leftover == 390
   })
 }
 
@@ -172,13 +165,13 @@ test "a cut earns nothing by itself, and minutes to spare all go into one lesson
     agreed(ann, sam, lasting(540, march(1)))
     wait(48h)
     set_rate(owner, 10.0, 5.0)
-    expect balance(ann, sam) == ([], 540)
+    expect owes(sam, ann).is_empty() and summary(ann, ann, sam).leftover == 540
     wait(24h)
     agreed(ann, sam, lasting(60, march(4)))
-    expect balance(ann, sam) == ([march(4)], 60)
+    expect owes(sam, ann) == [march(4)] and summary(ann, ann, sam).leftover == 60
     wait(24h)
     agreed(ann, sam, lasting(240, march(5)))
-    expect balance(ann, sam) == ([march(4), march(5)], 0)
+    expect owes(sam, ann) == [march(4), march(5)] and summary(ann, ann, sam).leftover == 0
   })
 }
 
@@ -199,7 +192,8 @@ test "leftover minutes make one lesson if they come to the new rate, and are car
     set_rate(owner, change.from, change.to)
     wait(24h)
     agreed(ann, sam, lasting(change.after, march(4)))
-    expect balance(ann, sam) == (List.filled(change.owed, march(4)), 60)
+    expect owes(sam, ann) == List.filled(change.owed, march(4))
+      and summary(ann, ann, sam).leftover == 60
   })
 }
 
@@ -210,9 +204,9 @@ test "a rise on the salon's first day works as a cut, for help that's then logge
     agreed(ann, sam, lasting(60, march(1)))
     set_rate(owner, 5.0, 10.0)
     agreed(ann, sam, lasting(540, february(27)))
-    expect balance(ann, sam) == ([march(1)], 60)
+    expect owes(sam, ann) == [march(1)] and summary(ann, ann, sam).leftover == 60
     agreed(ann, sam, lasting(60, february(28)))
-    expect balance(ann, sam) == ([february(28)], 60)
+    expect owes(sam, ann) == [february(28)] and summary(ann, ann, sam).leftover == 60
   })
 }
 

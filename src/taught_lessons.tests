@@ -3,8 +3,8 @@ import calls { Seen }
 import test_tabs { css }
 import server/scenarios { wait }
 import ./cast {
-  Actor, agreed, agreeing, confirming, hand_over, hired, lasting, logged, offering, on_first_screen,
-  open_offer, open_salon, owes, records, summary,
+  Salon, agreed, agreeing, confirming, hand_over, lasting, logged, offering, on_first_screen,
+  open_offer, owes, records, sam_owes, summary,
 }
 import ./entries
 import ./main { play }
@@ -13,18 +13,11 @@ import ./terms { february, march }
 
 with scenarios
 
-// Returns the owner, Ann, Sam and Tess. Sam owes Ann two lessons, since February 1 and 10.
-fn sam_owes_two() -> (Actor, Actor, Actor, Actor) {
-  (owner, ann, sam) = open_salon()
-  for day in [1, 10] { agreed(ann, sam, lasting(600, february(day))) }
-  (owner, ann, sam, hired("Tess", :stylist))
-}
-
 const ask_ann = "Ann has to confirm or question a lesson from Sam first."
 
 test "nobody can offer lessons while one of the giver's is waiting, even once he has left" {
   play(() => {
-    (owner, ann, sam, tess) = sam_owes_two()
+    Salon { owner, ann, sam, tess, .. } = sam_owes(2)
     taught = logged(sam, ann, lasting(45, february(28)))
     making = offering(ann, sam, 1, tess)
     for maker in [sam, owner] {
@@ -46,7 +39,7 @@ test "an offer is out of date until a waiting lesson is questioned, and an agree
     with test_tabs {
   set_time_limit(2m)
   play(() => {
-    (owner, ann, sam, tess) = sam_owes_two()
+    Salon { owner, ann, sam, tess, .. } = sam_owes(2)
     made = sam.client.send(offering(ann, sam, 1, tess))
     tess.client.send(agreeing(made))
     (anns, takers) = (ann.client.open_tab("/"), tess.client.open_tab("/"))
@@ -76,9 +69,9 @@ test "an offer is out of date until a waiting lesson is questioned, and an agree
 
 test "waiting help doesn't stop a handover, and nor does another pair's waiting lesson" {
   play(() => {
-    (_, ann, sam, tess) = sam_owes_two()
+    Salon { ann, bea, sam, tess, .. } = sam_owes(2)
     _ = logged(ann, sam, lasting(180, march(1)))
-    _ = logged(sam, hired("Bea", :apprentice), lasting(45, march(1)))
+    _ = logged(sam, bea, lasting(45, march(1)))
     _ = logged(tess, ann, lasting(45, march(1)))
     hand_over(ann, sam, 2, tess)
     expect owes(tess, ann) == [february(1), february(10)]
@@ -87,7 +80,7 @@ test "waiting help doesn't stop a handover, and nor does another pair's waiting 
 
 test "a lesson that's logged or confirmed after a handover settles none that was handed over" {
   play(() => {
-    (_, ann, sam, tess) = sam_owes_two()
+    Salon { ann, sam, tess, .. } = sam_owes(2)
     doubted = logged(sam, ann, lasting(45, february(27)))
     ann.client.send(Server.entries.question(Seen.of(doubted), "Was it?"))
     hand_over(ann, sam, 2, tess)
