@@ -1,10 +1,11 @@
-import calls { Edit, Seen }
+import calls { Edit }
 import server/access_test { Customer }
 import server/scenarios { anonymous }
 import server/two_worlds
 import ./cast {
-  Actor, agreed, agreeing, changing, confirming, confirming_all, declining, hand_over, hired,
-  invited, lasting, logged, logging, offering, open_salon, records, signed_in, withdrawing,
+  Actor, agreed, agreeing, changing, confirming, confirming_all, declining, deleting, hand_over,
+  hired, invited, lasting, logged, logging, offering, open_salon, questioning, records, signed_in,
+  withdrawing,
 }
 import ./main { play }
 import ./offers
@@ -68,8 +69,8 @@ test "another pair can't tell what an entry says, or that it earned a lesson tha
       _ = outsider.client.post_call(confirming(guess))
       _ = outsider.client.post_call(confirming_all([copy guess]))
       _ = outsider.client.post_call(changing(guess, guess.details))
-      _ = outsider.client.post_call(Server.entries.question(Seen.of(guess), "Was it?"))
-      _ = outsider.client.post_call(Server.entries.delete(Seen.of(guess)))
+      _ = outsider.client.post_call(questioning(guess))
+      _ = outsider.client.post_call(deleting(guess))
     }
 
     sam.client.send(confirming(secret))
@@ -125,7 +126,7 @@ test "nobody outside a pair can tell what its apprentice would like to learn" wi
       own = logged(outsider, partner, lasting(30, february(2)))
       for record in [own, copy records(ann, ann, sam)[0]] {
         _ = outsider.client.post_call(changing(record, record.details))
-        _ = outsider.client.post_call(Server.entries.delete(Seen.of(record)))
+        _ = outsider.client.post_call(deleting(record))
       }
 
       pry(outsider, ann, sam)
@@ -254,10 +255,8 @@ fn use_every_mutation(apprentice: Actor, stylist: Actor, name: Str) {
   agreed(apprentice, stylist, details)
   stylist.client.send(confirming_all([logged(apprentice, stylist, details)]))
   _ = apprentice.client.send(changing(logged(apprentice, stylist, details), details))
-  stylist.client.send(
-    Server.entries.question(Seen.of(logged(apprentice, stylist, details)), "doubt-{name}")
-  )
-  apprentice.client.send(Server.entries.delete(Seen.of(logged(apprentice, stylist, details))))
+  stylist.client.send(questioning(logged(apprentice, stylist, details), reason: "doubt-{name}"))
+  apprentice.client.send(deleting(logged(apprentice, stylist, details)))
 }
 
 fn use_offers(apprentice: Actor, stylist: Actor, taker: Actor) {

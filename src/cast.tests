@@ -7,7 +7,7 @@ import server/scenarios {
 }
 import ./account
 import ./entries
-import ./entry { Kind, Note }
+import ./entry { Kind, Note, Reason }
 import ./home
 import ./offers { OpenOffer, Proposal }
 import ./pairs { Summary }
@@ -16,7 +16,7 @@ import ./reset
 import ./roles { Role }
 import ./salon
 import ./shown { Count, Details, Record }
-import ./terms { february, terms_of }
+import ./terms { Terms, february, terms_of }
 
 pub data Actor { client: TestClient, id: Text, logs: Kind }
 
@@ -91,6 +91,16 @@ pub fn sam_owes(count: Int) -> Salon {
   opened
 }
 
+pub fn changing_terms(from: Terms, to: Terms) -> ExportCall<Terms> {
+  Server.salon.change_terms(Edit.of(from, to))
+}
+
+// The owner changes the terms from whatever they are now.
+pub fn set_terms(owner: Actor, chosen: Terms) {
+  current = copy owner.client.send(Server.salon.history())[0].terms
+  _ = owner.client.send(changing_terms(current, chosen))
+}
+
 pub fn lasting(minutes: Count, day: Date, note: Note = "") -> Details {
   Details { day, hours: none, minutes, note }
 }
@@ -121,6 +131,12 @@ pub fn agreed(author: Actor, partner: Actor, details: Details) {
 pub fn changing(record: Record, details: Details) -> ExportCall<Details> {
   Server.entries.change(record.id, Edit.of(record.details, details))
 }
+
+pub fn questioning(record: Record, reason: Reason = "Was it?") -> ExportCall<()> {
+  Server.entries.question(Seen.of(record), reason)
+}
+
+pub fn deleting(record: Record) -> ExportCall<()> { Server.entries.delete(Seen.of(record)) }
 
 pub fn summary(reader: Actor, apprentice: Actor, stylist: Actor) -> Summary {
   reader.client.send(Server.pairs.one(apprentice.id, stylist.id)).summary

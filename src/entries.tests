@@ -2,14 +2,13 @@
 import tasks
 import server/scenarios { anonymous, kill, start, wait }
 import ./cast {
-  agreed, changing, confirming, confirming_all, hired, lasting, logged, logging, open_salon,
-  records,
+  agreed, changing, confirming, confirming_all, deleting, hired, lasting, logged, logging,
+  open_salon, questioning, records, set_terms,
 }
 import ./main { play }
 import ./terms { february, march, march_of, terms_of }
 import ./pairs
 import ./people
-import ./salon
 
 with scenarios
 
@@ -70,8 +69,7 @@ test "what someone logged before they left can still be confirmed" {
     (leaver, other) = if each(true, false) { (copy ann, copy sam) } else { (copy sam, copy ann) }
     record = logged(leaver, other, an_hour)
     owner.client.send(Server.people.set_disabled(leaver.id, true))
-    expect leaver.client.send(Server.entries.delete(Seen.of(record))) fails e
-      and e.kind is :signed_out
+    expect leaver.client.send(deleting(record)) fails e and e.kind is :signed_out
     other.client.send(confirming(record))
     expect records(other, ann, sam).map(it => it.status) == [:confirmed]
   })
@@ -92,8 +90,7 @@ test "an entry needs a believable length, and a day that has come at the salon" 
     expect logged(ann, sam, lasting(60, march(2))) fails e and e.message.contains("hasn't come")
 
     // At 09:00 UTC on March 1, it's still February in Honolulu.
-    moved = terms.Terms { ..terms_of(10.0), time_zone: "Pacific/Honolulu" }
-    _ = owner.client.send(Server.salon.change_terms(Edit.of(terms_of(10.0), moved)))
+    set_terms(owner, terms_of(10.0, zone: "Pacific/Honolulu"))
     expect logged(ann, sam, an_hour) fails e and e.message.contains("hasn't come")
     expect logged(ann, sam, lasting(960, february(28))).details.hours == 16
   })
@@ -118,8 +115,7 @@ test "the 364 days are counted from the date at the salon" {
     (owner, ann, sam) = open_salon()
 
     // At 09:00 UTC on March 1, it's still February in Honolulu.
-    moved = terms.Terms { ..terms_of(10.0), time_zone: "Pacific/Honolulu" }
-    _ = owner.client.send(Server.salon.change_terms(Edit.of(terms_of(10.0), moved)))
+    set_terms(owner, terms_of(10.0, zone: "Pacific/Honolulu"))
     a_year_ago = lasting(60, march_of(2026, 1))
     expect logged(ann, sam, a_year_ago).details.day == a_year_ago.day
     wait(1h)
@@ -144,7 +140,7 @@ test "an entry that has grown old can be questioned, edited, confirmed and delet
     day = march_of(2026, 2)
     record = logged(ann, sam, lasting(540, day))
     wait(24h * 19)
-    sam.client.send(Server.entries.question(Seen.of(record), "Wasn't it longer?"))
+    sam.client.send(questioning(record, reason: "Wasn't it longer?"))
     _ = ann.client.send(changing(record, lasting(600, day)))
     sam.client.send(confirming(records(sam, ann, sam)[0]))
     expect ann.client.send(Server.pairs.one(ann.id, sam.id)).summary.owed.map(it => it.since)
@@ -153,7 +149,7 @@ test "an entry that has grown old can be questioned, edited, confirmed and delet
     confirmed = copy records(ann, ann, sam)[0]
     expect ann.client.send(changing(confirmed, lasting(600, march_of(2026, 3)))) fails e
       and e.message.contains("Check the year")
-    ann.client.send(Server.entries.delete(Seen.of(confirmed)))
+    ann.client.send(deleting(confirmed))
     expect records(ann, ann, sam).is_empty()
   })
 }
@@ -178,26 +174,25 @@ test "only the other person confirms or questions, and only the author edits or 
     tess = hired("Tess", :stylist)
     (author, reviewer) = if each(true, false) { (copy ann, copy sam) } else { (copy sam, copy ann) }
     record = logged(author, reviewer, an_hour)
-    (deleting, editing) =
-      (Server.entries.delete(Seen.of(record)), changing(record, lasting(5, march(1))))
-    questioning = Server.entries.question(Seen.of(record), "Was it?")
+    editing = changing(record, lasting(5, march(1)))
 
-    for call in [confirming(record), confirming_all([copy record]), copy questioning] {
+    for call in [confirming(record), confirming_all([copy record]), questioning(record)] {
       expect author.client.send(call) fails e and e.message.contains("Only the other person")
       expect owner.client.send(call) fails e and e.kind is :forbidden
       expect tess.client.send(call) fails e and e.kind is :not_found
     }
 
     for other in [copy reviewer, owner] {
-      expect other.client.send(deleting) fails e and e.message.contains("Only the person who")
+      expect other.client.send(deleting(record)) fails e
+        and e.message.contains("Only the person who")
       expect other.client.send(editing) fails e and e.kind is :forbidden
     }
 
-    expect tess.client.send(deleting) fails e and e.kind is :not_found
+    expect tess.client.send(deleting(record)) fails e and e.kind is :not_found
     expect tess.client.send(editing) fails e and e.kind is :not_found
     expect records(ann, ann, sam) == [copy record]
 
-    author.client.send(deleting)
+    author.client.send(deleting(record))
     expect reviewer.client.send(confirming(record)) fails e and e.message.contains("deleted")
   })
 }
@@ -219,10 +214,10 @@ test "any edit removes a confirmation, but saving an entry as it was doesn't" {
 test "a question can end in a confirmation, which can't be taken back" {
   play(() => {
     (_, ann, sam) = open_salon()
-    sam.client.send(Server.entries.question(Seen.of(logged(ann, sam, an_hour)), "Was it?"))
+    sam.client.send(questioning(logged(ann, sam, an_hour)))
     expect records(ann, ann, sam)[0].status == :questioned("Was it?")
     sam.client.send(confirming(records(sam, ann, sam)[0]))
-    taking_back = Server.entries.question(Seen.of(records(sam, ann, sam)[0]), "No, it wasn't.")
+    taking_back = questioning(records(sam, ann, sam)[0], reason: "No, it wasn't.")
     expect sam.client.send(taking_back) fails e and e.message.contains("confirmed that already")
   })
 }
@@ -234,10 +229,8 @@ test "none of a batch is confirmed if one has changed since it was seen" {
     _ = ann.client.send(changing(seen[1], lasting(600, march(1))))
     expect sam.client.send(confirming_all(seen)) fails e and e.code == "changed_elsewhere"
     expect sam.client.send(confirming(seen[1])) fails e and e.code == "changed_elsewhere"
-    expect ann.client.send(Server.entries.delete(Seen.of(seen[1]))) fails e
-      and e.code == "changed_elsewhere"
-    expect sam.client.send(Server.entries.question(Seen.of(seen[1]), "Was it?")) fails e
-      and e.code == "changed_elsewhere"
+    expect ann.client.send(deleting(seen[1])) fails e and e.code == "changed_elsewhere"
+    expect sam.client.send(questioning(seen[1])) fails e and e.code == "changed_elsewhere"
     expect ann.client.send(changing(seen[1], lasting(5, march(1)))) fails e
       and e.code == "changed_elsewhere"
     expect records(sam, ann, sam).count(it => it.status is :waiting) == 2

@@ -1,18 +1,17 @@
 // How lessons count once they've changed hands. Each scene starts with Sam owing Ann three.
-import calls { Edit, Seen }
+import calls
 import tasks
 import server/scenarios { kill, start, wait }
 import ./cast {
   Salon, agreed, agreeing, changing, confirming, declining, hand_over, lasting, logged, logging,
-  offering, on_first_screen, open_offer, owes, records, sam_owes, summary, withdrawing,
+  offering, on_first_screen, open_offer, owes, questioning, records, sam_owes, set_terms, summary,
+  withdrawing,
 }
-import ./entries
 import ./main { play }
 import ./offers
 import ./pairs
 import ./people
-import ./salon
-import ./terms { Terms, february, march, terms_of }
+import ./terms { february, march, terms_of }
 
 with scenarios
 
@@ -162,8 +161,7 @@ test "a handover changes nothing that's settled if a new time zone has put the d
     wait(16h)
     agreed(ann, tess, lasting(600, february(5)))
     agreed(tess, ann, lasting(45, march(2)))
-    moved = Terms { ..terms_of(10.0), time_zone: "America/Chicago" }
-    _ = owner.client.send(Server.salon.change_terms(Edit.of(terms_of(10.0), moved)))
+    set_terms(owner, terms_of(10.0, zone: "America/Chicago"))
     hand_over(ann, sam, 1, tess)
     expect owes(tess, ann) == [february(1)]
   })
@@ -174,7 +172,7 @@ test "a lesson changes hands once or not at all, whatever races with the agreeme
   play(() => {
     Salon { ann, sam, tess, uma, .. } = sam_owes(3)
     doubted = logged(sam, ann, lasting(45, march(1)))
-    ann.client.send(Server.entries.question(Seen.of(doubted), "Was it?"))
+    ann.client.send(questioning(doubted))
     taught = copy records(ann, ann, sam)[0]
     made = sam.client.send(offering(ann, sam, 2, tess))
     rival = each(0..5)

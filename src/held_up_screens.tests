@@ -1,14 +1,15 @@
 // What the Overdue page shows of help that's held up.
-import calls { Edit, Seen }
+import calls
 import test_tabs { BrowserTab, css }
 import server/scenarios { wait }
-import ./cast { Actor, Salon, changing, confirming, full_salon, hired, lasting, logged, open_salon }
-import ./entries
+import ./cast {
+  Actor, Salon, changing, confirming, deleting, full_salon, hired, lasting, logged, open_salon,
+  questioning, set_terms,
+}
 import ./main { play }
 import ./people
-import ./salon
 import ./shown { Record }
-import ./terms { Terms, february, terms_of }
+import ./terms { february, terms_of }
 
 with scenarios
 
@@ -69,26 +70,24 @@ test "questioned help isn't held up until it's edited, and deleted help isn't at
   play(() => {
     Salon { ann, tess, .. } = full_salon()
     helps = log_three(ann, tess)
-    tess.client.send(Server.entries.question(Seen.of(helps[0]), "Was it?"))
+    tess.client.send(questioning(helps[0]))
     tab = ann.client.open_tab("/overdue")
     expect rows(tab) == ["A Ann Tess 1 entry 4 h 30 min Feb 14, 2027 15 days"]
     _ = ann.client.send(changing(helps[0], lasting(300, february(1))))
     expect rows(tab) == ["A Ann Tess 2 entries 9 h 30 min Feb 1, 2027 28 days"]
-    ann.client.send(Server.entries.delete(Seen.of(helps[1])))
+    ann.client.send(deleting(helps[1]))
     expect rows(tab) == ["A Ann Tess 1 entry 5 h Feb 1, 2027 28 days"]
   })
 }
-
-fn allowing(days_to_teach: terms.DaysToTeach) -> Terms { Terms { ..terms_of(10.0), days_to_teach } }
 
 test "a change to the days allowed applies at once to what's held up" with test_tabs {
   play(() => {
     Salon { owner, ann, tess, .. } = full_salon()
     _ = log_three(ann, tess)
     tab = owner.client.open_tab("/overdue")
-    _ = owner.client.send(Server.salon.change_terms(Edit.of(allowing(14), allowing(20))))
+    set_terms(owner, terms_of(10.0, days: 20))
     expect rows(tab) == ["A Ann Tess 1 entry 6 h Feb 1, 2027 28 days"]
-    _ = owner.client.send(Server.salon.change_terms(Edit.of(allowing(20), allowing(28))))
+    set_terms(owner, terms_of(10.0, days: 28))
     expect rows(tab).is_empty() and not tab.is_visible(heading)
   })
 }

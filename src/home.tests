@@ -1,8 +1,8 @@
-import calls { Seen }
 import test_tabs { BrowserTab, css }
 import server/scenarios { wait }
-import ./cast { agreed, changing, confirming, hired, lasting, logged, open_salon, records }
-import ./entries
+import ./cast {
+  agreed, changing, confirming, hired, lasting, logged, open_salon, questioning, records,
+}
 import ./main { play }
 import ./terms { february }
 
@@ -55,7 +55,7 @@ test "unconfirmed entries go by whose turn it is, and Confirm all skips a questi
     (_, ann, sam) = open_salon()
     _ = (logged(ann, sam, lasting(420, february(3))), logged(ann, sam, lasting(240, february(2))))
     doubtful = logged(ann, sam, lasting(900, february(4)))
-    sam.client.send(Server.entries.question(Seen.of(doubtful), "Was it?"))
+    sam.client.send(questioning(doubtful))
 
     (hers, his) = (ann.client.open_tab("/"), sam.client.open_tab("/"))
     waiting: List<Text> = [

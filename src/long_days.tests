@@ -1,14 +1,12 @@
 // An apprentice's help for one day comes to 24 hours at most.
-import calls { Seen }
 import tasks
 import test_tabs { css }
 import server/scenarios
 import ./cast {
-  agreed, changing, confirming, confirming_all, hired, lasting, logged, logging, open_salon,
-  records, summary,
+  agreed, changing, confirming, confirming_all, hired, lasting, logged, logging, open_pair,
+  open_salon, questioning, records, summary,
 }
 import ./earlier
-import ./entries
 import ./main { play }
 import ./terms { february, march }
 
@@ -25,7 +23,7 @@ test "help can't be logged, lengthened or moved so that its day has over 24 hour
     an_hour = logged(ann, sam, lasting(60, february(28)))
     sixteen = logged(ann, sam, lasting(960, march(1)))
     eight = logged(ann, tess, lasting(480, march(1)))
-    sam.client.send(Server.entries.question(Seen.of(sixteen), "Was it?"))
+    sam.client.send(questioning(sixteen))
     tess.client.send(confirming(eight))
 
     saved = records(ann, ann, sam) + records(ann, ann, tess)
@@ -88,7 +86,7 @@ test "the form says how much is logged for a day that would be too long" with te
   play(() => {
     (_, ann, sam) = open_salon()
     _ = logged(ann, hired("Tess", :stylist), lasting(930, march(1)))
-    tab = ann.client.open_tab("/pairs/{ann.id}/{sam.id}")
+    tab = open_pair(ann, ann, sam)
     tab.click("Log help")
     tab.type("Hours", "9")
     tab.click("Log it")

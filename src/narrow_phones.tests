@@ -1,7 +1,7 @@
 // The entry forms from a narrow phone up. This needs layout, so it runs in Chromium.
 import test_tabs { BrowserTab, css }
 import server/scenarios
-import ./cast { open_salon }
+import ./cast { open_pair, open_salon }
 import ./main { play }
 
 with scenarios
@@ -36,7 +36,7 @@ test "from 320 px up, the day and the length can be read, in logging and in edit
       (copy ann, "Log help", "Ann helped Sam"),
       (copy sam, "Log a lesson", "Sam taught Ann"),
     ] {
-      tab = author.client.open_tab("/pairs/{ann.id}/{sam.id}")
+      tab = open_pair(author, ann, sam)
       tab.click(button)
       tab.type("Hours", "12")
       tab.type("Minutes", "45")

@@ -1,7 +1,9 @@
 // What the page shows of offers and handovers. Each scene starts with Sam owing Ann three lessons.
 import test_tabs { css }
 import server/scenarios { wait }
-import ./cast { Salon, agreed, agreeing, hand_over, lasting, offering, owes, sam_owes, withdrawing }
+import ./cast {
+  Salon, agreed, agreeing, hand_over, lasting, offering, open_pair, owes, sam_owes, withdrawing,
+}
 import ./main { play }
 import ./people
 import ./terms { february, march }
@@ -13,8 +15,8 @@ test "a stylist offers lessons from the pair's page, and both agree on their fir
   set_time_limit(2m)
   play(() => {
     Salon { ann, sam, tess, uma, .. } = sam_owes(3)
-    expect not ann.client.open_tab("/pairs/{ann.id}/{sam.id}").is_visible("Hand over")
-    his = sam.client.open_tab("/pairs/{ann.id}/{sam.id}")
+    expect not open_pair(ann, ann, sam).is_visible("Hand over")
+    his = open_pair(sam, ann, sam)
     his.click("Hand over")
     expect his.texts(css(".partner")) == ["O Owner", "T Tess", "U Uma"]
     his.click("Tess")
@@ -49,7 +51,7 @@ test "the offer form starts at the number owed, each time that it's opened" with
   set_time_limit(2m)
   play(() => {
     Salon { ann, sam, .. } = sam_owes(3)
-    tab = sam.client.open_tab("/pairs/{ann.id}/{sam.id}")
+    tab = open_pair(sam, ann, sam)
     tab.click("Hand over")
     expect tab.value("How many lessons") == "3"
     tab.click("Tess")
@@ -79,7 +81,7 @@ test "an open offer form keeps its number when another lesson is earned" with te
   set_time_limit(2m)
   play(() => {
     Salon { ann, sam, .. } = sam_owes(3)
-    tab = sam.client.open_tab("/pairs/{ann.id}/{sam.id}")
+    tab = open_pair(sam, ann, sam)
     tab.click("Hand over")
     agreed(ann, sam, lasting(600, march(1)))
     wait(5s)
@@ -97,7 +99,7 @@ test "an offer says when it's out of date, and can then only be declined or with
   play(() => {
     Salon { ann, sam, tess, .. } = sam_owes(3)
     ann.client.send(agreeing(sam.client.send(offering(ann, sam, 2, tess))))
-    (hers, his) = (tess.client.open_tab("/"), sam.client.open_tab("/pairs/{ann.id}/{sam.id}"))
+    (hers, his) = (tess.client.open_tab("/"), open_pair(sam, ann, sam))
     agreed(sam, ann, lasting(45, march(1)))
     wait(5s)
     for tab in [hers, his] { expect tab.has_text(css(".offer .alert"), "out of date") }

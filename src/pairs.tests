@@ -1,21 +1,15 @@
-import calls { Edit, Seen }
+import calls { Edit }
 import tasks
 import test_tabs { css }
 import server/scenarios { wait }
 import ./cast {
-  Actor, agreed, changing, confirming, hired, lasting, logged, logging, open_salon, owes, records,
-  summary,
+  Actor, agreed, changing, changing_terms, confirming, deleting, hired, lasting, logged, logging,
+  open_pair, open_salon, owes, questioning, records, set_terms, summary,
 }
 import ./main { play }
 import ./terms { Hours, february, march, terms_of }
-import ./entries
-import ./salon
 
 with scenarios
-
-fn set_rate(owner: Actor, from: Hours, to: Hours) {
-  _ = owner.client.send(Server.salon.change_terms(Edit.of(terms_of(from), terms_of(to))))
-}
 
 test "minutes and lessons stay with one stylist, and out of another's sight" {
   play(() => {
@@ -37,7 +31,7 @@ test "a new rate applies from its day on, and leaves what's been logged alone" {
     (owner, ann, sam) = open_salon()
     wait(24h)
     agreed(ann, sam, lasting(600, march(2)))
-    _ = owner.client.send(Server.salon.change_terms(Edit.of(terms_of(10.0), terms_of(15.0))))
+    set_terms(owner, terms_of(15.0))
 
     _ = ann.client.send(changing(records(ann, ann, sam)[0], lasting(600, march(2), "Towels")))
     sam.client.send(confirming(records(sam, ann, sam)[0]))
@@ -60,7 +54,7 @@ test "a pair's screen shows what's owed, since when, and which lesson settled wh
     agreed(sam, ann, lasting(45, february(25), "Round brush"))
     _ = (logged(ann, sam, lasting(500, february(26))), logged(sam, ann, lasting(45, february(27))))
 
-    tab = ann.client.open_tab("/pairs/{ann.id}/{sam.id}")
+    tab = open_pair(ann, ann, sam)
     expect tab.is_visible("Sam owes 2 lessons") and tab.is_visible("Since Feb 10, 2027 · 19 days")
     expect tab.texts(css(".ticket")) == ["Feb 10 Overdue", "Feb 20 Owed"]
     expect tab.texts(css(".toward span")) == ["2 h 30 min toward the next", "7 h 30 min to go"]
@@ -92,7 +86,7 @@ test "a pair isn't all square while an entry is waiting or questioned" with test
     (ann, tess) = (open_salon().1, hired("Tess", :stylist))
     record = logged(ann, tess, lasting(180, march(1)))
     expect_nothing_owed(ann, tess, "1 entry unconfirmed")
-    tess.client.send(Server.entries.question(Seen.of(record), "Was it?"))
+    tess.client.send(questioning(record))
     expect_nothing_owed(ann, tess, "1 entry unconfirmed")
     tess.client.send(confirming(records(tess, ann, tess)[0]))
     expect_nothing_owed(ann, tess, "All square")
@@ -115,7 +109,7 @@ test "a stylist sees what the apprentice would like to learn, and can't change i
   play(() => {
     (owner, ann, sam) = open_salon()
     agreed(ann, sam, lasting(600, february(20)))
-    tab = ann.client.open_tab("/pairs/{ann.id}/{sam.id}")
+    tab = open_pair(ann, ann, sam)
     tab.type("What would you like to learn next?", "Curls")
     tab.click("Save wish")
     _ = sam.client.send(Server.pairs.set_wish(ann.id, Edit.of("", "Sweeping")))
@@ -132,7 +126,7 @@ test "help that's moved to another day takes that day's rate" {
   play(() => {
     (owner, ann, sam) = open_salon()
     wait(24h)
-    _ = owner.client.send(Server.salon.change_terms(Edit.of(terms_of(10.0), terms_of(5.0))))
+    set_terms(owner, terms_of(5.0))
     record = logged(ann, sam, lasting(600, march(2)))
     _ = ann.client.send(changing(record, lasting(600, march(1))))
     sam.client.send(confirming(records(sam, ann, sam)[0]))
@@ -147,14 +141,14 @@ test "after a cut in the rate, confirming or deleting older help only moves the 
     wait(24h)
     late = logged(ann, sam, lasting(30, march(2)))
     wait(24h)
-    set_rate(owner, 10.0, 8.0)
+    set_terms(owner, terms_of(8.0))
     wait(24h)
     agreed(ann, sam, lasting(390, march(4)))
     expect owes(sam, ann) == [march(4)] and summary(ann, ann, sam).leftover == 390
 
     sam.client.send(confirming(late))
     expect owes(sam, ann) == [march(2)] and summary(ann, ann, sam).leftover == 390
-    ann.client.send(Server.entries.delete(Seen.of(shown.Record { ..late, status: :confirmed })))
+    ann.client.send(deleting(shown.Record { ..late, status: :confirmed }))
     expect owes(sam, ann) == [march(4)] and summary(ann, ann, sam).leftover == 390
   })
 }
@@ -164,7 +158,7 @@ test "a cut earns nothing by itself, and minutes to spare all go into one lesson
     (owner, ann, sam) = open_salon()
     agreed(ann, sam, lasting(540, march(1)))
     wait(48h)
-    set_rate(owner, 10.0, 5.0)
+    set_terms(owner, terms_of(5.0))
     expect owes(sam, ann).is_empty() and summary(ann, ann, sam).leftover == 540
     wait(24h)
     agreed(ann, sam, lasting(60, march(4)))
@@ -186,10 +180,10 @@ test "leftover minutes make one lesson if they come to the new rate, and are car
   play(() => {
     change: NewRate = each(NewRate.all)
     (owner, ann, sam) = open_salon()
-    set_rate(owner, 10.0, change.from)
+    set_terms(owner, terms_of(change.from))
     agreed(ann, sam, lasting(change.before, march(1)))
     wait(48h)
-    set_rate(owner, change.from, change.to)
+    set_terms(owner, terms_of(change.to))
     wait(24h)
     agreed(ann, sam, lasting(change.after, march(4)))
     expect owes(sam, ann) == List.filled(change.owed, march(4))
@@ -200,9 +194,9 @@ test "leftover minutes make one lesson if they come to the new rate, and are car
 test "a rise on the salon's first day works as a cut, for help that's then logged for an earlier day" {
   play(() => {
     (owner, ann, sam) = open_salon()
-    set_rate(owner, 10.0, 5.0)
+    set_terms(owner, terms_of(5.0))
     agreed(ann, sam, lasting(60, march(1)))
-    set_rate(owner, 5.0, 10.0)
+    set_terms(owner, terms_of(10.0))
     agreed(ann, sam, lasting(540, february(27)))
     expect owes(sam, ann) == [march(1)] and summary(ann, ann, sam).leftover == 60
     agreed(ann, sam, lasting(60, february(28)))
@@ -214,7 +208,7 @@ test "after a cut in the rate, leftover minutes become one lesson at the next he
   play(() => {
     (owner, ann, sam) = open_salon()
     agreed(ann, sam, lasting(500, february(20)))
-    _ = owner.client.send(Server.salon.change_terms(Edit.of(terms_of(10.0), terms_of(1.0))))
+    set_terms(owner, terms_of(1.0))
     tab = ann.client.open_tab("/")
     expect tab.texts(css(".toward span"))
       == ["8 h 20 min toward the next", "Any more help earns it"]
@@ -237,7 +231,7 @@ test "if a new rate races with an edit and more help, each help counts once and 
     wait(24h)
     record = logged(ann, sam, lasting(500, march(2)))
     _ = simulate(only: [], () => tasks.map_index(3, i => match i {
-      0 => owner.client.post_call(Server.salon.change_terms(Edit.of(terms_of(10.0), terms_of(1.0))))
+      0 => owner.client.post_call(changing_terms(terms_of(10.0), terms_of(1.0)))
       1 => ann.client.post_call(changing(record, lasting(650, march(2))))
       else => ann.client.post_call(logging(ann, sam, lasting(700, march(1))))
     }))

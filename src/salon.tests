@@ -1,6 +1,6 @@
 import test_tabs { css }
 import server/scenarios
-import ./cast { invited, signed_in }
+import ./cast { changing_terms, invited, signed_in }
 import ./main { play }
 import ./terms { terms_of }
 
@@ -14,12 +14,12 @@ test "only the owner sets the terms, and everyone can read them" {
     owner.send(setting)
     expect owner.send(setting) fails e and e.message.contains("set already")
 
-    changing = Server.salon.change_terms(Edit.of(terms_of(10.0), terms_of(8.0)))
+    changing = changing_terms(terms_of(10.0), terms_of(8.0))
     expect bo.send(changing) fails e and e.kind is :forbidden
     _ = owner.send(changing)
     expect bo.send(Server.salon.history()).map(it => it.terms) == [terms_of(8.0), terms_of(10.0)]
 
-    from_old_screen = Server.salon.change_terms(Edit.of(terms_of(10.0), terms_of(12.0)))
+    from_old_screen = changing_terms(terms_of(10.0), terms_of(12.0))
     expect owner.send(from_old_screen) fails e and e.code == "changed_elsewhere"
   })
 }

@@ -1,9 +1,9 @@
 // Four pairs use the real server, and after each step its replies are compared with a paper log.
-import calls { Edit, Seen }
+import calls { Seen }
 import server/scenarios { kill, start, wait }
 import ./cast {
-  Actor, agreeing, changing, confirming, hand_over, hired, lasting, logged, offering, open_salon,
-  records, withdrawing,
+  Actor, agreeing, changing, confirming, deleting, hand_over, hired, lasting, logged, offering,
+  open_salon, questioning, records, set_terms, withdrawing,
 }
 import ./entry { Kind }
 import ./main { play }
@@ -11,10 +11,9 @@ import ./offers { Proposal }
 import ./pairs { Summary }
 import ./paper_log { Count, Line, PaperLog, Slip, Who, date_of }
 import ./shown { Record }
-import ./terms { Hours, Terms }
+import ./terms { Hours, terms_of }
 import ./entries
 import ./home
-import ./salon
 import ./standing
 import ./waiting
 
@@ -122,7 +121,7 @@ fn Run.perform(edit self, step: Step) {
     }
     :delete(pick) => if @picked(pick) is some(at) {
       line = @paper.lines.remove(at)
-      @actor(line.author()).client.send(Server.entries.delete(Seen.of(@seen(line))))
+      @actor(line.author()).client.send(deleting(@seen(line)))
     }
     :set_terms(price, patience) => @set_terms(price, patience)
     :offer(couple, share) => @offer(couple, share)
@@ -191,8 +190,7 @@ fn Run.confirm_all(edit self, who: Who) {
 
 fn Run.question(edit self, at: Int) {
   line = copy @paper.lines[at]
-  (reviewer, call) =
-    (@actor(line.reviewer()), Server.entries.question(Seen.of(@seen(line)), "Was it?"))
+  (reviewer, call) = (@actor(line.reviewer()), questioning(@seen(line)))
   if line.status is :confirmed {
     expect reviewer.client.send(call) fails e and e.kind is :forbidden
   } else {
@@ -221,15 +219,7 @@ fn Run.change(edit self, at: Int, when: When?, length: Length?) {
 }
 
 fn Run.set_terms(edit self, price: Price, patience: Patience) {
-  client = @actor(:owner).client
-  current = copy client.send(Server.salon.history())[0].terms
-  chosen = Terms {
-    ..current,
-    hours_per_lesson: Hours.units(price.minutes / 6),
-    days_to_teach: patience.days,
-  }
-
-  _ = client.send(Server.salon.change_terms(Edit.of(current, chosen)))
+  set_terms(@actor(:owner), terms_of(Hours.units(price.minutes / 6), days: patience.days))
   @paper.rates[@paper.today()] = price.minutes
   @paper.days_to_teach = patience.days
 }

@@ -1,12 +1,11 @@
 // A lesson that's been taught isn't handed over while it waits to be confirmed.
-import calls { Seen }
+import calls
 import test_tabs { css }
 import server/scenarios { wait }
 import ./cast {
   Salon, agreed, agreeing, confirming, hand_over, lasting, logged, offering, on_first_screen,
-  open_offer, owes, records, sam_owes, summary,
+  open_offer, owes, questioning, records, sam_owes, summary,
 }
-import ./entries
 import ./main { play }
 import ./people
 import ./terms { february, march }
@@ -59,7 +58,7 @@ test "an offer is out of date until a waiting lesson is questioned, and an agree
     expect takers.texts(css(".offer .alert"))
       == ["This offer is out of date. These are no longer the oldest lessons owed."]
 
-    ann.client.send(Server.entries.question(Seen.of(taught), "Was it?"))
+    ann.client.send(questioning(taught))
     wait(5s)
     expect on_first_screen(ann)[0].yet_to_agree == [made.apprentice]
     anns.click("Agree")
@@ -82,7 +81,7 @@ test "a lesson that's logged or confirmed after a handover settles none that was
   play(() => {
     Salon { ann, sam, tess, .. } = sam_owes(2)
     doubted = logged(sam, ann, lasting(45, february(27)))
-    ann.client.send(Server.entries.question(Seen.of(doubted), "Was it?"))
+    ann.client.send(questioning(doubted))
     hand_over(ann, sam, 2, tess)
     ann.client.send(confirming(records(ann, ann, sam)[0]))
     agreed(sam, ann, lasting(45, february(28)))

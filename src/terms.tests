@@ -2,8 +2,8 @@ pub fn march_of(year: Int, day: Int) -> Date { Date.of(year, 3, day) else panic(
 pub fn march(day: Int) -> Date { march_of(2027, day) }
 pub fn february(day: Int) -> Date { Date.of(2027, 2, day) else panic("no such day") }
 
-pub fn terms_of(hours_per_lesson: HoursPerLesson) -> Terms {
-  Terms { hours_per_lesson, days_to_teach: 14, time_zone: "UTC" }
+pub fn terms_of(hours: HoursPerLesson, days: DaysToTeach = 14, zone: Str = "UTC") -> Terms {
+  Terms { hours_per_lesson: hours, days_to_teach: days, time_zone: zone }
 }
 
 expect terms_of(7.5).rate() == 450
@@ -23,7 +23,7 @@ test "a day goes by the last terms that were set on it or before it" {
 test "the date is the salon's own" {
   midnight = march(2).start_of_day()
   expect terms_of(1.0).date_at(midnight) == march(2)
-  expect Terms { ..terms_of(1.0), time_zone: "America/Chicago" }.date_at(midnight) == march(1)
+  expect terms_of(1.0, zone: "America/Chicago").date_at(midnight) == march(1)
 }
 
 test "the newest terms apply even if a move to another time zone has dated them a day earlier" {

@@ -1,13 +1,13 @@
-import calls { Edit, Seen }
+import calls
 import test_tabs { css }
 import server/scenarios { wait }
-import ./cast { Actor, agreed, confirming, hired, id_of, lasting, logged, open_salon }
-import ./entries
+import ./cast {
+  Actor, agreed, confirming, deleting, hired, id_of, lasting, logged, open_salon, set_terms,
+}
 import ./main { play }
 import ./people
-import ./salon
 import ./shown
-import ./terms { Terms, february, march, terms_of }
+import ./terms { february, march, terms_of }
 
 with scenarios
 
@@ -119,8 +119,7 @@ test "a lesson falls overdue at midnight, on a screen that's been left open" wit
 test "a lesson falls overdue at the salon's midnight, and not at the server's" {
   play(() => {
     (owner, ann, sam) = open_salon()
-    moved = Terms { ..terms_of(10.0), time_zone: "America/Chicago" }
-    _ = owner.client.send(Server.salon.change_terms(Edit.of(terms_of(10.0), moved)))
+    set_terms(owner, terms_of(10.0, zone: "America/Chicago"))
     agreed(ann, sam, lasting(600, february(15)))
     wait(20h + 59m)
     expect sam.client.send(Server.waiting.overdue()).is_empty()
@@ -166,14 +165,14 @@ test "after a cut in the rate, confirming help clears no overdue lesson, and del
     agreed(ann, sam, lasting(570, march(1)))
     wait(24h)
     late = logged(ann, sam, lasting(30, march(2)))
-    _ = owner.client.send(Server.salon.change_terms(Edit.of(terms_of(10.0), terms_of(8.0))))
+    set_terms(owner, terms_of(8.0))
     agreed(ann, sam, lasting(390, march(2)))
     wait(24h * 16)
     expect owner.client.send(Server.waiting.overdue())[0].waits.size == 1
 
     sam.client.send(confirming(late))
     expect owner.client.send(Server.waiting.overdue())[0].waits.size == 1
-    ann.client.send(Server.entries.delete(Seen.of(shown.Record { ..late, status: :confirmed })))
+    ann.client.send(deleting(shown.Record { ..late, status: :confirmed }))
     expect owner.client.send(Server.waiting.overdue())[0].waits.size == 1
   })
 }
