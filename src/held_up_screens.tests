@@ -1,5 +1,4 @@
 // What the Overdue page shows of help that's held up.
-import calls
 import test_tabs { BrowserTab, css }
 import server/scenarios { wait }
 import ./cast {

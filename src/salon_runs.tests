@@ -2,8 +2,8 @@
 import calls { Seen }
 import server/scenarios { kill, start, wait }
 import ./cast {
-  Actor, agreeing, changing, confirming, deleting, hand_over, hired, lasting, logged, offering,
-  open_salon, questioning, records, set_terms, withdrawing,
+  Actor, agreeing, changing, confirming, deleting, hired, lasting, logged, offering, open_salon,
+  questioning, records, set_terms, withdrawing,
 }
 import ./entry { Kind }
 import ./main { play }

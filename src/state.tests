@@ -1,7 +1,7 @@
 // These tests break each rule in `State.rules` on purpose. The mutations never do, so nothing else
 // would notice if a rule were weakened or removed.
 import ./entry { Kind, Minutes, Status, ann_and_sam, help, lesson }
-import ./handover { passing }
+import ./handover_who_has_which { passing }
 import ./offer { Offered }
 import ./queue { LessonId }
 import ./terms { march, march_of, terms_of }

@@ -1,3 +1,8 @@
+// Which stylist has each lesson after a history of handovers, and when it joins their log.
+import ./entry { Pair }
+import ./handover { Handover, History, handed }
+import ./ledger { Earned, Handed }
+import ./queue { LessonId }
 import ./terms { march }
 
 // Hands over the lessons that Ann earned with Sam at these indexes.

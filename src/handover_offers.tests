@@ -1,12 +1,13 @@
-import calls
+// Who may make, see, answer and withdraw an offer, and what agreeing to it does.
+import tasks
 import server/scenarios
 import ./cast {
-  Salon, agreed, agreeing, declining, lasting, offering, on_first_screen, open_offer, owes, records,
-  sam_owes, summary, withdrawing,
+  Salon, agreed, agreeing, confirming, declining, lasting, logged, logging, offering,
+  on_first_screen, open_offer, owes, questioning, records, sam_owes, summary, withdrawing,
 }
 import ./home
 import ./main { play }
-import ./offers
+import ./offers { Proposal }
 import ./people
 import ./waiting
 import ./terms { february, march }
@@ -108,19 +109,6 @@ test "an owner who's been demoted can withdraw their offer only if they're one o
   })
 }
 
-test "an offer is out of date if a lesson is taught, even if the next has the same date" {
-  play(() => {
-    Salon { ann, sam, tess, .. } = sam_owes(3)
-    agreed(ann, sam, lasting(600, february(1)))
-    _ = sam.client.send(offering(ann, sam, 1, tess))
-    agreed(ann, sam, lasting(600, february(2)))
-    expect on_first_screen(tess)[0].why_out_of_date is none
-    agreed(sam, ann, lasting(45, march(1)))
-    expect on_first_screen(tess)[0].why_out_of_date
-      == "These are no longer the oldest lessons owed."
-  })
-}
-
 test "nothing moves until both agree, and then the lessons keep their dates and the hours stay" {
   play(() => {
     Salon { ann, bea, sam, tess, .. } = sam_owes(3)
@@ -150,20 +138,57 @@ test "nothing moves until both agree, and then the lessons keep their dates and 
   })
 }
 
-test "an offer that's out of date can't be agreed to, and has to end before another is made" {
+test "an owner who makes an offer to themselves still has to agree to it" {
+  play(() => {
+    Salon { owner, ann, sam, .. } = sam_owes(3)
+    made = owner.client.send(offering(ann, sam, 1, owner))
+    ann.client.send(agreeing(made))
+    expect owes(owner, ann).is_empty() and on_first_screen(owner)[0].may_agree
+    owner.client.send(agreeing(made))
+    expect owes(owner, ann) == [february(1)]
+  })
+}
+
+test "an agreement counts only for just what the screen showed" {
+  play(() => {
+    Salon { ann, sam, tess, .. } = sam_owes(3)
+    withdrawn = sam.client.send(offering(ann, sam, 1, tess))
+    tess.client.send(agreeing(withdrawn))
+    sam.client.send(withdrawing(withdrawn))
+    made = sam.client.send(offering(ann, sam, 3, tess))
+    expect ann.client.send(agreeing(withdrawn)) fails e and e.kind is :not_found
+    expect ann.client.send(agreeing(Proposal { ..withdrawn, id: made.id })) fails _
+    expect on_first_screen(ann)[0].yet_to_agree.size == 2
+  })
+}
+
+test "a lesson changes hands once or not at all, whatever races with the agreements" {
+  set_time_limit(3m)
   play(() => {
     Salon { ann, sam, tess, uma, .. } = sam_owes(3)
+    doubted = logged(sam, ann, lasting(45, march(1)))
+    ann.client.send(questioning(doubted))
+    taught = copy records(ann, ann, sam)[0]
     made = sam.client.send(offering(ann, sam, 2, tess))
-    ann.client.send(agreeing(made))
-    agreed(sam, ann, lasting(45, march(1)))
-    open = copy on_first_screen(tess)[0]
-    expect open.why_out_of_date is not none and not open.may_agree and open.may_decline
-    expect tess.client.send(agreeing(made)) fails e and e.message.contains("out of date")
-    expect owes(sam, ann) == [february(10), february(20)]
+    rival = each(0..5)
+    did = simulate(only: [], () => tasks.map_index(3, i => match (i, rival) {
+      (0, _) => ann.client.post_call(agreeing(made))
+      (1, _) => tess.client.post_call(agreeing(made))
+      (_, 0) => ann.client.post_call(confirming(taught))
+      (_, 1) => sam.client.post_call(withdrawing(made))
+      (_, 2) => ann.client.post_call(declining(made))
+      (_, 3) => sam.client.post_call(offering(ann, sam, 1, uma))
+      else => sam.client.post_call(logging(sam, ann, lasting(45, march(1))))
+    })).map(reply => reply.status() < 300)
 
-    expect sam.client.send(offering(ann, sam, 1, uma)) fails e and e.message.contains("already")
-    sam.client.send(withdrawing(made))
-    uma.client.send(declining(sam.client.send(offering(ann, sam, 1, uma))))
-    expect owes(sam, ann) == [february(10), february(20)]
+    all = [february(1), february(10), february(20)]
+    is_handed = did[0] and did[1]
+    moved = if is_handed { 2 } else { 0 }
+    expect owes(tess, ann) == all[..moved]
+    expect owes(sam, ann) == all[moved + (if rival == 0 { 1 } else { 0 })..]
+    if rival is 1 | 2 { expect did[2] != is_handed }
+    if rival == 3 {
+      expect is_handed and on_first_screen(uma).is_empty() != did[2]
+    }
   })
 }
