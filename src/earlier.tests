@@ -1,7 +1,7 @@
 // Scenes that start on data which today's rules couldn't have made. Commit c41ea58 saved it, in a
 // scene that began with `open_salon`:
 // - Ann logged three entries of 16 hours to the stylist Tess for February 20, which are waiting.
-// - The stylists odd0 to odd5 took the names in `false_names`, in account.tests.
+// - The stylists odd0 to odd5 took the names in `false_names`, in names.tests.
 // - The apprentices left0 to left4 took the names in `old_lookalikes` there, and then left.
 // - A day then passed, so that the server forgot its request keys, which each scene uses again.
 import server/scenarios

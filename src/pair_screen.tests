@@ -1,8 +1,13 @@
-// Logging, confirming, questioning, editing and deleting, through a pair's screen.
+// A pair's screen: logging, confirming, questioning, editing and deleting there, and what it shows.
+import calls { Edit }
 import test_tabs { css }
 import server/scenarios { wait }
-import ./cast { agreed, changing, confirming, lasting, logged, open_pair, open_salon, records }
+import ./cast {
+  Actor, agreed, changing, confirming, hired, lasting, logged, open_pair, open_salon, questioning,
+  records, summary,
+}
 import ./main { play }
+import ./pairs
 import ./people
 import ./terms { february, march }
 
@@ -174,5 +179,83 @@ test "an edit says that it stops counting for good just when nobody could confir
     edited = copy records(author, ann, sam)[0]
     expect edited.status is :waiting
     expect is_warned == (reviewer.client.post_call(confirming(edited)).status() != 200)
+  })
+}
+
+test "a pair's screen shows what's owed, since when, and which lesson settled which"
+    with test_tabs {
+  play(() => {
+    (_, ann, sam) = open_salon()
+    agreed(ann, sam, lasting(650, february(20)))
+    agreed(ann, sam, lasting(700, february(1)))
+    agreed(ann, sam, lasting(600, february(10)))
+    agreed(sam, ann, lasting(45, february(25), "Round brush"))
+    _ = (logged(ann, sam, lasting(500, february(26))), logged(sam, ann, lasting(45, february(27))))
+
+    tab = open_pair(ann, ann, sam)
+    expect tab.is_visible("Sam owes 2 lessons") and tab.is_visible("Since Feb 10, 2027 · 19 days")
+    expect tab.texts(css(".ticket")) == ["Feb 10 Overdue", "Feb 20 Owed"]
+    expect tab.texts(css(".toward span")) == ["2 h 30 min toward the next", "7 h 30 min to go"]
+    expect (tab.attribute(css(".comb div"), "style") else "").contains("25%")
+    expect tab.texts(css(".totals dd")) == ["32 h 30 min", "1", "2"]
+    tab.click("Lessons")
+    expect tab.texts(css("tbody tr")) == [
+      "No. 3 Owed Feb 20, 2027 9 days",
+      "No. 2 Overdue Feb 10, 2027 19 days",
+      "No. 1 Taught Feb 1, 2027 Feb 25, 2027 Round brush 24 days",
+    ]
+  })
+}
+
+// Reads both people's cards, and the pair's page.
+fn expect_nothing_owed(apprentice: Actor, stylist: Actor, detail: Str) {
+  for reader in [apprentice, stylist] {
+    tab = reader.client.open_tab("/")
+    expect tab.texts(css(".pair-card hgroup > *")) == ["No lessons owed", detail]
+    tab.visit("/pairs/{apprentice.id}/{stylist.id}")
+    expect tab.texts(css(".promise h2, .promise p")) == ["No lessons owed", detail]
+    expect tab.is_visible("All square") == (detail == "All square")
+    tab.close()
+  }
+}
+
+test "a pair isn't all square while an entry is waiting or questioned" with test_tabs {
+  play(() => {
+    (ann, tess) = (open_salon().1, hired("Tess", :stylist))
+    record = logged(ann, tess, lasting(180, march(1)))
+    expect_nothing_owed(ann, tess, "1 entry unconfirmed")
+    tess.client.send(questioning(record))
+    expect_nothing_owed(ann, tess, "1 entry unconfirmed")
+    tess.client.send(confirming(records(tess, ann, tess)[0]))
+    expect_nothing_owed(ann, tess, "All square")
+  })
+}
+
+test "a lesson counts among the unconfirmed entries, and a pair that's ahead still says so"
+    with test_tabs {
+  play(() => {
+    (_, ann, sam) = open_salon()
+    _ = logged(ann, sam, lasting(180, february(1)))
+    taught = logged(sam, ann, lasting(45, march(1)))
+    expect_nothing_owed(ann, sam, "2 entries unconfirmed")
+    ann.client.send(confirming(taught))
+    expect_nothing_owed(ann, sam, "1 lesson taught ahead")
+  })
+}
+
+test "a stylist sees what the apprentice would like to learn, and can't change it" with test_tabs {
+  play(() => {
+    (owner, ann, sam) = open_salon()
+    agreed(ann, sam, lasting(600, february(20)))
+    tab = open_pair(ann, ann, sam)
+    tab.type("What would you like to learn next?", "Curls")
+    tab.click("Save wish")
+    _ = sam.client.send(Server.pairs.set_wish(ann.id, Edit.of("", "Sweeping")))
+
+    his = sam.client.open_tab("/")
+    expect his.is_visible("Ann would like to learn: Curls")
+    his.click("Ann")
+    expect his.is_visible("Ann would like to learn: Curls") and not his.is_visible("Save wish")
+    expect summary(owner, ann, sam).wish == "Curls"
   })
 }
