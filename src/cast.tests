@@ -16,7 +16,7 @@ import ./reset
 import ./roles { Role }
 import ./salon
 import ./shown { Count, Details, Record }
-import ./terms { Terms, february, terms_of }
+import ./terms { HoursPerLesson, Terms, february, terms_of }
 
 pub data Actor { client: TestClient, id: Text, logs: Kind }
 
@@ -63,11 +63,11 @@ pub fn hired(name: Str, role: Role) -> Actor {
   Actor { client, id, logs: if role is :apprentice { :help } else { :lesson } }
 }
 
-// Returns the owner, the apprentice Ann and the stylist Sam. Ten hours earn a lesson, which is
-// overdue after 14 days. A scene starts on March 1, 2027.
-pub fn open_salon() -> (Actor, Actor, Actor) {
+// Returns the owner, the apprentice Ann and the stylist Sam. That many hours earn a lesson, which
+// is overdue after 14 days. A scene starts on March 1, 2027.
+pub fn open_salon(hours: HoursPerLesson = 10.0) -> (Actor, Actor, Actor) {
   client = signed_in("owner")
-  client.send(Server.salon.set_first_terms(terms_of(10.0)))
+  client.send(Server.salon.set_first_terms(terms_of(hours)))
   owner = Actor { id: id_of(client, "owner"), client, logs: :lesson }
   (owner, hired("Ann", :apprentice), hired("Sam", :stylist))
 }

@@ -1,13 +1,14 @@
 // How lessons count once they've changed hands.
 import server/scenarios { kill, start, wait }
 import ./cast {
-  Salon, agreed, changing, confirming, hand_over, lasting, logged, logging, owes, questioning,
-  records, sam_owes, set_terms, summary,
+  Salon, agreed, changing, confirming, full_salon, hand_over, lasting, logged, logging, owes,
+  questioning, records, sam_owes, set_terms, summary,
 }
 import ./main { play }
 import ./pairs
 import ./people
 import ./terms { february, march, terms_of }
+import ./waiting
 
 with scenarios
 
@@ -114,5 +115,20 @@ test "a lesson that's logged or confirmed after a handover settles none that was
     ann.client.send(confirming(records(ann, ann, sam)[0]))
     agreed(sam, ann, lasting(45, february(28)))
     expect owes(tess, ann).size == 2 and summary(ann, ann, sam).taught_ahead == 2
+  })
+}
+
+test "a handed lesson's date moves if older help is confirmed" {
+  play(() => {
+    Salon { ann, bea, sam, tess, .. } = full_salon()
+    agreed(ann, sam, lasting(600, february(27)))
+    older = logged(ann, sam, lasting(600, february(1)))
+    hand_over(ann, sam, 1, tess)
+    expect owes(tess, ann) == [february(27)]
+
+    sam.client.send(confirming(older))
+    expect owes(tess, ann) == [february(1)] and owes(sam, ann) == [february(27)]
+    board = bea.client.send(Server.waiting.overdue())
+    expect board.map(it => (it.stylist.name, it.waits.map(wait => wait.days))) == [("Tess", [28])]
   })
 }

@@ -3,8 +3,8 @@
 import test_tabs { css }
 import server/scenarios { wait }
 import ./cast {
-  Salon, agreed, agreeing, changing, confirming, declining, hand_over, lasting, logged, offering,
-  on_first_screen, open_offer, owes, questioning, records, sam_owes, summary, withdrawing,
+  Salon, agreed, agreeing, changing, confirming, declining, full_salon, hand_over, lasting, logged,
+  offering, on_first_screen, open_offer, owes, questioning, records, sam_owes, summary, withdrawing,
 }
 import ./main { play }
 import ./people
@@ -139,5 +139,25 @@ test "waiting help doesn't stop a handover, and nor does another pair's waiting 
     _ = logged(tess, ann, lasting(45, march(1)))
     hand_over(ann, sam, 2, tess)
     expect owes(tess, ann) == [february(1), february(10)]
+  })
+}
+
+test "an offer gives the first reason that it's out of date, as far as its reader may know" {
+  play(() => {
+    Salon { owner, ann, sam, tess, .. } = full_salon()
+    expect sam.client.send(offering(ann, sam, 1, tess)) fails e
+      and e.message == "No lesson is owed."
+
+    agreed(ann, sam, lasting(600, february(1)))
+    _ = sam.client.send(offering(ann, sam, 1, tess))
+    _ = logged(sam, ann, lasting(45, march(1)))
+    expect on_first_screen(tess)[0].why_out_of_date
+      == "These are no longer the oldest lessons owed."
+    owner.client.send(Server.people.set_role(tess.id, :owner))
+    expect on_first_screen(tess)[0].why_out_of_date == ask_ann
+    owner.client.send(Server.people.set_role(tess.id, :apprentice))
+    expect on_first_screen(ann)[0].why_out_of_date == "Tess is now an apprentice."
+    owner.client.send(Server.people.set_disabled(tess.id, true))
+    expect on_first_screen(ann)[0].why_out_of_date == "Tess has left the salon."
   })
 }

@@ -1,6 +1,8 @@
 // What the Overdue page shows of help that's held up.
+import calls { Edit }
 import test_tabs { BrowserTab, css }
 import server/scenarios { wait }
+import ./account
 import ./cast {
   Actor, Salon, changing, confirming, deleting, full_salon, hired, lasting, logged, open_salon,
   questioning, set_terms,
@@ -128,6 +130,23 @@ test "one apprentice's rows for one day go by the stylist's name, whatever their
       "A Ann Sam 1 entry 30 min Feb 1, 2027 28 days",
       "A Ann Tess 2 entries 10 h 30 min Feb 1, 2027 28 days",
     ]
+  })
+}
+
+test "capitals sort before small letters and accented ones after both, in the form and the rows"
+    with test_tabs {
+  play(() => {
+    (owner, ann, sam) = open_salon()
+    tess = hired("Tess", :stylist)
+    _ = sam.client.send(Server.account.rename(Edit.of("Sam", "amy")))
+    _ = owner.client.send(Server.account.rename(Edit.of("Owner", "Éva")))
+    tab = ann.client.open_tab("/")
+    tab.click("Log help")
+    expect tab.texts(css(".partner")) == ["T Tess", "a amy", "É Éva"]
+
+    for stylist in [owner, sam, tess] { _ = logged(ann, stylist, lasting(60, february(1))) }
+    expect rows(ann.client.open_tab("/overdue"))
+      == ["Tess", "amy", "Éva"].map(name => "A Ann {name} 1 entry 1 h Feb 1, 2027 28 days")
   })
 }
 

@@ -1,17 +1,18 @@
-// Inviting an address that has been invited already.
+// Inviting an address that has been invited already, and withdrawing an invitation.
 import calls { ExportCall }
 import tasks
 import test_tabs { css }
 import server/scenarios { anonymous, checkpoint, wait }
 import ./account
-import ./cast { Actor, email_of, id_of, lasting, mailed_code, open_salon, signed_in }
+import ./cast { Actor, email_of, hired, id_of, lasting, mailed_code, open_salon, signed_in }
 import ./entries
 import ./home
 import ./main { play }
 import ./people
 import ./reset
 import ./roles { Role }
-import ./terms { march }
+import ./terms { february, march }
+import ./waiting
 
 with scenarios
 
@@ -73,6 +74,24 @@ test "once an invitation is withdrawn, someone else can be invited there, and ge
     owner.client.send(Server.people.invite("Wendy", "val@example.com", :stylist))
     anonymous().send(accepting(mailed_code("Val", since)))
     expect at_vals_address() == ("Wendy", :stylist, [])
+  })
+}
+
+test "help that was logged to a mistyped invitation stays with it once that's withdrawn"
+    with test_tabs {
+  play(() => {
+    (owner, ann, _) = open_salon()
+    owner.client.send(Server.people.invite("Val", "vla@example.com", :stylist))
+    first_id = id_of(owner.client, "vla")
+    _ = ann.client.send(Server.entries.log(:help, lasting(600, february(1)), first_id))
+    expect owner.client.send(Server.waiting.held_up_help()).map(it => it.stylist.name) == ["Val"]
+
+    owner.client.send(Server.people.withdraw(first_id))
+    _ = hired("Val", :stylist)
+    expect at_vals_address() == ("Val", :stylist, [])
+    expect owner.client.send(Server.waiting.held_up_help()).is_empty()
+    expect ann.client.open_tab("/").texts(css(".pair-card :is(a, .badge, hgroup p)"))
+      == ["Val", "Has left", "1 entry unconfirmed"]
   })
 }
 

@@ -3,11 +3,12 @@ import tasks
 import test_tabs { css }
 import server/scenarios
 import ./cast {
-  agreed, changing, confirming, confirming_all, hired, lasting, logged, logging, open_pair,
-  open_salon, questioning, records, summary,
+  Salon, agreed, changing, confirming, confirming_all, deleting, full_salon, hired, lasting, logged,
+  logging, open_pair, open_salon, questioning, records, summary,
 }
 import ./earlier
 import ./main { play }
+import ./people
 import ./terms { february, march }
 
 with scenarios
@@ -42,6 +43,18 @@ test "help can't be logged, lengthened or moved so that its day has over 24 hour
     agreed(sam, ann, lasting(960, march(1)))
     _ = ann.client.send(changing(eight, lasting(420, march(1))))
     expect ann.client.send(moving).day == march(1)
+  })
+}
+
+test "help to a stylist who has left still fills its day, until it's deleted" {
+  play(() => {
+    Salon { owner, ann, sam, tess, .. } = full_salon()
+    sixteen = logged(ann, sam, lasting(960, march(1)))
+    _ = logged(ann, tess, lasting(480, march(1)))
+    owner.client.send(Server.people.set_disabled(sam.id, true))
+    expect logged(ann, tess, lasting(1, march(1))) fails e and e.message == too_long("24 h")
+    ann.client.send(deleting(sixteen))
+    expect logged(ann, tess, lasting(960, march(1))).details.hours == 16
   })
 }
 

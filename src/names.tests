@@ -198,3 +198,21 @@ test "someone whose false name was saved earlier can sign in and change it"
     expect tab.has_text("Your account", "Odette")
   })
 }
+
+test "a name may have punctuation and 100 characters, but needs a letter and no symbol"
+    with scenarios, test_tabs {
+  play(() => {
+    (name, answer) = each(
+      (Text("Tess & Co."), "Your name has been saved."),
+      ("a".repeat(100), "Your name has been saved."),
+      (Text("42"), what_a_name_holds),
+      (Text("Tess ✂"), what_a_name_holds),
+      ("a".repeat(101), "Enter a name of up to 100 characters."),
+    )
+
+    tab = invited("Tess").0.open_tab("/account")
+    tab.type("Your name", name)
+    tab.click("Save name")
+    expect tab.is_visible(answer)
+  })
+}

@@ -79,6 +79,34 @@ test "a mistake is explained, and what was typed stays" with test_tabs {
   })
 }
 
+test "a note or a reason has up to 200 characters, and a reason can't be blank" with test_tabs {
+  play(() => {
+    (_, ann, sam) = open_salon()
+    (longest, too_long) = ("é".repeat(200), "é".repeat(201))
+    hers = open_pair(ann, ann, sam)
+    hers.click("Log help")
+    hers.type("Hours", "1")
+    hers.type("What you did", too_long)
+    hers.click("Log it")
+    expect hers.is_visible("Keep it to 200 characters.")
+    hers.type("What you did", longest)
+    hers.click("Log it")
+
+    his = open_pair(sam, ann, sam)
+    his.click("Question: Ann helped Sam for 1 h")
+    for reason in [Text(" "), too_long] {
+      his.type("What's wrong", reason)
+      his.click("Send back")
+      expect his.is_visible("Say what's wrong, in up to 200 characters.")
+    }
+
+    his.type("What's wrong", longest)
+    his.click("Send back")
+    expect records(ann, ann, sam).map(it => (it.details.note, it.status))
+      == [(longest, :questioned(longest))]
+  })
+}
+
 test "a wrong year is refused at the day's field, in a new entry and in an edit" with test_tabs {
   play(() => {
     (_, ann, sam) = open_salon()

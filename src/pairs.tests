@@ -165,3 +165,15 @@ test "if a new rate races with an edit and more help, each help counts once and 
     expect (after.leftover, after.rate) == (150, 60)
   })
 }
+
+test "a mistyped first rate sticks to every earlier day, though it's corrected the next day" {
+  play(() => {
+    ((owner, ann, sam), tess) = (open_salon(hours: 1.0), hired("Tess", :stylist))
+    wait(24h)
+    set_terms(owner, terms_of(10.0))
+    agreed(ann, sam, lasting(180, february(20)))
+    agreed(ann, tess, lasting(180, march(2)))
+    expect owes(sam, ann) == List.filled(3, february(20))
+    expect owes(tess, ann).is_empty() and summary(ann, ann, tess).leftover == 180
+  })
+}

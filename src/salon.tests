@@ -55,3 +55,21 @@ test "the owner sets and changes the terms, and an apprentice only reads them" w
     expect not ann.is_visible("Save terms")
   })
 }
+
+test "terms have from 0.5 to 500 hours, and from 0 to 365 days" with test_tabs {
+  play(() => {
+    (hours, days, answer) = each(
+      ("0.5", "0", "30 min a lesson, due in 0 days"),
+      ("500", "365", "500 h a lesson, due in 365 days"),
+      ("0.4", "14", "Choose from 0.5 to 500 hours."),
+      ("500.1", "14", "Choose from 0.5 to 500 hours."),
+      ("10", "366", "Choose from 0 to 365 days."),
+    )
+
+    tab = signed_in("owner").open_tab("/terms")
+    tab.type("Hours that earn one lesson", hours)
+    tab.type("Days before a lesson is overdue", days)
+    tab.click("Set the terms")
+    expect tab.has_text(css(".history li, .field-error"), answer)
+  })
+}

@@ -1,7 +1,8 @@
 import test_tabs { css }
 import server/scenarios { wait }
 import ./cast {
-  Actor, agreed, confirming, deleting, hired, id_of, lasting, logged, open_salon, set_terms,
+  Actor, Salon, agreed, confirming, deleting, hired, id_of, lasting, logged, offering, open_salon,
+  sam_owes, set_terms,
 }
 import ./main { play }
 import ./people
@@ -173,5 +174,25 @@ test "after a cut in the rate, confirming help clears no overdue lesson, and del
     expect owner.client.send(Server.waiting.overdue())[0].waits.size == 1
     ann.client.send(deleting(shown.Record { ..late, status: :confirmed }))
     expect owner.client.send(Server.waiting.overdue())[0].waits.size == 1
+  })
+}
+
+test "a card goes last on the shared board while its apprentice has left, and can't be offered"
+    with test_tabs {
+  play(() => {
+    Salon { owner, ann, bea, sam, tess, .. } = sam_owes(1)
+    agreed(bea, tess, lasting(600, february(10)))
+    (tab, cards) = (bea.client.open_tab("/overdue"), css(".overdue h2, .overdue .badge"))
+    expect tab.texts(cards) == ["Sam owes Ann", "Tess owes Bea"]
+
+    owner.client.send(Server.people.set_disabled(ann.id, true))
+    wait(5s)
+    expect tab.texts(cards) == ["Tess owes Bea", "Ann has left", "Sam owes Ann"]
+    expect sam.client.send(offering(ann, sam, 1, tess)) fails e
+      and e.message == "Ann has left the salon."
+
+    owner.client.send(Server.people.set_disabled(ann.id, false))
+    wait(5s)
+    expect tab.texts(cards) == ["Sam owes Ann", "Tess owes Bea"]
   })
 }
