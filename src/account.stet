@@ -1,6 +1,7 @@
 // Signing in, and a person's own account.
 import calls { Edit }
 import server/backend { Password, Session, Tx, User }
+import ./names
 import ./roles { Role }
 import ./state { database, State, UserName }
 
@@ -12,20 +13,9 @@ export query me(user: User, db: State) -> Me {
 
 export mutation rename(edit db: State, edit tx: Tx, name: Edit<UserName>) -> UserName {
   new_name = name.over(db.name_of(tx.user_id))
-  check_name(db, tx, tx.user_id, new_name)
+  names.check(db, tx.members, tx.user_id, new_name)
   db.names.put(tx.user_id, new_name)
   new_name
-}
-
-// People pick each other by name, so with two alike, help would be logged to the wrong stylist.
-pub fn check_name(db: State, tx: Tx, id: Str, name: Str) {
-  if db.is_name_taken(tx.members, id, name) {
-    fail calls.invalid("Someone at the salon has that name. Add an initial or a surname.")
-  }
-
-  if not state.is_plain_name(name) {
-    fail calls.invalid("A name needs a letter, and can't have symbols or hidden characters.")
-  }
 }
 
 export mutation sign_in(edit session: Session, email: Text, password: Password) by anyone {

@@ -7,8 +7,8 @@ import calls
 import server/backend { After, Staff, Tx }
 import server/members
 import server/password_reset
-import ./account
 import ./account_mail
+import ./names
 import ./roles { Role }
 import ./state { database, State, UserName }
 
@@ -22,7 +22,7 @@ pub fn add_first_owner() {
     Role.owner.rank,
     (draft, owner) => {
       var name: UserName = "Owner", number = 1
-      while draft.state.is_name_taken(draft.tx.members, owner.id, name) {
+      while names.is_taken(draft.state, draft.tx.members, owner.id, name) {
         number += 1
         name = "Owner {number}"
       }
@@ -79,13 +79,13 @@ Invitation is backend.Change {
     }
 
     members.set_role(edit tx, member.id, @role.rank, members.as_staff(owner), database)
-    account.check_name(db, tx, member.id, @name)
+    names.check(db, tx.members, member.id, @name)
     db.names.insert(member.id, @name)
   }
 }
 
 fn Invitation.check_is_for(self, name: Str, role: Role) {
-  if state.name_key(@name) == state.name_key(name) and @role == role { return }
+  if names.key_of(@name) == names.key_of(name) and @role == role { return }
   article = if role is :stylist { "a" } else { "an" }
   fail calls.invalid(
     "{name} is already invited at that address, as {article} {role.name}. To send a new link, give that name and role."
@@ -114,7 +114,7 @@ export mutation set_disabled(
     members.disable(edit tx, id, members.as_staff(owner), database)
   } else {
     members.enable(edit tx, id, members.as_staff(owner), database)
-    if db.is_name_taken(tx.members, id, db.name_of(id)) {
+    if names.is_taken(db, tx.members, id, db.name_of(id)) {
       fail calls.invalid("Someone at the salon now has their name, and needs to change it first.")
     }
   }

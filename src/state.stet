@@ -2,7 +2,7 @@
 // synced to a log on disk before the reply is sent.
 import time { Date }
 import unicode
-import server/members { Members }
+import server/members
 import server/private_rows { Private, Reader }
 import server/saved_state
 import server/store
@@ -10,12 +10,13 @@ import ./access
 import ./entry { Entry, Note, Pair }
 import ./entry_rules { Change }
 import ./handover { Handover, History }
+import ./names { is_plain, is_taken }
 import ./offer { Offer, OfferChange }
 import ./roles { Role }
 import ./standing { Today }
 import ./terms { DatedTerms, Terms }
 
-// A form shows the message that follows each `where`.
+// Any name that has ever been saved fits this. names.stet says what a new one has to pass.
 pub type UserName = Text
   where not it.is_blank() and it.char_count() <= 100, "Enter a name of up to 100 characters."
 
@@ -71,41 +72,6 @@ pub State is store.Tables
 
 pub fn State.name_of(self, id: Str) -> UserName {
   @names.get(id) else panic("a name is saved with each account, and never removed")
-}
-
-// Whether anyone but `id` has this name, not counting those who have left.
-pub fn State.is_name_taken(self, accounts: Members, id: Str, name: Str) -> Bool {
-  wanted = name_key(name)
-  accounts.list().items.any(other => {
-    other.id != id and not other.disabled and name_key(@name_of(other.id)) == wanted
-  })
-}
-
-// Names are compared as a page shows them, without invisible characters or runs of spaces.
-pub fn name_key(name: Str) -> Text {
-  visible = Text.from_chars(name.char_list().filter(it => not unicode.is_default_ignorable(it)))
-  unicode.name_key(unicode.words(visible).join(" "))
-}
-
-// Whether a name shows just what it holds. This isn't part of UserName, since names that an earlier
-// version saved have to open.
-pub fn is_plain_name(name: Str) -> Bool {
-  chars = name.char_list()
-  chars.any(unicode.is_letter) and chars.all(may_be_in_name)
-}
-
-// Symbols are left out because some are blank, and thin spaces because they'd hide inside a word.
-fn may_be_in_name(c: Char) -> Bool {
-  if c is ' ' | '\u{a0}' | '\u{3000}' { return true }
-
-  // Persian, Sinhala, Mongolian and others spell with these joiners and selectors, which have no
-  // width, and which `name_key` leaves out.
-  if unicode.is_default_ignorable(c) {
-    return c is '\u{200c}' | '\u{200d}' | '\u{180e}' or unicode.mark_category(c) is not none
-  }
-
-  category = unicode.category(c)
-  unicode.is_word_char(c) or category.label.starts_with("P") or category is :modifier_symbol
 }
 
 pub fn State.current_terms(self) -> Terms? { @terms.all().values().last()?.terms }
@@ -195,12 +161,12 @@ pub State is saved_state.Stored {
 
     names_are_free = names.all_changes(before.names, (member_id, _, new_name) => {
       name = new_name else return true
-      not after.is_name_taken(tx.members, member_id, name)
+      not is_taken(after, tx.members, member_id, name)
     })
 
     tx.guard_rule("nobody is given a name that someone at the salon has", names_are_free)
 
-    are_plain = names.all_new_values(before.names, name => name, name => is_plain_name(name))
+    are_plain = names.all_new_values(before.names, name => name, name => is_plain(name))
     tx.guard_rule("nobody is given a name that hides something", are_plain)
 
     only_owner_sets_terms = history.all_changes(before.terms, (_, old_terms, _) => {

@@ -1,5 +1,6 @@
 // These tests break each rule in `State.rules` on purpose. The mutations never do, so nothing else
 // would notice if a rule were weakened or removed.
+import unicode
 import ./entry { Kind, Minutes, Status, ann_and_sam, help, lesson }
 import ./handover_who_has_which { passing }
 import ./offer { Offered }
