@@ -2,20 +2,20 @@
 import calls
 import time { Date }
 import server/backend { User }
-import server/private_rows { Private }
+import server/private_rows
+import ./day_total
 import ./entry { Entry, Note, Pair }
 import ./handover { Handover }
 import ./ledger { Earned, Handed, Ledger }
+import ./logbook {
+  PairLog, by_pair, entry_ids, has_log, has_waiting_lesson, is_whole_log, saved, saved_for,
+  whole_log, with_handovers,
+}
 import ./offer { Offer }
 import ./queue { Due, LessonId }
 import ./roles
 import ./standing { Today, Wait }
 import ./state { State }
-
-part access_proofs
-
-// A pair's entries by id, in the order that they were logged.
-pub type PairLog = Map<Text, Entry>
 
 pub type Action = change | review
 type Part = author | reviewer | onlooker
@@ -51,19 +51,6 @@ pub fn readable(db: State, user: User, id: Str) -> Entry? {
   if may_read(user, found.pair) { found } else { none }
 }
 
-// All of a pair's entries and nobody else's, in the order that they were logged.
-pub spec fn saved_for(db: State, pair: Pair) -> [Entry] {
-  ids_for(db, pair).filter_map(id => saved(db, id))
-}
-
-spec fn ids_for(db: State, pair: Pair) -> [Text] {
-  db.entries.entries().map(row => row.0).filter(id => saved(db, id)?.pair == pair)
-}
-
-pub spec fn saved(db: State, id: Text) -> Entry? {
-  state.opened(db.entries.row(id), private_rows.read_as(state.log_keeper))
-}
-
 pub fn log_of(db: State, user: User, pair: Pair) -> PairLog {
   claim if may_read(user, pair) {
     result.values() == saved_for(db, pair)
@@ -84,86 +71,11 @@ pub fn log_of(db: State, user: User, pair: Pair) -> PairLog {
   log
 }
 
-pub fn own_help_on(db: State, user: User, day: Date) -> Int { help_on(db, user.id, day) }
-
-// The minutes of an apprentice's help for a day, with any stylist and whatever its status. This
-// doesn't ask who wants to know, so main.stet lists the functions that may come here.
-pub fn help_on(db: State, apprentice_id: Text, day: Date) -> Int {
-  claim result == saved_help(db, apprentice_id, day)
-
-  rows = db.entries.all_with_key(it => it.help, (apprentice_id, day)).to_list()
-
-  // The index has just the rows that count, so the rest of the table adds nothing.
-  spec indexed = db.entries.rows_with(it => it.help, (apprentice_id, day))
-  spec all = db.entries.entries()
-  spec wanted = all.filter(row => indexed.get(row.0) is not none)
-  prove every row in rows { wanted.has(row) }
-  prove every row in wanted { rows.has(row) }
-  proof same_members_sorted(rows, wanted, (a, b) => a.0 < b.0)
-  prove every row in all {
-    indexed.get(row.0) is not none or help_in(row.1, apprentice_id, day) == 0
-  }
-
-  proof sum_same(rows, row => minutes_in(row.1), row => help_in(row.1, apprentice_id, day))
-  proof { unfold saved_help(db, apprentice_id, day) }
-  rows.sum(row => minutes_in(row.1))
-}
-
-fn minutes_in(row: Private<Entry>) -> Int {
-  state.opened(row, private_rows.read_as(state.log_keeper))?.facts.minutes else 0
-}
-
-spec fn saved_help(db: State, apprentice_id: Text, day: Date) -> Int {
-  opaque
-  db.entries.entries().sum(row => help_in(row.1, apprentice_id, day))
-}
-
-spec fn help_in(row: Private<Entry>, apprentice_id: Text, day: Date) -> Int {
-  it = state.opened(row, private_rows.read_as(state.log_keeper)) else return 0
-  is_counted = it.kind is :help and it.pair.apprentice_id == apprentice_id and it.facts.day == day
-  if is_counted { it.facts.minutes } else { 0 }
-}
+pub fn own_help_on(db: State, user: User, day: Date) -> Int { day_total.help_on(db, user.id, day) }
 
 pub fn wish_of(db: State, user: User, pair: Pair) -> Note {
   if not may_read(user, pair) { return "" }
   db.wishes.get((pair.apprentice_id, pair.stylist_id)) else ""
-}
-
-pub spec fn has_log(db: State, pair: Pair) -> Bool {
-  not saved_for(db, pair).is_empty() or db.has_handover(pair)
-}
-
-// Adds an empty log for each wanted pair that has given or taken lessons, and has no entries.
-fn with_handovers(
-  db: State,
-  take logs: Map<Pair, PairLog>,
-  is_wanted: fn(Pair) -> Bool,
-) -> Map<Pair, PairLog> {
-  claim every pair: Pair {
-    result.has(pair) == ((old logs).has(pair) or (is_wanted(pair) and db.has_handover(pair)))
-  }
-
-  claim every pair, log in result {
-    if (old logs).get(pair) is some(had) { identical(log, had) } else { log.is_empty() }
-  }
-
-  pairs = db.handovers.all().values().flat_map(it => [it.pair, it.takers_pair()])
-  prove every pair: Pair { pairs.has(pair) == db.has_handover(pair) }
-  spec logged = logs
-  var all = logs
-  for at, pair in pairs {
-    invariant every other: Pair {
-      all.has(other) == (logged.has(other) or (is_wanted(other) and pairs[..at].has(other)))
-    }
-
-    invariant every other, log in all {
-      if logged.get(other) is some(had) { identical(log, had) } else { log.is_empty() }
-    }
-
-    if is_wanted(pair) and not all.has(pair) { all[pair] = Map() }
-  }
-
-  all
 }
 
 pub fn own_logs(db: State, user: User) -> Map<Pair, PairLog> {
@@ -234,43 +146,6 @@ pub fn overdue(db: State, today: Today) -> Map<Pair, List<Wait>> {
   }
 
   board
-}
-
-fn by_pair(ids: [Text], open: fn(Text) -> Entry?) -> Map<Pair, PairLog> {
-  claim every pair, log in result {
-    not log.is_empty()
-      and every id, found in log { ids.has(id) and open(id) == found and found.pair == pair }
-  }
-
-  claim every id in ids {
-    if open(id) is some(found) { result.get(found.pair) is some(log) and log.has(id) }
-  }
-
-  claim if is_ascending(ids) {
-    every _, log in result { is_ascending(log.keys()) }
-  }
-
-  var logs = Map<Pair, PairLog>()
-  for at, id in ids {
-    invariant every pair, log in logs {
-      not log.is_empty()
-        and every key, it in log { ids[..at].has(key) and open(key) == it and it.pair == pair }
-    }
-
-    invariant every key in ids[..at] {
-      if open(key) is some(it) { logs.get(it.pair) is some(log) and log.has(key) }
-    }
-
-    invariant if is_ascending(ids) {
-      every _, log in logs { is_ascending(log.keys()) }
-    }
-
-    found = open(id) else continue
-    edit log = logs.get_or_insert(found.pair, Map())
-    log[id] = found
-  }
-
-  logs
 }
 
 // Returns the entry if the user may do `action` to it, and otherwise says why they may not.
@@ -354,16 +229,6 @@ pub fn offer_refusal(user: User, open: Offer, action: OfferAction) -> Str? {
 pub fn is_of_oldest_owed(db: State, open: Offer) -> Bool {
   not has_waiting_lesson(db, open.pair)
     and offer.owed(open.pair, whole_ledger(db, open.pair)).starts_with(open.lessons)
-}
-
-// As with `help_on`, only the functions that main.stet lists may come here.
-pub fn has_waiting_lesson(db: State, pair: Pair) -> Bool {
-  claim result == any id: Text {
-    saved(db, id) is some(it) and it.pair == pair and it.kind is :lesson and it.status is :waiting
-  }
-
-  proof log_is_in_order_of_ids(db, pair)
-  whole_log(db, pair).any(it => it.is_waiting_lesson())
 }
 
 // Whether a handover moved the giver's oldest owed lessons to the taker, with their dates, and did
@@ -455,31 +320,26 @@ fn whole_ledger(db: State, pair: Pair) -> Ledger {
   Ledger(whole_log(db, pair), handed: handed(db, pair))
 }
 
-// A pair's entries, whoever is asking. main.stet lists the functions that may come here.
-fn whole_log(db: State, pair: Pair) -> List<Entry> {
-  claim result == saved_for(db, pair)
+// Whatever has been handed over, each earned lesson is with exactly one stylist, once and with the
+// date that it was earned. No stylist has one that isn't earned.
+pub proof fn every_lesson_is_with_one_stylist(db: State, pair: Pair, book: Ledger, id: LessonId) {
+  require book == Ledger(saved_for(db, pair), handed: handed(db, pair))
 
-  reader = private_rows.read_as(state.log_keeper)
-  entry_ids(db, pair).filter_map(id => state.opened(db.entries.get(id), reader))
-}
-
-fn entry_ids(db: State, pair: Pair) -> List<Text> {
-  claim result.filter(id => saved(db, id) is not none) == ids_for(db, pair)
-
-  ids = db.entries.all_with_key(it => it.pair, (pair.apprentice_id, pair.stylist_id)).keys()
-  spec indexed = db.entries.rows_with(it => it.pair, (pair.apprentice_id, pair.stylist_id))
-  prove every id: Text { ids.has(id) == (indexed.get(id) is not none) }
-  prove every id: Text {
-    if saved(db, id) is some(it) { ids.has(id) == (it.pair == pair) }
+  spec holder = last_taker(db, pair.apprentice_id, id) else id.stylist_id
+  spec date = earned_on(db, pair.apprentice_id, id)
+  claim book.due.count(it => it.id(pair.stylist_id) == id)
+    == if pair.stylist_id == holder and date is not none { 1 } else { 0 }
+  claim every it in book.due {
+    if it.id(pair.stylist_id) == id { it.since == date }
   }
 
-  proof log_is_in_order_of_ids(db, pair)
-  prove every id in ids.filter(it => saved(db, it) is not none) { ids_for(db, pair).has(id) }
-  prove every id in ids_for(db, pair) { ids.filter(it => saved(db, it) is not none).has(id) }
-  proof same_members_sorted(
-    ids.filter(id => saved(db, id) is not none),
-    ids_for(db, pair),
-    (a, b) => a < b,
-  )
-  ids
+  prove every it in book.due { book.due.count_of(it) > 0 }
+  if pair.stylist_id == holder and date is some(since) {
+    spec has_moved = last_taker(db, pair.apprentice_id, id) is not none
+    spec lesson = Due { since, source: if has_moved { :taken_over(id) } else { :own(id.index) } }
+    prove book.due.count_of(lesson) == 1
+    prove every it in book.due { (it.id(pair.stylist_id) == id) == (it == lesson) }
+  } else {
+    prove every it in book.due { it.id(pair.stylist_id) != id }
+  }
 }

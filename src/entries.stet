@@ -5,8 +5,10 @@ import server/backend { Tx, User }
 import server/private_rows
 import ../share/lengths
 import ./access
+import ./day_total
 import ./entry { Entry, Facts, Kind, Pair, Reason }
 import ./ledger { days_between }
+import ./logbook
 import ./partners
 import ./roles
 import ./shown { Details, Listed, Record }
@@ -84,11 +86,11 @@ export mutation change(
 
 export mutation delete(user: User, edit db: State, seen: Seen<Record>) {
   claim if succeeds {
-    is_as_seen(old db, seen.value) and access.saved(db, seen.value.id) is none
+    is_as_seen(old db, seen.value) and logbook.saved(db, seen.value.id) is none
   }
 
   claim every id: Text {
-    id == seen.value.id or access.saved(db, id) == access.saved(old db, id)
+    id == seen.value.id or logbook.saved(db, id) == logbook.saved(old db, id)
   }
 
   id = seen.value.id
@@ -100,15 +102,15 @@ export mutation delete(user: User, edit db: State, seen: Seen<Record>) {
 // list, and the person's own confirmation for someone else's change to it.
 export mutation confirm(user: User, edit db: State, seen: Seen<Record>) {
   claim if succeeds {
-    is_as_seen(old db, seen.value) and access.saved(db, seen.value.id)?.status == :confirmed
+    is_as_seen(old db, seen.value) and logbook.saved(db, seen.value.id)?.status == :confirmed
   }
 
   claim every id: Text {
-    id == seen.value.id or access.saved(db, id) == access.saved(old db, id)
+    id == seen.value.id or logbook.saved(db, id) == logbook.saved(old db, id)
   }
 
-  claim access.no_pair_loses_a_lesson(old db, db) by {
-    access.confirming_costs_no_lesson(old db, db)
+  claim logbook.no_pair_loses_a_lesson(old db, db) by {
+    logbook.confirming_costs_no_lesson(old db, db)
   }
 
   id = seen.value.id
@@ -121,16 +123,16 @@ export mutation confirm(user: User, edit db: State, seen: Seen<Record>) {
 export mutation confirm_all(user: User, edit db: State, seen: Seen<List<Record>>) {
   claim if succeeds {
     every record in seen.value {
-      is_as_seen(old db, record) and access.saved(db, record.id)?.status == :confirmed
+      is_as_seen(old db, record) and logbook.saved(db, record.id)?.status == :confirmed
     }
   }
 
   claim every id: Text {
-    seen.value.any(it => it.id == id) or access.saved(db, id) == access.saved(old db, id)
+    seen.value.any(it => it.id == id) or logbook.saved(db, id) == logbook.saved(old db, id)
   }
 
-  claim access.no_pair_loses_a_lesson(old db, db) by {
-    access.confirming_costs_no_lesson(old db, db)
+  claim logbook.no_pair_loses_a_lesson(old db, db) by {
+    logbook.confirming_costs_no_lesson(old db, db)
   }
 
   current = seen.value.map(it => Record(it.id, access.entry_for(db, user, it.id, :review)))
@@ -138,9 +140,9 @@ export mutation confirm_all(user: User, edit db: State, seen: Seen<List<Record>>
 
   spec start = db
   for at, record in current {
-    invariant every done in current[..at] { access.saved(db, done.id)?.status == :confirmed }
+    invariant every done in current[..at] { logbook.saved(db, done.id)?.status == :confirmed }
     invariant every id: Text {
-      current.any(it => it.id == id) or access.saved(db, id) == access.saved(start, id)
+      current.any(it => it.id == id) or logbook.saved(db, id) == logbook.saved(start, id)
     }
 
     invariant every id: Text { is_kept_or_confirmed(start, db, id, user.id) }
@@ -164,11 +166,11 @@ spec fn is_kept_or_confirmed(before: State, after: State, id: Text, user_id: Tex
 export mutation question(user: User, edit db: State, seen: Seen<Record>, reason: Reason) {
   claim if succeeds {
     is_as_seen(old db, seen.value)
-      and access.saved(db, seen.value.id)?.status == :questioned(reason)
+      and logbook.saved(db, seen.value.id)?.status == :questioned(reason)
   }
 
   claim every id: Text {
-    id == seen.value.id or access.saved(db, id) == access.saved(old db, id)
+    id == seen.value.id or logbook.saved(db, id) == logbook.saved(old db, id)
   }
 
   id = seen.value.id
@@ -179,7 +181,7 @@ export mutation question(user: User, edit db: State, seen: Seen<Record>, reason:
 
 // Whether the saved entry says just what this person's screen showed.
 spec fn is_as_seen(db: State, record: Record) -> Bool {
-  saved = access.saved(db, record.id) else return false
+  saved = logbook.saved(db, record.id) else return false
   Details { day, hours, minutes, note } = record.details
   saved.kind == record.kind
     and saved.status == record.status
@@ -197,9 +199,10 @@ fn facts_of(details: Details, rate: Rate) -> Facts {
 fn save(edit db: State, user: User, id: Text, written: Entry) {
   spec day = written.facts.day
   claim succeeds
-    == (access.help_on(db, user.id, day) <= max(24 * 60, access.help_on(old db, user.id, day)))
+    == (day_total.help_on(db, user.id, day)
+      <= max(24 * 60, day_total.help_on(old db, user.id, day)))
 
-  claim db.entries.row(id)?.owner == state.log_keeper and access.saved(db, id) == written
+  claim db.entries.row(id)?.owner == state.log_keeper and logbook.saved(db, id) == written
   claim db.entries.differs_only_at((old db).entries, id)
   claim identical(db, State { ..old db, entries: db.entries })
 

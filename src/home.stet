@@ -1,6 +1,7 @@
 // What one person needs to know when they open the app.
 import server/backend { Now, User }
 import ./access
+import ./logbook
 import ./offers { OpenOffer }
 import ./pairs { Summary }
 import ./shown { Listed }
@@ -20,7 +21,7 @@ export query overview(user: User, now: Now) -> Overview {
   today = db.today(now) else return Overview {}
   logs = access.own_logs(db, user)
 
-  var unconfirmed = access.PairLog()
+  var unconfirmed = logbook.PairLog()
   for _, log in logs {
     for id, logged in log {
       if logged.status is not :confirmed { unconfirmed[id] = logged }

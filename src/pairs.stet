@@ -2,9 +2,10 @@
 import calls { Edit }
 import time { Date }
 import server/backend { Now, Tx, User }
-import ./access { PairLog }
+import ./access
 import ./entry { Note, Pair }
 import ./ledger { Ledger }
+import ./logbook { PairLog }
 import ./shown { Person }
 import ./standing { Lesson, Today, Wait }
 import ./state { database, State }
@@ -26,7 +27,7 @@ pub data Summary {
 
 pub fn Summary.new(db: State, user: User, today: Today, pair: Pair, log: PairLog) -> Summary {
   // No query can count some of a pair's entries and not others, or count another pair's.
-  proved require log.values() == access.saved_for(db, pair) and access.may_read(user, pair)
+  proved require log.values() == logbook.saved_for(db, pair) and access.may_read(user, pair)
 
   claim result.pair() == pair
   claim result.reports(Ledger(log.values(), handed: access.handed(db, pair)), today)
@@ -100,7 +101,7 @@ pub fn summaries_of(
   logs: Map<Pair, PairLog>,
 ) -> List<Summary> {
   proved require every pair, log in logs {
-    log.values() == access.saved_for(db, pair) and access.may_read(user, pair)
+    log.values() == logbook.saved_for(db, pair) and access.may_read(user, pair)
   }
 
   claim result.size == logs.size

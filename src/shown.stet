@@ -3,8 +3,9 @@ import calls
 import time { Date }
 import server/backend { User }
 import server/members { Members }
-import ./access { PairLog }
+import ./access
 import ./entry { Entry, Kind, Minutes, Note, Pair, Status }
+import ./logbook { PairLog }
 import ./roles
 import ./state { State }
 

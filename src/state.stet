@@ -7,9 +7,11 @@ import server/private_rows { Private, Reader }
 import server/saved_state
 import server/store
 import ./access
+import ./day_total
 import ./entry { Entry, Note, Pair }
 import ./entry_rules { Change }
 import ./handover { Handover, History }
+import ./logbook
 import ./names { is_plain, is_taken }
 import ./offer { Offer, OfferChange }
 import ./roles { Role }
@@ -217,8 +219,8 @@ pub State is saved_state.Stored {
 
     fits_day = all_changes(before, after, reader, it => {
       (apprentice_id, day) = it.day_of_written_help() else return true
-      total = access.help_on(after, apprentice_id, day)
-      total <= 24 * 60 or total <= access.help_on(before, apprentice_id, day)
+      total = day_total.help_on(after, apprentice_id, day)
+      total <= 24 * 60 or total <= day_total.help_on(before, apprentice_id, day)
     })
 
     kept_hours = tx.keeps_rule("no change adds to a day's help and leaves over 24 hours", fits_day)
@@ -273,7 +275,7 @@ pub State is saved_state.Stored {
 
     none_waiting = handovers.all_changes(before.handovers, (_, _, added) => {
       done = added else return true
-      not access.has_waiting_lesson(after, done.pair)
+      not logbook.has_waiting_lesson(after, done.pair)
     })
 
     kept_taught = tx.keeps_rule("a handover waits for the giver's waiting lesson", none_waiting)
@@ -307,7 +309,7 @@ pub fn opened(row: Private<Entry>?, reader: Reader) -> Entry? {
   copy (try stored.read(reader))
 }
 
-// The rules, and the claims in access.stet, see an entry only through `opened`.
+// The rules, and the claims about saved entries, see an entry only through `opened`.
 pub proof fn opens_what_was_saved(saved: Entry) {
   claim opened(Private(log_keeper, saved), private_rows.read_as(log_keeper)) == saved
 }

@@ -4,6 +4,7 @@ import server/members { Members }
 import ./access
 import ./entry { Pair }
 import ./held_up { Backlog }
+import ./logbook
 import ./pairs { Summary }
 import ./roles { Role }
 import ./shown { Person }
@@ -19,7 +20,7 @@ export query longest_first(owner: Staff, now: Now) -> List<Summary> {
 fn list_for(db: State, user: User, today: Today) -> List<Summary> {
   // An owner gets every pair that has an entry or a handover.
   claim every pair: Pair {
-    if user.role >= Role.owner.rank and access.has_log(db, pair) {
+    if user.role >= Role.owner.rank and logbook.has_log(db, pair) {
       any summary in result { summary.pair() == pair }
     }
   }
@@ -91,7 +92,7 @@ fn held_up_for(db: State, accounts: Members, user: User, today: Today) -> List<H
 
   // A row's figures are of all that its pair has held up, and of nothing else.
   claim every row in result {
-    row.backlog.describes(access.saved_for(db, row.pair()), today)
+    row.backlog.describes(logbook.saved_for(db, row.pair()), today)
   }
 
   claim every pair: Pair {
@@ -105,7 +106,7 @@ fn held_up_for(db: State, accounts: Members, user: User, today: Today) -> List<H
   var rows = List<HeldUp>()
   for pair, log in logs {
     invariant every row in rows {
-      row.backlog.describes(access.saved_for(db, row.pair()), today)
+      row.backlog.describes(logbook.saved_for(db, row.pair()), today)
     }
 
     invariant every other: Pair {
@@ -132,7 +133,7 @@ spec fn is_listed(db: State, accounts: Members, user: User, today: Today, pair: 
   access.may_read(user, pair)
     and not shown.has_left(accounts, pair.apprentice_id)
     and not shown.has_left(accounts, pair.stylist_id)
-    and access.saved_for(db, pair).any(it => held_up.is_held_up(it, today))
+    and logbook.saved_for(db, pair).any(it => held_up.is_held_up(it, today))
 }
 
 spec fn HeldUp.may_precede(self, next: HeldUp) -> Bool {

@@ -1,13 +1,13 @@
 // What proofs need to know about a pair's saved log. None of this code runs.
-part of access
+part of logbook
 
-spec fn is_ascending(ids: [Text]) -> Bool {
+pub spec fn is_ascending(ids: [Text]) -> Bool {
   every j in 0..ids.size {
     every i in 0..j { ids[i] < ids[j] }
   }
 }
 
-spec fn is_whole_log(db: State, pair: Pair, log: PairLog) -> Bool {
+pub spec fn is_whole_log(db: State, pair: Pair, log: PairLog) -> Bool {
   is_ascending(log.keys())
     and (every id, found in log { saved(db, id) == found and found.pair == pair })
     and every id: Text {
@@ -15,7 +15,7 @@ spec fn is_whole_log(db: State, pair: Pair, log: PairLog) -> Bool {
     }
 }
 
-proof fn whole_log_is_what_is_saved(db: State, pair: Pair, log: PairLog) {
+pub proof fn whole_log_is_what_is_saved(db: State, pair: Pair, log: PairLog) {
   about is_whole_log(db, pair, log)
   claim if is_whole_log(db, pair, log) { log.values() == saved_for(db, pair) }
 
@@ -79,29 +79,5 @@ proof fn log_is_in_order_of_ids(db: State, pair: Pair) {
   prove is_ascending(all)
   prove every id: Text {
     if saved(db, id) is not none { all.has(id) }
-  }
-}
-
-// Whatever has been handed over, each earned lesson is with exactly one stylist, once and with the
-// date that it was earned. No stylist has one that isn't earned.
-pub proof fn every_lesson_is_with_one_stylist(db: State, pair: Pair, book: Ledger, id: LessonId) {
-  require book == Ledger(saved_for(db, pair), handed: handed(db, pair))
-
-  spec holder = last_taker(db, pair.apprentice_id, id) else id.stylist_id
-  spec date = earned_on(db, pair.apprentice_id, id)
-  claim book.due.count(it => it.id(pair.stylist_id) == id)
-    == if pair.stylist_id == holder and date is not none { 1 } else { 0 }
-  claim every it in book.due {
-    if it.id(pair.stylist_id) == id { it.since == date }
-  }
-
-  prove every it in book.due { book.due.count_of(it) > 0 }
-  if pair.stylist_id == holder and date is some(since) {
-    spec has_moved = last_taker(db, pair.apprentice_id, id) is not none
-    spec lesson = Due { since, source: if has_moved { :taken_over(id) } else { :own(id.index) } }
-    prove book.due.count_of(lesson) == 1
-    prove every it in book.due { (it.id(pair.stylist_id) == id) == (it == lesson) }
-  } else {
-    prove every it in book.due { it.id(pair.stylist_id) != id }
   }
 }
