@@ -5,16 +5,13 @@ import server/backend { User }
 import server/private_rows
 import ./day_total
 import ./entry { Entry, Note, Pair }
-import ./handover { Handover }
-import ./ledger { Earned, Handed, Ledger }
+import ./ledger { Handed }
 import ./logbook {
-  PairLog, by_pair, entry_ids, has_log, has_waiting_lesson, is_whole_log, saved, saved_for,
-  whole_log, with_handovers,
+  PairLog, by_pair, has_log, has_waiting_lesson, is_whole_log, saved, saved_for, with_handovers,
 }
 import ./offer { Offer }
-import ./queue { Due, LessonId }
 import ./roles
-import ./standing { Today, Wait }
+import ./saved_ledger { handed, whole_ledger }
 import ./state { State }
 
 pub type Action = change | review
@@ -110,44 +107,6 @@ pub fn all_logs(db: State, user: User) -> Map<Pair, PairLog> {
   with_handovers(db, logs, pair => may_read(user, pair))
 }
 
-// This is all that the whole salon may learn from a pair's entries.
-pub fn overdue(db: State, today: Today) -> Map<Pair, List<Wait>> {
-  claim every _, late in result { not late.is_empty() and late.all(wait => wait.is_overdue) }
-
-  // Each pair's overdue lessons are all there, and nothing else is.
-  claim every pair: Pair {
-    if Ledger(saved_for(db, pair), handed: handed(db, pair)) returns book {
-      (result.get(pair) else []) == standing.owed(book, today).filter(wait => wait.is_overdue)
-    }
-  }
-
-  reader = private_rows.read_as(state.log_keeper)
-  logged = by_pair(db.entries.all().keys(), id => state.opened(db.entries.get(id), reader))
-  prove every pair, log in logged { is_whole_log(db, pair, log) }
-  logs = with_handovers(db, logged, _ => true)
-  prove every pair, log in logs { log.values() == saved_for(db, pair) }
-  prove every pair: Pair {
-    logs.has(pair) or (saved_for(db, pair).is_empty() and not db.has_handover(pair))
-  }
-
-  var board = Map<Pair, List<Wait>>()
-  for pair, log in logs {
-    invariant every other, _ in board { logs.has(other) and not _rest.has(other) }
-    invariant every other, its_log in logs {
-      _rest.has(other)
-        or (board.get(other) else [])
-          == standing.owed(Ledger(its_log.values(), handed: handed(db, other)), today)
-            .filter(wait => wait.is_overdue)
-    }
-
-    book = Ledger(log.values(), handed: handed(db, pair))
-    late = standing.owed(book, today).filter(wait => wait.is_overdue)
-    if not late.is_empty() { board[pair] = late }
-  }
-
-  board
-}
-
 // Returns the entry if the user may do `action` to it, and otherwise says why they may not.
 pub fn entry_for(db: State, user: User, id: Str, action: Action) -> Entry {
   found = readable(db, user, id)
@@ -231,115 +190,10 @@ pub fn is_of_oldest_owed(db: State, open: Offer) -> Bool {
     and offer.owed(open.pair, whole_ledger(db, open.pair)).starts_with(open.lessons)
 }
 
-// Whether a handover moved the giver's oldest owed lessons to the taker, with their dates, and did
-// nothing else but settle the oldest of them with what the taker had taught ahead.
-pub fn keeps_what_is_owed(before: State, after: State, done: Handover) -> Bool {
-  (giver, taker) = (done.pair, done.takers_pair())
-  (was_owed, takers) = (offer.owed(giver, whole_ledger(before, giver)), whole_ledger(before, taker))
-  moved = was_owed.first_items(done.lessons.size)
-  unsettled = moved[min(moved.size, takers.taught_ahead())..]
-  moved.map(it => it.id) == done.lessons
-    and offer.owed(giver, whole_ledger(after, giver)) == was_owed[moved.size..]
-    and offer.owed(taker, whole_ledger(after, taker))
-      == (offer.owed(taker, takers) + unsettled).sorted_by(it => it.since)
-}
-
 // What handovers have done to a pair, for someone who may read its log. Of the logs that those
 // lessons came from, it has only their dates.
 pub fn handed_for(db: State, user: User, pair: Pair) -> Handed {
   claim if may_read(user, pair) { identical(result, handed(db, pair)) } else { result == Handed {} }
 
   if may_read(user, pair) { handed(db, pair) } else { Handed {} }
-}
-
-pub fn handed(db: State, pair: Pair) -> Handed {
-  // The pair has each lesson that it was the last to take, once and with its date, and no other.
-  claim every lesson: Due {
-    result.lessons().count_of(lesson) == if is_taken_over(db, pair, lesson) { 1 } else { 0 }
-  }
-
-  claim every index: Size {
-    result.moved.has(index)
-      == (last_taker(db, pair.apprentice_id, LessonId { stylist_id: pair.stylist_id, index })
-        is not none)
-  }
-
-  claim db.has_handover(pair) or result.batches.is_empty()
-
-  history = db.history_of(pair.apprentice_id)
-  if history.is_empty() { return Handed {} }
-
-  lessons = history.filter(row => row.1.is_of(pair)).flat_map(row => row.1.lessons)
-  earned = earnings_behind(db, pair.apprentice_id, lessons)
-  prove every id: LessonId {
-    if handover.last_taker(history, id) == pair.stylist_id { lessons.has(id) }
-  }
-
-  handover.handed(history, pair.stylist_id, entry_ids(db, pair), earned)
-}
-
-// What an apprentice has earned with each stylist that one of these lessons was earned with.
-fn earnings_behind(db: State, apprentice_id: Text, lessons: [LessonId]) -> Map<Text, List<Earned>> {
-  claim every id in lessons {
-    handover.date_of(result, id) == earned_on(db, apprentice_id, id)
-  }
-
-  var earned = Map<Text, List<Earned>>()
-  for at, lesson in lessons {
-    invariant every id in lessons[..at] { earned.has(id.stylist_id) }
-    invariant every stylist_id, its in earned {
-      its == earned_by(db, Pair { apprentice_id, stylist_id })
-    }
-
-    if earned.has(lesson.stylist_id) { continue }
-    origin = Pair { apprentice_id, stylist_id: lesson.stylist_id }
-    earned[lesson.stylist_id] = Ledger(whole_log(db, origin)).earned.lessons
-  }
-
-  earned
-}
-
-spec fn earned_by(db: State, pair: Pair) -> [Earned] { ledger.earned_in(saved_for(db, pair)) }
-
-// A lesson's date is always that of the help that earned it, whoever has it.
-spec fn earned_on(db: State, apprentice_id: Text, id: LessonId) -> Date? {
-  earned_by(db, Pair { apprentice_id, stylist_id: id.stylist_id }).get(id.index)?.day
-}
-
-spec fn last_taker(db: State, apprentice_id: Text, id: LessonId) -> Text? {
-  handover.last_taker(db.history_of(apprentice_id), id)
-}
-
-spec fn is_taken_over(db: State, pair: Pair, lesson: Due) -> Bool {
-  lesson.source is :taken_over(id)
-    and last_taker(db, pair.apprentice_id, id) == pair.stylist_id
-    and earned_on(db, pair.apprentice_id, id) == lesson.since
-}
-
-fn whole_ledger(db: State, pair: Pair) -> Ledger {
-  Ledger(whole_log(db, pair), handed: handed(db, pair))
-}
-
-// Whatever has been handed over, each earned lesson is with exactly one stylist, once and with the
-// date that it was earned. No stylist has one that isn't earned.
-pub proof fn every_lesson_is_with_one_stylist(db: State, pair: Pair, book: Ledger, id: LessonId) {
-  require book == Ledger(saved_for(db, pair), handed: handed(db, pair))
-
-  spec holder = last_taker(db, pair.apprentice_id, id) else id.stylist_id
-  spec date = earned_on(db, pair.apprentice_id, id)
-  claim book.due.count(it => it.id(pair.stylist_id) == id)
-    == if pair.stylist_id == holder and date is not none { 1 } else { 0 }
-  claim every it in book.due {
-    if it.id(pair.stylist_id) == id { it.since == date }
-  }
-
-  prove every it in book.due { book.due.count_of(it) > 0 }
-  if pair.stylist_id == holder and date is some(since) {
-    spec has_moved = last_taker(db, pair.apprentice_id, id) is not none
-    spec lesson = Due { since, source: if has_moved { :taken_over(id) } else { :own(id.index) } }
-    prove book.due.count_of(lesson) == 1
-    prove every it in book.due { (it.id(pair.stylist_id) == id) == (it == lesson) }
-  } else {
-    prove every it in book.due { it.id(pair.stylist_id) != id }
-  }
 }

@@ -1,11 +1,12 @@
 // Three stylists pass Ann's lessons among themselves while her logs change. This has no server, so
 // it tries far more runs than salon_runs.tests can.
-import ./access
 import ./entry { Entry, Facts, Kind, Pair }
 import ./handover { Handover }
+import ./handover_rules
 import ./ledger { Ledger }
 import ./offer
 import ./paper_log { Line, PaperLog, Who, date_of }
+import ./saved_ledger
 import ./standing { Today }
 import ./state { State }
 
@@ -32,7 +33,7 @@ fn pair_with(stylist: Who) -> Pair { Pair { apprentice_id: "ann", stylist_id: st
 
 fn Run.ledger(self, stylist: Who) -> Ledger {
   entries = @paper.lines_of(:ann, stylist).map(entry_for)
-  Ledger(entries, handed: access.handed(@db, pair_with(stylist)))
+  Ledger(entries, handed: saved_ledger.handed(@db, pair_with(stylist)))
 }
 
 fn entry_for(line: Line) -> Entry {
@@ -89,7 +90,7 @@ fn Run.hand_over(edit self, giver: Who, taker: Who, most: Int) {
 
   @paper.pass(:ann, giver, taker, slips)
   @db.handovers.insert(@paper.written.zero_pad(6), done)
-  expect access.keeps_what_is_owed(before, @db, done)
+  expect handover_rules.keeps_what_is_owed(before, @db, done)
 }
 
 const busy_start: List<Step> = [

@@ -15,12 +15,13 @@ import server/saved_state
 import ./access
 import ./people
 import ./routes
+import ./shared_board
 import ./state { database }
 
 // Nothing else can look inside a saved entry.
 claim never uses private_rows.read_as except [
   access.readable,
-  access.overdue,
+  shared_board.overdue,
   access.is_of_oldest_owed,
   access.handed_for,
   access.own_help_on,

@@ -6,6 +6,7 @@ import ./access
 import ./entry { Note, Pair }
 import ./ledger { Ledger }
 import ./logbook { PairLog }
+import ./saved_ledger
 import ./shown { Person }
 import ./standing { Lesson, Today, Wait }
 import ./state { database, State }
@@ -30,7 +31,7 @@ pub fn Summary.new(db: State, user: User, today: Today, pair: Pair, log: PairLog
   proved require log.values() == logbook.saved_for(db, pair) and access.may_read(user, pair)
 
   claim result.pair() == pair
-  claim result.reports(Ledger(log.values(), handed: access.handed(db, pair)), today)
+  claim result.reports(Ledger(log.values(), handed: saved_ledger.handed(db, pair)), today)
   claim result.has_longest_wait_first(today)
   claim result.unconfirmed == log.values().count(it => it.status is not :confirmed)
 
@@ -111,7 +112,10 @@ pub fn summaries_of(
 
   claim every summary in result {
     logs.get(summary.pair()) is some(log)
-      and summary.reports(Ledger(log.values(), handed: access.handed(db, summary.pair())), today)
+      and summary.reports(
+        Ledger(log.values(), handed: saved_ledger.handed(db, summary.pair())),
+        today,
+      )
   }
 
   // Nobody who is owed a lesson comes after a pair that's owed none, or only newer ones.
@@ -128,7 +132,10 @@ pub fn summaries_of(
   summaries = logs.map((pair, log) => Summary(db, user, today, pair, log))
   prove every summary in summaries {
     logs.get(summary.pair()) is some(log)
-      and summary.reports(Ledger(log.values(), handed: access.handed(db, summary.pair())), today)
+      and summary.reports(
+        Ledger(log.values(), handed: saved_ledger.handed(db, summary.pair())),
+        today,
+      )
   }
 
   sorted = longest_wait_first(summaries)

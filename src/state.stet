@@ -6,11 +6,11 @@ import server/members
 import server/private_rows { Private, Reader }
 import server/saved_state
 import server/store
-import ./access
 import ./day_total
 import ./entry { Entry, Note, Pair }
 import ./entry_rules { Change }
 import ./handover { Handover, History }
+import ./handover_rules
 import ./logbook
 import ./names { is_plain, is_taken }
 import ./offer { Offer, OfferChange }
@@ -283,7 +283,7 @@ pub State is saved_state.Stored {
 
     owed_the_same = handovers.all_changes(before.handovers, (_, _, added) => {
       done = added else return true
-      access.keeps_what_is_owed(before, after, done)
+      handover_rules.keeps_what_is_owed(before, after, done)
     })
 
     tx.guard_rule("a handover never makes, loses or redates a lesson", owed_the_same)

@@ -7,6 +7,7 @@ import ./held_up { Backlog }
 import ./logbook
 import ./pairs { Summary }
 import ./roles { Role }
+import ./shared_board
 import ./shown { Person }
 import ./standing { Today, Wait }
 import ./state { database, State }
@@ -45,14 +46,14 @@ export query overdue(user: User, now: Now) -> List<Overdue> {
 
 fn board_for(db: State, accounts: Members, user: User, today: Today) -> List<Overdue> {
   // Whoever looks, there's one card for each pair that has overdue lessons, and it has them all.
-  spec late = access.overdue(db, today)
+  spec late = shared_board.overdue(db, today)
   claim result.size == late.size
   claim every card in result { late.get(card.pair()) == card.waits }
   claim every pair, _ in late {
     any card in result { card.pair() == pair }
   }
 
-  board = access.overdue(db, today).map((pair, waits) => Overdue {
+  board = shared_board.overdue(db, today).map((pair, waits) => Overdue {
     apprentice: Person(db, pair.apprentice_id),
     stylist: Person(db, pair.stylist_id),
     who_left: shown.who_left(db, accounts, pair),
