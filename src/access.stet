@@ -5,7 +5,7 @@ import server/backend { User }
 import server/private_rows
 import ./day_total
 import ./entry { Entry, Note, Pair }
-import ./ledger { Handed }
+import ./ledger { Handed, Ledger }
 import ./logbook {
   PairLog, by_pair, has_log, has_waiting_lesson, is_whole_log, saved, saved_for, with_handovers,
 }
@@ -66,6 +66,21 @@ pub fn log_of(db: State, user: User, pair: Pair) -> PairLog {
   log = logs.swap_remove(pair) else Map()
   prove if may_read(user, pair) { is_whole_log(db, pair, log) }
   log
+}
+
+// What handovers have done to a pair, for someone who may read its log. Of the logs that those
+// lessons came from, it has only their dates.
+pub fn handed_for(db: State, user: User, pair: Pair) -> Handed {
+  claim if may_read(user, pair) { identical(result, handed(db, pair)) } else { result == Handed {} }
+
+  if may_read(user, pair) { handed(db, pair) } else { Handed {} }
+}
+
+// What a pair's log adds up to, with all that they've handed over or taken.
+pub fn ledger_of(db: State, user: User, pair: Pair, log: PairLog) -> Ledger {
+  proved require log.values() == saved_for(db, pair) and may_read(user, pair)
+
+  Ledger(log.values(), handed: handed_for(db, user, pair))
 }
 
 pub fn own_help_on(db: State, user: User, day: Date) -> Int { day_total.help_on(db, user.id, day) }
@@ -188,12 +203,4 @@ pub fn offer_refusal(user: User, open: Offer, action: OfferAction) -> Str? {
 pub fn is_of_oldest_owed(db: State, open: Offer) -> Bool {
   not has_waiting_lesson(db, open.pair)
     and offer.owed(open.pair, whole_ledger(db, open.pair)).starts_with(open.lessons)
-}
-
-// What handovers have done to a pair, for someone who may read its log. Of the logs that those
-// lessons came from, it has only their dates.
-pub fn handed_for(db: State, user: User, pair: Pair) -> Handed {
-  claim if may_read(user, pair) { identical(result, handed(db, pair)) } else { result == Handed {} }
-
-  if may_read(user, pair) { handed(db, pair) } else { Handed {} }
 }

@@ -13,8 +13,10 @@ import server/http
 import server/private_rows
 import server/saved_state
 import ./access
+import ./ledger
 import ./people
 import ./routes
+import ./saved_ledger
 import ./shared_board
 import ./state { database }
 
@@ -26,6 +28,14 @@ claim never uses private_rows.read_as except [
   access.handed_for,
   access.own_help_on,
   state.State.rules,
+]
+
+// A ledger that was put together anywhere else could leave out the handovers. `handed` only makes
+// one to date the lessons that were earned in it.
+claim never uses ledger.Ledger.new except [
+  access.ledger_of,
+  saved_ledger.from_log,
+  saved_ledger.handed,
 ]
 
 fn main() {

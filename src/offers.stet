@@ -6,7 +6,6 @@ import server/members { Members }
 import ./access
 import ./entry { Pair }
 import ./handover { Handover }
-import ./ledger { Ledger }
 import ./offer { Offer }
 import ./shown { Person }
 import ./state { database, State }
@@ -130,8 +129,8 @@ export mutation make(
 
   if ask_for_review(db, user, pair) is some(request) { fail calls.invalid(request) }
 
-  entries = access.log_of(db, user, pair).values()
-  owed = offer.owed(pair, Ledger(entries, handed: access.handed_for(db, user, pair)))
+  log = access.log_of(db, user, pair)
+  owed = offer.owed(pair, access.ledger_of(db, user, pair, log))
   if owed.is_empty() { fail calls.invalid("No lesson is owed.") }
   if not (1 <= count <= owed.size) {
     fail calls.invalid("Offer at least 1, and no more than the {owed.size} owed.", field: "count")

@@ -35,9 +35,8 @@ pub fn Summary.new(db: State, user: User, today: Today, pair: Pair, log: PairLog
   claim result.has_longest_wait_first(today)
   claim result.unconfirmed == log.values().count(it => it.status is not :confirmed)
 
-  handed = access.handed_for(db, user, pair)
-  book = Ledger(log.values(), handed: handed)
-  proof standing.first_wait_is_longest(log.values(), handed, today)
+  book = access.ledger_of(db, user, pair, log)
+  proof standing.first_wait_is_longest(log.values(), saved_ledger.handed(db, pair), today)
   (accounts, owed) = (database.members(), standing.owed(book, today))
   Summary {
     apprentice: Person(db, pair.apprentice_id),
@@ -153,7 +152,7 @@ export query one(user: User, now: Now, apprentice_id: Text, stylist_id: Text) ->
   access.check_pair(db, user, pair)
   today = db.today(now) else fail calls.not_found()
   log = access.log_of(db, user, pair)
-  book = Ledger(log.values(), handed: access.handed_for(db, user, pair))
+  book = access.ledger_of(db, user, pair, log)
   handovers = db.history_of(apprentice_id).filter(row => row.1.is_of(pair)).reversed()
   Story {
     summary: Summary(db, user, today, pair, log),

@@ -1,15 +1,18 @@
 // Works out a pair's ledger from what's saved, whoever is asking. A handed lesson takes its date
 // from the log that it was earned in, so this reads other pairs' entries too.
 import time { Date }
-import ./entry { Pair }
+import ./entry { Entry, Pair }
 import ./handover
 import ./ledger { Earned, Handed, Ledger }
 import ./logbook { entry_ids, saved_for, whole_log }
 import ./queue { Due, LessonId }
 import ./state { State }
 
-pub fn whole_ledger(db: State, pair: Pair) -> Ledger {
-  Ledger(whole_log(db, pair), handed: handed(db, pair))
+pub fn whole_ledger(db: State, pair: Pair) -> Ledger { from_log(db, pair, whole_log(db, pair)) }
+
+// This is for a caller that has read the pair's entries already.
+pub fn from_log(db: State, pair: Pair, entries: [Entry]) -> Ledger {
+  Ledger(entries, handed: handed(db, pair))
 }
 
 pub fn handed(db: State, pair: Pair) -> Handed {

@@ -37,7 +37,7 @@ pub fn overdue(db: State, today: Today) -> Map<Pair, List<Wait>> {
             .filter(wait => wait.is_overdue)
     }
 
-    book = Ledger(log.values(), handed: handed(db, pair))
+    book = saved_ledger.from_log(db, pair, log.values())
     late = standing.owed(book, today).filter(wait => wait.is_overdue)
     if not late.is_empty() { board[pair] = late }
   }
