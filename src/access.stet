@@ -1,4 +1,5 @@
-// Who may see and do what. Queries and mutations get their entries from these functions.
+// Who may see and do what. Queries and mutations get their entries from these functions, each of
+// which takes the user who is asking.
 import calls
 import time { Date }
 import server/backend { User }
@@ -6,12 +7,10 @@ import server/private_rows
 import ./day_total
 import ./entry { Entry, Note, Pair }
 import ./ledger { Handed, Ledger }
-import ./logbook {
-  PairLog, by_pair, has_log, has_waiting_lesson, is_whole_log, saved, saved_for, with_handovers,
-}
+import ./logbook { PairLog, by_pair, has_log, is_whole_log, saved, saved_for, with_handovers }
 import ./offer { Offer }
 import ./roles
-import ./saved_ledger { handed, whole_ledger }
+import ./saved_ledger { handed }
 import ./state { State }
 
 pub type Action = change | review
@@ -197,10 +196,15 @@ pub fn offer_refusal(user: User, open: Offer, action: OfferAction) -> Str? {
   }
 }
 
-// Whether an offer's lessons are surely still the oldest owed, with the same dates. If a lesson is
-// waiting to be confirmed, one of them may have been taught. This one answer is all that the taker
-// may learn from the giver's entries.
-pub fn is_of_oldest_owed(db: State, open: Offer) -> Bool {
-  not has_waiting_lesson(db, open.pair)
-    and offer.owed(open.pair, whole_ledger(db, open.pair)).starts_with(open.lessons)
+// If a lesson is waiting to be confirmed, one of those offered may have been taught.
+pub type Obstacle = lesson_waiting | not_oldest_owed
+
+// What in the giver's log puts an offer out of date. A taker who can't read that log gets the same
+// answer whatever has happened there, and that's all that they may learn from it.
+pub fn obstacle_to(db: State, user: User, open: Offer) -> Obstacle? {
+  if logbook.has_waiting_lesson(db, open.pair) {
+    return if may_read(user, open.pair) { :lesson_waiting } else { :not_oldest_owed }
+  }
+
+  if saved_ledger.is_of_oldest_owed(db, open) { none } else { :not_oldest_owed }
 }

@@ -20,13 +20,19 @@ import ./saved_ledger
 import ./shared_board
 import ./state { database }
 
-// Nothing else can look inside a saved entry.
+// Nothing else can look inside a saved entry. Each of these has a reason to.
 claim never uses private_rows.read_as except [
+  // It gives an entry only to its pair and to owners.
   access.readable,
-  shared_board.overdue,
-  access.is_of_oldest_owed,
+  // It dates a pair's handed lessons, for someone who may read that pair's log.
   access.handed_for,
+  // It adds up the caller's own help for a day.
   access.own_help_on,
+  // It tells an offer's taker only whether the giver's log has put that out of date.
+  access.obstacle_to,
+  // Everyone may see which lessons are overdue.
+  shared_board.overdue,
+  // The rules see every change, and only say whether it may be saved.
   state.State.rules,
 ]
 

@@ -6,7 +6,9 @@ import server/members { Members }
 import ./access
 import ./entry { Pair }
 import ./handover { Handover }
+import ./logbook
 import ./offer { Offer }
+import ./saved_ledger
 import ./shown { Person }
 import ./state { database, State }
 
@@ -60,17 +62,13 @@ fn why_out_of_date(db: State, accounts: Members, user: User, saved: Offer) -> Te
     return "{db.name_of(saved.taker_id)} is now an apprentice."
   }
 
-  if not access.is_of_oldest_owed(db, saved) {
-    // A taker who can't read the giver's log gets the same words whatever has happened there.
-    return ask_for_review(db, user, saved.pair) else "These are no longer the oldest lessons owed."
+  match try access.obstacle_to(db, user, saved) {
+    :lesson_waiting => lesson_waiting_message(db, saved.pair)
+    :not_oldest_owed => "These are no longer the oldest lessons owed."
   }
-
-  none
 }
 
-// What to tell this person if the pair has a waiting lesson that they may read.
-fn ask_for_review(db: State, user: User, pair: Pair) -> Text? {
-  if not access.log_of(db, user, pair).any((_, it) => it.is_waiting_lesson()) { return none }
+fn lesson_waiting_message(db: State, pair: Pair) -> Text {
   (apprentice, giver) = (db.name_of(pair.apprentice_id), db.name_of(pair.stylist_id))
   "{apprentice} has to confirm or question a lesson from {giver} first."
 }
@@ -127,9 +125,11 @@ export mutation make(
     fail calls.invalid("Choose another stylist. They may have left, or changed role.")
   }
 
-  if ask_for_review(db, user, pair) is some(request) { fail calls.invalid(request) }
-
   log = access.log_of(db, user, pair)
+  if log.any((_, it) => it.is_waiting_lesson()) {
+    fail calls.invalid(lesson_waiting_message(db, pair))
+  }
+
   owed = offer.owed(pair, access.ledger_of(db, user, pair, log))
   if owed.is_empty() { fail calls.invalid("No lesson is owed.") }
   if not (1 <= count <= owed.size) {
@@ -151,7 +151,8 @@ export mutation agree(user: User, edit db: State, edit tx: Tx, seen: Seen<Propos
     open is some(it)
       and is_shown_by(it, seen.value)
       and it.needs_answer_from(user.id)
-      and access.is_of_oldest_owed(old db, it)
+      and not logbook.has_waiting_lesson(old db, it.pair)
+      and saved_ledger.is_of_oldest_owed(old db, it)
   }
 
   claim db.offers.differs_only_at((old db).offers, seen.value.id)

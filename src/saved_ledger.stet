@@ -5,6 +5,7 @@ import ./entry { Entry, Pair }
 import ./handover
 import ./ledger { Earned, Handed, Ledger }
 import ./logbook { entry_ids, saved_for, whole_log }
+import ./offer { Offer }
 import ./queue { Due, LessonId }
 import ./state { State }
 
@@ -13,6 +14,11 @@ pub fn whole_ledger(db: State, pair: Pair) -> Ledger { from_log(db, pair, whole_
 // This is for a caller that has read the pair's entries already.
 pub fn from_log(db: State, pair: Pair, entries: [Entry]) -> Ledger {
   Ledger(entries, handed: handed(db, pair))
+}
+
+// Whether an offer's lessons are still its pair's oldest owed, with the same dates.
+pub fn is_of_oldest_owed(db: State, open: Offer) -> Bool {
+  offer.owed(open.pair, whole_ledger(db, open.pair)).starts_with(open.lessons)
 }
 
 pub fn handed(db: State, pair: Pair) -> Handed {
