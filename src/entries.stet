@@ -6,11 +6,12 @@ import server/private_rows
 import ../share/lengths
 import ./access
 import ./day_total
-import ./entry { Entry, Facts, Kind, Pair, Reason }
+import ./entry { Entry, Facts, Kind, Minutes, Pair, Reason }
 import ./ledger { days_between }
 import ./logbook
 import ./partners
 import ./roles
+import ./roster
 import ./shown { Details, Listed, Record }
 import ./state { database, State }
 import ./terms { Rate }
@@ -27,7 +28,7 @@ export query one(user: User, id: Text) -> Editable? {
   saved = try access.readable(db, user, id)
   Editable {
     listed: Listed(db, user, id, saved),
-    has_reviewer_left: shown.has_left(database.members(), saved.reviewer_id()),
+    has_reviewer_left: roster.has_left(database.members(), saved.reviewer_id()),
   }
 }
 
@@ -57,10 +58,11 @@ export mutation log(
     :lesson => Pair { apprentice_id: partner_id, stylist_id: tx.user_id }
   }
 
-  logged = Entry { pair, kind, facts: facts_of(details, rate_on(db, details.day, tx.now)) }
+  check_day(db, details.day, tx.now)
+  logged = Entry { pair, kind, facts: checked_facts(details, rate_on(db, details.day)) }
   id = tx.new_id()
   if db.entries.has(id) { panic("the id is in use") }
-  save(edit db, user, id, logged)
+  save_within_24_hours(edit db, user, id, logged)
   Record(id, logged)
 }
 
@@ -76,11 +78,12 @@ export mutation change(
   rate = if details.day == saved.facts.day {
     saved.facts.rate
   } else {
-    rate_on(db, details.day, tx.now)
+    check_day(db, details.day, tx.now)
+    rate_on(db, details.day)
   }
 
-  changed = Entry { ..saved, facts: facts_of(details, rate), status: :waiting }
-  if changed.facts != saved.facts { save(edit db, user, id, changed) }
+  changed = Entry { ..saved, facts: checked_facts(details, rate), status: :waiting }
+  if changed.facts != saved.facts { save_within_24_hours(edit db, user, id, changed) }
   Record(id, changed).details
 }
 
@@ -190,13 +193,17 @@ spec fn is_as_seen(db: State, record: Record) -> Bool {
     and saved.facts.note == note
 }
 
-fn facts_of(details: Details, rate: Rate) -> Facts {
-  Facts { day: details.day, minutes: details.length(), note: details.note, rate }
+// Refuses a length that no entry can have.
+fn checked_facts(details: Details, rate: Rate) -> Facts {
+  minutes = Minutes.of((details.hours else 0) * 60 + (details.minutes else 0))
+    else fail calls.invalid("Say how long it took, from 1 minute to 16 hours.")
+
+  Facts { day: details.day, minutes, note: details.note, rate }
 }
 
 // Saves an entry that this user has logged or edited, unless that overfills their day. A change
 // that adds nothing passes, since an earlier version may have saved a day with over 24 hours.
-fn save(edit db: State, user: User, id: Text, written: Entry) {
+fn save_within_24_hours(edit db: State, user: User, id: Text, written: Entry) {
   spec day = written.facts.day
   claim succeeds
     == (day_total.help_on(db, user.id, day)
@@ -219,17 +226,13 @@ fn save(edit db: State, user: User, id: Text, written: Entry) {
 const most_days_back = 364
 
 // Refuses a day that nothing can be logged for, or moved to.
-fn rate_on(db: State, day: Date, now: Moment) -> Rate {
+fn check_day(db: State, day: Date, now: Moment) {
   claim succeeds
     == (db.date_at(now) is some(today)
       and day <= today
       and days_between(day, today) <= most_days_back)
 
-  claim if succeeds {
-    terms.in_force(db.terms.all().values(), day)?.rate() == result
-  }
-
-  (some(today), some(in_force)) = (db.date_at(now), terms.in_force(db.terms.all().values(), day))
+  today = db.date_at(now)
     else fail calls.invalid("Nothing can be logged until the owner has set the terms.")
 
   if day > today {
@@ -239,6 +242,11 @@ fn rate_on(db: State, day: Date, now: Moment) -> Rate {
   if days_between(day, today) > most_days_back {
     fail calls.invalid("That's more than {most_days_back} days ago. Check the year.", field: "day")
   }
+}
 
-  in_force.rate()
+fn rate_on(db: State, day: Date) -> Rate {
+  claim terms.in_force(db.terms.all().values(), day)?.rate() == result
+
+  terms.in_force(db.terms.all().values(), day)?.rate()
+    else panic("no day passes `check_day` until there are terms")
 }

@@ -8,6 +8,7 @@ import ./entry { Pair }
 import ./handover { Handover }
 import ./logbook
 import ./offer { Offer }
+import ./roster
 import ./saved_ledger
 import ./shown { Person }
 import ./state { database, State }
@@ -54,11 +55,11 @@ fn OpenOffer.new(db: State, accounts: Members, user: User, id: Str, saved: Offer
 }
 
 fn why_out_of_date(db: State, accounts: Members, user: User, saved: Offer) -> Text? {
-  if shown.who_left(db, accounts, saved.takers_pair()) is some(name) {
+  if roster.who_left(db, accounts, saved.takers_pair()) is some(name) {
     return "{name} has left the salon."
   }
 
-  if not shown.can_teach(accounts, saved.taker_id) {
+  if not roster.can_teach(accounts, saved.taker_id) {
     return "{db.name_of(saved.taker_id)} is now an apprentice."
   }
 
@@ -89,13 +90,13 @@ export query of_pair(user: User, apprentice_id: Text, stylist_id: Text) -> OpenO
 export query takers(user: User, apprentice_id: Text, stylist_id: Text) -> List<Person> {
   (db, accounts) = (database.state(), database.members())
   pair = Pair { apprentice_id, stylist_id }
-  if not access.may_offer(user, pair) or shown.has_left(accounts, apprentice_id) { return [] }
+  if not access.may_offer(user, pair) or roster.has_left(accounts, apprentice_id) { return [] }
   others = accounts.list().items.filter(it => may_take(accounts, pair, it.id))
   others.map(it => Person(db, it.id)).sorted_by(person => person.name[..])
 }
 
 fn may_take(accounts: Members, pair: Pair, id: Str) -> Bool {
-  not pair.has(id) and shown.can_teach(accounts, id)
+  not pair.has(id) and roster.can_teach(accounts, id)
 }
 
 export mutation make(
@@ -117,7 +118,7 @@ export mutation make(
     fail calls.invalid("There's an offer open already. It has to be answered or withdrawn first.")
   }
 
-  if shown.has_left(tx.members, apprentice_id) {
+  if roster.has_left(tx.members, apprentice_id) {
     fail calls.invalid("{db.name_of(apprentice_id)} has left the salon.")
   }
 

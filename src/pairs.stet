@@ -6,6 +6,7 @@ import ./access
 import ./entry { Note, Pair }
 import ./ledger { Ledger }
 import ./logbook { PairLog }
+import ./roster
 import ./saved_ledger
 import ./shown { Person }
 import ./standing { Lesson, Today, Wait }
@@ -41,10 +42,10 @@ pub fn Summary.new(db: State, user: User, today: Today, pair: Pair, log: PairLog
   Summary {
     apprentice: Person(db, pair.apprentice_id),
     stylist: Person(db, pair.stylist_id),
-    who_left: shown.who_left(db, accounts, pair),
+    who_left: roster.who_left(db, accounts, pair),
     needs_stylist: not owed.is_empty()
-      and not shown.can_teach(accounts, pair.stylist_id)
-      and not shown.has_left(accounts, pair.apprentice_id),
+      and not roster.can_teach(accounts, pair.stylist_id)
+      and not roster.has_left(accounts, pair.apprentice_id),
     owed,
     taught: book.taught.size,
     taught_ahead: book.taught_ahead(),

@@ -1,44 +1,19 @@
 // People and entries as the page gets them.
-import calls
 import time { Date }
 import server/backend { User }
-import server/members { Members }
 import ./access
-import ./entry { Entry, Kind, Minutes, Note, Pair, Status }
+import ./entry { Entry, Kind, Note, Status }
 import ./logbook { PairLog }
-import ./roles
 import ./state { State }
 
 pub data Person { key id: Text, name: Text }
 
 pub fn Person.new(db: State, id: Str) -> Person { Person { id, name: db.name_of(id) } }
 
-// Someone whose invitation was withdrawn has no account, and counts as having left.
-pub fn has_left(accounts: Members, id: Str) -> Bool { accounts.get(id)?.disabled else true }
-
-// Whether they're a stylist or an owner, and still at the salon.
-pub fn can_teach(accounts: Members, id: Str) -> Bool {
-  accounts.get(id) is some(it) and not it.disabled and roles.with_rank(it.role) is not :apprentice
-}
-
-// The name of someone in the pair who can no longer sign in.
-pub fn who_left(db: State, accounts: Members, pair: Pair) -> Text? {
-  for id in [pair.apprentice_id, pair.stylist_id] {
-    if has_left(accounts, id) { return db.name_of(id) }
-  }
-
-  none
-}
-
 pub type Count = Int where 0 <= it <= 999, "Enter a whole number from 0 to 999."
 
 // What's typed into an entry's form. Either part of the length may be left blank.
 pub data Details { day: Date, hours: Count?, minutes: Count?, note: Note }
-
-pub fn Details.length(self) -> Minutes {
-  Minutes.of((@hours else 0) * 60 + (@minutes else 0))
-    else fail calls.invalid("Say how long it took, from 1 minute to 16 hours.")
-}
 
 // An entry as someone saw it. The page sends this back with a decision, which is refused if any of
 // it has changed since.

@@ -7,6 +7,7 @@ import ./held_up { Backlog }
 import ./logbook
 import ./pairs { Summary }
 import ./roles { Role }
+import ./roster
 import ./shared_board
 import ./shown { Person }
 import ./standing { Today, Wait }
@@ -56,7 +57,7 @@ fn board_for(db: State, accounts: Members, user: User, today: Today) -> List<Ove
   board = shared_board.overdue(db, today).map((pair, waits) => Overdue {
     apprentice: Person(db, pair.apprentice_id),
     stylist: Person(db, pair.stylist_id),
-    who_left: shown.who_left(db, accounts, pair),
+    who_left: roster.who_left(db, accounts, pair),
     waits,
     may_open: access.may_read(user, pair),
   })
@@ -115,7 +116,7 @@ fn held_up_for(db: State, accounts: Members, user: User, today: Today) -> List<H
         == if is_listed(db, accounts, user, today, other) and not _rest.has(other) { 1 } else { 0 }
     }
 
-    if shown.has_left(accounts, pair.apprentice_id) or shown.has_left(accounts, pair.stylist_id) {
+    if roster.has_left(accounts, pair.apprentice_id) or roster.has_left(accounts, pair.stylist_id) {
       continue
     }
 
@@ -132,8 +133,8 @@ fn held_up_for(db: State, accounts: Members, user: User, today: Today) -> List<H
 
 spec fn is_listed(db: State, accounts: Members, user: User, today: Today, pair: Pair) -> Bool {
   access.may_read(user, pair)
-    and not shown.has_left(accounts, pair.apprentice_id)
-    and not shown.has_left(accounts, pair.stylist_id)
+    and not roster.has_left(accounts, pair.apprentice_id)
+    and not roster.has_left(accounts, pair.stylist_id)
     and logbook.saved_for(db, pair).any(it => held_up.is_held_up(it, today))
 }
 
