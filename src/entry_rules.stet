@@ -1,7 +1,9 @@
-// How an entry may change. `State.rules` holds every mutation to each of these.
+// How an entry may change. rules.stet holds every mutation to each of these.
 import time { Date }
+import ./day_total
 import ./entry { Entry }
 import ./roles { Role }
+import ./state { State }
 import ./terms { DatedTerms }
 
 // `before` is none for an entry that's being logged, and `after` for one that's being deleted.
@@ -37,11 +39,14 @@ pub fn Change.is_not_long_before(self, today: Date?) -> Bool {
   today is some(latest) and now.facts.day.day_number() + 364 >= latest.day_number()
 }
 
-// The apprentice and the day of help that's being logged or edited. No other day can gain by this.
-pub fn Change.day_of_written_help(self) -> (Text, Date)? {
-  now = try @after
-  if now.kind is :lesson or @is_review() { return none }
-  (now.pair.apprentice_id, now.facts.day)
+// Only the day of help that's being logged or edited can gain. It may stay above 24 hours, as an
+// earlier version could leave it, so long as nothing is added.
+pub fn Change.keeps_day_within_24_hours(self, before: State, after: State) -> Bool {
+  now = @after else return true
+  if now.kind is :lesson or @is_review() { return true }
+  (apprentice_id, day) = (now.pair.apprentice_id, now.facts.day)
+  total = day_total.help_on(after, apprentice_id, day)
+  total <= 24 * 60 or total <= day_total.help_on(before, apprentice_id, day)
 }
 
 pub fn Change.takes_rate_of_new_day(self, history: [DatedTerms]) -> Bool {

@@ -1,20 +1,15 @@
-// What the server saves, and the rules that it follows. Rows are held in memory, and each change is
-// synced to a log on disk before the reply is sent.
+// What the server saves. Rows are held in memory, and each change is synced to a log on disk before
+// the reply is sent. rules.stet says which changes may be saved.
 import time { Date }
-import unicode
 import server/members
 import server/private_rows { Private, Reader }
 import server/saved_state
 import server/store
-import ./day_total
 import ./entry { Entry, Note, Pair }
-import ./entry_rules { Change }
 import ./handover { Handover, History }
-import ./handover_rules
-import ./logbook
-import ./names { is_plain, is_taken }
-import ./offer { Offer, OfferChange }
+import ./offer { Offer }
 import ./roles { Role }
+import ./rules
 import ./standing { Today }
 import ./terms { DatedTerms, Terms }
 
@@ -143,165 +138,18 @@ pub State is saved_state.Stored {
   staff_role = Role.owner.rank  // The lowest rank for an export that takes `Staff`.
 
   // This runs after every change, whichever mutation, job or sign-up made it. If a rule is broken,
-  // nothing is saved. Each `proved require` shows that no mutation can break one.
+  // nothing is saved.
   fn rules(before: State, after: State, edit tx: saved_state.Tx) {
-    // A new table won't compile until it's listed here. Give it a rule, or write `name: _`.
-    State { names, terms: history, entries, wishes, offers, handovers } = after
+    // A new table won't compile until it's listed here. Give it its rules too.
+    State { names: _, terms: _, wishes: _, entries: _, offers: _, handovers: _ } = after
 
-    only_own_name = names.all_changes(before.names, (member_id, _, _) => member_id == tx.user_id)
-    tx.guard_rule(
-      "only the owner can set someone else's name",
-      only_own_name or tx.role >= Role.owner.rank,
-    )
-
-    stays_theirs = names.all_changes(before.names, (member_id, old_name, _) => {
-      old_name is none or member_id == tx.user_id
-    })
-
-    kept_names = tx.keeps_rule("once someone has a name, only they change it", stays_theirs)
-    proved require kept_names
-
-    names_are_free = names.all_changes(before.names, (member_id, _, new_name) => {
-      name = new_name else return true
-      not is_taken(after, tx.members, member_id, name)
-    })
-
-    tx.guard_rule("nobody is given a name that someone at the salon has", names_are_free)
-
-    are_plain = names.all_new_values(before.names, name => name, name => is_plain(name))
-    tx.guard_rule("nobody is given a name that hides something", are_plain)
-
-    only_owner_sets_terms = history.all_changes(before.terms, (_, old_terms, _) => {
-      old_terms is none and tx.role >= Role.owner.rank
-    })
-
-    kept_terms =
-      tx.keeps_rule("only the owner sets terms, and past ones stay", only_owner_sets_terms)
-    proved require kept_terms
-
-    begin_today = history.all_changes(before.terms, (_, _, new_terms) => {
-      dated = new_terms else return true
-      dated.terms.date_at(tx.now) == dated.since
-    })
-
-    kept_beginning = tx.keeps_rule("terms begin on the day that they're set", begin_today)
-    proved require kept_beginning
-
-    only_own_wishes = wishes.all_changes(before.wishes, (ids, _, _) => ids.0 == tx.user_id)
-    kept_wishes =
-      tx.keeps_rule("only the apprentice says what they'd like to learn", only_own_wishes)
-    proved require kept_wishes
-
-    // An entry under any other owner would escape the rules below, and be left out of every count.
-    can_open = entries.all_new_values(before.entries, row => row.owner, id => id == log_keeper)
-    kept_keeper = tx.keeps_rule("every entry belongs to the log", can_open)
-    proved require kept_keeper
-
-    reader = private_rows.read_as(log_keeper)
-    role = roles.with_rank(tx.role)
-
-    by_author = all_changes(before, after, reader, it => it.is_written_by_author(tx.user_id))
-    kept_author = tx.keeps_rule("only its author logs, edits or deletes an entry", by_author)
-    proved require kept_author
-
-    fits_role = all_changes(before, after, reader, it => it.fits_role(role))
-    kept_role = tx.keeps_rule("apprentices log help to others, and stylists lessons", fits_role)
-    proved require kept_role
-
-    has_come = all_changes(before, after, reader, it => it.is_not_ahead_of(before.date_at(tx.now)))
-    kept_day = tx.keeps_rule("nothing is logged for a day that hasn't come", has_come)
-    proved require kept_day
-
-    is_recent =
-      all_changes(before, after, reader, it => it.is_not_long_before(before.date_at(tx.now)))
-    kept_year = tx.keeps_rule("nothing is logged for a day more than 364 days back", is_recent)
-    proved require kept_year
-
-    fits_day = all_changes(before, after, reader, it => {
-      (apprentice_id, day) = it.day_of_written_help() else return true
-      total = day_total.help_on(after, apprentice_id, day)
-      total <= 24 * 60 or total <= day_total.help_on(before, apprentice_id, day)
-    })
-
-    kept_hours = tx.keeps_rule("no change adds to a day's help and leaves over 24 hours", fits_day)
-    proved require kept_hours
-
-    past_terms = before.terms.all().values()
-    takes_rate = all_changes(before, after, reader, it => it.takes_rate_of_new_day(past_terms))
-    kept_new_rate = tx.keeps_rule("a new or moved entry takes the rate of its day", takes_rate)
-    proved require kept_new_rate
-
-    keeps_rate = all_changes(before, after, reader, it => it.keeps_rate_of_same_day())
-    kept_old_rate = tx.keeps_rule("an entry that keeps its day keeps its rate", keeps_rate)
-    proved require kept_old_rate
-
-    by_other = all_changes(before, after, reader, it => it.is_reviewed_by_other(tx.user_id))
-    kept_review = tx.keeps_rule("only the other person confirms or questions an entry", by_other)
-    proved require kept_review
-
-    is_waiting = all_changes(before, after, reader, it => it.waits_if_written())
-    kept_waiting = tx.keeps_rule("a new or edited entry is unconfirmed", is_waiting)
-    proved require kept_waiting
-
-    stands = all_changes(before, after, reader, it => it.keeps_confirmation(tx.user_id))
-    kept_confirmation = tx.keeps_rule("a confirmation can't be taken back", stands)
-    proved require kept_confirmation
-
-    is_owner = tx.role >= Role.owner.rank
-    by_giver = all_offers(before, after, it => it.is_made_by_giver_or_owner(tx.user_id, is_owner))
-    kept_maker = tx.keeps_rule("only the giver or an owner offers lessons, to another", by_giver)
-    proved require kept_maker
-
-    is_own_answer = all_offers(before, after, it => it.only_adds_own_agreement(tx.user_id))
-    kept_offer = tx.keeps_rule("an offer only changes by one's own agreement", is_own_answer)
-    proved require kept_offer
-
-    by_right = all_offers(before, after, it => it.is_ended_by_right(tx.user_id, is_owner))
-    kept_ending = tx.keeps_rule("only those asked, its maker or an owner end an offer", by_right)
-    proved require kept_ending
-
-    is_final = handovers.all_old_rows(before.handovers, _ => false)
-    kept_handovers = tx.keeps_rule("a handover is final", is_final)
-    proved require kept_handovers
-
-    both_agreed = handovers.all_changes(before.handovers, (_, _, added) => {
-      done = added else return true
-      open = before.offers.get(done.offer_id) else return false
-      open.is_completed_by(tx.user_id) and done.carries_out(open) and not offers.has(done.offer_id)
-    })
-
-    kept_agreement = tx.keeps_rule("lessons change hands only as both have agreed", both_agreed)
-    proved require kept_agreement
-
-    none_waiting = handovers.all_changes(before.handovers, (_, _, added) => {
-      done = added else return true
-      not logbook.has_waiting_lesson(after, done.pair)
-    })
-
-    kept_taught = tx.keeps_rule("a handover waits for the giver's waiting lesson", none_waiting)
-    proved require kept_taught
-
-    owed_the_same = handovers.all_changes(before.handovers, (_, _, added) => {
-      done = added else return true
-      handover_rules.keeps_what_is_owed(before, after, done)
-    })
-
-    tx.guard_rule("a handover never makes, loses or redates a lesson", owed_the_same)
+    rules.for_names(before, after, edit tx)
+    rules.for_terms(before, after, edit tx)
+    rules.for_wishes(before, after, edit tx)
+    rules.for_entries(before, after, edit tx)
+    rules.for_offers(before, after, edit tx)
+    rules.for_handovers(before, after, edit tx)
   }
-}
-
-// Whether every entry that was logged, changed or deleted passes a test.
-fn all_changes(before: State, after: State, reader: Reader, is_fine: fn(Change) -> Bool) -> Bool {
-  after.entries.all_changes(before.entries, (_, old_row, new_row) => {
-    is_fine(Change { before: opened(old_row, reader), after: opened(new_row, reader) })
-  })
-}
-
-// Whether every offer that was made, changed or ended passes a test.
-fn all_offers(before: State, after: State, is_fine: fn(OfferChange) -> Bool) -> Bool {
-  after.offers.all_changes(before.offers, (_, was, now) => {
-    is_fine(OfferChange { before: was, after: now })
-  })
 }
 
 pub fn opened(row: Private<Entry>?, reader: Reader) -> Entry? {

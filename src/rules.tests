@@ -1,11 +1,14 @@
-// These tests break each rule in `State.rules` on purpose. The mutations never do, so nothing else
+// These tests break each rule in rules.stet on purpose. The mutations never do, so nothing else
 // would notice if a rule were weakened or removed.
 import unicode
-import ./entry { Kind, Minutes, Status, ann_and_sam, help, lesson }
+import server/members
+import server/private_rows { Private }
+import ./entry { Entry, Kind, Minutes, Pair, Status, ann_and_sam, help, lesson }
 import ./handover_who_has_which { passing }
-import ./offer { Offered }
+import ./offer { Offer, Offered }
 import ./queue { LessonId }
-import ./terms { march, march_of, terms_of }
+import ./state { UserName, database }
+import ./terms { DatedTerms, march, march_of, terms_of }
 
 // Ann is an apprentice, Sam and Tess are stylists, and it's March 10.
 fn is_allowed(user_id: Str, before: State, after: State) -> Bool {
@@ -47,7 +50,7 @@ const waiting = help(march(2), 60, status: :waiting)
 const confirmed = help(march(2), 60)
 const questioned = help(march(2), 60, status: :questioned("Was it?"))
 
-test "only the owner can set someone else's name" {
+test "only an owner names someone new" {
   expect who_may(State {}, salon => salon.names.put("ann", "Ann")) == ["ann", "owner"]
 }
 
