@@ -245,6 +245,7 @@ fn check_day(db: State, day: Date, now: Moment) {
 }
 
 fn rate_on(db: State, day: Date) -> Rate {
+  proved require terms.in_force(db.terms.all().values(), day) is not none
   claim terms.in_force(db.terms.all().values(), day)?.rate() == result
 
   terms.in_force(db.terms.all().values(), day)?.rate()
