@@ -57,29 +57,18 @@ pub fn for_wishes(before: State, after: State, edit tx: Tx) {
   proved require kept_wishes
 }
 
-pub fn for_entries(before: State, after: State, edit tx: Tx) {
-  // An entry under any other owner would escape the rules below, and be left out of every count.
-  can_open =
-    after.entries.all_new_values(before.entries, row => row.owner, id => id == state.log_keeper)
-  kept_keeper = tx.keeps_rule("every entry belongs to the log", can_open)
-  proved require kept_keeper
-
-  reader = private_rows.read_as(state.log_keeper)
-  role = roles.with_rank(tx.role)
-
+pub fn for_authors(before: State, after: State, reader: Reader, edit tx: Tx) {
   by_author = all_entries(before, after, reader, it => it.is_written_by_author(tx.user_id))
   kept_author = tx.keeps_rule("only its author logs, edits or deletes an entry", by_author)
   proved require kept_author
 
+  role = roles.with_rank(tx.role)
   fits_role = all_entries(before, after, reader, it => it.fits_role(role))
   kept_role = tx.keeps_rule("apprentices log help to others, and stylists lessons", fits_role)
   proved require kept_role
-
-  for_days_and_rates(before, after, reader, edit tx)
-  for_reviews(before, after, reader, edit tx)
 }
 
-fn for_days_and_rates(before: State, after: State, reader: Reader, edit tx: Tx) {
+pub fn for_days_and_rates(before: State, after: State, reader: Reader, edit tx: Tx) {
   has_come = all_entries(before, after, reader, it => it.is_not_ahead_of(before.date_at(tx.now)))
   kept_day = tx.keeps_rule("nothing is logged for a day that hasn't come", has_come)
   proved require kept_day
@@ -103,7 +92,7 @@ fn for_days_and_rates(before: State, after: State, reader: Reader, edit tx: Tx) 
   proved require kept_old_rate
 }
 
-fn for_reviews(before: State, after: State, reader: Reader, edit tx: Tx) {
+pub fn for_reviews(before: State, after: State, reader: Reader, edit tx: Tx) {
   by_other = all_entries(before, after, reader, it => it.is_reviewed_by_other(tx.user_id))
   kept_review = tx.keeps_rule("only the other person confirms or questions an entry", by_other)
   proved require kept_review

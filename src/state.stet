@@ -141,12 +141,23 @@ pub State is saved_state.Stored {
   // nothing is saved.
   fn rules(before: State, after: State, edit tx: saved_state.Tx) {
     // A new table won't compile until it's listed here. Give it its rules too.
-    State { names: _, terms: _, wishes: _, entries: _, offers: _, handovers: _ } = after
+    State { names: _, terms: _, wishes: _, entries, offers: _, handovers: _ } = after
 
     rules.for_names(before, after, edit tx)
     rules.for_terms(before, after, edit tx)
     rules.for_wishes(before, after, edit tx)
-    rules.for_entries(before, after, edit tx)
+
+    // An entry under any other owner would escape the rules below, and be left out of every count.
+    // This function needs a `proved require` of its own, to pass on those in rules.stet.
+    can_open = entries.all_new_values(before.entries, row => row.owner, id => id == log_keeper)
+    kept_keeper = tx.keeps_rule("every entry belongs to the log", can_open)
+    proved require kept_keeper
+
+    reader = private_rows.read_as(log_keeper)
+    rules.for_authors(before, after, reader, edit tx)
+    rules.for_days_and_rates(before, after, reader, edit tx)
+    rules.for_reviews(before, after, reader, edit tx)
+
     rules.for_offers(before, after, edit tx)
     rules.for_handovers(before, after, edit tx)
   }
