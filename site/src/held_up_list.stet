@@ -1,9 +1,9 @@
 // The pairs whose help has waited too long to be confirmed.
-import avatar { Avatar }
 import fields
 import time { Date }
 import extra/data_table
 import ../../src/waiting { HeldUp }
+import ./pair_links { ApprenticeCell }
 import ./words
 
 data Row {
@@ -42,7 +42,8 @@ pub view HeldUpList(held_up: [HeldUp]) {
     data_table.column("days", "Waiting", cell_class: "card-top"),
   ]
   live rows = held_up.map(held => Row(held))
-  live table = data_table.table(@rows, row => "{row.apprentice_id}/{row.stylist_id}", @columns)
+  live table =
+    data_table.table(@rows, row => pair_links.key_of(row.apprentice_id, row.stylist_id), @columns)
 
   <section id="held-up">
     <hgroup>
@@ -52,12 +53,11 @@ pub view HeldUpList(held_up: [HeldUp]) {
     <data_table.Table table={@table} label="Help waiting to be confirmed">
       view cell(row, field) {
         match field {
-          "apprentice" => <span class="row named">
-            <Avatar name={row.apprentice}/>
-            <a class="row-link" href="/pairs/{row.apprentice_id}/{row.stylist_id}">
-              {row.apprentice}
-            </a>
-          </span>
+          "apprentice" => <ApprenticeCell
+            name={row.apprentice}
+            apprentice_id={row.apprentice_id}
+            stylist_id={row.stylist_id}
+          />
           "entries" => "{words.entries(row.entries)}"
           "minutes" => "{words.length(row.minutes)}"
           "since" => "{words.date(row.since)}"

@@ -13,6 +13,7 @@ import ./entry_list { EntryList }
 import ./handing_over { OfferCard }
 import ./layout { Shell }
 import ./pair_card { PairCard }
+import ./pair_links
 import ./terms_screen { NoTermsYet }
 import ./waits_screen { SalonGlance }
 
@@ -30,7 +31,8 @@ view HomeScreen() at "/" in Shell {
     if not @overview.offers.is_empty() {
       <section id="offers">
         <h2>"Offers to hand lessons over"</h2>
-        for open in @overview.offers key "{open.proposal.apprentice.id}/{open.proposal.giver.id}" {
+        for open in @overview.offers
+            key pair_links.key_of(open.proposal.apprentice.id, open.proposal.giver.id) {
           <OfferCard open={open}/>
         }
       </section>
@@ -86,7 +88,8 @@ view OwnPairs(overview: Overview, choices: Choices) {
     </h2>
     if not overview.pairs.is_empty() {
       <ul class="cards">
-        for summary in overview.pairs key "{summary.apprentice.id}/{summary.stylist.id}" {
+        for summary in overview.pairs
+            key pair_links.key_of(summary.apprentice.id, summary.stylist.id) {
           <PairCard summary={summary} own_id={choices.own_id}/>
         }
       </ul>

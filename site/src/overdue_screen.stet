@@ -4,6 +4,7 @@ import icons { Icon }
 import ../../src/waiting { Overdue }
 import ./held_up_list { HeldUpList }
 import ./layout { Shell }
+import ./pair_links
 import ./tally { Tickets }
 import ./words
 
@@ -20,7 +21,7 @@ view OverdueScreen() at "/overdue" in Shell {
     <div class="empty"><Icon name={icons.sparkles}/><p>"No lesson is overdue."</p></div>
   }
   <ul class="cards">
-    for overdue in @board key "{overdue.apprentice.id}/{overdue.stylist.id}" {
+    for overdue in @board key pair_links.key_of(overdue.apprentice.id, overdue.stylist.id) {
       <OverdueCard overdue={overdue}/>
     }
   </ul>
@@ -38,7 +39,7 @@ view OverdueCard(overdue: Overdue) {
       <Avatar name={@apprentice.name}/>
       if overdue.who_left is some(name) { <span class="badge">"{name} has left"</span> }
       if overdue.may_open {
-        <a class="end" href="/pairs/{@apprentice.id}/{@stylist.id}">"Open the log"</a>
+        <a class="end" href={pair_links.address(@apprentice.id, @stylist.id)}>"Open the log"</a>
       }
     </div>
     <hgroup>

@@ -2,6 +2,7 @@
 import avatar { Avatar }
 import icons { Icon }
 import ../../src/pairs { Summary }
+import ./pair_links
 import ./tally { Comb, Tickets }
 import ./wish { Wish }
 import ./words
@@ -13,7 +14,7 @@ pub view PairCard(summary: Summary, own_id: Str) {
   <li class="card pair-card">
     <div class="row">
       <Avatar name={@other.name}/>
-      <a href="/pairs/{summary.apprentice.id}/{summary.stylist.id}">{@other.name}</a>
+      <a href={pair_links.address(summary.apprentice.id, summary.stylist.id)}>{@other.name}</a>
       if summary.who_left is not none { <span class="badge">"Has left"</span> }
       <Icon name={icons.chevron_right} class="end muted"/>
     </div>

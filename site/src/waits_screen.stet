@@ -1,11 +1,11 @@
 // The owner's list of every pair, with the longest waits first.
-import avatar { Avatar }
 import fields
 import time { Date }
 import extra/data_table
 import ../../src/pairs { Summary }
 import ../../src/waiting
 import ./layout { Shell }
+import ./pair_links { ApprenticeCell }
 import ./words
 
 fn is_in_main_list(summary: Summary) -> Bool { summary.who_left is none or summary.needs_stylist }
@@ -114,7 +114,8 @@ view WaitsTable(summaries: [Summary], label: Str) {
   ]
   live rows = summaries.map(summary => Row(summary))
   live longest = @rows.filter_map(row => row.days).max() else 0
-  live table = data_table.table(@rows, row => "{row.apprentice_id}/{row.stylist_id}", @columns)
+  live table =
+    data_table.table(@rows, row => pair_links.key_of(row.apprentice_id, row.stylist_id), @columns)
 
   <data_table.Table
     table={@table}
@@ -123,12 +124,11 @@ view WaitsTable(summaries: [Summary], label: Str) {
   >
     view cell(row, field) {
       match field {
-        "apprentice" => <span class="row named">
-          <Avatar name={row.apprentice}/>
-          <a class="row-link" href="/pairs/{row.apprentice_id}/{row.stylist_id}">
-            {row.apprentice}
-          </a>
-        </span>
+        "apprentice" => <ApprenticeCell
+          name={row.apprentice}
+          apprentice_id={row.apprentice_id}
+          stylist_id={row.stylist_id}
+        />
         "stylist" => <span class="row marked">
           {row.stylist}
           if row.needs_stylist { <span class="badge warning">"Needs a stylist"</span> }
