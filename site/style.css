@@ -123,7 +123,6 @@ h2, h3 {
   font-size: 0.9rem;
 }
 
-.entry-dialog { width: 32rem }
 .when {
   display: grid;
   grid-template-columns: minmax(9.5rem, 2fr) 1fr 1fr;
@@ -136,6 +135,9 @@ h2, h3 {
   .when { grid-template-columns: 1fr 1fr }
   .when > :first-child { grid-column: 1 / -1 }
 }
+
+/* Forms */
+.form-dialog { width: 32rem }
 .chips { display: flex; flex-wrap: wrap; gap: 0.4rem }
 .partner {
   position: relative;

@@ -85,7 +85,7 @@ test "an open offer form keeps its number when another lesson is earned" with te
     tab.click("Hand over")
     agreed(ann, sam, lasting(600, march(1)))
     wait(5s)
-    expect tab.has_text(css(".entry-dialog p"), "Sam owes Ann 4 lessons")
+    expect tab.has_text(css(".form-dialog p"), "Sam owes Ann 4 lessons")
     expect tab.value("How many lessons") == "3"
     tab.click("Tess")
     tab.click("Make the offer")

@@ -1,5 +1,4 @@
 // The dialogs for logging an entry and for editing one.
-import avatar { Avatar }
 import editing { Draft }
 import icons { Icon }
 import widgets/dialog
@@ -7,8 +6,9 @@ import widgets/toasts
 import ../../src/entries
 import ../../src/entry { Kind }
 import ../../src/partners { Choices }
-import ../../src/shown { Details, Listed, Person }
+import ../../src/shown { Details, Listed }
 import ./layout { Field }
+import ./person_picker { PersonPicker }
 
 const usual_help: List<Text> = ["Shampooing", "Sweeping up", "Towels", "Holding sections"]
 const usual_topics: List<Text> = ["Sectioning", "Round brush", "Volume", "Curls and waves"]
@@ -35,7 +35,7 @@ pub view LogButton(choices: Choices) {
 view LogDialog(choices: Choices, on.close) {
   var draft = Draft<Details>.blank().preset((edit suggested) => suggested.day.set(choices.today))
 
-  <dialog.Dialog class="entry-dialog" aria-label="New entry" on.close={on.close()}>
+  <dialog.Dialog class="form-dialog" aria-label="New entry" on.close={on.close()}>
     <form
       edits={edit @draft}
       key={1}
@@ -58,28 +58,6 @@ view LogDialog(choices: Choices, on.close) {
       </footer>
     </form>
   </dialog.Dialog>
-}
-
-pub view PersonPicker(name: Literal, legend: Str, people: List<Person>) {
-  <fieldset name={name}>
-    <legend>{legend}</legend>
-    <div class="chips">
-      for partner in people {
-        <label class="partner">
-          <input
-            type="radio"
-            name={name}
-            aria-label={partner.name}
-            value={partner.id}
-            checked={people.size == 1}
-            required
-          />
-          <Avatar name={partner.name}/>
-          {partner.name}
-        </label>
-      }
-    </div>
-  </fieldset>
 }
 
 var edited_id: Text? = none
@@ -108,7 +86,7 @@ view EditDialog(listed: Listed, has_reviewer_left: Bool, on.close) {
   live record = listed.record
   var draft = Draft.of(listed.record.details)
 
-  <dialog.Dialog class="entry-dialog" aria-label="Edit entry" on.close={on.close()}>
+  <dialog.Dialog class="form-dialog" aria-label="Edit entry" on.close={on.close()}>
     <form
       edits={edit @draft}
       key={@record.id}

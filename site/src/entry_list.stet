@@ -2,6 +2,7 @@
 import calls
 import icons { Icon }
 import widgets/dialog
+import ../../share/lengths
 import ../../src/entries
 import ../../src/shown { Listed }
 import ./entry_forms
@@ -17,7 +18,7 @@ pub view EntryList(rows: [Listed]) {
 fn headline(listed: Listed) -> Text {
   details = listed.record.details
   verb = if listed.record.kind is :help { "helped" } else { "taught" }
-  length = words.length((details.hours else 0) * 60 + (details.minutes else 0))
+  length = lengths.in_words((details.hours else 0) * 60 + (details.minutes else 0))
   "{listed.author.name} {verb} {listed.reviewer.name} for {length}"
 }
 
@@ -96,7 +97,7 @@ view ReviewButtons(listed: Listed) {
     <Icon name={icons.check}/>"Confirm"
   </button>
   if @is_asking {
-    <dialog.Dialog class="entry-dialog" aria-label="Question entry" on.close={@is_asking = false}>
+    <dialog.Dialog class="form-dialog" aria-label="Question entry" on.close={@is_asking = false}>
       <form
         on.submit={
           await Server.entries.question(@decision.seen, form)

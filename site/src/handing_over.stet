@@ -6,8 +6,8 @@ import widgets/toasts
 import ../../src/offers { OpenOffer }
 import ../../src/pairs { HandedOver, Summary }
 import ../../src/shown { Person }
-import ./entry_forms { PersonPicker }
 import ./layout { Field }
+import ./person_picker { PersonPicker }
 import ./tally { DateTickets }
 import ./words
 
@@ -27,7 +27,7 @@ view OfferDialog(summary: Summary, takers: List<Person>, on.close) {
   // If the field followed what's owed, someone could offer more than the number that they'd read.
   var owed_at_first = summary.owed.size
 
-  <dialog.Dialog class="entry-dialog" aria-label="New offer" on.close={on.close()}>
+  <dialog.Dialog class="form-dialog" aria-label="New offer" on.close={on.close()}>
     // allow(unchecked-edit): it only makes a new offer, and replaces nothing that's saved.
     <form
       on.submit={

@@ -2,6 +2,7 @@
 import fields
 import time { Date }
 import extra/data_table
+import ../../share/lengths
 import ../../src/waiting { HeldUp }
 import ./pair_links { ApprenticeCell }
 import ./words
@@ -59,7 +60,7 @@ pub view HeldUpList(held_up: [HeldUp]) {
             stylist_id={row.stylist_id}
           />
           "entries" => "{words.entries(row.entries)}"
-          "minutes" => "{words.length(row.minutes)}"
+          "minutes" => "{lengths.in_words(row.minutes)}"
           "since" => "{words.date(row.since)}"
           "days" => <strong class="late">{words.days(row.days)}</strong>
           else => "{@table.cell_text(row, field)}"

@@ -1,6 +1,7 @@
 // Everything between one apprentice and one stylist.
 import extra/data_table/pagination
 import widgets/tabs
+import ../../share/lengths
 import ../../src/entries
 import ../../src/offers
 import ../../src/pairs { Summary }
@@ -115,7 +116,7 @@ view Totals(summary: Summary) {
   <div class="card stack balance">
     <Comb summary={summary}/>
     <dl class="totals">
-      <div><dt>"Confirmed help"</dt><dd>{words.length(summary.minutes_helped)}</dd></div>
+      <div><dt>"Confirmed help"</dt><dd>{lengths.in_words(summary.minutes_helped)}</dd></div>
       <div><dt>"Lessons taught"</dt><dd>{summary.taught}</dd></div>
       <div><dt>"Unconfirmed entries"</dt><dd>{summary.unconfirmed}</dd></div>
     </dl>

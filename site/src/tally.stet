@@ -1,9 +1,9 @@
 // The drawings of how a pair stands: a ticket for each lesson owed, and a comb that fills up.
 import locale
 import time { Date }
+import ../../share/lengths
 import ../../src/pairs { Summary }
 import ../../src/standing { Wait }
-import ./words
 
 const most_tickets = 6
 
@@ -41,10 +41,10 @@ pub view Comb(summary: Summary) {
       <div style.width="{min(100, summary.leftover * 100 / summary.rate)}%"></div>
     </div>
     <p>
-      <span>"{words.length(summary.leftover)} toward the next"</span>
+      <span>"{lengths.in_words(summary.leftover)} toward the next"</span>
       // There can be minutes to spare if the owner has just lowered the rate.
       <span>
-        if @to_go > 0 { "{words.length(@to_go)} to go" } else { "Any more help earns it" }
+        if @to_go > 0 { "{lengths.in_words(@to_go)} to go" } else { "Any more help earns it" }
       </span>
     </p>
   </div>

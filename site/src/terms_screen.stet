@@ -2,6 +2,7 @@
 import editing { Draft }
 import locale
 import widgets/toasts
+import ../../share/lengths
 import ../../src/account
 import ../../src/salon { Period }
 import ../../src/terms { Terms }
@@ -32,7 +33,7 @@ view TermsScreen() at "/terms" in Shell {
 
 view Promise(period: Period) {
   <div class="promise">
-    <h2>"{words.length(period.rate)} of assisting earns one lesson."</h2>
+    <h2>"{lengths.in_words(period.rate)} of assisting earns one lesson."</h2>
     <p>"It's overdue if it hasn't been taught within {words.days(period.terms.days_to_teach)}."</p>
   </div>
 }
@@ -65,7 +66,7 @@ view History(periods: List<Period>) {
       for i, period in periods key i {
         <li>
           <div>
-            "{words.length(period.rate)} a lesson, due in {words.days(period.terms.days_to_teach)}"
+            "{lengths.in_words(period.rate)} a lesson, due in {words.days(period.terms.days_to_teach)}"
             <small>"From {words.date(period.since)}"</small>
           </div>
         </li>

@@ -1,11 +1,9 @@
-// How lengths, days and counts are put into words.
+// How days and counts are put into words.
 import locale
 import time { Date }
-import ../../share/lengths
 import ../../src/pairs { Summary }
 import ../../src/standing { Wait }
 
-pub fn length(minutes: Int) -> Text { lengths.in_words(minutes) }
 pub fn date(day: Date) -> Text { locale.date(day) }
 pub fn days(count: Int) -> Text { count.with_noun("day", "days") }
 pub fn entries(count: Int) -> Text { count.with_noun("entry", "entries") }
